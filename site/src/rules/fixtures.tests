@@ -1,0 +1,46 @@
+// A catalog that's small enough to work out by hand, for the tests to share.
+import ./catalog {
+  CaseSize, Catalog, Item, ItemId, Offer, Price, Quantity, Supplier, SupplierId, Terms,
+}
+import ./orders { Placement }
+
+pub const acme = SupplierId(1)
+pub const brook = SupplierId(2)
+pub const paper = ItemId(1)
+pub const pens = ItemId(2)
+pub const coffee = ItemId(3)
+pub const globe = ItemId(4)
+pub const tape = ItemId(5)
+
+pub fn item_of(name: Str, needed: Quantity, offers: [(SupplierId, CaseSize, Price)]) -> Item {
+  Item {
+    name,
+    needed,
+    offers: Map.of(offers, ((id, case_size, case_price)) => (id, Offer { case_size, case_price })),
+  }
+}
+
+// Paper comes to $45 at Acme and $52 at Brook, and pens to $8 and $6. Only Brook has coffee, at
+// $34. Nobody has a globe, and no tape is needed.
+pub fn small_catalog() -> Catalog {
+  Catalog {
+    suppliers: Map.of_pairs([
+      (acme, Supplier { name: "Acme", terms: Terms { delivery: 10, free_from: 50 } }),
+      (
+        brook,
+        Supplier { name: "Brook", terms: Terms { minimum: 30, delivery: 6, free_from: 100 } },
+      ),
+    ]),
+    items: Map.of_pairs([
+      (paper, item_of("Paper", 12, [(acme, 5, 15), (brook, 10, 26)])),
+      (pens, item_of("Pens", 10, [(acme, 12, 8), (brook, 10, 6)])),
+      (coffee, item_of("Coffee", 2, [(brook, 1, 17)])),
+      (globe, item_of("Globe", 1, [])),
+      (tape, item_of("Tape", 0, [(acme, 6, 9)])),
+    ]),
+  }
+}
+
+pub fn placed(at_acme: [ItemId], at_brook: [ItemId]) -> Placement {
+  Map.of_pairs(at_acme.map(item => (item, acme)) + at_brook.map(item => (item, brook)))
+}
