@@ -41,6 +41,10 @@ pub data Split { orders: List<Order>, unplaced: List<ItemId> }
 // The combined total, delivery included.
 pub fn Split.total(self) -> Money { @orders.sum(order => order.goods + order.delivery) }
 
+pub fn Split.is_ready(self, supplier: SupplierId?) -> Bool {
+  @orders.any(order => order.supplier == supplier and order.status == :ready)
+}
+
 // The line that would buy this item from this supplier, if it's needed and they stock it.
 pub fn line_for(catalog: Catalog, item: ItemId, supplier: SupplierId) -> Line? {
   offer = try catalog.offer(item, supplier)

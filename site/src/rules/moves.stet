@@ -1,0 +1,101 @@
+// What moving lines between suppliers does to the orders, and which moves may be suggested.
+import ./catalog { Catalog, ItemId, Money, SupplierId }
+import ./orders { Order, Placement, order_for, split, supplier_of }
+
+// A pinned item was put where it is by hand, and the page leaves it there.
+pub data Plan { placement: Placement = Map(), pinned: Set<ItemId> = Set() }
+
+pub data Move { item: ItemId, from: SupplierId, to: SupplierId }
+
+pub data OrderChange { before: Order, after: Order }
+
+// `orders` has the order that the line leaves, if it was on one, and then the one that it joins.
+// `added` is what the move adds to the combined total, so a saving is negative.
+pub data Effect { orders: List<OrderChange>, added: Money }
+
+pub fn moved(take placement: Placement, item: ItemId, to: SupplierId) -> Placement {
+  placement[item] = to
+  placement
+}
+
+// Returns none if the item isn't needed, that supplier doesn't stock it, or it's already there.
+pub fn effect_of(catalog: Catalog, placement: Placement, item: ItemId, to: SupplierId) -> Effect? {
+  from = supplier_of(catalog, placement, item)
+  if from == to or orders.line_for(catalog, item, to) is none { return none }
+
+  proposed = moved(placement, item, to)
+  touched: List<SupplierId> = if from is some(source) { [source, to] } else { [to] }
+  changes = touched.map(supplier => OrderChange {
+    before: order_for(catalog, placement, supplier),
+    after: order_for(catalog, proposed, supplier),
+  })
+
+  Effect { orders: changes, added: changes.sum(it => it.after.total() - it.before.total()) }
+}
+
+pub fn OrderChange.falls_under_minimum(self) -> Bool {
+  @after.status == :under_minimum and @before.status != :under_minimum
+}
+
+// Only `vet` can make one of these, so whatever is suggested has been through it.
+pub type Suggestion { pub readonly placement: Placement, pub readonly saving: Money }
+
+// Any search may propose a placement. This decides whether it's fit to suggest.
+pub fn vet(catalog: Catalog, plan: Plan, proposed: Placement) -> Suggestion? {
+  spec saving = split(catalog, plan.placement).total() - split(catalog, proposed).total()
+  spec is_harmless = every item, _ in catalog.items { does_no_harm(catalog, plan, proposed, item) }
+
+  claim (result is not none) == (saving > 0 and is_harmless)
+  claim if result is some(it) { identical(it.placement, proposed) and it.saving == saving }
+
+  before = split(catalog, plan.placement)
+  after = split(catalog, proposed)
+  if after.total() >= before.total() { return none }
+
+  for item, _ in catalog.items {
+    from = supplier_of(catalog, plan.placement, item)
+    to = supplier_of(catalog, proposed, item)
+    if from != to and (from is none or plan.pinned.has(item)) { return none }
+    if (from != to or before.is_ready(from)) and not after.is_ready(to) { return none }
+  }
+
+  Suggestion { placement: proposed, saving: before.total() - after.total() }
+}
+
+// The total could also be lowered by leaving an item out, or by making an order that can't be sent.
+spec fn does_no_harm(catalog: Catalog, plan: Plan, proposed: Placement, item: ItemId) -> Bool {
+  from = supplier_of(catalog, plan.placement, item)
+  to = supplier_of(catalog, proposed, item)
+  was_ready =
+    split(catalog, plan.placement).orders.any(it => it.supplier == from and it.status == :ready)
+  is_ready = split(catalog, proposed).orders.any(it => it.supplier == to and it.status == :ready)
+
+  if from == to {
+    is_ready or not was_ready
+  } else {
+    is_ready and from is not none and not plan.pinned.has(item)
+  }
+}
+
+// The suggestion is vetted again, since prices may have changed after it was made. Returns false if
+// it no longer holds.
+pub fn Plan.follow(edit self, catalog: Catalog, suggestion: Suggestion) -> ignorable Bool {
+  claim if result {
+    split(catalog, @placement).total() < split(catalog, old @placement).total()
+  } else {
+    identical(self, old self)
+  }
+
+  vetted = vet(catalog, self, suggestion.placement) else return false
+  @placement = vetted.placement
+  true
+}
+
+// The lines that would change supplier, in the order of the list.
+pub fn moves_between(catalog: Catalog, before: Placement, after: Placement) -> List<Move> {
+  catalog.items.filter_map((item, _) => {
+    from = try supplier_of(catalog, before, item)
+    to = try supplier_of(catalog, after, item)
+    if from == to { none } else { some(Move { item, from, to }) }
+  })
+}

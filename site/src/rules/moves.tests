@@ -1,0 +1,50 @@
+import ./fixtures { acme, brook, coffee, paper, pens, placed, small_catalog }
+
+fn each_where_cheapest() -> Plan { Plan { placement: placed([paper], [pens, coffee]) } }
+
+test "a move's effect has both delivery charges, and the change in the total" {
+  effect = effect_of(small_catalog(), placed([paper], [pens, coffee]), pens, acme)
+    else panic("Acme has pens")
+  expect effect.orders.map(it => (it.before.delivery, it.after.delivery)) == [(6, 6), (10, 0)]
+  expect effect.added == -8
+}
+
+test "there's no move to a supplier that lacks the item, or that already has the line" {
+  placement = placed([paper], [pens, coffee])
+  expect effect_of(small_catalog(), placement, coffee, acme) is none
+  expect effect_of(small_catalog(), placement, coffee, brook) is none
+}
+
+test "dearer pens are suggested, since they earn free delivery" {
+  expect vet(small_catalog(), each_where_cheapest(), placed([paper, pens], [coffee]))?.saving == 8
+}
+
+test "a move that only breaks even isn't suggested" {
+  var catalog = small_catalog()
+  catalog.suppliers[acme].terms.delivery = 2
+  expect vet(catalog, each_where_cheapest(), placed([paper, pens], [coffee])) is none
+}
+
+test "leaving an item out isn't a saving" {
+  expect vet(small_catalog(), each_where_cheapest(), placed([], [pens, coffee])) is none
+}
+
+test "a saving that takes an order under its minimum isn't suggested" {
+  var catalog = small_catalog()
+  catalog.suppliers[brook].terms.minimum = 35
+  expect vet(catalog, each_where_cheapest(), placed([paper, pens], [coffee])) is none
+}
+
+test "a pinned line isn't moved" {
+  plan = Plan { ..each_where_cheapest(), pinned: Set.of([pens]) }
+  expect vet(small_catalog(), plan, placed([paper, pens], [coffee])) is none
+}
+
+test "a suggestion isn't followed once a new price has spoiled it" {
+  var catalog = small_catalog(), plan = each_where_cheapest()
+  suggestion = vet(catalog, plan, placed([paper, pens], [coffee])) else panic("that saves $8")
+  catalog.items[pens].offers[acme].case_price = 20
+  expect not plan.follow(catalog, suggestion)
+  expect plan.follow(small_catalog(), suggestion)
+  expect plan.placement == placed([paper, pens], [coffee])
+}
