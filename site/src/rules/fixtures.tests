@@ -1,6 +1,6 @@
 // A catalog that's small enough to work out by hand, for the tests to share.
 import ./catalog {
-  CaseSize, Catalog, Item, ItemId, Offer, Price, Quantity, Supplier, SupplierId, Terms,
+  CaseSize, Catalog, Item, ItemId, Money, Offer, Price, Quantity, Supplier, SupplierId, Terms,
 }
 import ./orders { Placement }
 
@@ -44,3 +44,37 @@ pub fn small_catalog() -> Catalog {
 pub fn placed(at_acme: [ItemId], at_brook: [ItemId]) -> Placement {
   Map.of_pairs(at_acme.map(item => (item, acme)) + at_brook.map(item => (item, brook)))
 }
+
+// These are drawn from narrow ranges, so that ties, minimums and thresholds all come into play.
+pub type Few = Int where 0 <= it <= 12
+pub data DrawnTerms { minimum: Few, delivery: Few, free_from: Few? }
+pub data DrawnCatalog { terms: [DrawnTerms; 3], prices: [[Few; 3]; 6] }
+
+// A drawn price of 0 stands for an item that isn't stocked.
+pub fn DrawnCatalog.catalog(self) -> Catalog {
+  var catalog = Catalog {}
+  for at, drawn in @terms {
+    terms = Terms {
+      minimum: dollars(drawn.minimum * 2),
+      delivery: dollars(drawn.delivery),
+      free_from: if drawn.free_from is some(amount) { dollars(amount * 3) } else { none },
+    }
+
+    catalog.suppliers[SupplierId(at)] = Supplier { name: "Supplier {at}", terms }
+  }
+
+  for at, prices in @prices {
+    var item = Item { name: "Item {at}", needed: 1 }
+    for supplier, price in prices {
+      if price > 0 {
+        item.offers[SupplierId(supplier)] = Offer { case_size: 1, case_price: dollars(price) }
+      }
+    }
+
+    catalog.items[ItemId(at)] = item
+  }
+
+  catalog
+}
+
+fn dollars(amount: Int) -> Money { Money.units(amount * 100) }
