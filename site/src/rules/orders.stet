@@ -45,6 +45,11 @@ pub fn Split.is_ready(self, supplier: SupplierId?) -> Bool {
   @orders.any(order => order.supplier == supplier and order.status == :ready)
 }
 
+// How many lines can't be sent because their order is under its minimum.
+pub fn Split.lines_waiting(self) -> Int {
+  @orders.filter(order => order.status == :under_minimum).sum(order => order.lines.size)
+}
+
 // The line that would buy this item from this supplier, if it's needed and they stock it.
 pub fn line_for(catalog: Catalog, item: ItemId, supplier: SupplierId) -> Line? {
   offer = try catalog.offer(item, supplier)
