@@ -1,7 +1,7 @@
 // What the page has to say about a plan: the moves that it suggests, and a repair if it needs one.
 import ./catalog { Catalog, Money }
-import ./moves { Plan, Suggestion, effect_of, moved, vet }
-import ./orders { Placement, split }
+import ./moves { Plan, Suggestion, moved, vet }
+import ./orders { Order, Placement, split }
 import ./search
 
 const max_suggestions = 3
@@ -34,17 +34,29 @@ pub fn advise(catalog: Catalog, plan: Plan) -> Advice {
   Advice { suggestions, repair: as_repair(catalog, plan, best.placement), is_best }
 }
 
-// The placements that are one move away and cheaper, with the cheapest first.
+// The moves of one line that look cheaper, with the best first. Only two orders change, so this is
+// much quicker than splitting the list again for each move.
 fn single_moves(catalog: Catalog, plan: Plan) -> List<Placement> {
+  current = split(catalog, plan.placement).orders
   var found = List<(Money, Placement)>()
-  for id, item in catalog.items {
-    for to, _ in item.offers {
-      effect = effect_of(catalog, plan.placement, id, to) else continue
-      if effect.added < 0 { found.push((effect.added, moved(plan.placement, id, to))) }
+  for from in current {
+    for line in from.lines {
+      for to in current {
+        if to.supplier == from.supplier { continue }
+        there = orders.line_for(catalog, line.item, to.supplier) else continue
+        added = added_by(from, -line.cost) + added_by(to, there.cost)
+        if added < 0 {
+          found.push((added, moved(plan.placement, line.item, to.supplier)))
+        }
+      }
     }
   }
 
   found.sorted_by(((added, _)) => added).map(((_, placement)) => placement)
+}
+
+fn added_by(order: Order, goods: Money) -> Money {
+  goods + order.terms.delivery_on(order.goods + goods) - order.delivery
 }
 
 fn as_repair(catalog: Catalog, plan: Plan, proposed: Placement) -> Repair? {

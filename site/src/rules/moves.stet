@@ -30,7 +30,8 @@ pub fn effect_of(catalog: Catalog, placement: Placement, item: ItemId, to: Suppl
     after: order_for(catalog, proposed, supplier),
   })
 
-  Effect { orders: changes, added: changes.sum(it => it.after.total() - it.before.total()) }
+  added = split(catalog, proposed).total() - split(catalog, placement).total()
+  Effect { orders: changes, added }
 }
 
 pub fn OrderChange.falls_under_minimum(self) -> Bool {

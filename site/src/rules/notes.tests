@@ -1,0 +1,40 @@
+import ./catalog { Offer, Supplier }
+import ./fixtures { acme, brook, coffee, paper, pens, placed, small_catalog }
+
+test "dearer pens get a note, and the cheapest lines don't" {
+  placement = placed([paper, pens], [coffee])
+  expect note_on(small_catalog(), placement, pens)
+    == Note { rival: brook, premium: 2, reason: :earns_free_delivery(8) }
+  expect note_on(small_catalog(), placement, paper) is none
+  expect note_on(small_catalog(), placement, coffee) is none
+}
+
+test "a dearer line can save a second delivery" {
+  expect note_on(small_catalog(), placed([], [paper, pens, coffee]), paper)
+    == Note { rival: acme, premium: 7, reason: :avoids_delivery(3) }
+}
+
+test "a dearer line that only breaks even isn't said to save" {
+  var catalog = small_catalog()
+  catalog.suppliers[acme].terms.delivery = 2
+  expect note_on(catalog, placed([paper, pens], [coffee]), pens)?.reason == :no_gain
+}
+
+test "a dearer line can be there for either supplier's minimum" {
+  var catalog = small_catalog()
+  placement = placed([], [paper, pens, coffee])
+  catalog.suppliers[acme].terms.delivery = 0
+  catalog.suppliers[acme].terms.minimum = 46
+  expect note_on(catalog, placement, paper)?.reason == :avoids_minimum
+  catalog.suppliers[brook].terms.minimum = 41
+  expect note_on(catalog, placement, paper)?.reason == :meets_minimum
+}
+
+test "no saving is named while a third supplier would be cheaper overall" {
+  var catalog = small_catalog()
+  corner_shop = SupplierId(3)
+  catalog.suppliers[corner_shop] = Supplier { name: "Corner shop" }
+  catalog.items[paper].offers[corner_shop] = Offer { case_size: 12, case_price: 50 }
+  expect note_on(catalog, placed([], [paper, pens, coffee]), paper)
+    == Note { rival: corner_shop, premium: 2, reason: :no_gain }
+}
