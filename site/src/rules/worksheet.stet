@@ -1,0 +1,121 @@
+// Everything that the office manager has entered, and each edit that she can make to it.
+import json { Json }
+import unicode
+import ./catalog { Catalog, Item, ItemId, Quantity, Supplier, SupplierId }
+import ./moves { Plan }
+import ./orders { line_for }
+import ./search
+
+// Each supplier triples the scenarios that the search has to consider.
+pub const max_suppliers = 8
+
+pub table Currency | code: Str {
+  usd              | "USD"
+  gbp              | "GBP"
+  eur              | "EUR"
+  cad              | "CAD"
+  aud              | "AUD"
+}
+
+// What goes on the purchase orders besides their lines.
+pub data Letterhead {
+  company: Text = "",
+  deliver_to: Text = "",
+  reference: Text = "",
+  currency: Currency = :usd,
+  shows_notes: Bool = true,
+}
+
+pub data Worksheet {
+  catalog: Catalog = Catalog {},
+  plan: Plan = Plan {},
+  letterhead: Letterhead = Letterhead {},
+  is_example: Bool = false,
+  last_id: Int = 0,
+}
+
+pub Worksheet is Json
+
+// Adds the item, or replaces the one that has this id.
+pub fn Worksheet.put_item(edit self, id: ItemId?, take item: Item) -> ignorable ItemId {
+  key = id else ItemId(@new_id())
+  @catalog.items[key] = item
+  key
+}
+
+// Adds the supplier, or replaces the one that has this id. Returns none if there's no room.
+pub fn Worksheet.put_supplier(
+  edit self,
+  id: SupplierId?,
+  take supplier: Supplier,
+) -> ignorable SupplierId? {
+  key = id else SupplierId(@new_id())
+  if not @catalog.suppliers.has(key) and @catalog.suppliers.size >= max_suppliers { return none }
+  @catalog.suppliers[key] = supplier
+  key
+}
+
+fn Worksheet.new_id(edit self) -> Int {
+  @last_id += 1
+  @last_id
+}
+
+pub fn Worksheet.item_named(self, name: Str) -> ItemId? {
+  @catalog.items.keys().first_where(id => is_same_name(@catalog.items[id].name, name))
+}
+
+pub fn Worksheet.supplier_named(self, name: Str) -> SupplierId? {
+  @catalog.suppliers.keys().first_where(id => is_same_name(@catalog.suppliers[id].name, name))
+}
+
+fn is_same_name(a: Str, b: Str) -> Bool { unicode.name_key(a) == unicode.name_key(b) }
+
+pub fn Worksheet.set_needed(edit self, id: ItemId, needed: Quantity) {
+  if edit @catalog.items.get(id) is some(item) { item.needed = needed }
+}
+
+pub fn Worksheet.clear_quantities(edit self) {
+  for id in @catalog.items.keys() { @set_needed(id, 0) }
+}
+
+pub fn Worksheet.remove_item(edit self, id: ItemId) {
+  @catalog.items.retain((other, _) => other != id)
+}
+
+pub fn Worksheet.remove_supplier(edit self, id: SupplierId) {
+  @catalog.suppliers.retain((other, _) => other != id)
+  for _, edit item in @catalog.items { item.offers.retain((other, _) => other != id) }
+}
+
+// Pins a line to a supplier, or sets it aside if `to` is none. No other line moves. Returns false,
+// and does nothing, if that supplier can't fill it.
+pub fn Worksheet.move_by_hand(edit self, item: ItemId, to: SupplierId?) -> ignorable Bool {
+  claim if result { @plan.placement.get(item) == to } else { identical(self, old self) }
+  claim every other: ItemId {
+    other == item or @plan.placement.get(other) == (old @plan.placement).get(other)
+  }
+
+  if to is some(supplier) {
+    if line_for(@catalog, item, supplier) is none { return false }
+    @plan.placement[item] = supplier
+  } else {
+    @plan.placement.swap_remove(item)
+  }
+
+  @plan.pinned.add(item)
+  true
+}
+
+// Splits the list afresh around the pinned lines. A line that can no longer be bought where it was
+// loses its pin, so that it doesn't go unplaced while another supplier has it.
+pub fn Worksheet.resplit(edit self) {
+  for item, supplier in copy @plan.placement {
+    if line_for(@catalog, item, supplier) is none {
+      @plan.placement.swap_remove(item)
+      @plan.pinned.swap_remove(item)
+    }
+  }
+
+  @plan.pinned.retain(item => (@catalog.items.get(item)?.needed else 0) > 0)
+  @plan.placement = search.best_placement(@catalog, @plan).placement
+}
