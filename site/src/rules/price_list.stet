@@ -1,0 +1,129 @@
+// Reads and writes the supply list as rows for a spreadsheet, with a row for each offer.
+import csv
+import ./catalog { CaseSize, Catalog, Item, ItemId, Money, Offer, Price, Quantity, Supplier }
+import ./worksheet { Worksheet, max_suppliers }
+
+pub const headings: List<Text> = [
+  "Item", "Unit", "Needed", "Supplier", "Case size", "Case price", "Code",
+]
+
+// `row` is the number that a spreadsheet shows beside it.
+pub data BadRow { row: Int, problem: Text }
+
+pub fn write(catalog: Catalog) -> Text {
+  var writer = csv.Writer.for_people(',')
+  writer.write_row(headings)
+  for _, item in catalog.items {
+    start: List<Text> = [item.name, item.unit, "{item.needed}"]
+    if item.offers.is_empty() { writer.write_row(start + ["", "", "", ""]) }
+    for id, supplier in catalog.suppliers {
+      offer = item.offers.get(id) else continue
+      writer.write_row(
+        start + [supplier.name, "{offer.case_size}", "{offer.case_price}", offer.code]
+      )
+    }
+  }
+
+  writer.take_text()
+}
+
+// Returns the worksheet with these rows added. Items and suppliers are matched by name, and a blank
+// cell leaves what was there. One bad row refuses them all.
+pub fn merged(take sheet: Worksheet, text: Str) -> Worksheet fails BadRow {
+  merge_rows(edit sheet, text) catch csv.ParseError(error) {
+    fail BadRow { row: error.line, problem: "{error.kind.message()}." }
+  }
+
+  sheet
+}
+
+fn merge_rows(edit sheet: Worksheet, text: Str) {
+  separator = csv.guess_separator(text)
+  repaired = csv.repair(text, separator, csv.Leniency { quotes: :allow_bare })
+  var reader = csv.reader(repaired, separator)
+
+  names = if reader.next() { reader.row.map(name => name.trim().lower_ascii()) } else { [] }
+  if not names.has("item") {
+    fail BadRow {
+      row: 1,
+      problem: "the first row needs headings, and one of them has to be “Item”.",
+    }
+  }
+
+  while reader.next() {
+    if reader.row.all(cell => cell.is_blank()) { continue }
+    row = Row { number: reader.row_number, names, cells: reader.row }
+    if reader.row[min(names.size, reader.row.size)..].any(cell => not cell.is_blank()) {
+      fail row.refusal("there are more cells than headings.")
+    }
+
+    merge_offer(edit sheet, merge_item(edit sheet, row), row)
+  }
+}
+
+type Row { number: Int, names: [Text], cells: [Text] }
+
+// Returns none for a cell that's blank or missing.
+fn Row.cell(self, name: Str) -> Text? {
+  cell = try @cells.get(try @names.find(name))
+  if cell.is_blank() { none } else { csv.unescape_formula(cell.trim()) }
+}
+
+fn Row.refusal(self, problem: Str) -> BadRow { BadRow { row: @number, problem } }
+
+fn merge_item(edit sheet: Worksheet, row: Row) -> ItemId {
+  name = row.cell("item") else fail row.refusal("the item has no name.")
+  id = sheet.item_named(name) else sheet.put_item(none, Item { name })
+  edit item = sheet.catalog.items[id]
+  if row.cell("unit") is some(unit) { item.unit = unit }
+  if row.cell("needed") is some(needed) {
+    item.needed = read_quantity(needed)
+      else fail row.refusal("“Needed” has to be a whole number from 0 to 100,000.")
+  }
+
+  id
+}
+
+fn merge_offer(edit sheet: Worksheet, item: ItemId, row: Row) {
+  name = row.cell("supplier") else {
+    if row.cell("case price") is none { return }
+    fail row.refusal("there's a price, but no supplier.")
+  }
+
+  supplier = sheet.supplier_named(name)
+    else sheet.put_supplier(none, Supplier { name })
+    else fail row.refusal("there's only room for {max_suppliers} suppliers.")
+
+  edit offers = sheet.catalog.items[item].offers
+  offers[supplier] = read_offer(row, offers.get(supplier))
+}
+
+fn read_offer(row: Row, known: Offer?) -> Offer {
+  size = if row.cell("case size") is some(cell) { read_case_size(cell) } else { known?.case_size }
+  price = if row.cell("case price") is some(cell) { read_price(cell) } else { known?.case_price }
+
+  Offer {
+    case_size: size
+      else fail row.refusal("“Case size” has to be a whole number from 1 to 100,000."),
+    case_price: price else fail row.refusal("“Case price” has to be an amount such as 12.50."),
+    code: row.cell("code") else known?.code else "",
+  }
+}
+
+fn read_quantity(cell: Str) -> Quantity? { Quantity.of(try plain_number(cell).to_int()) }
+
+fn read_case_size(cell: Str) -> CaseSize? { CaseSize.of(try plain_number(cell).to_int()) }
+
+fn read_price(cell: Str) -> Price? {
+  bare = cell.replace("$", "").replace("£", "").replace("€", "")
+  Price.of(try Money.read(plain_number(bare.trim())))
+}
+
+// A spreadsheet may show 1234.5 as 1,234.50 or as 1.234,50.
+fn plain_number(cell: Str) -> Text {
+  if cell.cut_last(',') is (whole, some(fraction)) and fraction.size < 3 {
+    "{whole.replace(".", "")}.{fraction}"
+  } else {
+    cell.replace(",", "")
+  }
+}

@@ -1,0 +1,55 @@
+import ./fixtures { acme, paper, small_catalog }
+
+const top_row = "Item,Needed,Supplier,Case size,Case price\n"
+
+fn small_sheet() -> Worksheet { Worksheet { catalog: small_catalog(), last_id: 5 } }
+
+test "a list that's written reads back the same" {
+  var catalog = small_catalog()
+  catalog.items[paper].name = `=Paper, 8.5" wide`
+  catalog.items[paper].offers[acme].code = "007"
+  read_back = merged(Worksheet {}, write(catalog)).catalog
+  expect write(read_back) == write(catalog)
+  expect read_back.items.value_at(0).name == `=Paper, 8.5" wide`
+  expect read_back.items.value_at(0).offers.value_at(0)
+    == Offer { case_size: 5, case_price: 15, code: "007" }
+}
+
+test "pasted quantities are matched by name, and leave the prices alone" {
+  catalog = merged(small_sheet(), "Needed\titem\n30\t PAPER \n\n2\tBinders, 1\" wide\n").catalog
+  expect catalog.items[paper] == Item { ..small_catalog().items[paper], needed: 30 }
+  expect catalog.items.value_at(5) == Item { name: `Binders, 1" wide`, needed: 2 }
+}
+
+test "a new price keeps the case size that's known" {
+  catalog = merged(small_sheet(), "{top_row}Paper,,acme,,$16.25").catalog
+  expect catalog.items[paper].offers[acme] == Offer { case_size: 5, case_price: 16.25 }
+}
+
+test "prices are read as spreadsheets show them" {
+  expect read_price(each("1234.5", "$1,234.50", "1.234,50 €", "£ 1234,5")) == 1234.50
+  expect read_price(each("0", "-3", "1.005", "free")) is none
+  expect read_quantity("1,000") == 1000 and read_quantity("1,5") is none
+}
+
+test "a bad row is refused by its number" {
+  bad = each(
+    ",3",
+    "Ink,two",
+    "Ink,1,,1,5",
+    "Ink,1,Acme,0,5",
+    "Ink,1,Acme,,5",
+    "Ink,1,Acme,1,",
+    "Ink,1,Acme,1,5,50",
+  )
+  expect merged(small_sheet(), "{top_row}Glue,1\n{bad}") fails BadRow { row: 3, .. }
+}
+
+test "rows with no headings are refused" {
+  expect merged(small_sheet(), each("", "Paper,3")) fails BadRow { row: 1, .. }
+}
+
+test "a ninth supplier is refused" {
+  rows = List.filled_by(7, number => "Ink,1,Shop {number},1,5").join("\n")
+  expect merged(small_sheet(), top_row + rows) fails BadRow { row: 8, .. }
+}
