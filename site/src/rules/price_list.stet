@@ -14,17 +14,20 @@ pub fn write(catalog: Catalog) -> Text {
   var writer = csv.Writer.for_people(',')
   writer.write_row(headings)
   for _, item in catalog.items {
-    start: List<Text> = [item.name, item.unit, "{item.needed}"]
-    if item.offers.is_empty() { writer.write_row(start + ["", "", "", ""]) }
+    if item.offers.is_empty() { writer.write_row(item_cells(item) + ["", "", "", ""]) }
     for id, supplier in catalog.suppliers {
       offer = item.offers.get(id) else continue
-      writer.write_row(
-        start + [supplier.name, "{offer.case_size}", "{offer.case_price}", offer.code]
-      )
+      writer.write_row(item_cells(item) + offer_cells(supplier, offer))
     }
   }
 
   writer.take_text()
+}
+
+fn item_cells(item: Item) -> List<Text> { [item.name, item.unit, "{item.needed}"] }
+
+fn offer_cells(supplier: Supplier, offer: Offer) -> List<Text> {
+  [supplier.name, "{offer.case_size}", "{offer.case_price}", offer.code]
 }
 
 // Returns the worksheet with these rows added. Items and suppliers are matched by name, and a blank

@@ -6,7 +6,7 @@ import ./orders { Placement, line_for }
 import ./scenario { Choice, Need, Scenario, Score }
 
 // The search runs at each edit, so it stops after this many steps with the best that it has.
-const usual_budget = 200_000
+const usual_budget = 60_000
 
 // Each scenario first gets a short try, since a good split found early rules out many others.
 const first_try = 200
