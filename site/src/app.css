@@ -1,0 +1,21 @@
+.bar {
+  display: flex;
+  flex-wrap: wrap;
+  align-items: center;
+  gap: 0 2rem;
+  min-height: 3.5rem;
+  padding-inline: max(1.5rem, (100% - 93rem) / 2);
+  border-bottom: 1px solid var(--border);
+  background: var(--card);
+}
+
+h1 { display: flex; align-items: center; gap: 0.6rem; margin: 0; font-size: 1.15rem }
+h1 img { width: 1.6rem }
+
+@media screen {
+  main { max-width: 96rem; margin-inline: auto; padding: 1.25rem 1.5rem 9rem }
+}
+
+@media screen and (width < 40rem) {
+  .bar, main { padding-inline: 0.75rem }
+}

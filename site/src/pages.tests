@@ -1,0 +1,21 @@
+// Helpers for the page tests. They start from the small catalog in rules/fixtures.tests.
+import json
+import test_tabs { BrowserTab, css, open_tab }
+import ./rules/catalog { Catalog }
+import ./rules/fixtures { small_catalog }
+import ./rules/worksheet { Worksheet }
+
+pub fn open_sheet(sheet: Worksheet) -> BrowserTab {
+  tab = open_tab("/")
+  tab.store(:unsent, "worksheet", json.encode(sheet))
+  tab
+}
+
+// In the small catalog, the best split has paper and pens at Acme and coffee at Brook, for $93.
+pub fn open_office(catalog: Catalog = small_catalog()) -> BrowserTab {
+  var sheet = Worksheet { catalog, last_id: 5 }
+  sheet.resplit()
+  open_sheet(sheet)
+}
+
+pub fn shown(tab: BrowserTab, selector: Str) -> List<Text> { tab.texts(css(selector)) }

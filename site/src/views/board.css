@@ -1,0 +1,11 @@
+.board { display: grid; grid-template-columns: repeat(auto-fit, minmax(14rem, 1fr)); gap: 0.75rem }
+
+section { display: flex; flex-direction: column; min-width: 0; border-radius: 0.6rem }
+.order { border: 1px solid var(--border); background: var(--card) }
+
+.unplaced { border: 1px dashed color-mix(in srgb, var(--muted-foreground) 50%, transparent) }
+.unplaced header { padding: 1rem 0.85rem 0.5rem }
+.unplaced h2 { margin: 0; font-size: 1.1rem }
+.unplaced p { margin: 0.25rem 0 0; font-size: 0.8rem }
+
+.lines { flex: 1; min-height: 4rem; margin: 0; padding: 0.25rem; list-style: none }

@@ -1,0 +1,24 @@
+.line {
+  display: grid;
+  flex: 1;
+  grid-template-columns: 1fr auto;
+  gap: 0 0.4rem;
+  min-width: 0;
+  font-size: 0.85rem;
+}
+
+.name { font-weight: 550; overflow-wrap: anywhere }
+.cost { font-variant-numeric: tabular-nums; text-align: end }
+.detail { grid-column: 1; align-self: center; color: var(--muted-foreground); font-size: 0.75rem }
+
+.note {
+  grid-column: 1 / -1;
+  margin: 0.25rem 0 0.15rem;
+  padding: 0.35rem 0.5rem;
+  border-radius: 0.3rem;
+  background: var(--muted);
+  font-size: 0.74rem;
+  line-height: 1.35;
+}
+
+.note.saves { background: light-dark(#fdf3c4, #3a3315) }

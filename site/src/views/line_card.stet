@@ -1,0 +1,33 @@
+// One item on the board, whether it's on an order or unplaced.
+import ../desk { money }
+import ../rules/catalog { ItemId }
+import ../rules/notes { note_on }
+import ../rules/orders { line_for, supplier_of }
+import ./wording
+
+pub view LineCard(id: ItemId) {
+  live supplier = supplier_of(desk.catalog, desk.plan.placement, id)
+  live note = note_on(desk.catalog, desk.plan.placement, id)
+
+  item = desk.catalog.items.get(id) else return
+
+  <div class="line">
+    <span class="name">{item.name}</span>
+    if @supplier is some(supplier) and line_for(desk.catalog, id, supplier) is some(line) {
+      <span class="cost">{money(line.cost)}</span>
+      <small class="detail">
+        {wording.cases(line)}
+        if line.spare() > 0 { ", {line.spare().with_commas()} spare" }
+      </small>
+    } else {
+      <small class="detail">
+        if item.offers.is_empty() { "No supplier stocks this" } else { "Set aside by you" }
+      </small>
+    }
+    if @note is some(note) {
+      <p class="note" class.saves={note.saving() is not none}>
+        <strong>{wording.note_title(note)}</strong>" {wording.note_detail(note)}"
+      </p>
+    }
+  </div>
+}

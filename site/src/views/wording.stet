@@ -1,0 +1,29 @@
+// Phrases that more than one screen uses.
+import ../desk { money, supplier_name }
+import ../rules/notes { Note }
+import ../rules/orders { Line }
+
+// For example, "3 cases of 12".
+pub fn cases(line: Line) -> Text {
+  if line.offer.case_size == 1 { return line.cases.with_noun("single", "singles") }
+  "{line.cases.with_noun("case", "cases")} of {line.offer.case_size.with_commas()}"
+}
+
+pub fn note_title(note: Note) -> Text {
+  match note.reason {
+    :earns_free_delivery(saving) | :avoids_delivery(saving) => "Saves {money(saving)} overall."
+    :meets_minimum | :avoids_minimum => "Here for a minimum."
+    :no_gain => "Saves nothing here."
+  }
+}
+
+pub fn note_detail(note: Note) -> Text {
+  dearer = "{money(note.premium)} dearer than at {supplier_name(note.rival)}"
+  match note.reason {
+    :earns_free_delivery(_) => "{dearer}, but it keeps this delivery free."
+    :avoids_delivery(_) => "{dearer}, but it avoids their delivery charge."
+    :meets_minimum => "{dearer}, but this order would be too small without it."
+    :avoids_minimum => "{dearer}, but an order there would be too small."
+    :no_gain => "{dearer}."
+  }
+}
