@@ -11,6 +11,7 @@
 
 h1 { display: flex; align-items: center; gap: 0.6rem; margin: 0; font-size: 1.15rem }
 h1 img { width: 1.6rem }
+.tools { display: flex; align-items: center; margin-inline-start: auto }
 
 @media screen {
   main { max-width: 96rem; margin-inline: auto; padding: 1.25rem 1.5rem 9rem }

@@ -1,15 +1,61 @@
 // Divides an office's supply list into purchase orders, for the lowest delivered total.
+import icons { Icon }
+import widgets/shortcuts { Command }
+import widgets/toasts
+import widgets/tooltips
+import ./desk
 import ./views/board { Board }
 import ./views/summary { Summary }
 
+type Step = back | forward
+
+const commands: List<Command<Step>> = [
+  Command { id: :back, label: "Undo", keys: "mod+z" },
+  Command { id: :forward, label: "Redo", keys: "mod+shift+z" },
+]
+
 view Page() {
-  <div class="page">
+  var listener = shortcuts.Listener()
+
+  fn press(key: KeyEvent) {
+    step = @listener.press(key, commands) else return
+    match step {
+      :back => desk.step_back()
+      :forward => desk.step_forward()
+    }
+  }
+
+  <div class="page" on.keydown={press(event)}>
     <header class="bar">
       <h1><img src="/icon.svg" alt=""/>"Purchase Orders by Supplier"</h1>
+      <div class="tools"><UndoButtons/></div>
     </header>
     <main class="stack">
       <Summary/>
       <Board/>
     </main>
+    <toasts.ToastList/>
+    <tooltips.Tooltips/>
   </div>
+}
+
+view UndoButtons() {
+  <button
+    class="ghost icon"
+    aria-label="Undo"
+    data-tip="Undo"
+    disabled={not desk.can_undo}
+    on.click={desk.step_back()}
+  >
+    <Icon name={icons.undo_2}/>
+  </button>
+  <button
+    class="ghost icon"
+    aria-label="Redo"
+    data-tip="Redo"
+    disabled={not desk.can_redo}
+    on.click={desk.step_forward()}
+  >
+    <Icon name={icons.redo_2}/>
+  </button>
 }

@@ -1,16 +1,27 @@
 // The page's state: the saved worksheet, and what follows from it.
 import locale
 import storage
+import extra/undo { History }
 import ./rules/catalog { ItemId, Money, SupplierId }
 import ./rules/example { example }
+import ./rules/moves { Effect, effect_of }
 import ./rules/orders
+import ./rules/worksheet { Worksheet }
 
-live store = storage.slot("worksheet", example(), area: :unsent)
+live store =
+  storage.slot("worksheet", example(), area: :unsent, on.outside_change: forget_history())
+
+var history = History<Worksheet>.new(max_steps: 100)
+
+// What the latest change did, if it was a move by hand.
+pub var last_move: Effect? = none
 
 pub live sheet = @store.value
 pub live catalog = @sheet.catalog
 pub live plan = @sheet.plan
 pub live split = orders.split(@catalog, @plan.placement)
+pub live can_undo = @history.can_undo()
+pub live can_redo = @history.can_redo()
 live currency = @sheet.letterhead.currency
 
 pub fn money(amount: Money) -> Text { locale.money(amount, @currency.code) }
@@ -22,3 +33,54 @@ pub fn supplier_name(id: SupplierId) -> Text { @catalog.suppliers.get(id)?.name 
 
 // The number of a supplier's color in style.css.
 pub fn tint(id: SupplierId) -> Int { @catalog.suppliers.position(id) else 0 }
+
+// Saves a change as one step for Undo.
+pub fn change(make_change: pure fn(edit Worksheet)) {
+  before = @store.change(saved => {
+    earlier = copy saved
+    make_change(edit saved)
+    earlier
+  })
+
+  if before != @store.value { @history.record(before) }
+  @last_move = none
+}
+
+// Saves a change that calls for the list to be split again, such as a new quantity or price.
+pub fn change_and_resplit(make_change: pure fn(edit Worksheet)) {
+  change(saved => {
+    make_change(edit saved)
+    saved.resplit()
+  })
+}
+
+// Returns false if the line can't go there.
+pub fn move_by_hand(item: ItemId, to: SupplierId?) -> ignorable Bool {
+  effect = effect_of(@catalog, @plan.placement, item, to) else return false
+  change(saved => saved.move_by_hand(item, to))
+  @last_move = effect
+  true
+}
+
+pub fn dismiss_last_move() { @last_move = none }
+
+pub fn step_back() {
+  var restored = copy @sheet
+  if @history.undo(edit restored) { restore(restored) }
+}
+
+pub fn step_forward() {
+  var restored = copy @sheet
+  if @history.redo(edit restored) { restore(restored) }
+}
+
+fn restore(restored: Worksheet) {
+  @store.set(restored)
+  @last_move = none
+}
+
+// Otherwise Undo would erase what another tab has done.
+fn forget_history() {
+  @history.clear()
+  @last_move = none
+}

@@ -19,3 +19,10 @@ pub fn open_office(catalog: Catalog = small_catalog()) -> BrowserTab {
 }
 
 pub fn shown(tab: BrowserTab, selector: Str) -> List<Text> { tab.texts(css(selector)) }
+
+pub fn move_by_menu(tab: BrowserTab, item: Str, supplier: Str) {
+  tab.click("Other suppliers for {item}")
+  tab.click(css("[role=menuitem]", showing: "Move to {supplier}"))
+}
+
+pub fn total(tab: BrowserTab) -> Text { shown(tab, ".grand-total").join("") }

@@ -9,29 +9,36 @@ pub data Move { item: ItemId, from: SupplierId, to: SupplierId }
 
 pub data OrderChange { before: Order, after: Order }
 
-// `orders` has the order that the line leaves, if it was on one, and then the one that it joins.
+// `orders` has the order that the line leaves and then the one that it joins, where it has them.
 // `added` is what the move adds to the combined total, so a saving is negative.
-pub data Effect { orders: List<OrderChange>, added: Money }
+pub data Effect { item: ItemId, to: SupplierId?, orders: List<OrderChange>, added: Money }
 
-pub fn moved(take placement: Placement, item: ItemId, to: SupplierId) -> Placement {
-  placement[item] = to
+// A line that's moved to no supplier is set aside.
+pub fn moved(take placement: Placement, item: ItemId, to: SupplierId?) -> Placement {
+  if to is some(supplier) { placement[item] = supplier } else { placement.swap_remove(item) }
   placement
 }
 
-// Returns none if the item isn't needed, that supplier doesn't stock it, or it's already there.
-pub fn effect_of(catalog: Catalog, placement: Placement, item: ItemId, to: SupplierId) -> Effect? {
+// Returns none if the line is already there, or that supplier can't fill it.
+pub fn effect_of(catalog: Catalog, placement: Placement, item: ItemId, to: SupplierId?) -> Effect? {
+  claim if result is some(effect) {
+    effect.added
+      == split(catalog, moved(placement, item, to)).total() - split(catalog, placement).total()
+  }
+
   from = supplier_of(catalog, placement, item)
-  if from == to or orders.line_for(catalog, item, to) is none { return none }
+  if from == to { return none }
+  if to is some(supplier) and orders.line_for(catalog, item, supplier) is none { return none }
 
   proposed = moved(placement, item, to)
-  touched: List<SupplierId> = if from is some(source) { [source, to] } else { [to] }
+  touched = [from, to].filter_map(supplier => supplier)
   changes = touched.map(supplier => OrderChange {
     before: order_for(catalog, placement, supplier),
     after: order_for(catalog, proposed, supplier),
   })
 
   added = split(catalog, proposed).total() - split(catalog, placement).total()
-  Effect { orders: changes, added }
+  Effect { item, to, orders: changes, added }
 }
 
 pub fn OrderChange.falls_under_minimum(self) -> Bool {

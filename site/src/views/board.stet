@@ -1,5 +1,6 @@
 // The orders side by side, with the unplaced items after them.
 import ../desk
+import ./effect_bar { EffectBar }
 import ./line_card { LineCard }
 import ./order_head { OrderHead }
 
@@ -23,4 +24,5 @@ pub view Board() {
       </ul>
     </section>
   </div>
+  if desk.last_move is some(effect) { <EffectBar effect={effect} is_made={true}/> }
 }

@@ -3,6 +3,7 @@ import ../desk { money }
 import ../rules/catalog { ItemId }
 import ../rules/notes { note_on }
 import ../rules/orders { line_for, supplier_of }
+import ./line_controls { MoveMenu, PinButton }
 import ./wording
 
 pub view LineCard(id: ItemId) {
@@ -23,6 +24,9 @@ pub view LineCard(id: ItemId) {
       <small class="detail">
         if item.offers.is_empty() { "No supplier stocks this" } else { "Set aside by you" }
       </small>
+    }
+    if not item.offers.is_empty() {
+      <span class="controls"><PinButton id={id}/><MoveMenu id={id}/></span>
     }
     if @note is some(note) {
       <p class="note" class.saves={note.saving() is not none}>

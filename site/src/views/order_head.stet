@@ -2,6 +2,7 @@
 import ../desk { money }
 import ../rules/catalog { Money }
 import ../rules/orders { Order }
+import ./wording
 
 pub view OrderHead(order: Order) {
   <header>
@@ -10,29 +11,17 @@ pub view OrderHead(order: Order) {
     <Gauge order={order}/>
     <dl>
       <dt>"Goods"</dt><dd>{money(order.goods)}</dd>
-      <dt>"Delivery"</dt><dd>{delivery(order)}</dd>
+      <dt>"Delivery"</dt><dd>{wording.delivery(order)}</dd>
       <dt>"Total"</dt><dd>{money(order.total())}</dd>
     </dl>
   </header>
-}
-
-pub fn delivery(order: Order) -> Text {
-  if order.status == :empty {
-    "None"
-  } else if order.delivery == 0 {
-    "Free"
-  } else {
-    money(order.delivery)
-  }
 }
 
 view Status(order: Order) {
   match order.status {
     :empty => <span class="badge">"No order"</span>
     :ready => <span class="badge success">"Ready"</span>
-    :under_minimum => <span class="badge danger">
-      "{money(order.terms.minimum - order.goods)} under the minimum"
-    </span>
+    :under_minimum => <span class="badge danger">{wording.shortfall(order)}</span>
   }
   if order.status == :ready and order.delivery > 0 and order.terms.free_from is some(threshold) {
     <small class="to-free">"{money(threshold - order.goods)} to free delivery"</small>

@@ -2,6 +2,7 @@
 import ../desk { money }
 import ../rules/advice { each_where_cheapest }
 import ../rules/orders
+import ./wording
 
 pub view Summary() {
   live total = desk.split.total()
@@ -18,7 +19,7 @@ pub view Summary() {
     if @saving != 0 {
       <p class="comparison">
         <strong class={if @saving > 0 { "good" } else { "bad" }}>
-          "{money(@saving.abs())} {if @saving > 0 { "less" } else { "more" }}"
+          {wording.difference(-@saving)}
         </strong>
         " than buying each item where it's cheapest"
         if @by_price.lines_waiting() > 0 { ", which would miss a minimum" }

@@ -1,7 +1,8 @@
 // Phrases that more than one screen uses.
 import ../desk { money, supplier_name }
+import ../rules/catalog { Money }
 import ../rules/notes { Note }
-import ../rules/orders { Line }
+import ../rules/orders { Line, Order }
 
 // For example, "3 cases of 12".
 pub fn cases(line: Line) -> Text {
@@ -26,4 +27,23 @@ pub fn note_detail(note: Note) -> Text {
     :avoids_minimum => "{dearer}, but an order there would be too small."
     :no_gain => "{dearer}."
   }
+}
+
+pub fn delivery(order: Order) -> Text {
+  if order.status == :empty {
+    "None"
+  } else if order.delivery == 0 {
+    "Free"
+  } else {
+    money(order.delivery)
+  }
+}
+
+pub fn difference(added: Money) -> Text {
+  if added == 0 { return "no change" }
+  "{money(added.abs())} {if added < 0 { "less" } else { "more" }}"
+}
+
+pub fn shortfall(order: Order) -> Text {
+  "{money(order.terms.minimum - order.goods)} under the minimum"
 }
