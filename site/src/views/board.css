@@ -8,4 +8,6 @@ section { display: flex; flex-direction: column; min-width: 0; border-radius: 0.
 .unplaced h2 { margin: 0; font-size: 1.1rem }
 .unplaced p { margin: 0.25rem 0 0; font-size: 0.8rem }
 
-.lines { flex: 1; min-height: 4rem; margin: 0; padding: 0.25rem; list-style: none }
+.lines { flex: 1; align-content: start; gap: 0.3rem; min-height: 4rem; padding: 0.35rem }
+.lines > :global(li) { gap: 0.1rem; padding-inline: 0.1rem 0.5rem }
+.closed .lines { opacity: 0.4 }

@@ -1,13 +1,14 @@
 // One item on the board, whether it's on an order or unplaced.
 import ../desk { money }
-import ../rules/catalog { ItemId }
+import ../rules/catalog { ItemId, SupplierId }
 import ../rules/notes { note_on }
 import ../rules/orders { line_for, supplier_of }
 import ./line_controls { MoveMenu, PinButton }
 import ./wording
 
-pub view LineCard(id: ItemId) {
-  live supplier = supplier_of(desk.catalog, desk.plan.placement, id)
+// While a line is dragged over another order, it's priced as it would be at `bound_for`.
+pub view LineCard(id: ItemId, bound_for: SupplierId?) {
+  live supplier = bound_for else supplier_of(desk.catalog, desk.plan.placement, id)
   live note = note_on(desk.catalog, desk.plan.placement, id)
 
   item = desk.catalog.items.get(id) else return
@@ -28,7 +29,7 @@ pub view LineCard(id: ItemId) {
     if not item.offers.is_empty() {
       <span class="controls"><PinButton id={id}/><MoveMenu id={id}/></span>
     }
-    if @note is some(note) {
+    if bound_for is none and @note is some(note) {
       <p class="note" class.saves={note.saving() is not none}>
         <strong>{wording.note_title(note)}</strong>" {wording.note_detail(note)}"
       </p>

@@ -9,6 +9,7 @@ header {
 h2 { overflow: hidden; margin: 0; font-size: 1.1rem; text-overflow: ellipsis; white-space: nowrap }
 p { display: flex; align-items: center; justify-content: space-between; gap: 0.25rem; margin: 0 }
 .standing { height: 1.9rem }
+.hint { overflow: hidden; font-size: 0.8rem; font-weight: 650; text-overflow: ellipsis; white-space: nowrap }
 .to-free, .marks { color: var(--muted-foreground); font-size: 0.72rem }
 
 .gauge {
@@ -21,6 +22,10 @@ p { display: flex; align-items: center; justify-content: space-between; gap: 0.2
 
 .fill { height: 100%; border-radius: inherit; background: var(--tint) }
 .mark { position: absolute; inset-block: -3px; width: 2px; margin-left: -1px; background: var(--foreground) }
+
+@media (width >= 40rem) and (height >= 45rem) {
+  header { position: sticky; z-index: 2; top: 0 }
+}
 
 @media (prefers-reduced-motion: no-preference) {
   .fill, .mark { transition: width 0.2s, left 0.2s }

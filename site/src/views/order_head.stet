@@ -1,13 +1,24 @@
 // The top of an order's column: its status, its progress toward free delivery, and its sums.
 import ../desk { money }
-import ../rules/catalog { Money }
+import ../rules/catalog { ItemId, Money, SupplierId }
+import ../rules/moves { effect_of }
 import ../rules/orders { Order }
 import ./wording
 
-pub view OrderHead(order: Order) {
+// `held` is the line that's being dragged, if one is.
+pub view OrderHead(order: Order, held: ItemId?) {
   <header>
     <h2>{desk.supplier_name(order.supplier)}</h2>
-    <p class="standing"><Status order={order}/></p>
+    <p class="standing">
+      <Status order={order}/>
+      if held is some(item) {
+        <DropHint item={item} supplier={order.supplier}/>
+      } else if order.status == :ready
+          and order.delivery > 0
+          and order.terms.free_from is some(threshold) {
+        <small class="to-free">"{money(threshold - order.goods)} to free delivery"</small>
+      }
+    </p>
     <Gauge order={order}/>
     <dl>
       <dt>"Goods"</dt><dd>{money(order.goods)}</dd>
@@ -23,8 +34,15 @@ view Status(order: Order) {
     :ready => <span class="badge success">"Ready"</span>
     :under_minimum => <span class="badge danger">{wording.shortfall(order)}</span>
   }
-  if order.status == :ready and order.delivery > 0 and order.terms.free_from is some(threshold) {
-    <small class="to-free">"{money(threshold - order.goods)} to free delivery"</small>
+}
+
+view DropHint(item: ItemId, supplier: SupplierId) {
+  if desk.catalog.offer(item, supplier) is none {
+    <small class="hint">"Doesn't stock it"</small>
+  } else if effect_of(desk.catalog, desk.plan.placement, item, supplier) is some(effect) {
+    <small class="hint" class.good={effect.added < 0} class.bad={effect.added > 0}>
+      "{wording.difference(effect.added)} overall"
+    </small>
   }
 }
 
