@@ -4,6 +4,7 @@ import widgets/shortcuts { Command }
 import widgets/toasts
 import widgets/tooltips
 import ./desk
+import ./views/advice_panel { AdvicePanel }
 import ./views/board { Board }
 import ./views/summary { Summary }
 
@@ -31,7 +32,7 @@ view Page() {
       <div class="tools"><UndoButtons/></div>
     </header>
     <main class="stack">
-      <Summary/>
+      <div class="overview"><Summary/><AdvicePanel/></div>
       <Board/>
     </main>
     <toasts.ToastList/>

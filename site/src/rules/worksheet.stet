@@ -106,6 +106,11 @@ pub fn Worksheet.move_by_hand(edit self, item: ItemId, to: SupplierId?) -> ignor
   true
 }
 
+pub fn Worksheet.unpin_all(edit self) {
+  @plan.pinned.clear()
+  @resplit()
+}
+
 // Splits the list afresh around the pinned lines. A line that can no longer be bought where it was
 // loses its pin, so that it doesn't go unplaced while another supplier has it.
 pub fn Worksheet.resplit(edit self) {

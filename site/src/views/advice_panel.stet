@@ -1,0 +1,108 @@
+// Says whether the split could be better, and offers the moves that would make it so.
+import icons { Icon }
+import locale
+import ../desk { item_name, money, supplier_name }
+import ../rules/advice { Repair, advise }
+import ../rules/moves { Suggestion, moves_between }
+import ../rules/orders { Placement }
+import ./wording
+
+pub view AdvicePanel() {
+  live advice = advise(desk.catalog, desk.plan)
+  live short_orders = desk.split.orders.filter(order => order.status == :under_minimum)
+
+  <ul class="advice" aria-label="Advice" tabindex="-1">
+    for order in @short_orders key order.supplier {
+      <li class="short">
+        <Icon name={icons.triangle_alert}/>
+        <p>
+          <strong>"{supplier_name(order.supplier)} is {wording.shortfall(order)}."</strong>
+          if @advice.is_best {
+            " Order more of something that they stock, or set its lines aside."
+          }
+        </p>
+      </li>
+    }
+    if @advice.repair is some(repair) { <RepairRow repair={repair}/> }
+    for rank, suggestion in @advice.suggestions key rank {
+      <SuggestionRow suggestion={suggestion}/>
+    }
+    if @advice.suggestions.is_empty() and @short_orders.is_empty() {
+      <Verdict is_best={@advice.is_best}/>
+    }
+    if not desk.plan.pinned.is_empty() { <PinsRow/> }
+  </ul>
+}
+
+view Verdict(is_best: Bool) {
+  live headline = if not is_best {
+    "This is the cheapest split that was found. There were too many to try them all."
+  } else if desk.plan.pinned.is_empty() {
+    "This is the cheapest split that meets every minimum."
+  } else {
+    "This is the cheapest split that meets every minimum and keeps your pins."
+  }
+
+  <li class="verdict">
+    <Icon name={icons.circle_check}/>
+    <p>
+      <strong>{@headline}</strong><br/>
+      <span class="muted">
+        "Drag a line to another supplier to see what it would do to both delivery charges."
+      </span>
+    </p>
+  </li>
+}
+
+view SuggestionRow(suggestion: Suggestion) {
+  fn follow() {
+    chosen = copy suggestion
+    desk.change(sheet => sheet.plan.follow(sheet.catalog, chosen))
+  }
+
+  <li class="suggestion">
+    <Icon name={icons.lightbulb}/>
+    <p>{describe(suggestion.placement)}</p>
+    <button class="primary small" on.click={follow()}>"Save {money(suggestion.saving)}"</button>
+  </li>
+}
+
+view RepairRow(repair: Repair) {
+  <li class="repair">
+    <Icon name={icons.wrench}/>
+    <p>"{describe(repair.placement)} That's {wording.difference(repair.added)} overall."</p>
+    <button class="small" on.click={desk.change(sheet => sheet.resplit())}>
+      "Fix the shortfall"
+    </button>
+  </li>
+}
+
+view PinsRow() {
+  live added = {
+    var unpinned = copy desk.sheet
+    unpinned.unpin_all()
+    orders.split(unpinned.catalog, unpinned.plan.placement).total() - desk.split.total()
+  }
+
+  <li class="pins">
+    <Icon name={icons.pin}/>
+    <p>
+      "You've pinned {desk.plan.pinned.size.with_noun("line", "lines")}."
+      if @added != 0 {
+        " With no pins, the total would be {wording.difference(@added)}."
+      }
+    </p>
+    <button class="small" on.click={desk.change(sheet => sheet.unpin_all())}>"Unpin all"</button>
+  </li>
+}
+
+// For example: Move “Pens” and “Tape” to Acme; “Paper” to Brook.
+fn describe(proposed: Placement) -> Text {
+  all_moves = moves_between(desk.catalog, desk.plan.placement, proposed)
+  parts = desk.catalog.suppliers.filter_map((id, supplier) => {
+    names = all_moves.filter(move => move.to == id).map(move => "“{item_name(move.item)}”")
+    if names.is_empty() { none } else { some("{locale.list(names)} to {supplier.name}") }
+  })
+
+  "Move {parts.join("; ")}."
+}
