@@ -10,7 +10,7 @@
 }
 
 @media screen {
-  body { background: var(--desk) }
+  html, body { background: var(--desk) }
 }
 
 .good { color: var(--good) }
@@ -35,3 +35,6 @@
   border-radius: 50%;
   background: var(--tint);
 }
+
+.screen-head { display: flex; flex-wrap: wrap; align-items: end; justify-content: space-between; gap: 0.75rem }
+.screen-head h2 { margin: 0; font: 700 1.6rem var(--font-heading) }

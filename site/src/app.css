@@ -13,14 +13,11 @@ h1 { display: flex; align-items: center; gap: 0.6rem; margin: 0; font-size: 1.15
 h1 img { width: 1.6rem }
 .tools { display: flex; align-items: center; margin-inline-start: auto }
 
-.overview { display: grid; gap: 0.75rem 2rem }
-
-@media (width >= 56rem) {
-  .overview { grid-template-columns: minmax(22rem, 1fr) 2fr }
-}
+.screens { align-self: stretch; margin: 0; border: 0; box-shadow: none }
+.running-total { margin: 0 0.75rem 0 0; font-variant-numeric: tabular-nums }
 
 @media screen {
-  main { max-width: 96rem; margin-inline: auto; padding: 1.25rem 1.5rem 9rem }
+  main { max-width: 96rem; margin-inline: auto; padding: 1.25rem 1.5rem }
 }
 
 @media screen and (width < 40rem) {

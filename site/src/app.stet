@@ -1,12 +1,13 @@
 // Divides an office's supply list into purchase orders, for the lowest delivered total.
 import icons { Icon }
 import widgets/shortcuts { Command }
+import widgets/tabs
 import widgets/toasts
 import widgets/tooltips
 import ./desk
-import ./views/advice_panel { AdvicePanel }
-import ./views/board { Board }
-import ./views/summary { Summary }
+import ./screens { Screen }
+import ./views/split_screen { SplitScreen }
+import ./views/supply_list { SupplyList }
 
 type Step = back | forward
 
@@ -29,11 +30,28 @@ view Page() {
   <div class="page" on.keydown={press(event)}>
     <header class="bar">
       <h1><img src="/icon.svg" alt=""/>"Purchase Orders by Supplier"</h1>
-      <div class="tools"><UndoButtons/></div>
+      <tabs.Tabs
+        id="screens"
+        class="screens"
+        aria-label="Screens"
+        items={Screen.all}
+        selected={screens.current}
+        on.select={screens.show(value)}
+      >
+        view label(screen) { {screen.title} }
+      </tabs.Tabs>
+      <div class="tools">
+        <p class="running-total"><strong>{desk.money(desk.split.total())}</strong>" delivered"</p>
+        <UndoButtons/>
+      </div>
     </header>
-    <main class="stack">
-      <div class="overview"><Summary/><AdvicePanel/></div>
-      <Board/>
+    <main>
+      <tabs.Panel id="screens" class="stack">
+        match screens.current {
+          :list => <SupplyList/>
+          :split => <SplitScreen/>
+        }
+      </tabs.Panel>
     </main>
     <toasts.ToastList/>
     <tooltips.Tooltips/>

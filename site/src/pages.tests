@@ -25,4 +25,4 @@ pub fn move_by_menu(tab: BrowserTab, item: Str, supplier: Str) {
   tab.click(css("[role=menuitem]", showing: "Move to {supplier}"))
 }
 
-pub fn total(tab: BrowserTab) -> Text { shown(tab, ".grand-total").join("") }
+pub fn total(tab: BrowserTab) -> Text { shown(tab, ".running-total strong").join("") }

@@ -113,7 +113,7 @@ fn read_offer(row: Row, known: Offer?) -> Offer {
   }
 }
 
-fn read_quantity(cell: Str) -> Quantity? { Quantity.of(try plain_number(cell).to_int()) }
+pub fn read_quantity(cell: Str) -> Quantity? { Quantity.of(try plain_number(cell).to_int()) }
 
 fn read_case_size(cell: Str) -> CaseSize? { CaseSize.of(try plain_number(cell).to_int()) }
 

@@ -1,4 +1,10 @@
-.board { display: grid; grid-template-columns: repeat(auto-fit, minmax(14rem, 1fr)); gap: 0.75rem }
+/* The margin lets the last lines scroll clear of the effect bar. */
+.board {
+  display: grid;
+  grid-template-columns: repeat(auto-fit, minmax(14rem, 1fr));
+  gap: 0.75rem;
+  margin-bottom: 6rem;
+}
 
 section { display: flex; flex-direction: column; min-width: 0; border-radius: 0.6rem }
 .order { border: 1px solid var(--border); background: var(--card) }

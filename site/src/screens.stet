@@ -1,0 +1,10 @@
+// The page's screens, and which one is showing.
+
+pub table Screen | title: Str {
+  list           | "Supply list"
+  split          | "Split"
+}
+
+pub var current = Screen.split
+
+pub fn show(screen: Screen) { @current = screen }

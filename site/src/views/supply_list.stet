@@ -1,0 +1,130 @@
+// The table in which quantities are entered, with what each item would cost at every supplier.
+import browser
+import fields
+import icons { Icon }
+import extra/data_table
+import widgets/toasts
+import ../desk { money }
+import ../rules/catalog { ItemId, Quantity, SupplierId }
+import ../rules/orders { line_for, supplier_of }
+import ../rules/price_list { read_quantity }
+
+data Row { id: ItemId, name: Text, unit: Text, needed: Quantity }
+pub Row is fields.Fields
+
+pub view SupplyList() {
+  live rows = desk.catalog.items.map((id, item) => Row {
+    id,
+    name: item.name,
+    unit: item.unit,
+    needed: item.needed,
+  })
+
+  live columns = [
+    data_table.column("name", "Item", cell_class: "wrap"),
+    data_table.column("quantity", "Needed", has_data: false),
+  ]
+    + desk.catalog.suppliers.map(
+      (id, supplier) => data_table.column(
+        "{Int(id)}",
+        supplier.name,
+        numeric: true,
+        has_data: false,
+      )
+    )
+  live table = data_table.table(@rows, row => "{Int(row.id)}", @columns, is_paged: false)
+
+  // Enter goes on to the next quantity, so that the whole list can be typed straight down.
+  fn focus_after(id: ItemId) {
+    listed = @table.matching_rows()
+    at = listed.find_where(row => row.id == id) else return
+    if listed.get(at + 1) is some(next) { Window.focus("needed-{Int(next.id)}") }
+  }
+
+  <header class="screen-head">
+    <hgroup>
+      <h2>"What do you need?"</h2>
+      <p>"Each quantity is rounded up to whole cases. A tick shows where it will be bought."</p>
+    </hgroup>
+    <div class="row">
+      <data_table.Search table={@table}/>
+      <button
+        disabled={@rows.all(row => row.needed == 0)}
+        on.click={desk.change_and_resplit(sheet => sheet.clear_quantities())}
+      >
+        "Clear quantities"
+      </button>
+    </div>
+  </header>
+  <data_table.Table
+    table={@table}
+    label="Supply list"
+    empty="There are no items yet."
+    class="supplies"
+  >
+    view cell(row, field) {
+      if field.to_int() is some(supplier) {
+        <PriceCell item={row.id} supplier={SupplierId(supplier)}/>
+      } else if field == "quantity" {
+        <QuantityCell row={row} on.next={focus_after(row.id)}/>
+      } else {
+        {row.name}
+        if desk.split.unplaced.has(row.id) { " " <span class="badge warning">"Unplaced"</span> }
+      }
+    }
+  </data_table.Table>
+}
+
+view QuantityCell(row: Row, on.next) {
+  live shown: Text = if row.needed == 0 { "" } else { "{row.needed}" }
+
+  fn save(typed: Str) {
+    id = row.id
+    if read_quantity(if typed.is_blank() { "0" } else { typed.trim() }) is some(needed) {
+      desk.change_and_resplit(sheet => sheet.set_needed(id, needed))
+    } else {
+      toasts.show("{row.name}: enter a whole number from 0 to 100,000.", kind: :error)
+    }
+  }
+
+  <span class="quantity">
+    <input
+      id="needed-{Int(row.id)}"
+      aria-label="{row.name} needed"
+      inputmode="numeric"
+      autocomplete="off"
+      placeholder="0"
+      value={@shown}
+      on.change={save(value)}
+      on.focus={select_text(event.handle)}
+      on.keydown.enter={on.next()}
+    />
+    <span class="muted">{row.unit}</span>
+  </span>
+}
+
+// What's typed next should replace the old quantity, and not be added to its digits.
+fn select_text(handle: EventHandle) {
+  if browser.event_of(handle)?.target?.as<HTMLInputElement>() is some(field) { field.select() }
+}
+
+view PriceCell(item: ItemId, supplier: SupplierId) {
+  live is_chosen = supplier_of(desk.catalog, desk.plan.placement, item) == supplier
+
+  <span class="price tint-{desk.tint(supplier)}" class.chosen={@is_chosen}>
+    if desk.catalog.offer(item, supplier) is some(offer) {
+      if line_for(desk.catalog, item, supplier) is some(line) {
+        <span class="line-cost">
+          if @is_chosen { <Icon name={icons.check} aria-label="Bought here"/> }
+          {money(line.cost)}
+        </span>
+      }
+      <small>
+        {money(offer.case_price)}
+        if offer.case_size == 1 { " each" } else { " for {offer.case_size.with_commas()}" }
+      </small>
+    } else {
+      <small role="img" aria-label="Not stocked">"—"</small>
+    }
+  </span>
+}

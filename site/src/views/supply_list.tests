@@ -1,0 +1,61 @@
+import test_tabs { BrowserTab, css }
+import ../pages { open_office, shown, total }
+
+with test_tabs
+
+fn open_list() -> BrowserTab {
+  tab = open_office()
+  tab.click("Supply list")
+  tab
+}
+
+test "the list prices each item at every supplier, and ticks the chosen one" {
+  tab = open_list()
+  expect shown(tab, ".line-cost") == ["$45.00", "$52.00", "$8.00", "$6.00", "$34.00"]
+  expect shown(tab, ".chosen small") == ["$15.00 for 5", "$8.00 for 12", "$17.00 each"]
+  expect tab.count(css(".badge", text: "Unplaced")) == 1
+}
+
+test "a new quantity moves other lines, and Enter goes on to the next" {
+  tab = open_list()
+  tab.type("Paper needed", "16")
+  tab.press("enter")
+
+  // Two cases at Brook are $52, so everything goes there: $52 + $6 + $34, and $6 for delivery.
+  expect shown(tab, ".chosen .line-cost") == ["$52.00", "$6.00", "$34.00"]
+    and total(tab) == "$98.00"
+  tab.press("7")
+  expect tab.value("Pens needed") == "7"
+}
+
+test "a blank quantity takes the item off the orders" {
+  tab = open_list()
+  tab.type("Coffee needed", "")
+  tab.press("enter")
+  expect total(tab) == "$53.00"
+}
+
+test "a quantity that isn't a whole number changes nothing" {
+  tab = open_list()
+  tab.type("Paper needed", each("-1", "2.5", "lots", "100001"))
+  tab.press("enter")
+  expect total(tab) == "$93.00" and tab.is_disabled("Undo") and tab.value("Paper needed") == "12"
+  expect tab.is_visible("Paper: enter a whole number from 0 to 100,000.")
+}
+
+test "a quantity is kept if she goes straight to another screen" {
+  tab = open_list()
+  tab.type("Paper needed", "16")
+  tab.click("Split")
+  expect total(tab) == "$98.00"
+}
+
+test "clearing the quantities leaves nothing to split" {
+  tab = open_list()
+  tab.click("Clear quantities")
+  tab.click("Split")
+  expect tab.is_visible("Nothing to split yet") and total(tab) == "$0.00"
+  tab.click("Go to the supply list")
+  tab.click("Undo")
+  expect tab.value("Paper needed") == "12"
+}
