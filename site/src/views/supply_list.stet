@@ -5,14 +5,33 @@ import icons { Icon }
 import extra/data_table
 import widgets/toasts
 import ../desk { money }
-import ../rules/catalog { ItemId, Quantity, SupplierId }
+import ../rules/catalog { Item, ItemId, Quantity, Supplier, SupplierId }
 import ../rules/orders { line_for, supplier_of }
 import ../rules/price_list { read_quantity }
+import ./item_dialog { ItemDialog }
+import ./row_buttons { RowButtons }
 
 data Row { id: ItemId, name: Text, unit: Text, needed: Quantity }
 pub Row is fields.Fields
 
+// A supplier's column has that supplier's id as its field.
+fn columns_for(suppliers: Map<SupplierId, Supplier>) -> List<data_table.Column> {
+  var columns: List<data_table.Column> = [
+    data_table.column("name", "Item", cell_class: "wrap"),
+    data_table.column("quantity", "Needed", has_data: false),
+  ]
+
+  for id, supplier in suppliers {
+    columns.push(data_table.column("{Int(id)}", supplier.name, numeric: true, has_data: false))
+  }
+
+  columns + [data_table.actions_column("Actions", width: 96)]
+}
+
 pub view SupplyList() {
+  var is_adding = false
+  var editing: ItemId? = none
+
   live rows = desk.catalog.items.map((id, item) => Row {
     id,
     name: item.name,
@@ -20,18 +39,7 @@ pub view SupplyList() {
     needed: item.needed,
   })
 
-  live columns = [
-    data_table.column("name", "Item", cell_class: "wrap"),
-    data_table.column("quantity", "Needed", has_data: false),
-  ]
-    + desk.catalog.suppliers.map(
-      (id, supplier) => data_table.column(
-        "{Int(id)}",
-        supplier.name,
-        numeric: true,
-        has_data: false,
-      )
-    )
+  live columns = columns_for(desk.catalog.suppliers)
   live table = data_table.table(@rows, row => "{Int(row.id)}", @columns, is_paged: false)
 
   // Enter goes on to the next quantity, so that the whole list can be typed straight down.
@@ -54,6 +62,9 @@ pub view SupplyList() {
       >
         "Clear quantities"
       </button>
+      <button class="primary" on.click={@is_adding = true}>
+        <Icon name={icons.plus}/>"Add item"
+      </button>
     </div>
   </header>
   <data_table.Table
@@ -67,13 +78,22 @@ pub view SupplyList() {
         <PriceCell item={row.id} supplier={SupplierId(supplier)}/>
       } else if field == "quantity" {
         <QuantityCell row={row} on.next={focus_after(row.id)}/>
+      } else if field == "actions" {
+        <RowButtons name={row.name} on.edit={@editing = row.id} on.remove={remove(row.id)}/>
       } else {
         {row.name}
         if desk.split.unplaced.has(row.id) { " " <span class="badge warning">"Unplaced"</span> }
       }
     }
   </data_table.Table>
+  if @is_adding {
+    <ItemDialog id={none} item={Item { name: "" }} on.close={@is_adding = false}/>
+  } else if @editing is some(id) and desk.catalog.items.get(id) is some(item) {
+    <ItemDialog id={id} item={item} on.close={@editing = none}/>
+  }
 }
+
+fn remove(id: ItemId) { desk.change_and_resplit(sheet => sheet.remove_item(id)) }
 
 view QuantityCell(row: Row, on.next) {
   live shown: Text = if row.needed == 0 { "" } else { "{row.needed}" }

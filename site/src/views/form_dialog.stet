@@ -1,0 +1,24 @@
+// The frame that the page's forms share.
+import widgets/dialog
+
+// A click outside doesn't close it, since that would throw away a half-filled form.
+pub view FormDialog(
+  title: Str,
+  problem: Text?,
+  children: view(),
+  on.save,
+  on.close,
+  accept: Str = "Save",
+) {
+  <dialog.AlertDialog class="form-dialog" aria-label={title} on.close={on.close()}>
+    <form on.submit={on.save()}>
+      <h2>{title}</h2>
+      children()
+      if problem is some(message) { <p class="alert danger" role="alert">{message}</p> }
+      <footer>
+        <button type="button" class="ghost" on.click={on.close()}>"Cancel"</button>
+        <button class="primary">{accept}</button>
+      </footer>
+    </form>
+  </dialog.AlertDialog>
+}

@@ -1,0 +1,73 @@
+import test_tabs { BrowserTab, css }
+import ../pages { open_office, shown, total }
+
+with test_tabs
+
+fn open_form(button: Str) -> BrowserTab {
+  tab = open_office()
+  tab.click("Supply list")
+  tab.click(button)
+  tab
+}
+
+test "a new item is placed at once" {
+  tab = open_form("Add item")
+  tab.type("Name", "Glue")
+  tab.type("How many", "5")
+  tab.type("Case size at Acme", "4")
+  tab.type("Case price at Acme", "2.75")
+  tab.click("Save")
+
+  // Its $5.50 earns Acme's free delivery, so the pens go to Brook for $2 less.
+  expect total(tab) == "$96.50" and tab.count(css("dialog")) == 0
+}
+
+test "clearing a supplier's row moves the item to another" {
+  tab = open_form("Edit Paper")
+  expect tab.value("Case price at Brook") == "26.00" and tab.value("How many") == "12"
+  tab.type("Case size at Acme", "")
+  tab.type("Case price at Acme", "")
+  tab.click("Save")
+  expect total(tab) == "$98.00"
+}
+
+test "the form says what's missing, and Cancel saves nothing" {
+  tab = open_form("Add item")
+  tab.click("Save")
+  expect shown(tab, "dialog .alert") == ["Give the item a name."]
+  tab.type("Name", "paper ")
+  tab.click("Save")
+  expect shown(tab, "dialog .alert") == ["Paper is already on the list."]
+  tab.type("Name", "Glue")
+  tab.type("Case price at Brook", "3")
+  tab.click("Save")
+  expect shown(tab, "dialog .alert")
+    == ["Give both a case size and a price for Brook, or clear that row."]
+  tab.click("Cancel")
+  expect tab.is_disabled("Undo")
+}
+
+test "a number that doesn't fit stops the form" {
+  tab = open_form("Edit Paper")
+  (field, text) =
+    each(("How many", "1.5"), ("Case size at Acme", "0"), ("Case price at Acme", "-4"))
+  tab.type(field, text)
+  tab.click("Save")
+  expect tab.count(css("dialog")) == 1
+  tab.click("Cancel")
+  expect tab.is_disabled("Undo")
+}
+
+test "a removed item leaves the orders, and Undo brings it back" {
+  tab = open_form("Remove Coffee")
+  expect total(tab) == "$53.00"
+  tab.click("Undo")
+  expect total(tab) == "$93.00"
+}
+
+test "a double click on Remove takes only one item" {
+  tab = open_office()
+  tab.click("Supply list")
+  tab.double_click("Remove Pens")
+  expect tab.count(css(".quantity")) == 4
+}

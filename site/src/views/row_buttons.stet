@@ -1,0 +1,17 @@
+// The buttons that edit or remove an item or a supplier.
+import icons { Icon }
+import widgets/toasts
+
+pub view RowButtons(name: Str, on.edit, on.remove) {
+  fn remove() {
+    toasts.show("Removed {name}. Undo brings it back.")
+    on.remove()
+  }
+
+  <button class="ghost icon small" aria-label="Edit {name}" data-tip="Edit" on.click={on.edit()}>
+    <Icon name={icons.pencil}/>
+  </button>
+  <button class="ghost icon small" aria-label="Remove {name}" data-tip="Remove" on.click={remove()}>
+    <Icon name={icons.trash_2}/>
+  </button>
+}
