@@ -7,6 +7,7 @@ import widgets/tooltips
 import ./desk
 import ./screens { Screen }
 import ./views/split_screen { SplitScreen }
+import ./views/suppliers { Suppliers }
 import ./views/supply_list { SupplyList }
 
 type Step = back | forward
@@ -48,6 +49,7 @@ view Page() {
     <main>
       <tabs.Panel id="screens" class="stack">
         match screens.current {
+          :suppliers => <Suppliers/>
           :list => <SupplyList/>
           :split => <SplitScreen/>
         }

@@ -1,6 +1,7 @@
 // The page's screens, and which one is showing.
 
 pub table Screen | title: Str {
+  suppliers      | "Suppliers"
   list           | "Supply list"
   split          | "Split"
 }

@@ -1,0 +1,53 @@
+import test_tabs { BrowserTab, css }
+import ../pages { open_office, shown, total }
+
+with test_tabs
+
+fn open_suppliers() -> BrowserTab {
+  tab = open_office()
+  tab.click("Suppliers")
+  tab
+}
+
+test "each supplier's terms are listed" {
+  tab = open_suppliers()
+  expect shown(tab, ".tint-0 dd") == ["None", "$10.00", "From $50.00", "3 of 5 items"]
+  expect shown(tab, ".tint-1 dd") == ["$30.00", "$6.00", "From $100.00", "3 of 5 items"]
+}
+
+test "new terms split the list again" {
+  tab = open_suppliers()
+  tab.click("Edit Brook")
+  tab.type("Free delivery from", "92")
+  tab.click("Save")
+  expect total(tab) == "$92.00"
+  expect shown(tab, ".tint-1 dd") == ["$30.00", "$6.00", "From $92.00", "3 of 5 items"]
+}
+
+test "a new supplier needs a name of its own, and nothing else" {
+  tab = open_suppliers()
+  tab.click("Add supplier")
+  tab.type("Name", "ACME")
+  tab.click("Save")
+  expect tab.is_visible("You already have a supplier called Acme.")
+  tab.type("Name", "Cove")
+  tab.click("Save")
+  expect shown(tab, ".tint-2 dd") == ["None", "None", "Always", "0 of 5 items"]
+}
+
+test "an amount that doesn't fit stops the form" {
+  tab = open_suppliers()
+  tab.click("Edit Brook")
+  tab.type("Minimum order", each("-5", "thirty", "1.005"))
+  tab.click("Save")
+  expect tab.count(css("dialog")) == 1
+  tab.press("escape")
+  expect tab.count(css("dialog")) == 0 and tab.is_disabled("Undo")
+}
+
+test "what only a removed supplier stocked is listed as unplaced" {
+  tab = open_suppliers()
+  tab.click("Remove Brook")
+  tab.click("Split")
+  expect shown(tab, ".unplaced .name") == ["Coffee", "Globe"]
+}
