@@ -23,3 +23,7 @@ h1 img { width: 1.6rem }
 @media screen and (width < 40rem) {
   .bar, main { padding-inline: 0.75rem }
 }
+
+@media print {
+  .bar { display: none }
+}

@@ -6,6 +6,7 @@ import widgets/toasts
 import widgets/tooltips
 import ./desk
 import ./screens { Screen }
+import ./views/print_screen { PrintScreen }
 import ./views/split_screen { SplitScreen }
 import ./views/suppliers { Suppliers }
 import ./views/supply_list { SupplyList }
@@ -52,6 +53,7 @@ view Page() {
           :suppliers => <Suppliers/>
           :list => <SupplyList/>
           :split => <SplitScreen/>
+          :orders => <PrintScreen/>
         }
       </tabs.Panel>
     </main>

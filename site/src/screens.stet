@@ -4,6 +4,7 @@ pub table Screen | title: Str {
   suppliers      | "Suppliers"
   list           | "Supply list"
   split          | "Split"
+  orders         | "Purchase orders"
 }
 
 pub var current = Screen.split

@@ -22,9 +22,7 @@ pub view LineCard(id: ItemId, bound_for: SupplierId?) {
         if line.spare() > 0 { ", {line.spare().with_commas()} spare" }
       </small>
     } else {
-      <small class="detail">
-        if item.offers.is_empty() { "No supplier stocks this" } else { "Set aside by you" }
-      </small>
+      <small class="detail">{wording.why_unplaced(item)}</small>
     }
     if not item.offers.is_empty() {
       <span class="controls"><PinButton id={id}/><MoveMenu id={id}/></span>

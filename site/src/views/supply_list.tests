@@ -37,10 +37,13 @@ test "a blank quantity takes the item off the orders" {
 
 test "a quantity that isn't a whole number changes nothing" {
   tab = open_list()
-  tab.type("Paper needed", each("-1", "2.5", "lots", "100001"))
-  tab.press("enter")
-  expect total(tab) == "$93.00" and tab.is_disabled("Undo") and tab.value("Paper needed") == "12"
-  expect tab.is_visible("Paper: enter a whole number from 0 to 100,000.")
+  for typed in ["-1", "2.5", "lots", "100001"] {
+    tab.type("Paper needed", typed)
+    tab.press("enter")
+    expect total(tab) == "$93.00" and tab.is_disabled("Undo") and tab.value("Paper needed") == "12"
+    expect tab.has_text(css(".toasts"), "Paper: enter a whole number from 0 to 100,000.")
+    tab.click(css(".toast button"))
+  }
 }
 
 test "a quantity is kept if she goes straight to another screen" {

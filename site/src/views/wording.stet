@@ -1,6 +1,6 @@
 // Phrases that more than one screen uses.
 import ../desk { money, supplier_name }
-import ../rules/catalog { Money }
+import ../rules/catalog { Item, Money }
 import ../rules/notes { Note }
 import ../rules/orders { Line, Order }
 
@@ -46,4 +46,8 @@ pub fn difference(added: Money) -> Text {
 
 pub fn shortfall(order: Order) -> Text {
   "{money(order.terms.minimum - order.goods)} under the minimum"
+}
+
+pub fn why_unplaced(item: Item) -> Text {
+  if item.offers.is_empty() { "No supplier stocks this" } else { "Set aside by you" }
 }

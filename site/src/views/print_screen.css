@@ -1,0 +1,23 @@
+.print-screen :global(.paper h3) { margin: 0; font: 700 1.9rem/1.1 var(--font-heading) }
+.unplaced p { margin-block: 0.5rem }
+
+@media screen {
+  .print-screen { display: grid; grid-template-columns: minmax(0, 1fr); gap: 1.5rem 2.5rem; align-items: start }
+
+  .print-screen :global(.paper) {
+    margin-bottom: 1.5rem;
+    padding: clamp(0.85rem, 4vw, 3rem);
+    background: var(--card);
+    box-shadow: 0 1px 2px #0002, 0 0.5rem 1.5rem #0001;
+  }
+}
+
+@media screen and (width >= 56rem) {
+  .print-screen { grid-template-columns: 18rem minmax(0, 52rem); justify-content: center }
+  aside { position: sticky; top: 1rem }
+}
+
+@media print {
+  aside { display: none }
+  .print-screen :global(.paper + .paper) { break-before: page }
+}

@@ -1,0 +1,112 @@
+// The screen with the purchase orders, and the details that go at the top of each.
+import icons { Icon }
+import locale
+import ../desk { supplier_name }
+import ../rules/catalog { SupplierId }
+import ../rules/worksheet { Currency }
+import ./purchase_order { PurchaseOrder, usual_reference }
+import ./wording
+
+pub view PrintScreen() {
+  var today = locale.local_date(Clock.now())
+  var only: SupplierId? = none
+
+  live orders = desk.split.orders.filter(order => order.status != :empty)
+  live chosen = @orders.first_where(order => order.supplier == @only)?.supplier
+  live is_empty = @orders.is_empty() and desk.split.unplaced.is_empty()
+
+  date = @today else return
+
+  <div class="print-screen">
+    <aside class="stack">
+      <header class="screen-head"><h2>"Print your orders"</h2></header>
+      <LetterheadFields usual={usual_reference(date)}/>
+      <label>
+        "Orders to print"
+        <select value={@chosen} on.change={@only = value}>
+          <option value="">"All of them"</option>
+          for order in @orders key order.supplier {
+            <option value="{Int(order.supplier)}">{supplier_name(order.supplier)}</option>
+          }
+        </select>
+      </label>
+      <button class="primary" disabled={@is_empty} on.click={Window.print()}>
+        <Icon name={icons.printer}/>"Print or save as PDF"
+      </button>
+    </aside>
+    <div>
+      if @is_empty {
+        <p class="empty">
+          "There's nothing to order yet. Enter some quantities on the supply list."
+        </p>
+      }
+      for order in @orders key order.supplier {
+        if @chosen is none or @chosen == order.supplier {
+          <PurchaseOrder order={order} date={date}/>
+        }
+      }
+      if @chosen is none and not desk.split.unplaced.is_empty() { <UnplacedSheet/> }
+    </div>
+  </div>
+}
+
+view LetterheadFields(usual: Str) {
+  live saved = desk.sheet.letterhead
+
+  <label>
+    "Your company"
+    <input
+      value={@saved.company}
+      on.change={desk.change(it => it.letterhead.company = copy value)}
+    />
+  </label>
+  <label>
+    "Delivery address"
+    <textarea
+      value={@saved.deliver_to}
+      on.change={desk.change(it => it.letterhead.deliver_to = copy value)}
+    ></textarea>
+  </label>
+  <label>
+    "Order numbers begin with"
+    <input
+      placeholder={usual}
+      value={@saved.reference}
+      on.change={desk.change(it => it.letterhead.reference = copy value)}
+    />
+  </label>
+  <label>
+    "Currency"
+    <select value={@saved.currency} on.change={desk.change(it => it.letterhead.currency = value)}>
+      for currency in Currency.all { <option value={currency.name}>{currency.code}</option> }
+    </select>
+  </label>
+  <label>
+    <input
+      type="checkbox"
+      role="switch"
+      checked={@saved.shows_notes}
+      on.change={desk.change(it => it.letterhead.shows_notes = checked)}
+    />
+    "Notes on dearer items"
+  </label>
+  <small class="muted">
+    "Notes name your other suppliers, so you may want them off a copy that you send."
+  </small>
+}
+
+view UnplacedSheet() {
+  <article class="paper unplaced">
+    <h3>"Unplaced items"</h3>
+    <p class="muted">"These are needed, but aren't on any order."</p>
+    <ul>
+      for id in desk.split.unplaced {
+        item = desk.catalog.items.get(id) else continue
+        <li>
+          <strong>{item.name}</strong>
+          ", {item.needed.with_commas()} needed. {wording.why_unplaced(item)}."
+        </li>
+      }
+    </ul>
+  </article>
+}

@@ -1,0 +1,68 @@
+import test_tabs { BrowserTab, css }
+import ../pages { open_office, open_sheet, shown }
+import ../rules/catalog { Catalog }
+import ../rules/fixtures { acme, brook, paper, small_catalog }
+import ../rules/worksheet { Worksheet }
+
+with test_tabs
+
+fn open_orders(catalog: Catalog = small_catalog()) -> BrowserTab {
+  tab = open_office(catalog)
+  tab.click("Purchase orders")
+  tab
+}
+
+test "each purchase order has its own lines and sums, and the unplaced items follow" {
+  var catalog = small_catalog()
+  catalog.items[paper].offers[acme].code = "A-17"
+  tab = open_orders(catalog)
+  expect shown(tab, ".party:first-child strong") == ["Acme", "Brook"]
+  expect shown(tab, ".tint-0 tr:first-child td") == ["Paper A-17", "5", "3", "$15.00", "$45.00"]
+  expect shown(tab, ".tint-1 td") == ["Coffee", "1", "2", "$17.00", "$34.00"]
+  expect shown(tab, ".paper dd") == ["$53.00", "Free", "$53.00", "$34.00", "$6.00", "$40.00"]
+  expect shown(tab, ".unplaced li") == ["Globe, 1 needed. No supplier stocks this."]
+}
+
+test "a dearer item's note is on its order, unless notes are turned off" {
+  tab = open_orders()
+  expect shown(tab, ".tint-0 .note")
+    == ["Saves $8.00 overall. $2.00 dearer than at Brook, but it keeps this delivery free."]
+  tab.click("Notes on dearer items")
+  expect tab.count(css(".note")) == 0
+}
+
+test "an order under its minimum is only a draft" {
+  var catalog = small_catalog()
+  catalog.suppliers[brook].terms.minimum = 95
+  tab = open_orders(catalog)
+  expect shown(tab, ".paper h3") == ["Purchase order", "Draft order", "Unplaced items"]
+  expect shown(tab, ".not-ready") == ["Not ready to send: $61.00 under the minimum of $95.00."]
+  expect tab.count(css(".paper footer")) == 1
+}
+
+test "the letterhead and currency reach the order that's chosen" {
+  tab = open_orders()
+  tab.type("Your company", "Wren & Co")
+  tab.type("Delivery address", "4 Quay Street")
+  tab.type("Order numbers begin with", "JAN")
+  tab.type("Currency", "GBP")
+  tab.type("Orders to print", "Brook")
+  expect shown(tab, ".reference") == ["JAN-2"] and tab.count(css(".paper")) == 1
+  expect shown(tab, ".party + .party strong, .party + .party span")
+    == ["Wren & Co", "4 Quay Street"]
+  expect shown(tab, ".paper dd") == ["£34.00", "£6.00", "£40.00"]
+}
+
+test "a printout has the orders and none of the controls" {
+  tab = open_orders()
+  expect tab.is_visible("Print or save as PDF") and tab.is_visible("Supply list")
+  tab.set_printing(true)
+  expect not tab.is_visible("Print or save as PDF") and not tab.is_visible("Supply list")
+  expect shown(tab, ".paper h3").size == 3
+}
+
+test "with nothing needed, there's nothing to print" {
+  tab = open_sheet(Worksheet {})
+  tab.click("Purchase orders")
+  expect tab.is_disabled("Print or save as PDF") and tab.count(css(".paper")) == 0
+}
