@@ -1,11 +1,13 @@
 // Divides an office's supply list into purchase orders, for the lowest delivered total.
 import icons { Icon }
+import widgets/dialog
 import widgets/shortcuts { Command }
 import widgets/tabs
 import widgets/toasts
 import widgets/tooltips
 import ./desk
 import ./screens { Screen }
+import ./views/list_menu { ExampleBanner, ListMenu }
 import ./views/print_screen { PrintScreen }
 import ./views/split_screen { SplitScreen }
 import ./views/suppliers { Suppliers }
@@ -30,6 +32,13 @@ view Page() {
   }
 
   <div class="page" on.keydown={press(event)}>
+    if desk.is_unreadable {
+      <p class="alert danger" role="alert">
+        "Your saved list couldn't be read, so this is the example."
+      </p>
+    } else if desk.sheet.is_example {
+      <ExampleBanner/>
+    }
     <header class="bar">
       <h1><img src="/icon.svg" alt=""/>"Purchase Orders by Supplier"</h1>
       <tabs.Tabs
@@ -45,6 +54,7 @@ view Page() {
       <div class="tools">
         <p class="running-total"><strong>{desk.money(desk.split.total())}</strong>" delivered"</p>
         <UndoButtons/>
+        <ListMenu/>
       </div>
     </header>
     <main>
@@ -57,6 +67,7 @@ view Page() {
         }
       </tabs.Panel>
     </main>
+    <dialog.ConfirmDialog/>
     <toasts.ToastList/>
     <tooltips.Tooltips/>
   </div>

@@ -20,6 +20,7 @@ pub live sheet = @store.value
 pub live catalog = @sheet.catalog
 pub live plan = @sheet.plan
 pub live split = orders.split(@catalog, @plan.placement)
+pub live is_unreadable = @store.is_unreadable
 pub live can_undo = @history.can_undo()
 pub live can_redo = @history.can_redo()
 live currency = @sheet.letterhead.currency
@@ -35,7 +36,7 @@ pub fn supplier_name(id: SupplierId) -> Text { @catalog.suppliers.get(id)?.name 
 pub fn tint(id: SupplierId) -> Int { @catalog.suppliers.position(id) else 0 }
 
 // Saves a change as one step for Undo.
-pub fn change(make_change: pure fn(edit Worksheet)) {
+pub fn change<E>(make_change: pure fn(edit Worksheet) fails E) fails E {
   before = @store.change(saved => {
     earlier = copy saved
     make_change(edit saved)
@@ -47,7 +48,7 @@ pub fn change(make_change: pure fn(edit Worksheet)) {
 }
 
 // Saves a change that calls for the list to be split again, such as a new quantity or price.
-pub fn change_and_resplit(make_change: pure fn(edit Worksheet)) {
+pub fn change_and_resplit<E>(make_change: pure fn(edit Worksheet) fails E) fails E {
   change(saved => {
     make_change(edit saved)
     saved.resplit()

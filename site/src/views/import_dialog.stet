@@ -1,0 +1,75 @@
+// Takes rows from a spreadsheet, whether they're pasted or in a CSV file.
+import uploads
+import widgets/toasts
+import ../desk
+import ../rules/price_list
+import ../screens
+import ./form_dialog { FormDialog }
+
+const sample = """
+  Item,Unit,Needed,Supplier,Case size,Case price,Code
+  Copy paper,reams,24,Alder Office,5,27.45,AO-4867
+  Copy paper,reams,24,Bulk Depot,10,46.90,BD5969
+  """
+
+pub view ImportDialog(on.close) {
+  var rows = ""
+  var problem: Text? = none
+
+  action open(file: File) {
+    restart if running
+
+    if await Files.read_text(file) is some(text) {
+      (@rows, @problem) = (text, none)
+    } else {
+      @problem = "That file couldn't be read. Save it as “CSV UTF-8”, or paste its cells here."
+    }
+  }
+
+  fn save() {
+    text = copy @rows
+    suppliers_before = desk.catalog.suppliers.size
+    desk.change_and_resplit(sheet => sheet = price_list.merged(copy sheet, text)) catch bad {
+      @problem = "Nothing was imported. Row {bad.row}: {bad.problem}"
+      return
+    }
+
+    if desk.catalog.suppliers.size > suppliers_before {
+      toasts.show(
+        "Imported. Now give each new supplier its minimum and delivery charge.",
+        duration: 10s,
+      )
+      screens.show(:suppliers)
+    } else {
+      toasts.show("Imported.", kind: :success)
+      screens.show(:list)
+    }
+
+    on.close()
+  }
+
+  <FormDialog
+    title="Import from a spreadsheet"
+    accept="Import"
+    problem={@problem}
+    on.save={save()}
+    on.close={on.close()}
+  >
+    <p class="muted">
+      "Begin with headings as below, and give each supplier's price a row. Items are matched by name, "
+      "so just the Item and Needed columns will do for new quantities."
+    </p>
+    <uploads.DropZone class="stack" on.files={for file in value { open(file) }}>
+      <textarea aria-label="Rows" autofocus placeholder={sample} value={edit @rows}></textarea>
+      <div>
+        <uploads.FileButton
+          accept=".csv,.tsv,.txt"
+          multiple={false}
+          on.files={for file in value { open(file) }}
+        >
+          "Choose a CSV file"
+        </uploads.FileButton>
+      </div>
+    </uploads.DropZone>
+  </FormDialog>
+}

@@ -1,0 +1,66 @@
+import test_tabs { BrowserTab, css, open_tab }
+import ../pages { open_office, shown, total }
+
+with test_tabs
+
+fn choose(tab: BrowserTab, command: Str) {
+  tab.click("More")
+  tab.click(command)
+}
+
+test "a bad row imports nothing, and can be mended in place" {
+  tab = open_office()
+  choose(tab, "Import from a spreadsheet…")
+  tab.type("Rows", "Item\tNeeded\nPaper\t16\nPens\tsome")
+  tab.click("Import")
+  expect tab.has_text(css("dialog .alert"), "Nothing was imported. Row 3:")
+    and total(tab) == "$93.00"
+  tab.type("Rows", "Item\tNeeded\nPaper\t16")
+  tab.click("Import")
+  expect total(tab) == "$98.00" and tab.value("Paper needed") == "16"
+}
+
+test "a file with a new supplier leads to that supplier's terms" {
+  tab = open_office()
+  choose(tab, "Import from a spreadsheet…")
+  tab.add_file(
+    "prices.csv",
+    "text/csv",
+    "Item,Supplier,Case size,Case price\nGlobe,Cove,1,20".bytes,
+  )
+  tab.drop_files("Rows", ["prices.csv"])
+  tab.click("Import")
+  expect total(tab) == "$113.00" and shown(tab, ".supplier h3") == ["Acme", "Brook", "Cove"]
+}
+
+test "importing the list that was downloaded changes nothing" {
+  tab = open_office()
+  choose(tab, "Download the list as CSV")
+  file = tab.downloads()[0]
+  expect file.text().contains("Paper,,12,Brook,10,26.00,")
+  choose(tab, "Import from a spreadsheet…")
+  tab.add_file(file.name, "text/csv", file.body)
+  tab.drop_files("Rows", [file.name])
+  tab.click("Import")
+  expect tab.is_visible("Imported.") and tab.is_disabled("Undo")
+}
+
+test "starting over asks first if there's work to lose" {
+  tab = open_office()
+  choose(tab, "Start an empty list")
+  tab.click("Cancel")
+  expect total(tab) == "$93.00"
+  choose(tab, "Load the example")
+  tab.click("Replace")
+  expect tab.count(css(".order")) == 4
+
+  tab.click("Start my own list")
+  expect tab.is_visible("No suppliers yet") and tab.count(css(".example")) == 0
+}
+
+test "a saved list that can't be read is reported" {
+  tab = open_tab("/")
+  tab.store(:unsent, "worksheet", "not JSON")
+  tab.reload()
+  expect tab.is_visible("Your saved list couldn't be read, so this is the example.")
+}
