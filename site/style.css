@@ -36,7 +36,14 @@
   background: var(--tint);
 }
 
-.screen-head { display: flex; flex-wrap: wrap; align-items: end; justify-content: space-between; gap: 0.75rem }
+.screen-head {
+  display: flex;
+  flex-wrap: wrap;
+  align-items: end;
+  justify-content: space-between;
+  gap: 0.75rem;
+}
+
 .screen-head h2 { margin: 0; font: 700 1.6rem var(--font-heading) }
 
 @page { margin: 18mm }

@@ -20,8 +20,15 @@ h1 img { width: 1.6rem }
   main { max-width: 96rem; margin-inline: auto; padding: 1.25rem 1.5rem }
 }
 
+@media screen and (width < 60rem) {
+  .bar { column-gap: 0; padding-top: 0.5rem }
+  .screens { order: 1; width: 100% }
+}
+
 @media screen and (width < 40rem) {
   .bar, main { padding-inline: 0.75rem }
+  h1 { font-size: 1rem }
+  .running-total { display: none }
 }
 
 @media print {

@@ -17,3 +17,4 @@ button { flex: none }
 .verdict, .suggestion { color: var(--good) }
 .short, .repair { color: var(--bad) }
 .pins { color: var(--muted-foreground) }
+.verdict :global(svg) { width: 2rem; height: 2rem }

@@ -1,15 +1,14 @@
 /* The margin lets the last lines scroll clear of the effect bar. */
-.board {
-  display: grid;
-  grid-template-columns: repeat(auto-fit, minmax(14rem, 1fr));
-  gap: 0.75rem;
-  margin-bottom: 6rem;
-}
+.board { display: flex; flex-wrap: wrap; gap: 0.75rem; margin-bottom: 6rem }
 
 section { display: flex; flex-direction: column; min-width: 0; border-radius: 0.6rem }
-.order { border: 1px solid var(--border); background: var(--card) }
+.order { flex: 3 1 14.5rem; border: 1px solid var(--border); background: var(--card) }
 
-.unplaced { border: 1px dashed color-mix(in srgb, var(--muted-foreground) 50%, transparent) }
+.unplaced {
+  flex: 1 1 10rem;
+  border: 1px dashed color-mix(in srgb, var(--muted-foreground) 50%, transparent);
+}
+
 .unplaced header { padding: 1rem 0.85rem 0.5rem }
 .unplaced h2 { margin: 0; font-size: 1.1rem }
 .unplaced p { margin: 0.25rem 0 0; font-size: 0.8rem }

@@ -10,7 +10,7 @@ test "the board shows each order's lines and sums, and what's unplaced" {
   expect shown(tab, ".order.tint-0 .name") == ["Paper", "Pens"]
   expect shown(tab, ".order .cost") == ["$45.00", "$8.00", "$34.00"]
   expect shown(tab, ".order .detail")
-    == ["3 cases of 5, 3 spare", "1 case of 12, 2 spare", "2 singles"]
+    == ["3 cases of 5 (3 spare)", "1 case of 12 (2 spare)", "2 singles"]
   expect shown(tab, ".order dd") == ["$53.00", "Free", "$53.00", "$34.00", "$6.00", "$40.00"]
   expect shown(tab, ".order .badge") == ["Ready", "Ready"]
   expect shown(tab, ".to-free") == ["$66.00 to free delivery"]
@@ -23,6 +23,7 @@ test "the summary compares the total with buying by price alone" {
     "$93.00",
     "$87.00 of goods and $6.00 for delivery",
     "$8.00 less than buying each item where it's cheapest",
+    "Not counting 1 unplaced item",
   ]
 }
 

@@ -1,5 +1,6 @@
 // Adds an item or edits one, along with each supplier's case size and price.
 import unicode
+import widgets/toasts
 import ../desk { supplier_name }
 import ../rules/catalog { CaseSize, Item, ItemId, Offer, Price, Quantity, SupplierId }
 import ./form_dialog { FormDialog }
@@ -54,6 +55,10 @@ pub view ItemDialog(id: ItemId?, item: Item, on.close) {
       Item { name: unicode.trim(@name), unit: unicode.trim(@unit), needed: @needed else 0, offers },
     )
     desk.change_and_resplit(sheet => sheet.put_item(key, copy entered))
+    if id is none {
+      toasts.show("Added {entered.name} to the end of the list.", kind: :success)
+    }
+
     on.close()
   }
 

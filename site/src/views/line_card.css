@@ -11,6 +11,7 @@
 .cost { font-variant-numeric: tabular-nums; text-align: end }
 .detail { grid-column: 1; align-self: center; color: var(--muted-foreground); font-size: 0.75rem }
 
+.spare { white-space: nowrap }
 .controls { display: flex; grid-area: 2 / 2; justify-content: end }
 .controls :global(.icon) { width: 1.5rem; min-width: 0; height: 1.5rem; min-height: 0; padding: 0 }
 

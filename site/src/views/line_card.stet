@@ -19,7 +19,9 @@ pub view LineCard(id: ItemId, bound_for: SupplierId?) {
       <span class="cost">{money(line.cost)}</span>
       <small class="detail">
         {wording.cases(line)}
-        if line.spare() > 0 { ", {line.spare().with_commas()} spare" }
+        if line.spare() > 0 {
+          " " <span class="spare">"({line.spare().with_commas()} spare)"</span>
+        }
       </small>
     } else {
       <small class="detail">{wording.why_unplaced(item)}</small>

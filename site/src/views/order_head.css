@@ -9,7 +9,15 @@ header {
 h2 { overflow: hidden; margin: 0; font-size: 1.1rem; text-overflow: ellipsis; white-space: nowrap }
 p { display: flex; align-items: center; justify-content: space-between; gap: 0.25rem; margin: 0 }
 .standing { height: 1.9rem }
-.hint { overflow: hidden; font-size: 0.8rem; font-weight: 650; text-overflow: ellipsis; white-space: nowrap }
+
+.hint {
+  overflow: hidden;
+  font-size: 0.8rem;
+  font-weight: 650;
+  text-overflow: ellipsis;
+  white-space: nowrap;
+}
+
 .to-free, .marks { color: var(--muted-foreground); font-size: 0.72rem }
 
 .gauge {
@@ -21,7 +29,14 @@ p { display: flex; align-items: center; justify-content: space-between; gap: 0.2
 }
 
 .fill { height: 100%; border-radius: inherit; background: var(--tint) }
-.mark { position: absolute; inset-block: -3px; width: 2px; margin-left: -1px; background: var(--foreground) }
+
+.mark {
+  position: absolute;
+  inset-block: -3px;
+  width: 2px;
+  margin-left: -1px;
+  background: var(--foreground);
+}
 
 @media (width >= 40rem) and (height >= 45rem) {
   header { position: sticky; z-index: 2; top: 0 }
@@ -31,6 +46,14 @@ p { display: flex; align-items: center; justify-content: space-between; gap: 0.2
   .fill, .mark { transition: width 0.2s, left 0.2s }
 }
 
-dl { display: grid; grid-template-columns: auto 1fr; gap: 0.05rem 0.5rem; margin: 0.5rem 0 0; font-size: 0.85rem }
+dl {
+  display: grid;
+  align-items: baseline;
+  grid-template-columns: auto 1fr;
+  gap: 0.05rem 0.5rem;
+  margin: 0.5rem 0 0;
+  font-size: 0.85rem;
+}
+
 dd { margin: 0; font-variant-numeric: tabular-nums; text-align: end; white-space: nowrap }
 dt:last-of-type, dd:last-of-type { color: var(--foreground); font-weight: 650 }

@@ -2,7 +2,12 @@
 .unplaced p { margin-block: 0.5rem }
 
 @media screen {
-  .print-screen { display: grid; grid-template-columns: minmax(0, 1fr); gap: 1.5rem 2.5rem; align-items: start }
+  .print-screen {
+    display: grid;
+    grid-template-columns: minmax(0, 1fr);
+    gap: 1.5rem 2.5rem;
+    align-items: start;
+  }
 
   .print-screen :global(.paper) {
     margin-bottom: 1.5rem;

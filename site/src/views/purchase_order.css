@@ -10,7 +10,13 @@ header {
 header p { text-align: end; overflow-wrap: anywhere }
 p { margin: 0 }
 
-.not-ready { margin-top: 1rem; padding: 0.5rem 0.75rem; border: 2px solid; color: var(--bad); font-weight: 700 }
+.not-ready {
+  margin-top: 1rem;
+  padding: 0.5rem 0.75rem;
+  border: 2px solid;
+  color: var(--bad);
+  font-weight: 700;
+}
 
 .parties { display: grid; grid-template-columns: 1fr 1fr; gap: 1.5rem; margin-block: 1.25rem }
 .party { display: grid; align-content: start; overflow-wrap: anywhere; white-space: pre-line }
@@ -19,7 +25,14 @@ p { margin: 0 }
 table { width: 100% }
 tr, dl, footer { break-inside: avoid }
 th, td { height: auto; padding: 0.4rem 0 0.4rem 0.75rem; text-align: end; vertical-align: baseline }
-th:first-child, td:first-child { width: 55%; padding-inline: 0; text-align: start; overflow-wrap: anywhere }
+
+th:first-child, td:first-child {
+  width: 55%;
+  padding-inline: 0;
+  text-align: start;
+  overflow-wrap: anywhere;
+}
+
 td, dd { font-variant-numeric: tabular-nums }
 .code { display: inline-block; margin-inline-start: 0.25rem }
 
@@ -30,7 +43,15 @@ td, dd { font-variant-numeric: tabular-nums }
   font-size: 0.78rem;
 }
 
-dl { display: grid; grid-template-columns: auto 1fr; gap: 0.25rem 0; max-width: 15rem; margin: 1rem 0 0 auto }
+dl {
+  display: grid;
+  align-items: baseline;
+  grid-template-columns: auto 1fr;
+  gap: 0.25rem 0;
+  max-width: 15rem;
+  margin: 1rem 0 0 auto;
+}
+
 dd { margin: 0; text-align: end }
 
 dt:last-of-type, dd:last-of-type {
@@ -41,5 +62,12 @@ dt:last-of-type, dd:last-of-type {
   font-weight: 700;
 }
 
-footer { display: grid; grid-template-columns: 2fr 1fr; gap: 2rem; margin-top: 3.5rem; font-size: 0.8rem }
+footer {
+  display: grid;
+  grid-template-columns: 2fr 1fr;
+  gap: 2rem;
+  margin-top: 3.5rem;
+  font-size: 0.8rem;
+}
+
 footer span { padding-top: 0.25rem; border-top: 1px solid }

@@ -34,7 +34,7 @@ pub view PurchaseOrder(order: Order, date: time.Date) {
     <table>
       <thead>
         <tr>
-          <th>"Item"</th><th>"Case of"</th><th>"Cases"</th><th>"Case price"</th><th>"Amount"</th>
+          <th>"Item"</th><th>"Case size"</th><th>"Cases"</th><th>"Case price"</th><th>"Amount"</th>
         </tr>
       </thead>
       <tbody>

@@ -25,5 +25,10 @@ pub view Summary() {
         if @by_price.lines_waiting() > 0 { ", which would miss a minimum" }
       </p>
     }
+    if not desk.split.unplaced.is_empty() {
+      <p class="muted">
+        "Not counting {desk.split.unplaced.size.with_noun("unplaced item", "unplaced items")}"
+      </p>
+    }
   </section>
 }

@@ -1,4 +1,8 @@
-.suppliers { display: grid; grid-template-columns: repeat(auto-fill, minmax(18rem, 1fr)); gap: 0.75rem }
+.suppliers {
+  display: grid;
+  grid-template-columns: repeat(auto-fill, minmax(18rem, 1fr));
+  gap: 0.75rem;
+}
 
 .supplier {
   display: flex;
@@ -15,5 +19,12 @@
 .supplier h3 { flex: 1; margin: 0; font-size: 1.1rem }
 .supplier p { flex: 1; margin: 0.25rem 0 1rem; white-space: pre-line }
 
-dl { display: grid; grid-template-columns: auto 1fr; gap: 0.35rem 1rem; margin: 0 }
+dl {
+  display: grid;
+  align-items: baseline;
+  grid-template-columns: auto 1fr;
+  gap: 0.35rem 1rem;
+  margin: 0;
+}
+
 dd { margin: 0; font-weight: 550; text-align: end }

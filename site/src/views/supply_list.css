@@ -8,7 +8,7 @@
 }
 
 @media screen {
-  .supplies { max-height: max(24rem, 100dvh - 11rem) }
+  .supplies { max-height: max(24rem, 100dvh - 13rem) }
 }
 
 .quantity { display: inline-flex; align-items: center; gap: 0.5rem }
@@ -28,3 +28,7 @@
 .line-cost { display: inline-flex; align-items: center; gap: 0.25rem }
 .chosen { background: color-mix(in srgb, var(--tint) 14%, transparent) }
 .chosen .line-cost { font-weight: 650 }
+
+@media (width < 40rem) {
+  .price { justify-items: start }
+}

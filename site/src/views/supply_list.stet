@@ -70,7 +70,7 @@ pub view SupplyList() {
   <data_table.Table
     table={@table}
     label="Supply list"
-    empty="There are no items yet."
+    empty="There are no items yet. Add one, or import a spreadsheet from the ⋯ menu."
     class="supplies"
   >
     view cell(row, field) {
