@@ -1,5 +1,6 @@
 import ./catalog { Offer, Supplier }
-import ./fixtures { acme, brook, coffee, paper, pens, placed, small_catalog }
+import ./fixtures { DrawnCatalog, acme, brook, coffee, paper, pens, placed, small_catalog }
+import ./search
 
 test "dearer pens get a note, and the cheapest lines don't" {
   placement = placed([paper, pens], [coffee])
@@ -37,4 +38,14 @@ test "no saving is named while a third supplier would be cheaper overall" {
   catalog.items[paper].offers[corner_shop] = Offer { case_size: 12, case_price: 50 }
   expect note_on(catalog, placed([], [paper, pens, coffee]), paper)
     == Note { rival: corner_shop, premium: 2, reason: :no_gain }
+}
+
+test "in the best split, every dearer line has a note, and no other does" (drawn: DrawnCatalog) {
+  catalog = drawn.catalog()
+  placement = search.best_placement(catalog, moves.Plan {}).placement
+  for id, supplier in placement {
+    offers = catalog.items[id].offers
+    is_dearer = offers.any((_, offer) => offer.case_price < offers[supplier].case_price)
+    expect (note_on(catalog, placement, id) is not none) == is_dearer
+  }
 }

@@ -147,6 +147,15 @@ pub fn split(catalog: Catalog, placement: Placement) -> Split {
       == if item.needed > 0 { 1 } else { 0 }
   }
 
+  // An item is never unplaced if it's meant for a supplier that stocks it.
+  claim every id, item in catalog.items {
+    if placement.get(id) is some(meant)
+        and catalog.suppliers.has(meant)
+        and item.offers.has(meant) {
+      result.unplaced.count(other => other == id) == 0
+    }
+  }
+
   // Each line is for the quantity on the list, in its supplier's cases and at their price.
   claim every order in result.orders {
     every line in order.lines {

@@ -1,4 +1,6 @@
-import ./fixtures { acme, brook, coffee, globe, paper, pens, placed, small_catalog }
+import ./fixtures {
+  DrawnCatalog, Few, acme, brook, coffee, globe, paper, pens, placed, small_catalog,
+}
 
 fn small_sheet() -> Worksheet {
   var sheet = Worksheet { catalog: small_catalog(), last_id: 5 }
@@ -46,4 +48,44 @@ test "there's room for eight suppliers, and each can still be edited" {
 
   expect sheet.put_supplier(none, Supplier { name: "Ninth" }) is none
   expect sheet.put_supplier(sheet.supplier_named("s3"), Supplier { name: "Third" }) == SupplierId(3)
+}
+
+type ItemNumber = Int where 0 <= it < 6
+type SupplierNumber = Int where 0 <= it < 3
+
+type Edit =
+  | set_needed(ItemNumber, Few)
+  | move_to(ItemNumber, SupplierNumber)
+  | set_aside(ItemNumber)
+  | remove_item(ItemNumber)
+  | remove_supplier(SupplierNumber)
+
+fn Worksheet.make(edit self, change: Edit) {
+  match change {
+    :set_needed(item, needed) => @set_needed(ItemId(item), needed)
+    :move_to(item, supplier) => @move_by_hand(ItemId(item), SupplierId(supplier))
+    :set_aside(item) => @move_by_hand(ItemId(item), none)
+    :remove_item(item) => @remove_item(ItemId(item))
+    :remove_supplier(supplier) => @remove_supplier(SupplierId(supplier))
+  }
+}
+
+test "after any edits, pins hold and all else that's stocked is ordered" (
+  drawn: DrawnCatalog,
+  edits: List<Edit>,
+) {
+  var sheet = Worksheet { catalog: drawn.catalog(), last_id: 6 }
+  for change in edits {
+    sheet.make(change)
+    before = copy sheet.plan.placement
+    sheet.resplit()
+
+    unplaced = orders.split(sheet.catalog, sheet.plan.placement).unplaced
+    expect unplaced.all(
+      id => sheet.plan.pinned.has(id) or sheet.catalog.items[id].offers.is_empty()
+    )
+    for id in sheet.plan.pinned { expect sheet.plan.placement.get(id) == before.get(id) }
+  }
+
+  expect json.try_decode<Worksheet>(json.encode(sheet)) == sheet
 }
