@@ -1,4 +1,5 @@
 // The page's screens, and which one is showing.
+import ./desk
 
 pub table Screen | title: Str {
   suppliers      | "Suppliers"
@@ -9,4 +10,7 @@ pub table Screen | title: Str {
 
 pub var current = Screen.split
 
-pub fn show(screen: Screen) { @current = screen }
+pub fn show(screen: Screen) {
+  @current = screen
+  desk.dismiss_last_move()
+}

@@ -38,6 +38,9 @@ pub Worksheet is Json
 
 // Adds the item, or replaces the one that has this id.
 pub fn Worksheet.put_item(edit self, id: ItemId?, take item: Item) -> ignorable ItemId {
+  // A supplier may have been removed in another tab while the item's form was open.
+  item.offers.retain((supplier, _) => @catalog.suppliers.has(supplier))
+
   key = id else ItemId(@new_id())
   @catalog.items[key] = item
   key

@@ -5,7 +5,7 @@ import ../desk { supplier_name }
 import ../rules/catalog { CaseSize, Item, ItemId, Offer, Price, Quantity, SupplierId }
 import ./form_dialog { FormDialog }
 
-data OfferDraft { supplier: SupplierId, case_size: CaseSize?, case_price: Price?, code: Text }
+data OfferDraft { key supplier: SupplierId, case_size: CaseSize?, case_price: Price?, code: Text }
 
 fn OfferDraft.is_blank(self) -> Bool {
   @case_size is none and @case_price is none and @code.is_blank()
@@ -80,7 +80,7 @@ pub view ItemDialog(id: ItemId?, item: Item, on.close) {
         "Leave a supplier's row blank if they don't stock it. For something sold singly, the case size is 1."
       }
     </p>
-    for at, draft in @drafts key draft.supplier { <OfferFields draft={edit @drafts[at]}/> }
+    for at, draft in @drafts { <OfferFields draft={edit @drafts[at]}/> }
   </FormDialog>
 }
 

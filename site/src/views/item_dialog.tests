@@ -1,4 +1,4 @@
-import test_tabs { BrowserTab, css }
+import test_tabs { BrowserTab, css, open_tab }
 import ../pages { open_office, shown, total }
 
 with test_tabs
@@ -70,4 +70,14 @@ test "a double click on Remove takes only one item" {
   tab.click("Supply list")
   tab.double_click("Remove Pens")
   expect tab.count(css(".quantity")) == 4
+}
+
+test "a form that's open doesn't bring back the price of a supplier that has gone" {
+  tab = open_form("Edit Coffee")
+  other = open_tab("/")
+  other.click("Suppliers")
+  other.click("Remove Brook")
+  tab.click("Save")
+  tab.click("Split")
+  expect shown(tab, ".unplaced .detail") == ["No supplier stocks this", "No supplier stocks this"]
 }

@@ -31,8 +31,13 @@ pub view PinButton(id: ItemId) {
   </button>
 }
 
+// A line that has moved is drawn afresh in its new column, so the focus has to follow it there.
 pub view MoveMenu(id: ItemId) {
-  <menus.Menu class="ghost icon small move" aria-label="Other suppliers for {desk.item_name(id)}">
+  <menus.Menu
+    autofocus={desk.last_move?.item == id}
+    class="ghost icon small move"
+    aria-label="Other suppliers for {desk.item_name(id)}"
+  >
     view label() { <Icon name={icons.arrow_right_left}/> }
     <Destinations id={id}/>
   </menus.Menu>

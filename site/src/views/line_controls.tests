@@ -19,6 +19,7 @@ test "a move shows both delivery charges, pins the line and outlasts a reload" {
     == ["Pens", "Acme delivery", "Brook delivery", "Delivered total"]
   expect shown(tab, ".effect strong")
     == ["Moved to Brook", "Free → $10.00", "$6.00, as before", "$8.00 more"]
+  expect tab.is_focused("Other suppliers for Pens")
   tab.reload()
   expect total(tab) == "$101.00" and tab.attribute("Pin Pens", "aria-pressed") == "true"
   tab.click("Pin Pens")

@@ -15,6 +15,15 @@ pub view PrintScreen() {
   live chosen = @orders.first_where(order => order.supplier == @only)?.supplier
   live is_empty = @orders.is_empty() and desk.split.unplaced.is_empty()
 
+  // The screen may have been left open overnight.
+  action print() {
+    skip if running
+
+    @today = locale.local_date(Clock.now())
+    await next_draw()
+    Window.print()
+  }
+
   date = @today else return
 
   <div class="print-screen">
@@ -30,7 +39,7 @@ pub view PrintScreen() {
           }
         </select>
       </label>
-      <button class="primary" disabled={@is_empty} on.click={Window.print()}>
+      <button class="primary" disabled={@is_empty} on.click={print()}>
         <Icon name={icons.printer}/>"Print or save as PDF"
       </button>
     </aside>

@@ -1,4 +1,4 @@
-import test_tabs { BrowserTab, css }
+import test_tabs { BrowserTab, css, wait }
 import ../pages { open_office, open_sheet, shown }
 import ../rules/catalog { Catalog }
 import ../rules/fixtures { acme, brook, paper, small_catalog }
@@ -65,4 +65,12 @@ test "with nothing needed, there's nothing to print" {
   tab = open_sheet(Worksheet {})
   tab.click("Purchase orders")
   expect tab.is_disabled("Print or save as PDF") and tab.count(css(".paper")) == 0
+}
+
+test "an order is dated the day that it's printed" {
+  tab = open_orders()
+  expect shown(tab, ".reference") == ["PO-20270301-1", "PO-20270301-2"]
+  wait(24h)
+  tab.click("Print or save as PDF")
+  expect shown(tab, ".reference") == ["PO-20270302-1", "PO-20270302-2"]
 }
