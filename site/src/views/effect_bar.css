@@ -8,9 +8,9 @@
   width: fit-content;
   margin-inline: auto;
   padding: 0.75rem 1.25rem;
-  border: 1px solid var(--border);
+  border: 1px solid #57524c;
   border-radius: 0.75rem;
-  background: var(--card);
+  background: #2b2825;
   box-shadow: 0 0.5rem 2rem #0005;
   color: var(--foreground);
 }

@@ -21,7 +21,7 @@ pub view EffectBar(effect: Effect, is_made: Bool) {
     </p>
     if is_made {
       <div class="row">
-        <button class="small" on.click={desk.step_back()}>"Undo move"</button>
+        <button class="primary small" on.click={desk.step_back()}>"Undo move"</button>
         <button class="ghost icon small" aria-label="Close" on.click={desk.dismiss_last_move()}>
           <Icon name={icons.x}/>
         </button>

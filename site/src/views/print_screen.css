@@ -1,3 +1,4 @@
+.print-screen :global(.paper) { background: white; color: var(--foreground) }
 .print-screen :global(.paper h3) { margin: 0; font: 700 1.9rem/1.1 var(--font-heading) }
 .unplaced p { margin-block: 0.5rem }
 
@@ -12,7 +13,6 @@
   .print-screen :global(.paper) {
     margin-bottom: 1.5rem;
     padding: clamp(0.85rem, 4vw, 3rem);
-    background: var(--card);
     box-shadow: 0 1px 2px #0002, 0 0.5rem 1.5rem #0001;
   }
 }

@@ -105,7 +105,7 @@ view LetterheadFields(usual: Str) {
 }
 
 view UnplacedSheet() {
-  <article class="paper unplaced">
+  <article class="paper light unplaced">
     <h3>"Unplaced items"</h3>
     <p class="muted">"These are needed, but aren't on any order."</p>
     <ul>

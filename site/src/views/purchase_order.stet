@@ -11,7 +11,7 @@ pub view PurchaseOrder(order: Order, date: time.Date) {
 
   supplier = desk.catalog.suppliers.get(order.supplier) else return
 
-  <article class="paper tint-{desk.tint(order.supplier)}">
+  <article class="paper light tint-{desk.tint(order.supplier)}">
     <header>
       <h3>
         if order.status == :ready { "Purchase order" } else { "Draft order" }
