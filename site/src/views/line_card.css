@@ -8,6 +8,7 @@
 }
 
 .name { font-weight: 550; overflow-wrap: anywhere }
+.name:not(:has(+ .cost)) { grid-column: 1 / -1 }
 .cost { font-variant-numeric: tabular-nums; text-align: end }
 .detail { grid-column: 1; align-self: center; color: var(--muted-foreground); font-size: 0.75rem }
 
