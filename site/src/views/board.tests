@@ -1,6 +1,6 @@
 import test_tabs { css }
 import ../pages { open_office, shown }
-import ../rules/fixtures { brook, small_catalog }
+import ../rules/fixtures { acme, brook, small_catalog }
 
 with test_tabs
 
@@ -43,4 +43,11 @@ test "an order that can't reach its minimum isn't ready" {
   var catalog = small_catalog()
   catalog.suppliers[brook].terms.minimum = 95
   expect shown(open_office(catalog), ".order .badge") == ["Ready", "$61.00 under the minimum"]
+}
+
+test "the summary says when buying by price alone would miss a minimum" {
+  var catalog = small_catalog()
+  catalog.suppliers[acme].terms.minimum = 50
+  expect shown(open_office(catalog), ".comparison")
+    == ["$8.00 less than buying each item where it's cheapest, which would miss a minimum"]
 }

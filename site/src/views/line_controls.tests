@@ -1,5 +1,6 @@
 import test_tabs { css, open_tab }
 import ../pages { move_by_menu, open_office, shown, total }
+import ../rules/fixtures { acme, small_catalog }
 
 with test_tabs
 
@@ -55,4 +56,23 @@ test "Undo can't erase what another tab has done" {
   move_by_menu(tab, "Pens", "Brook")
   move_by_menu(open_tab("/"), "Paper", "Brook")
   expect total(tab) == "$98.00" and tab.is_disabled("Undo")
+}
+
+test "a line's menu warns of a move that would miss a minimum" {
+  var catalog = small_catalog()
+  catalog.suppliers[acme].terms.minimum = 50
+  tab = open_office(catalog)
+  tab.click("Other suppliers for Pens")
+  expect shown(tab, ".outcome") == ["$8.00 more overall, misses a minimum"]
+}
+
+test "a line that's pinned where it is stays there when a quantity changes" {
+  tab = open_office()
+  tab.click("Pin Pens")
+  tab.click("Supply list")
+  tab.type("Paper needed", "16")
+  tab.press("enter")
+
+  // With no pin, everything would go to Brook for $98.
+  expect total(tab) == "$108.00"
 }

@@ -1,5 +1,5 @@
 import test_tabs { BrowserTab, css, wait }
-import ../pages { open_office, open_sheet, shown }
+import ../pages { move_by_menu, open_office, open_sheet, shown }
 import ../rules/catalog { Catalog }
 import ../rules/fixtures { acme, brook, paper, small_catalog }
 import ../rules/worksheet { Worksheet }
@@ -73,4 +73,12 @@ test "an order is dated the day that it's printed" {
   wait(24h)
   tab.click("Print or save as PDF")
   expect shown(tab, ".reference") == ["PO-20270302-1", "PO-20270302-2"]
+}
+
+test "a dearer line that saves nothing is pointed out on the board, and not on its order" {
+  tab = open_office()
+  move_by_menu(tab, "Paper", "Brook")
+  expect shown(tab, ".tint-1 .note") == ["Saves nothing here. $7.00 dearer than at Acme."]
+  tab.click("Purchase orders")
+  expect tab.count(css(".note")) == 0
 }
