@@ -1,5 +1,7 @@
+import random
 import test_tabs { css }
 import ../pages { move_by_menu, open_office, shown, total }
+import ../rules/catalog { Catalog, Item, ItemId, Money, Offer, Supplier, SupplierId, Terms }
 import ../rules/fixtures { acme, brook, small_catalog }
 
 with test_tabs
@@ -43,4 +45,34 @@ test "when no move can meet a minimum, the page says what else to do" {
   expect shown(open_office(catalog), ".advice p") == [
     "Brook is $61.00 under the minimum. Order more of something that they stock, or set its lines aside.",
   ]
+}
+
+// Eight suppliers stock all of 300 items at much the same prices.
+fn crowded_catalog() -> Catalog {
+  var catalog = Catalog {}, numbers = random.new(1)
+  for id in 0..8 {
+    terms = Terms { minimum: 300, delivery: 20, free_from: 1300 }
+    catalog.suppliers[SupplierId(id)] = Supplier { name: "Supplier {id}", terms }
+  }
+
+  for id in 0..300 {
+    usual_cents = 300 + numbers.below(5000)
+    var item = Item { name: "Item {id}", needed: 1 }
+    for supplier in 0..8 {
+      case_price = Money.units(usual_cents + numbers.below(200))
+      item.offers[SupplierId(supplier)] = Offer { case_size: 1, case_price }
+    }
+
+    catalog.items[ItemId(id)] = item
+  }
+
+  catalog
+}
+
+test "a list that's too large to search in full is all placed, and isn't called the cheapest" {
+  set_time_limit(120s)
+  tab = open_office(crowded_catalog())
+  expect tab.count(css(".order .line")) == 300
+  expect not tab.is_visible("This is the cheapest split that meets every minimum.")
+  expect tab.count(css(".suggestion")) > 0 or tab.has_text(css(".verdict"), "too many to try")
 }
