@@ -1,0 +1,54 @@
+import test_tabs { BrowserTab, css }
+import ../pages { open_office, shown, total }
+
+with test_tabs
+
+const all_columns = "Item,Needed,Supplier,Case size,Case price"
+
+fn import_rows(tab: BrowserTab, rows: Str) {
+  tab.click("More")
+  tab.click("Import from a spreadsheet…")
+  tab.type("Rows", rows)
+  tab.click("Import")
+}
+
+// Checks that the rows change nothing and stay in the box, and returns what the page says.
+fn refusal_of(rows: Str) -> Text {
+  tab = open_office()
+  saved = tab.stored(:unsent, "worksheet")
+  import_rows(tab, rows)
+  expect tab.stored(:unsent, "worksheet") == saved and total(tab) == "$93.00"
+  expect tab.value("Rows") == rows
+  shown(tab, "dialog .alert").join("")
+}
+
+test "a second request for an item is refused" {
+  expect refusal_of("Item,Needed\nPaper,20\nPens,10\npaper,5")
+    == "Nothing was imported. Row 4: “Paper” is also on row 2. "
+      + "Keep one of the two rows, with the whole quantity that's needed."
+}
+
+test "a repeated row is refused even if it's alike" {
+  expect refusal_of("Item,Needed\nPaper,5\nPaper,5").contains("Row 3: “Paper” is also on row 2.")
+}
+
+test "a second price from one supplier is refused" {
+  expect refusal_of("Item,Supplier,Case size,Case price\nPaper,Acme,12,20\nPaper,Acme,1,4")
+    == "Nothing was imported. Row 3: “Paper” from Acme is also on row 2. "
+      + "A supplier has one case size and price for an item, so keep one of the two rows."
+}
+
+test "two suppliers' rows that need different quantities are refused" {
+  expect refusal_of("{all_columns}\nPaper,20,Acme,5,15\nPaper,12,Brook,10,26")
+    == "Nothing was imported. Row 3: “Paper” needs 12 here, but 20 on row 2. "
+      + "Put the whole quantity on both rows, or leave it blank on one."
+}
+
+test "a quantity counts once, whether one supplier's row gives it or both do" {
+  tab = open_office()
+  import_rows(tab, "{all_columns}\nPaper,20,Acme,5,15\nPaper,{each("20", "")},Brook,10,26")
+  expect tab.is_visible("Imported.")
+  expect tab.value("Paper needed") == "20" and total(tab) == "$98.00"
+  tab.click("Split")
+  expect tab.count(css(".order.tint-1 .line")) == 3
+}
