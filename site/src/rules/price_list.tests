@@ -4,6 +4,11 @@ const top_row = "Item,Needed,Supplier,Case size,Case price\n"
 
 fn small_sheet() -> Worksheet { Worksheet { catalog: small_catalog(), last_id: 5 } }
 
+fn refusal_of(text: Str) -> BadRow {
+  _ = merged(small_sheet(), text) catch bad { return bad }
+  panic("the rows were imported")
+}
+
 test "a list that's written reads back the same" {
   var catalog = small_catalog()
   catalog.items[paper].name = `=Paper, 8.5" wide`
@@ -52,4 +57,70 @@ test "rows with no headings are refused" {
 test "a ninth supplier is refused" {
   rows = List.filled_by(7, number => "Ink,1,Shop {number},1,5").join("\n")
   expect merged(small_sheet(), top_row + rows) fails BadRow { row: 8, .. }
+}
+
+// There are few choices, so that rows often meet. Ink and Cove aren't on the list yet.
+table DrawnItem | title: Str {
+  paper         | "Paper"
+  pens          | "Pens"
+  ink           | "Ink"
+}
+
+table DrawnSupplier | title: Str {
+  acme              | "Acme"
+  brook             | "Brook"
+  cove              | "Cove"
+}
+
+table DrawnNeed | cell: Str | quantity: Quantity {
+  nothing       | "0"       | 0
+  plain         | "1000"    | 1000
+  grouped       | "1,000"   | 1000
+}
+
+data DrawnOffer { supplier: DrawnSupplier, case_size: CaseSize, case_price: Price }
+data DrawnRow { item: DrawnItem, need: DrawnNeed?, offer: DrawnOffer?, is_in_capitals: Bool }
+
+fn text_of(rows: [DrawnRow]) -> Text {
+  var writer = csv.Writer.for_programs(',')
+  for row in rows {
+    var cells: List<Text> = [row.item.title, row.need?.cell else ""]
+    if row.offer is some(offer) {
+      cells += [offer.supplier.title, "{offer.case_size}", "{offer.case_price}"]
+    }
+
+    writer.write_row(if row.is_in_capitals { cells.map(cell => cell.upper_ascii()) } else { cells })
+  }
+
+  top_row + writer.take_text()
+}
+
+fn DrawnRow.repeats(self, other: DrawnRow) -> Bool {
+  needs_differ = @need is some(a) and other.need is some(b) and a.quantity != b.quantity
+  @item == other.item and (@offer?.supplier == other.offer?.supplier or needs_differ)
+}
+
+fn DrawnRow.is_on(self, sheet: Worksheet) -> Bool {
+  id = sheet.item_named(@item.title) else return false
+  if @need is some(need) and sheet.catalog.items[id].needed != need.quantity { return false }
+  DrawnOffer { supplier, case_size, case_price } = @offer else return true
+  seller = sheet.supplier_named(supplier.title) else return false
+  sheet.catalog.offer(id, seller) == Offer { case_size, case_price }
+}
+
+test "each row is on the list as it was given, or is refused as a repeat" (drawn: List<DrawnRow>) {
+  // The sheet grows by a row at a time, and a row that's refused is taken out again.
+  var kept = List<DrawnRow>()
+  for row in drawn {
+    text = text_of(kept + [row])
+    if kept.find_where(earlier => row.repeats(earlier)) is some(at) {
+      bad = refusal_of(text)
+      expect bad.row == kept.size + 2 and bad.problem.contains("on row {at + 2}.")
+      expect bad.problem.lower_ascii().contains("“{row.item.name}”")
+    } else {
+      kept.push(row)
+      sheet = merged(small_sheet(), text)
+      expect kept.all(given => given.is_on(sheet))
+    }
+  }
 }
