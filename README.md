@@ -26,6 +26,20 @@ Any change can be undone until the page is reloaded, or another tab changes the 
 imports rows from a spreadsheet, and downloads the items and prices as CSV, without the suppliers'
 terms.
 
+## Importing
+
+The first row has headings, and Item has to be one of them. The others that the page knows are Unit,
+Needed, Supplier, Case size, Case price and Code. Items and suppliers are matched by name, whatever
+its capitals. A row replaces the quantity or price that was on the list, and a blank cell leaves it.
+A supplier has one case size and price for an item.
+
+One bad row refuses the whole import. Nothing changes, the rows stay in the box to be mended, and
+the message is about the first problem that's met in reading down.
+
+- **Repeated rows.** An item may be on several rows only to give different suppliers' prices. The
+  import is refused if two of its rows name the same supplier, or both name none, even if they're
+  alike. It's also refused if both give Needed, and the numbers differ. Quantities are never added up.
+
 ## The rules that it keeps
 
 These are proved for every list, in site/src/rules.

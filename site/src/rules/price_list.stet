@@ -1,6 +1,8 @@
 // Reads and writes the supply list as rows for a spreadsheet, with a row for each offer.
 import csv
-import ./catalog { CaseSize, Catalog, Item, ItemId, Money, Offer, Price, Quantity, Supplier }
+import ./catalog {
+  CaseSize, Catalog, Item, ItemId, Money, Offer, Price, Quantity, Supplier, SupplierId,
+}
 import ./worksheet { Worksheet, max_suppliers }
 
 pub const headings: List<Text> = [
@@ -31,7 +33,7 @@ fn offer_cells(supplier: Supplier, offer: Offer) -> List<Text> {
 }
 
 // Returns the worksheet with these rows added. Items and suppliers are matched by name, and a blank
-// cell leaves what was there. One bad row refuses them all.
+// cell leaves what was there. One bad or repeated row refuses them all.
 pub fn merged(take sheet: Worksheet, text: Str) -> Worksheet fails BadRow {
   merge_rows(edit sheet, text) catch csv.ParseError(error) {
     fail BadRow { row: error.line, problem: "{error.kind.message()}." }
@@ -53,6 +55,7 @@ fn merge_rows(edit sheet: Worksheet, text: Str) {
     }
   }
 
+  var entries = Map<ItemId, List<Entry>>()
   while reader.next() {
     if reader.row.all(cell => cell.is_blank()) { continue }
     row = Row { number: reader.row_number, names, cells: reader.row }
@@ -60,8 +63,38 @@ fn merge_rows(edit sheet: Worksheet, text: Str) {
       fail row.refusal("there are more cells than headings.")
     }
 
-    merge_offer(edit sheet, merge_item(edit sheet, row), row)
+    item = merge_item(edit sheet, row)
+    supplier = merge_offer(edit sheet, item, row)
+    entry = Entry { row: row.number, item, needed: row.needed(), supplier }
+    edit same_item = entries.get_or_insert(item, [])
+    for earlier in same_item {
+      if entry.clash_with(earlier, sheet.catalog) is some(problem) { fail row.refusal(problem) }
+    }
+
+    same_item.push(entry)
   }
+}
+
+// What a row of this import gave, to check the item's later rows against.
+data Entry { row: Int, item: ItemId, needed: Quantity?, supplier: SupplierId? }
+
+// Says what's wrong and what to do, if two rows for one item can't both be imported.
+fn Entry.clash_with(self, earlier: Entry, catalog: Catalog) -> Text? {
+  name = catalog.items[@item].name
+  if @supplier == earlier.supplier {
+    return if @supplier is some(id) {
+      "“{name}” from {catalog.suppliers[id].name} is also on row {earlier.row}. "
+        + "A supplier has one case size and price for an item, so keep one of the two rows."
+    } else {
+      "“{name}” is also on row {earlier.row}. "
+        + "Keep one of the two rows, with the whole quantity that's needed."
+    }
+  }
+
+  (here, there) = (try @needed, try earlier.needed)
+  if here == there { return none }
+  "“{name}” needs {here.with_commas()} here, but {there.with_commas()} on row {earlier.row}. "
+    + "Put the whole quantity on both rows, or leave it blank on one."
 }
 
 type Row { number: Int, names: [Text], cells: [Text] }
@@ -72,6 +105,11 @@ fn Row.cell(self, name: Str) -> Text? {
   if cell.is_blank() { none } else { csv.unescape_formula(cell.trim()) }
 }
 
+fn Row.needed(self) -> Quantity? {
+  read_quantity(try @cell("needed"))
+    else fail @refusal("“Needed” has to be a whole number from 0 to 100,000.")
+}
+
 fn Row.refusal(self, problem: Str) -> BadRow { BadRow { row: @number, problem } }
 
 fn merge_item(edit sheet: Worksheet, row: Row) -> ItemId {
@@ -79,17 +117,14 @@ fn merge_item(edit sheet: Worksheet, row: Row) -> ItemId {
   id = sheet.item_named(name) else sheet.put_item(none, Item { name })
   edit item = sheet.catalog.items[id]
   if row.cell("unit") is some(unit) { item.unit = unit }
-  if row.cell("needed") is some(needed) {
-    item.needed = read_quantity(needed)
-      else fail row.refusal("“Needed” has to be a whole number from 0 to 100,000.")
-  }
-
+  if row.needed() is some(needed) { item.needed = needed }
   id
 }
 
-fn merge_offer(edit sheet: Worksheet, item: ItemId, row: Row) {
+// Returns the supplier that the row names, if it names one.
+fn merge_offer(edit sheet: Worksheet, item: ItemId, row: Row) -> SupplierId? {
   name = row.cell("supplier") else {
-    if row.cell("case price") is none { return }
+    if row.cell("case price") is none { return none }
     fail row.refusal("there's a price, but no supplier.")
   }
 
@@ -99,6 +134,7 @@ fn merge_offer(edit sheet: Worksheet, item: ItemId, row: Row) {
 
   edit offers = sheet.catalog.items[item].offers
   offers[supplier] = read_offer(row, offers.get(supplier))
+  supplier
 }
 
 fn read_offer(row: Row, known: Offer?) -> Offer {

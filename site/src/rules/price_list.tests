@@ -59,6 +59,17 @@ test "a ninth supplier is refused" {
   expect merged(small_sheet(), top_row + rows) fails BadRow { row: 8, .. }
 }
 
+test "repeated rows are numbered as a spreadsheet shows them" {
+  bad = refusal_of("Item,Unit\n\nInk,\"small\npots\"\nCafé\n,\n CAFE\u{301} ")
+  expect bad.row == 6 and bad.problem.starts_with("“Café” is also on row 4.")
+}
+
+test "of a repeat and another problem, the higher one is reported" {
+  bad = each("Ink,two", `"Ink"s,2`)
+  expect refusal_of("{top_row}Paper,1\nPaper,2\n{bad}").row == 3
+  expect refusal_of("{top_row}Paper,1\n{bad}\nPaper,2").row == 3
+}
+
 // There are few choices, so that rows often meet. Ink and Cove aren't on the list yet.
 table DrawnItem | title: Str {
   paper         | "Paper"
