@@ -1,4 +1,4 @@
-import test_tabs { BrowserTab, css }
+import test_tabs { BrowserTab, becomes_true, css, wait }
 import ../pages { open_office, shown, total }
 
 with test_tabs
@@ -51,4 +51,36 @@ test "a quantity counts once, whether one supplier's row gives it or both do" {
   expect tab.value("Paper needed") == "20" and total(tab) == "$98.00"
   tab.click("Split")
   expect tab.count(css(".order.tint-1 .line")) == 3
+}
+
+const notice = "[data-kind=warning]"
+
+const known_headings =
+  "The headings that this page knows are Item, Unit, Needed, Supplier, Case size, Case price, Code."
+
+test "a skipped column is named until the notice is closed" {
+  tab = open_office()
+  import_rows(tab, "Item,Quantity\nPaper,50")
+  expect tab.value("Paper needed") == "12" and not tab.is_visible("Imported.")
+  wait(1m)
+  expect tab.is_visible("Imported, but skipped column “Quantity”. {known_headings}")
+  tab.click("Dismiss")
+  expect becomes_true(1s, () => tab.count(css(notice)) == 0)
+}
+
+test "the rest is imported, and an empty column isn't named" {
+  tab = open_office()
+  import_rows(tab, "Item,Needed,Department,Remarks\nPaper,30,Sales,")
+  expect tab.is_visible("Imported, but skipped column “Department”. {known_headings}")
+  expect tab.value("Paper needed") == "30" and total(tab) == "$118.00"
+  tab.click("Split")
+  expect tab.count(css(".order.tint-1 .line")) == 3
+}
+
+test "a column with no heading is named by its number, even when a supplier is added" {
+  tab = open_office()
+  import_rows(tab, "Item,,Supplier,Case size,Case price,VAT\nGlobe,blue,Cove,1,20,4")
+  expect tab.is_visible("Imported, but skipped column 2, column “VAT”. {known_headings}")
+  expect tab.is_visible("Imported. Now give each new supplier its minimum and delivery charge.")
+  expect shown(tab, ".supplier h3") == ["Acme", "Brook", "Cove"]
 }
