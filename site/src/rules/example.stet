@@ -37,7 +37,10 @@ pub fn example() -> Worksheet {
   var sheet = Worksheet { letterhead, is_example: true }
   for supplier in suppliers { sheet.put_supplier(none, supplier) }
 
-  sheet = price_list.merged(sheet, rows.utf8_lossy()) catch _ { panic("example.csv has a bad row") }
+  sheet = (price_list.merged(sheet, rows.utf8_lossy()).sheet) catch _ {
+    panic("example.csv has a bad row")
+  }
+
   sheet.resplit()
   sheet
 }

@@ -12,6 +12,12 @@ pub const headings: List<Text> = [
 // `row` is the number that a spreadsheet shows beside it.
 pub data BadRow { row: Int, problem: Text }
 
+// Columns are numbered from 1.
+pub type Column = headed(Text) | numbered(Int)
+
+// `skipped` has each column whose heading isn't known, unless all of its cells are blank.
+pub data Imported { sheet: Worksheet, skipped: List<Column> }
+
 pub fn write(catalog: Catalog) -> Text {
   var writer = csv.Writer.for_people(',')
   writer.write_row(headings)
@@ -34,12 +40,12 @@ fn offer_cells(supplier: Supplier, offer: Offer) -> List<Text> {
 
 // Returns the worksheet with these rows added. Items and suppliers are matched by name, and a blank
 // cell leaves what was there. One bad or repeated row refuses them all.
-pub fn merged(take sheet: Worksheet, text: Str) -> Worksheet fails BadRow {
+pub fn merged(take sheet: Worksheet, text: Str) -> Imported fails BadRow {
   merge_rows(edit sheet, text) catch csv.ParseError(error) {
     fail BadRow { row: error.line, problem: "{error.kind.message()}." }
   }
 
-  sheet
+  Imported { sheet, skipped: [] }
 }
 
 fn merge_rows(edit sheet: Worksheet, text: Str) {

@@ -1,4 +1,4 @@
-import ./fixtures { acme, paper, small_catalog }
+import ./fixtures { acme, paper, pens, small_catalog }
 
 const top_row = "Item,Needed,Supplier,Case size,Case price\n"
 
@@ -13,7 +13,7 @@ test "a list that's written reads back the same" {
   var catalog = small_catalog()
   catalog.items[paper].name = `=Paper, 8.5" wide`
   catalog.items[paper].offers[acme].code = "007"
-  read_back = merged(Worksheet {}, write(catalog)).catalog
+  read_back = merged(Worksheet {}, write(catalog)).sheet.catalog
   expect write(read_back) == write(catalog)
   expect read_back.items.value_at(0).name == `=Paper, 8.5" wide`
   expect read_back.items.value_at(0).offers.value_at(0)
@@ -21,13 +21,14 @@ test "a list that's written reads back the same" {
 }
 
 test "pasted quantities are matched by name, and leave the prices alone" {
-  catalog = merged(small_sheet(), "Needed\titem\n30\t PAPER \n\n2\tBinders, 1\" wide\n").catalog
+  catalog =
+    merged(small_sheet(), "Needed\titem\n30\t PAPER \n\n2\tBinders, 1\" wide\n").sheet.catalog
   expect catalog.items[paper] == Item { ..small_catalog().items[paper], needed: 30 }
   expect catalog.items.value_at(5) == Item { name: `Binders, 1" wide`, needed: 2 }
 }
 
 test "a new price keeps the case size that's known" {
-  catalog = merged(small_sheet(), "{top_row}Paper,,acme,,$16.25").catalog
+  catalog = merged(small_sheet(), "{top_row}Paper,,acme,,$16.25").sheet.catalog
   expect catalog.items[paper].offers[acme] == Offer { case_size: 5, case_price: 16.25 }
 }
 
@@ -130,8 +131,44 @@ test "each row is on the list as it was given, or is refused as a repeat" (drawn
       expect bad.problem.lower_ascii().contains("“{row.item.name}”")
     } else {
       kept.push(row)
-      sheet = merged(small_sheet(), text)
+      sheet = merged(small_sheet(), text).sheet
       expect kept.all(given => given.is_on(sheet))
     }
   }
+}
+
+table DrawnHeading | text: Str {
+  needed           | " NEEDED "
+  quantity         | "Quantity"
+  remarks          | " Remarks"
+  empty            | ""
+  space            | " "
+}
+
+data DrawnColumn { heading: DrawnHeading, paper: Quantity?, pens: Quantity? }
+
+fn cell_of(quantity: Quantity?) -> Text { quantity.map(number => "{number}") else " " }
+
+test "each filled column is on the list, or is named as skipped" (drawn: List<DrawnColumn>) {
+  var top = "Item", paper_row = "Paper", pens_row = "Pens"
+  var expected = small_sheet(), skipped = List<Column>()
+  for at, column in drawn {
+    if column.heading == :needed and top.contains(column.heading.text) { break }
+    top += ",{column.heading.text}"
+    paper_row += ",{cell_of(column.paper)}"
+    pens_row += ",{cell_of(column.pens)}"
+    if column.paper is none and column.pens is none { continue }
+    match column.heading {
+      :needed => {
+        if column.paper is some(quantity) { expected.set_needed(paper, quantity) }
+        if column.pens is some(quantity) { expected.set_needed(pens, quantity) }
+      }
+      :quantity => skipped.push(:headed("Quantity"))
+      :remarks => skipped.push(:headed("Remarks"))
+      :empty | :space => skipped.push(:numbered(at + 2))
+    }
+  }
+
+  expect merged(small_sheet(), "{top}\n{paper_row}\n{pens_row}")
+    == Imported { sheet: expected, skipped }
 }

@@ -29,7 +29,7 @@ pub view ImportDialog(on.close) {
   fn save() {
     text = copy @rows
     suppliers_before = desk.catalog.suppliers.size
-    desk.change_and_resplit(sheet => sheet = price_list.merged(copy sheet, text)) catch bad {
+    desk.change_and_resplit(sheet => sheet = price_list.merged(copy sheet, text).sheet) catch bad {
       @problem = "Nothing was imported. Row {bad.row}: {bad.problem}"
       return
     }
