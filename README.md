@@ -39,6 +39,9 @@ the message is about the first problem that's met in reading down.
 - **Repeated rows.** An item may be on several rows only to give different suppliers' prices. The
   import is refused if two of its rows name the same supplier, or both name none, even if they're
   alike. It's also refused if both give Needed, and the numbers differ. Quantities are never added up.
+- **Unknown columns.** A column with any other heading is skipped, and the rest is imported. If any of
+  its cells is filled, a notice names it, by its number if its heading is blank, and gives the headings
+  that the page knows. The notice stays until it's closed.
 
 ## The rules that it keeps
 

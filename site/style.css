@@ -46,4 +46,7 @@
 
 .screen-head h2 { margin: 0; font: 700 1.6rem var(--font-heading) }
 
+/* The notice for a wide sheet may name dozens of skipped columns. */
+.toast { align-items: safe center; max-height: 50dvh; overflow-y: auto }
+
 @page { margin: 18mm }

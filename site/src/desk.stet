@@ -35,23 +35,27 @@ pub fn supplier_name(id: SupplierId) -> Text { @catalog.suppliers.get(id)?.name 
 // The number of a supplier's color in style.css.
 pub fn tint(id: SupplierId) -> Int { @catalog.suppliers.position(id) else 0 }
 
-// Saves a change as one step for Undo.
-pub fn change<E>(make_change: pure fn(edit Worksheet) fails E) fails E {
-  before = @store.change(saved => {
+// Saves a change as one step for Undo, and returns its result.
+pub fn change<R: Owned, E>(make_change: pure fn(edit Worksheet) -> R fails E) -> ignorable R
+    fails E {
+  (before, outcome) = @store.change(saved => {
     earlier = copy saved
-    make_change(edit saved)
-    earlier
+    (earlier, make_change(edit saved))
   })
 
   if before != @store.value { @history.record(before) }
   @last_move = none
+  outcome
 }
 
 // Saves a change that calls for the list to be split again, such as a new quantity or price.
-pub fn change_and_resplit<E>(make_change: pure fn(edit Worksheet) fails E) fails E {
+pub fn change_and_resplit<R: Owned, E>(
+  make_change: pure fn(edit Worksheet) -> R fails E,
+) -> ignorable R fails E {
   change(saved => {
-    make_change(edit saved)
+    outcome = make_change(edit saved)
     saved.resplit()
+    outcome
   })
 }
 

@@ -41,19 +41,21 @@ fn offer_cells(supplier: Supplier, offer: Offer) -> List<Text> {
 // Returns the worksheet with these rows added. Items and suppliers are matched by name, and a blank
 // cell leaves what was there. One bad or repeated row refuses them all.
 pub fn merged(take sheet: Worksheet, text: Str) -> Imported fails BadRow {
-  merge_rows(edit sheet, text) catch csv.ParseError(error) {
+  skipped = merge_rows(edit sheet, text) catch csv.ParseError(error) {
     fail BadRow { row: error.line, problem: "{error.kind.message()}." }
   }
 
-  Imported { sheet, skipped: [] }
+  Imported { sheet, skipped }
 }
 
-fn merge_rows(edit sheet: Worksheet, text: Str) {
+// Returns the columns that were skipped.
+fn merge_rows(edit sheet: Worksheet, text: Str) -> List<Column> {
   separator = csv.guess_separator(text)
   repaired = csv.repair(text, separator, csv.Leniency { quotes: :allow_bare })
   var reader = csv.reader(repaired, separator)
 
-  names = if reader.next() { reader.row.map(name => name.trim().lower_ascii()) } else { [] }
+  first_row = if reader.next() { copy reader.row } else { [] }
+  names = first_row.map(name => name.trim().lower_ascii())
   if not names.has("item") {
     fail BadRow {
       row: 1,
@@ -61,7 +63,7 @@ fn merge_rows(edit sheet: Worksheet, text: Str) {
     }
   }
 
-  var entries = Map<ItemId, List<Entry>>()
+  var entries = Map<ItemId, List<Entry>>(), filled_columns = Set<Int>()
   while reader.next() {
     if reader.row.all(cell => cell.is_blank()) { continue }
     row = Row { number: reader.row_number, names, cells: reader.row }
@@ -78,7 +80,23 @@ fn merge_rows(edit sheet: Worksheet, text: Str) {
     }
 
     same_item.push(entry)
+    for at, cell in row.cells {
+      if not cell.is_blank() { filled_columns.add(at) }
+    }
   }
+
+  skipped_columns(first_row, filled_columns)
+}
+
+fn skipped_columns(first_row: [Text], filled: Set<Int>) -> List<Column> {
+  var skipped = List<Column>()
+  for at, cell in first_row {
+    heading = cell.trim()
+    if not filled.has(at) or headings.any(known => known.equals_no_case_ascii(heading)) { continue }
+    skipped.push(if heading.is_blank() { :numbered(at + 1) } else { :headed(heading) })
+  }
+
+  skipped
 }
 
 // What a row of this import gave, to check the item's later rows against.

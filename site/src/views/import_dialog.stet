@@ -2,7 +2,7 @@
 import uploads
 import widgets/toasts
 import ../desk
-import ../rules/price_list
+import ../rules/price_list { Column }
 import ../screens
 import ./form_dialog { FormDialog }
 
@@ -29,11 +29,16 @@ pub view ImportDialog(on.close) {
   fn save() {
     text = copy @rows
     suppliers_before = desk.catalog.suppliers.size
-    desk.change_and_resplit(sheet => sheet = price_list.merged(copy sheet, text).sheet) catch bad {
+    skipped = desk.change_and_resplit(sheet => {
+      imported = price_list.merged(copy sheet, text)
+      sheet = imported.sheet
+      imported.skipped
+    }) catch bad {
       @problem = "Nothing was imported. Row {bad.row}: {bad.problem}"
       return
     }
 
+    if not skipped.is_empty() { show_skipped(skipped) }
     if desk.catalog.suppliers.size > suppliers_before {
       toasts.show(
         "Imported. Now give each new supplier its minimum and delivery charge.",
@@ -41,7 +46,7 @@ pub view ImportDialog(on.close) {
       )
       screens.show(:suppliers)
     } else {
-      toasts.show("Imported.", kind: :success)
+      if skipped.is_empty() { toasts.show("Imported.", kind: :success) }
       screens.show(:list)
     }
 
@@ -72,4 +77,15 @@ pub view ImportDialog(on.close) {
       </div>
     </uploads.DropZone>
   </FormDialog>
+}
+
+// This notice stays until it's closed, since the orders may be wrong without those columns.
+fn show_skipped(columns: [Column]) {
+  names = columns.map(column => match column {
+    :headed(heading) => "column “{heading}”"
+    :numbered(number) => "column {number}"
+  })
+
+  known = "The headings that this page knows are {price_list.headings.join(", ")}."
+  toasts.show("Imported, but skipped {names.join(", ")}. {known}", kind: :warning, duration: 0s)
 }

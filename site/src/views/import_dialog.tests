@@ -84,3 +84,12 @@ test "a column with no heading is named by its number, even when a supplier is a
   expect tab.is_visible("Imported. Now give each new supplier its minimum and delivery charge.")
   expect shown(tab, ".supplier h3") == ["Acme", "Brook", "Cove"]
 }
+
+test "a notice that's left open isn't printed on the orders" {
+  tab = open_office()
+  import_rows(tab, "Item,Quantity\nPaper,50")
+  tab.click("Purchase orders")
+  expect tab.is_visible(css(notice))
+  tab.set_printing(true)
+  expect not tab.is_visible(css(notice))
+}
