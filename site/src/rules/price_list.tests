@@ -71,6 +71,23 @@ test "of a repeat and another problem, the higher one is reported" {
   expect refusal_of("{top_row}Paper,1\n{bad}\nPaper,2").row == 3
 }
 
+test "two quantities under the same heading are refused" {
+  expect refusal_of("Item,Needed,needed\nPens,,3\nPaper,20,5") == BadRow {
+    row: 3,
+    problem: "two columns are headed “Needed”, and their cells differ. Keep one of them.",
+  }
+}
+
+test "a case size with no supplier is refused" {
+  expect refusal_of("Item,Case size\nPaper,12")
+    == BadRow { row: 2, problem: "there's a case size, but no supplier." }
+}
+
+test "a decimal comma isn't taken for a thousands mark" {
+  expect read_price("4,5000") == 4.50 and read_price("1.200,000") == 1200
+  expect read_price("0,125") is none and read_quantity("0,500") is none
+}
+
 // There are few choices, so that rows often meet. Ink and Cove aren't on the list yet.
 table DrawnItem | title: Str {
   paper         | "Paper"
