@@ -189,3 +189,32 @@ test "each filled column is on the list, or is named as skipped" (drawn: List<Dr
   expect merged(small_sheet(), "{top}\n{paper_row}\n{pens_row}")
     == Imported { sheet: expected, skipped }
 }
+
+test "whichever cells are filled, a row that's accepted has lost none of its numbers" {
+  // Each number has two columns, and none of these values is on the list yet.
+  needs: List<Str> = [each("", "20"), each("", "20", "21")]
+  sizes: List<Str> = [each("", "7"), each("", "7", "8")]
+  prices: List<Str> = [each("", "3.00"), each("", "3.00", "4.00")]
+  supplier = each("", "Acme")
+  cells = ["Paper", needs[0], supplier, sizes[0], prices[0], needs[1], sizes[1], prices[1]]
+  text = "{top_row.trim()},Needed,Case size,Case price\n{cells.join(",")}"
+
+  is_unclear = [needs, sizes, prices].any(pair => not pair.has("") and pair[0] != pair[1])
+  lacks_supplier = supplier == "" and (sizes + prices).any(cell => cell != "")
+  if is_unclear or lacks_supplier {
+    expect refusal_of(text).row == 2
+  } else {
+    item = merged(small_sheet(), text).sheet.catalog.items[paper]
+    expect needs.all(cell => cell == "" or cell == "{item.needed}")
+    expect sizes.all(cell => cell == "" or cell == "{item.offers[acme].case_size}")
+    expect prices.all(cell => cell == "" or cell == "{item.offers[acme].case_price}")
+  }
+}
+
+test "a price is read alike with either decimal mark, and however it's padded" (price: Price) {
+  (whole, cents) = (price.units / 100, price.units % 100)
+  digits = each("{whole}", whole.with_commas())
+  decimals = cents.zero_pad(2) + each("", "00", "000")
+  expect read_price("{digits}.{decimals}") == price
+  expect read_price("{digits.replace(",", ".")},{decimals}") == price
+}
