@@ -42,6 +42,11 @@ the message is about the first problem that's met in reading down.
 - **Unknown columns.** A column with any other heading is skipped, and the rest is imported. If any of
   its cells is filled, a notice names it, by its number if its heading is blank, and gives the headings
   that the page knows. The notice stays until it's closed.
+- **Cells that would be lost.** A row is refused if it has a case size or a price but no supplier, or
+  if two columns have the same known heading and it fills them differently. A code with no supplier
+  is ignored.
+- **Numbers** may be written as 1,234.50 or as 1.234,50. Where either could be meant, 1,500 is fifteen
+  hundred and 1.500 is one and a half.
 
 ## The rules that it keeps
 

@@ -54,9 +54,8 @@ fn merge_rows(edit sheet: Worksheet, text: Str) -> List<Column> {
   repaired = csv.repair(text, separator, csv.Leniency { quotes: :allow_bare })
   var reader = csv.reader(repaired, separator)
 
-  first_row = if reader.next() { copy reader.row } else { [] }
-  names = first_row.map(name => name.trim().lower_ascii())
-  if not names.has("item") {
+  names: List<Text> = if reader.next() { reader.row.map(name => name.trim()) } else { [] }
+  if not names.any(name => name.equals_no_case_ascii("Item")) {
     fail BadRow {
       row: 1,
       problem: "the first row needs headings, and one of them has to be “Item”.",
@@ -85,15 +84,14 @@ fn merge_rows(edit sheet: Worksheet, text: Str) -> List<Column> {
     }
   }
 
-  skipped_columns(first_row, filled_columns)
+  skipped_columns(names, filled_columns)
 }
 
-fn skipped_columns(first_row: [Text], filled: Set<Int>) -> List<Column> {
+fn skipped_columns(names: [Text], filled: Set<Int>) -> List<Column> {
   var skipped = List<Column>()
-  for at, cell in first_row {
-    heading = cell.trim()
-    if not filled.has(at) or headings.any(known => known.equals_no_case_ascii(heading)) { continue }
-    skipped.push(if heading.is_blank() { :numbered(at + 1) } else { :headed(heading) })
+  for at, name in names {
+    if not filled.has(at) or headings.any(known => known.equals_no_case_ascii(name)) { continue }
+    skipped.push(if name.is_blank() { :numbered(at + 1) } else { :headed(name) })
   }
 
   skipped
@@ -123,33 +121,45 @@ fn Entry.clash_with(self, earlier: Entry, catalog: Catalog) -> Text? {
 
 type Row { number: Int, names: [Text], cells: [Text] }
 
-// Returns none for a cell that's blank or missing.
-fn Row.cell(self, name: Str) -> Text? {
-  cell = try @cells.get(try @names.find(name))
-  if cell.is_blank() { none } else { csv.unescape_formula(cell.trim()) }
+// Returns none for a cell that's blank or missing. If several columns have this heading, their
+// filled cells have to agree.
+fn Row.cell(self, heading: Str) -> Text? {
+  var found: Str? = none
+  for at, name in @names {
+    cell = @cells.get(at) else break
+    if not name.equals_no_case_ascii(heading) or cell.is_blank() { continue }
+    if found is some(earlier) and earlier != cell.trim() {
+      fail @refusal("two columns are headed “{heading}”, and their cells differ. Keep one of them.")
+    }
+
+    found = cell.trim()
+  }
+
+  csv.unescape_formula(try found)
 }
 
 fn Row.needed(self) -> Quantity? {
-  read_quantity(try @cell("needed"))
+  read_quantity(try @cell("Needed"))
     else fail @refusal("“Needed” has to be a whole number from 0 to 100,000.")
 }
 
 fn Row.refusal(self, problem: Str) -> BadRow { BadRow { row: @number, problem } }
 
 fn merge_item(edit sheet: Worksheet, row: Row) -> ItemId {
-  name = row.cell("item") else fail row.refusal("the item has no name.")
+  name = row.cell("Item") else fail row.refusal("the item has no name.")
   id = sheet.item_named(name) else sheet.put_item(none, Item { name })
   edit item = sheet.catalog.items[id]
-  if row.cell("unit") is some(unit) { item.unit = unit }
+  if row.cell("Unit") is some(unit) { item.unit = unit }
   if row.needed() is some(needed) { item.needed = needed }
   id
 }
 
 // Returns the supplier that the row names, if it names one.
 fn merge_offer(edit sheet: Worksheet, item: ItemId, row: Row) -> SupplierId? {
-  name = row.cell("supplier") else {
-    if row.cell("case price") is none { return none }
-    fail row.refusal("there's a price, but no supplier.")
+  name = row.cell("Supplier") else {
+    if row.cell("Case price") is not none { fail row.refusal("there's a price, but no supplier.") }
+    if row.cell("Case size") is none { return none }
+    fail row.refusal("there's a case size, but no supplier.")
   }
 
   supplier = sheet.supplier_named(name)
@@ -162,14 +172,14 @@ fn merge_offer(edit sheet: Worksheet, item: ItemId, row: Row) -> SupplierId? {
 }
 
 fn read_offer(row: Row, known: Offer?) -> Offer {
-  size = if row.cell("case size") is some(cell) { read_case_size(cell) } else { known?.case_size }
-  price = if row.cell("case price") is some(cell) { read_price(cell) } else { known?.case_price }
+  size = if row.cell("Case size") is some(cell) { read_case_size(cell) } else { known?.case_size }
+  price = if row.cell("Case price") is some(cell) { read_price(cell) } else { known?.case_price }
 
   Offer {
     case_size: size
       else fail row.refusal("“Case size” has to be a whole number from 1 to 100,000."),
     case_price: price else fail row.refusal("“Case price” has to be an amount such as 12.50."),
-    code: row.cell("code") else known?.code else "",
+    code: row.cell("Code") else known?.code else "",
   }
 }
 
@@ -184,9 +194,14 @@ fn read_price(cell: Str) -> Price? {
 
 // A spreadsheet may show 1234.5 as 1,234.50 or as 1.234,50.
 fn plain_number(cell: Str) -> Text {
-  if cell.cut_last(',') is (whole, some(fraction)) and fraction.size < 3 {
+  if cell.cut_last(',') is (whole, some(fraction)) and is_decimal_comma(whole, fraction) {
     "{whole.replace(".", "")}.{fraction}"
   } else {
     cell.replace(",", "")
   }
+}
+
+// Whether a comma between these can't be a thousands mark.
+fn is_decimal_comma(before: Str, after: Str) -> Bool {
+  not after.has('.') and (after.size != 3 or before.has('.') or before is "" | "0")
 }
