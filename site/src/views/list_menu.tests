@@ -1,5 +1,5 @@
 import test_tabs { BrowserTab, css, open_tab }
-import ../pages { open_office, shown, total }
+import ../pages { move_by_menu, open_office, shown, total }
 
 with test_tabs
 
@@ -43,6 +43,28 @@ test "importing the list that was downloaded changes nothing" {
   tab.drop_files("Rows", [file.name])
   tab.click("Import")
   expect tab.is_visible("Imported.") and tab.is_disabled("Undo")
+}
+
+test "importing the download moves no line, even after a move by hand" {
+  tab = open_office()
+  move_by_menu(tab, "Pens", "Brook")
+  saved = tab.stored(:unsent, "worksheet")
+  choose(tab, "Download the list as CSV")
+  choose(tab, "Import from a spreadsheet…")
+  tab.type("Rows", tab.downloads()[0].text())
+  tab.click("Import")
+  expect tab.is_visible("Imported.") and total(tab) == "$101.00"
+  expect tab.stored(:unsent, "worksheet") == saved
+}
+
+test "a name that would be a blank cell in the download can't be entered" {
+  (screen, kind) = each(("Supply list", "item"), ("Suppliers", "supplier"))
+  tab = open_office()
+  tab.click(screen)
+  tab.click("Add {kind}")
+  tab.type("Name", "\u{200b}")
+  tab.click("Save")
+  expect tab.is_visible("Give the {kind} a name.")
 }
 
 test "starting over asks first if there's work to lose" {
