@@ -49,13 +49,10 @@ pub fn change<R: Owned, E>(make_change: pure fn(edit Worksheet) -> R fails E) ->
 }
 
 // Saves a change that calls for the list to be split again, such as a new quantity or price.
-pub fn change_and_resplit<R: Owned, E>(
-  make_change: pure fn(edit Worksheet) -> R fails E,
-) -> ignorable R fails E {
+pub fn change_and_resplit<E>(make_change: pure fn(edit Worksheet) fails E) fails E {
   change(saved => {
-    outcome = make_change(edit saved)
+    make_change(edit saved)
     saved.resplit()
-    outcome
   })
 }
 

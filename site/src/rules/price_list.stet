@@ -38,6 +38,20 @@ fn offer_cells(supplier: Supplier, offer: Offer) -> List<Text> {
   [supplier.name, "{offer.case_size}", "{offer.case_price}", offer.code]
 }
 
+// Adds these rows to the list and splits it again. Returns the columns that were skipped.
+pub fn import_into(edit sheet: Worksheet, text: Str) -> List<Column> fails BadRow {
+  // An import that's refused changes nothing.
+  claim if fails { identical(sheet, old sheet) }
+
+  // One that leaves the items and suppliers as they were moves no line.
+  claim if sheet.catalog == old sheet.catalog { identical(sheet, old sheet) }
+
+  imported = merged(copy sheet, text)
+  sheet = imported.sheet
+  sheet.resplit()
+  imported.skipped
+}
+
 // Returns the worksheet with these rows added. Items and suppliers are matched by name, and a blank
 // cell leaves what was there. One bad or repeated row refuses them all.
 pub fn merged(take sheet: Worksheet, text: Str) -> Imported fails BadRow {

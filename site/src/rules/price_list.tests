@@ -1,3 +1,4 @@
+import unicode
 import ./fixtures { acme, paper, pens, small_catalog }
 
 const top_row = "Item,Needed,Supplier,Case size,Case price\n"
@@ -18,6 +19,12 @@ test "a list that's written reads back the same" {
   expect read_back.items.value_at(0).name == `=Paper, 8.5" wide`
   expect read_back.items.value_at(0).offers.value_at(0)
     == Offer { case_size: 5, case_price: 15, code: "007" }
+}
+
+test "a download is split at its commas, whatever its cells hold" {
+  var sheet = Worksheet {}
+  sheet.put_item(none, Item { name: "a", unit: "a\t\n\t\n\ta" })
+  expect merged(sheet, write(sheet.catalog)).sheet == sheet
 }
 
 test "pasted quantities are matched by name, and leave the prices alone" {
@@ -217,4 +224,30 @@ test "a price is read alike with either decimal mark, and however it's padded" (
   decimals = cents.zero_pad(2) + each("", "00", "000")
   expect read_price("{digits}.{decimals}") == price
   expect read_price("{digits.replace(",", ".")},{decimals}") == price
+}
+
+test "any list that's downloaded imports again as it was" (
+  supplier_names: List<Text>,
+  items: List<(Text, Text, Quantity, List<Offer?>)>,
+) {
+  // As in the forms, text is trimmed, and a name can't be blank or taken.
+  var sheet = Worksheet {}
+  for name in supplier_names {
+    if name.is_blank() or sheet.supplier_named(name) is not none { continue }
+    sheet.put_supplier(none, Supplier { name: unicode.trim(name) })
+  }
+
+  for (name, unit, needed, offers) in items {
+    if name.is_blank() or sheet.item_named(name) is not none { continue }
+    var item = Item { name: unicode.trim(name), unit: unicode.trim(unit), needed }
+    for at, supplier in sheet.catalog.suppliers.keys() {
+      if offers.get(at) is some(some(offer)) {
+        item.offers[supplier] = Offer { ..offer, code: unicode.trim(offer.code) }
+      }
+    }
+
+    sheet.put_item(none, item)
+  }
+
+  expect merged(sheet, "\u{feff}{write(sheet.catalog)}") == Imported { sheet, skipped: [] }
 }

@@ -29,11 +29,7 @@ pub view ImportDialog(on.close) {
   fn save() {
     text = copy @rows
     suppliers_before = desk.catalog.suppliers.size
-    skipped = desk.change_and_resplit(sheet => {
-      imported = price_list.merged(copy sheet, text)
-      sheet = imported.sheet
-      imported.skipped
-    }) catch bad {
+    skipped = desk.change(sheet => price_list.import_into(edit sheet, text)) catch bad {
       @problem = "Nothing was imported. Row {bad.row}: {bad.problem}"
       return
     }
