@@ -63,13 +63,18 @@ These are proved for every list, in site/src/rules.
 - **When a note says that a dearer item saves some amount,** the total would rise by just that much
   if that line went to the supplier that the note names. (notes.stet)
 - **A move by hand moves no other line.** (worksheet.stet)
+- **An import that's refused changes nothing,** and one that leaves the items and suppliers as they
+  were moves no line. (price_list.stet)
 
 These are only tested.
 
 - That the search places everything that somebody stocks, respects pins and finds the cheapest split.
   It's compared with trying every split of generated lists of six items and three suppliers.
 - That a saving gets suggested, that each dearer line gets a note, and the reason that a note gives.
-- Importing, saving, undo, dragging, and all that the page draws and prints.
+- That an accepted import puts every quantity and price under a known heading on the list, just as its
+  row gave it. Also which imports are refused, and which columns are named as skipped.
+- That a downloaded list imports again with no refusal, no skipped column and no change.
+- Saving, undo, dragging, and all that the page draws and prints.
 
 ## What the brief left open
 

@@ -1,5 +1,6 @@
 // Reads and writes the supply list as rows for a spreadsheet, with a row for each offer.
 import csv
+import unicode
 import ./catalog {
   CaseSize, Catalog, Item, ItemId, Money, Offer, Price, Quantity, Supplier, SupplierId,
 }
@@ -38,7 +39,7 @@ fn offer_cells(supplier: Supplier, offer: Offer) -> List<Text> {
   [supplier.name, "{offer.case_size}", "{offer.case_price}", offer.code]
 }
 
-// Adds these rows to the list and splits it again. Returns the columns that were skipped.
+// Adds these rows to the list, and splits it again if they changed it. Returns the skipped columns.
 pub fn import_into(edit sheet: Worksheet, text: Str) -> List<Column> fails BadRow {
   // An import that's refused changes nothing.
   claim if fails { identical(sheet, old sheet) }
@@ -47,8 +48,11 @@ pub fn import_into(edit sheet: Worksheet, text: Str) -> List<Column> fails BadRo
   claim if sheet.catalog == old sheet.catalog { identical(sheet, old sheet) }
 
   imported = merged(copy sheet, text)
-  sheet = imported.sheet
-  sheet.resplit()
+  if imported.sheet.catalog != sheet.catalog {
+    sheet = imported.sheet
+    sheet.resplit()
+  }
+
   imported.skipped
 }
 
@@ -64,7 +68,9 @@ pub fn merged(take sheet: Worksheet, text: Str) -> Imported fails BadRow {
 
 // Returns the columns that were skipped.
 fn merge_rows(edit sheet: Worksheet, text: Str) -> List<Column> {
-  separator = csv.guess_separator(text)
+  // The guess can be misled by what's in the cells, so it isn't used on this page's own download.
+  is_download = unicode.trim(text).starts_with(headings.join(","))
+  separator = if is_download { ',' } else { csv.guess_separator(text) }
   repaired = csv.repair(text, separator, csv.Leniency { quotes: :allow_bare })
   var reader = csv.reader(repaired, separator)
 

@@ -36,7 +36,7 @@ pub view ItemDialog(id: ItemId?, item: Item, on.close) {
   var problem: Text? = none
 
   fn find_problem() -> Text? {
-    if unicode.trim(@name).is_empty() { return "Give the item a name." }
+    if @name.is_blank() { return "Give the item a name." }
     if desk.sheet.item_named(@name) is some(other) and other != id {
       return "{desk.item_name(other)} is already on the list."
     }

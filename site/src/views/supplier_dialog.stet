@@ -15,7 +15,7 @@ pub view SupplierDialog(id: SupplierId?, supplier: Supplier, on.close) {
   var problem: Text? = none
 
   fn find_problem() -> Text? {
-    if unicode.trim(@name).is_empty() { return "Give the supplier a name." }
+    if @name.is_blank() { return "Give the supplier a name." }
     if desk.sheet.supplier_named(@name) is some(other) and other != id {
       return "You already have a supplier called {desk.supplier_name(other)}."
     }
