@@ -58,6 +58,10 @@ test "a bad row is refused by its number" {
   expect merged(small_sheet(), "{top_row}Glue,1\n{bad}") fails BadRow { row: 3, .. }
 }
 
+test "a stray quote is refused by its row, even below a cell of two lines" {
+  expect refusal_of("Item,Needed\n\"Glue\nsticks\",3\n\"Ink\"s,2").row == 3
+}
+
 test "rows with no headings are refused" {
   expect merged(small_sheet(), each("", "Paper,3")) fails BadRow { row: 1, .. }
 }
