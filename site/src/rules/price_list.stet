@@ -59,22 +59,11 @@ pub fn import_into(edit sheet: Worksheet, text: Str) -> List<Column> fails BadRo
 // Returns the worksheet with these rows added. Items and suppliers are matched by name, and a blank
 // cell leaves what was there. One bad or repeated row refuses them all.
 pub fn merged(take sheet: Worksheet, text: Str) -> Imported fails BadRow {
-  skipped = merge_rows(edit sheet, text) catch csv.ParseError(error) {
-    fail BadRow { row: error.line, problem: "{error.kind.message()}." }
-  }
-
-  Imported { sheet, skipped }
-}
-
-// Returns the columns that were skipped.
-fn merge_rows(edit sheet: Worksheet, text: Str) -> List<Column> {
-  // The guess can be misled by what's in the cells, so it isn't used on this page's own download.
-  is_download = unicode.trim(text).starts_with(headings.join(","))
-  separator = if is_download { ',' } else { csv.guess_separator(text) }
+  separator = separator_of(text)
   repaired = csv.repair(text, separator, csv.Leniency { quotes: :allow_bare })
   var reader = csv.reader(repaired, separator)
 
-  names: List<Text> = if reader.next() { reader.row.map(name => name.trim()) } else { [] }
+  names: List<Text> = if next_row(edit reader) { reader.row.map(name => name.trim()) } else { [] }
   if not names.any(name => name.equals_no_case_ascii("Item")) {
     fail BadRow {
       row: 1,
@@ -83,7 +72,7 @@ fn merge_rows(edit sheet: Worksheet, text: Str) -> List<Column> {
   }
 
   var entries = Map<ItemId, List<Entry>>(), filled_columns = Set<Int>()
-  while reader.next() {
+  while next_row(edit reader) {
     if reader.row.all(cell => cell.is_blank()) { continue }
     row = Row { number: reader.row_number, names, cells: reader.row }
     if reader.row[min(names.size, reader.row.size)..].any(cell => not cell.is_blank()) {
@@ -104,7 +93,18 @@ fn merge_rows(edit sheet: Worksheet, text: Str) -> List<Column> {
     }
   }
 
-  skipped_columns(names, filled_columns)
+  Imported { sheet, skipped: skipped_columns(names, filled_columns) }
+}
+
+// The guess can be misled by what's in the cells, so it isn't used on this page's own download.
+fn separator_of(text: Str) -> csv.Separator {
+  if unicode.trim(text).starts_with(headings.join(",")) { ',' } else { csv.guess_separator(text) }
+}
+
+fn next_row(edit reader: csv.Reader) -> Bool {
+  reader.next() catch error {
+    fail BadRow { row: reader.row_number, problem: "{error.kind.message()}." }
+  }
 }
 
 fn skipped_columns(names: [Text], filled: Set<Int>) -> List<Column> {
