@@ -30,7 +30,7 @@ terms.
 
 The first row has headings, and Item has to be one of them. The others that the page knows are Unit,
 Needed, Supplier, Case size, Case price and Code. Items and suppliers are matched by name, whatever
-its capitals. A row replaces the quantity or price that was on the list, and a blank cell leaves it.
+the capitals. A row replaces the quantity or price that was on the list, and a blank cell leaves it.
 A supplier has one case size and price for an item.
 
 One bad row refuses the whole import. Nothing changes, the rows stay in the box to be mended, and
