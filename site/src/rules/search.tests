@@ -1,4 +1,7 @@
+import random
 import ./fixtures { DrawnCatalog, acme, brook, coffee, paper, pens, placed, small_catalog }
+import ./model
+import ./offices { Office, draw_catalog, small_office }
 import ./orders { split }
 
 test "dearer pens are bought to earn free delivery" {
@@ -57,4 +60,86 @@ test "the search does as well as trying every split" (drawn: DrawnCatalog) {
   expect found.is_certain
   expect rank(catalog, found.placement)
     == every_placement(catalog).map(it => rank(catalog, it)).min()
+}
+
+fn expect_best(office: Office) {
+  Office { catalog, plan } = office
+  allowed = model.allowed_placements(catalog, plan)
+  found = best_placement(catalog, plan)
+  expect found.is_certain and allowed.has(found.placement)
+  expect model.rank(catalog, found.placement) == allowed.map(it => model.rank(catalog, it)).min()
+}
+
+test "with cases, cents, pins and an earlier placement, no split is better" (seed: Int) {
+  expect_best(small_office(seed))
+}
+
+// A slip in a bound spoils few offices, so it takes many to find one.
+test "no split is better in any of two thousand offices" {
+  set_time_limit(120s)
+  for seed in 0..2000 { expect_best(small_office(seed)) }
+}
+
+test "any of the best splits is left as it is, and the next best is bettered" {
+  set_time_limit(120s)
+  for seed in 0..2000 {
+    Office { catalog, plan } = small_office(seed)
+    ranked = model.allowed_placements(catalog, plan)
+      .map(it => (model.rank(catalog, it), it))
+      .sorted_by(it => it.0)
+    best = ranked[0].0
+    for (standing, placement) in ranked {
+      found = best_placement(catalog, Plan { ..plan, placement }).placement
+      expect model.rank(catalog, found) == best
+      if standing != best { break }
+      expect found == placement
+    }
+  }
+}
+
+test "a search that's cut short does no harm, and is certain only of the best" {
+  set_time_limit(120s)
+  var cut_short = 0
+  for seed in 0..500 {
+    Office { catalog, plan } = small_office(seed)
+    allowed = model.allowed_placements(catalog, plan)
+    ranks = allowed.map(it => model.rank(catalog, it))
+    start = seed % allowed.size
+    found = best_placement(catalog, Plan { ..plan, placement: allowed[start] }, budget: seed % 100)
+    reached = model.rank(catalog, found.placement)
+    expect allowed.has(found.placement) and reached <= ranks[start]
+    if found.is_certain { expect reached == ranks.min() } else { cut_short += 1 }
+  }
+
+  expect cut_short > 100
+}
+
+// There are too many splits to try, so this looks for a better one nearby, and from the other end.
+test "thirty items and four suppliers are mostly searched to the end, and then can't be bettered" {
+  set_time_limit(120s)
+  var finished = 0
+  for seed in 0..40 {
+    var numbers = random.new(seed)
+    catalog = draw_catalog(edit numbers, 4, 30)
+    found = best_placement(catalog, Plan {})
+    if not found.is_certain { continue }
+    finished += 1
+
+    best = model.rank(catalog, found.placement)
+    for id, item in catalog.items {
+      for to, _ in item.offers {
+        expect best <= model.rank(catalog, model.with_line(found.placement, id, to))
+      }
+    }
+
+    backward = Catalog {
+      suppliers: Map.of(catalog.suppliers.keys().reversed(), id => (id, catalog.suppliers[id])),
+      items: Map.of(catalog.items.keys().reversed(), id => (id, catalog.items[id])),
+    }
+
+    expect best <= model.rank(catalog, best_placement(backward, Plan {}).placement)
+  }
+
+  // The other five run out of steps, and say so.
+  expect finished >= 35
 }
