@@ -88,8 +88,8 @@ These are only tested.
 - A note compares one line with the cheaper suppliers while the rest stay put, so the savings in
   several notes can't be added up.
 - The search stops after a fixed number of steps. On drawn lists of thirty items, with close prices
-  and steep minimums, that cut it short about one time in twelve with four suppliers, and half the
-  time with eight. The page then says that its split is only the cheapest that it found.
+  and steep minimums, that cut it short about one time in twelve with four suppliers, and one in five
+  with eight. The page then says that its split is only the cheapest that it found.
 - There's room for eight suppliers. Quantities go up to 100,000, and prices from 0.01 to 1,000,000.
 
 ## The code

@@ -47,6 +47,12 @@ fn Aim.target(self, terms: Terms) -> Money {
   }
 }
 
+pub fn goods_to_reach(terms: [Terms], aims: [Aim]) -> Money {
+  var goods: Money = 0
+  for supplier, aim in aims { goods += aim.target(terms[supplier]) }
+  goods
+}
+
 // A score that no split with these aims can beat. It's rough, but needs no Scenario to be built.
 pub fn rough_floor(needs: [Need], terms: [Terms], aims: [Aim]) -> Score {
   var floor = Score { waiting: 0, total: 0 }

@@ -3,7 +3,7 @@
 import ./catalog { Catalog, Money, Terms }
 import ./moves { Plan }
 import ./orders { Placement, line_for }
-import ./scenario { Choice, Need, Scenario, Score }
+import ./scenario { Aim, Choice, Need, Scenario, Score }
 
 // The search runs at each edit, so it stops after this many steps with the best that it has.
 const usual_budget = 60_000
@@ -76,15 +76,20 @@ fn Search.run(edit self, needs: [Need], budget: Int) -> Bool {
   unsettled.sort_by(((floor, _)) => floor)
 
   var allowance = first_try + needs.size, spent = 0
+
+  // The cheapest scenarios are the hardest to meet, and could use up all the steps. So the minimums
+  // are met first, in any way, and then a search that's cut short still has orders to send.
+  for (floor, aims) in easiest_first(unsettled, @terms) {
+    if floor.waiting >= @best.waiting or spent >= budget { break }
+    spent += @attempt(needs, aims, allowance)
+  }
+
   while not unsettled.is_empty() {
     for (floor, aims) in replace(edit unsettled, []) {
       if floor >= @best { break }
       if spent >= budget { return false }
 
-      @steps_left = allowance
-      var picks = List<Choice>(), goods: List<Money> = List.filled(@terms.size, 0)
-      @explore(Scenario(needs, @terms, aims), edit picks, edit goods)
-      spent += needs.size + allowance - @steps_left
+      spent += @attempt(needs, aims, allowance)
       if @steps_left == 0 { unsettled.push((floor, aims)) }
     }
 
@@ -92,6 +97,22 @@ fn Search.run(edit self, needs: [Need], budget: Int) -> Bool {
   }
 
   true
+}
+
+// The scenarios that ask for nothing but minimums, with those that ask least first.
+fn easiest_first(scenarios: [(Score, List<Aim>)], terms: [Terms]) -> List<(Score, List<Aim>)> {
+  scenarios
+    .filter(((_, aims)) => not aims.has(:deliver_free))
+    .sorted_by(((floor, aims)) => (floor.waiting, scenario.goods_to_reach(terms, aims)))
+}
+
+// Explores one scenario for up to `allowance` steps. Returns the steps that it took, with its
+// setup.
+fn Search.attempt(edit self, needs: [Need], aims: [Aim], allowance: Int) -> Int {
+  @steps_left = allowance
+  var picks = List<Choice>(), goods: List<Money> = List.filled(@terms.size, 0)
+  @explore(Scenario(needs, @terms, aims), edit picks, edit goods)
+  needs.size + allowance - @steps_left
 }
 
 // Tries each choice for the next need, unless nothing that follows could beat the best so far.

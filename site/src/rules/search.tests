@@ -1,4 +1,5 @@
 import random
+import ./catalog { SupplierId }
 import ./fixtures { DrawnCatalog, acme, brook, coffee, paper, pens, placed, small_catalog }
 import ./model
 import ./offices { Office, draw_catalog, small_office }
@@ -142,4 +143,33 @@ test "thirty items and four suppliers are mostly searched to the end, and then c
 
   // The other five run out of steps, and say so.
   expect finished >= 35
+}
+
+test "with eight suppliers, a search that's cut short leaves no more lines waiting than two would" {
+  set_time_limit(120s)
+  var cut_short = 0
+  for seed in 0..20 {
+    var numbers = random.new(seed)
+    catalog = draw_catalog(edit numbers, 8, 30)
+    found = best_placement(catalog, Plan {})
+    if not found.is_certain { cut_short += 1 }
+    (waiting, _) = model.rank(catalog, found.placement)
+    for first, _ in catalog.suppliers {
+      for second, _ in catalog.suppliers {
+        expect waiting <= model.rank(catalog, mostly_from(catalog, [first, second])).0
+      }
+    }
+  }
+
+  expect cut_short >= 4
+}
+
+fn mostly_from(catalog: Catalog, favorites: [SupplierId]) -> Placement {
+  var placement: Placement = Map()
+  for id, item in catalog.items {
+    placement[id] =
+      (favorites + item.offers.keys()).first_where(it => item.offers.has(it)) else continue
+  }
+
+  placement
 }
