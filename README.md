@@ -89,7 +89,8 @@ These are only tested.
   several notes can't be added up.
 - The search stops after a fixed number of steps. On drawn lists of thirty items, with close prices
   and steep minimums, that cut it short about one time in twelve with four suppliers, and one in five
-  with eight. The page then says that its split is only the cheapest that it found.
+  with eight. The page then says that its split is only the cheapest that it found, or that
+  another may meet a minimum that this one misses.
 - There's room for eight suppliers. Quantities go up to 100,000, and prices from 0.01 to 1,000,000.
 
 ## The code

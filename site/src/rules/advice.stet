@@ -9,8 +9,9 @@ const max_suggestions = 3
 // A repair gets lines out from under a minimum. It may well cost more, so it's never a suggestion.
 pub data Repair { placement: Placement, added: Money }
 
-// `is_best` says that the search ran to its end, and found nothing better than the plan.
-pub data Advice { suggestions: List<Suggestion>, repair: Repair?, is_best: Bool }
+// `is_certain` says that the search ran to its end, and `is_best` that it also found nothing better
+// than the plan.
+pub data Advice { suggestions: List<Suggestion>, repair: Repair?, is_certain: Bool, is_best: Bool }
 
 pub fn advise(catalog: Catalog, plan: Plan) -> Advice {
   // Every suggestion lowers the combined total, delivery included, by just the saving that it
@@ -31,7 +32,8 @@ pub fn advise(catalog: Catalog, plan: Plan) -> Advice {
   }
 
   is_best = best.is_certain and best.placement == plan.placement
-  Advice { suggestions, repair: as_repair(catalog, plan, best.placement), is_best }
+  repair = as_repair(catalog, plan, best.placement)
+  Advice { suggestions, repair, is_certain: best.is_certain, is_best }
 }
 
 // The moves of one line that look cheaper, with the best first. Only two orders change, so this is

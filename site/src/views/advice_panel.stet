@@ -19,6 +19,8 @@ pub view AdvicePanel() {
           <strong>"{supplier_name(order.supplier)} is {wording.shortfall(order)}."</strong>
           if @advice.is_best {
             " Order more of something that they stock, or set its lines aside."
+          } else if not @advice.is_certain and @advice.repair is none {
+            " There were too many splits to try them all, so another may meet it."
           }
         </p>
       </li>

@@ -3,6 +3,7 @@ import test_tabs { css }
 import ../pages { move_by_menu, open_office, shown, total }
 import ../rules/catalog { Catalog, Item, ItemId, Money, Offer, Supplier, SupplierId, Terms }
 import ../rules/fixtures { acme, brook, small_catalog }
+import ../rules/offices { draw_catalog }
 
 with test_tabs
 
@@ -75,4 +76,17 @@ test "a list that's too large to search in full is all placed, and isn't called 
   expect tab.count(css(".order .line")) == 300
   expect not tab.is_visible("This is the cheapest split that meets every minimum.")
   expect tab.count(css(".suggestion")) > 0 or tab.has_text(css(".verdict"), "too many to try")
+}
+
+test "when the search stops with an order under its minimum, the page says that it stopped" {
+  set_time_limit(120s)
+
+  // A much longer search finds a split of this list that meets every minimum.
+  var numbers = random.new(23)
+  tab = open_office(draw_catalog(edit numbers, 4, 30))
+  expect tab.count(css(".short")) == 1
+  expect tab.has_text(
+    css(".short"),
+    "There were too many splits to try them all, so another may meet it.",
+  )
 }
