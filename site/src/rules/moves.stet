@@ -1,6 +1,6 @@
 // What moving lines between suppliers does to the orders, and which moves may be suggested.
 import ./catalog { Catalog, ItemId, Money, SupplierId }
-import ./orders { Order, Placement, order_for, split, supplier_of }
+import ./orders { Order, Placement, can_fill, order_for, split, supplier_of }
 
 // A pinned item was put where it is by hand, and the page leaves it there.
 pub data Plan { placement: Placement = Map(), pinned: Set<ItemId> = Set() }
@@ -15,6 +15,11 @@ pub data Effect { item: ItemId, to: SupplierId?, orders: List<OrderChange>, adde
 
 // A line that's moved to no supplier is set aside.
 pub fn moved(take placement: Placement, item: ItemId, to: SupplierId?) -> Placement {
+  claim result.get(item) == to
+  claim every other: ItemId {
+    other == item or result.get(other) == (old placement).get(other)
+  }
+
   if to is some(supplier) { placement[item] = supplier } else { placement.swap_remove(item) }
   placement
 }
@@ -24,6 +29,28 @@ pub fn effect_of(catalog: Catalog, placement: Placement, item: ItemId, to: Suppl
   claim if result is some(effect) {
     effect.added
       == split(catalog, moved(placement, item, to)).total() - split(catalog, placement).total()
+  }
+
+  spec source = supplier_of(catalog, placement, item)
+  spec is_possible = if to is some(supplier) { can_fill(catalog, item, supplier) }
+  claim (result is not none) == (source != to and is_possible)
+
+  // It shows just the order that the line leaves and the one that it joins.
+  claim if result is some(effect) {
+    match effect.orders {
+      [left, joined] => left.before.supplier == source and joined.before.supplier == to
+      [only] => (source is none or to is none) and only.before.supplier == (source else to)
+      else => false
+    }
+  }
+
+  // Each is as it is now and as it would be, with its delivery charge.
+  claim if result is some(effect) {
+    every change in effect.orders {
+      change.after.supplier == change.before.supplier
+        and split(catalog, placement).orders.has(change.before)
+        and split(catalog, moved(placement, item, to)).orders.has(change.after)
+    }
   }
 
   from = supplier_of(catalog, placement, item)

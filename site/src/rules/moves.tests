@@ -1,4 +1,6 @@
 import ./fixtures { acme, brook, coffee, paper, pens, placed, small_catalog }
+import ./model
+import ./offices { Office, small_office }
 
 fn each_where_cheapest() -> Plan { Plan { placement: placed([paper], [pens, coffee]) } }
 
@@ -7,6 +9,29 @@ test "a move's effect has both delivery charges, and the change in the total" {
     else panic("Acme has pens")
   expect effect.orders.map(it => (it.before.delivery, it.after.delivery)) == [(6, 6), (10, 0)]
   expect effect.added == -8
+}
+
+test "the two orders that a move shows account for all that it changes" (seed: Int) {
+  Office { catalog, plan } = small_office(seed)
+  for item, _ in catalog.items {
+    for to in catalog.suppliers.keys().map(id => some(id)) + [none] {
+      effect = effect_of(catalog, plan.placement, item, to) else continue
+      proposed = moved(plan.placement, item, to)
+      for change in effect.orders {
+        expect as_bill(change.before) == model.bill(catalog, plan.placement, change.before.supplier)
+        expect as_bill(change.after) == model.bill(catalog, proposed, change.before.supplier)
+      }
+
+      expect (effect.item, effect.to) == (item, to)
+      expect effect.added == effect.orders.sum(it => it.after.total() - it.before.total())
+      expect effect.added == model.rank(catalog, proposed).1 - model.rank(catalog, plan.placement).1
+    }
+  }
+}
+
+fn as_bill(order: Order) -> model.Bill {
+  is_short = order.status == :under_minimum
+  model.Bill { lines: order.lines.size, goods: order.goods, delivery: order.delivery, is_short }
 }
 
 test "there's no move to a supplier that lacks the item, or that already has the line" {

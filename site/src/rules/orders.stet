@@ -50,8 +50,24 @@ pub fn Split.lines_waiting(self) -> Int {
   @orders.filter(order => order.status == :under_minimum).sum(order => order.lines.size)
 }
 
+// The item is needed, and this supplier stocks it.
+pub spec fn can_fill(catalog: Catalog, item: ItemId, supplier: SupplierId) -> Bool {
+  catalog.suppliers.has(supplier)
+    and catalog.items.get(item) is some(listed)
+    and listed.needed > 0
+    and listed.offers.has(supplier)
+}
+
 // The line that would buy this item from this supplier, if it's needed and they stock it.
 pub fn line_for(catalog: Catalog, item: ItemId, supplier: SupplierId) -> Line? {
+  claim (result is not none) == can_fill(catalog, item, supplier)
+  claim if result is some(line) {
+    catalog.items.get(item) is some(listed)
+      and line.item == item
+      and line.needed == listed.needed
+      and listed.offers.get(supplier) == line.offer
+  }
+
   offer = try catalog.offer(item, supplier)
   needed = catalog.items[item].needed
   if needed == 0 { return none }
@@ -60,6 +76,9 @@ pub fn line_for(catalog: Catalog, item: ItemId, supplier: SupplierId) -> Line? {
 
 // Whose order an item is on. A placement counts for nothing if that supplier can't fill it.
 pub fn supplier_of(catalog: Catalog, placement: Placement, item: ItemId) -> SupplierId? {
+  spec is_filled = placement.get(item) is some(meant) and can_fill(catalog, item, meant)
+  claim if is_filled { result == placement.get(item) } else { result is none }
+
   supplier = try placement.get(item)
   if line_for(catalog, item, supplier) is none { none } else { supplier }
 }
@@ -102,6 +121,10 @@ fn orders_for(catalog: Catalog, placement: Placement) -> List<Order> {
   claim every id: ItemId {
     result.sum(order => order.lines.count(line => line.item == id))
       == if supplier_of(catalog, placement, id) is none { 0 } else { 1 }
+  }
+
+  claim every supplier, _ in catalog.suppliers {
+    result.has(order_for(catalog, placement, supplier))
   }
 
   var orders = List<Order>()

@@ -2,8 +2,8 @@
 import json { Json }
 import unicode
 import ./catalog { Catalog, Item, ItemId, Quantity, Supplier, SupplierId }
-import ./moves { Plan }
-import ./orders { line_for }
+import ./moves { Plan, moved }
+import ./orders { can_fill, line_for }
 import ./search
 
 // Each supplier triples the scenarios that the search has to consider.
@@ -93,18 +93,28 @@ pub fn Worksheet.remove_supplier(edit self, id: SupplierId) {
 // Pins a line to a supplier, or sets it aside if `to` is none. No other line moves. Returns false,
 // and does nothing, if that supplier can't fill it.
 pub fn Worksheet.move_by_hand(edit self, item: ItemId, to: SupplierId?) -> ignorable Bool {
+  claim result == if to is some(supplier) { can_fill(@catalog, item, supplier) } else { true }
   claim if result { @plan.placement.get(item) == to } else { identical(self, old self) }
   claim every other: ItemId {
     other == item or @plan.placement.get(other) == (old @plan.placement).get(other)
   }
 
-  if to is some(supplier) {
-    if line_for(@catalog, item, supplier) is none { return false }
-    @plan.placement[item] = supplier
-  } else {
-    @plan.placement.swap_remove(item)
+  // The line is pinned, and no other pin is added or lost.
+  claim if result {
+    every id: ItemId {
+      @plan.pinned.has(id) == (id == item or (old @plan.pinned).has(id))
+    }
   }
 
+  // The drop makes the very placement that `effect_of` showed during the drag.
+  claim if result {
+    identical(@plan.placement, moved(old @plan.placement, item, to))
+  }
+
+  claim identical(self, Worksheet { ..old self, plan: @plan })
+
+  if to is some(supplier) and line_for(@catalog, item, supplier) is none { return false }
+  @plan.placement = moved(@plan.placement, item, to)
   @plan.pinned.add(item)
   true
 }
