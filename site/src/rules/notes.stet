@@ -26,8 +26,46 @@ pub fn Note.saving(self) -> Money? {
 pub fn note_on(catalog: Catalog, placement: Placement, item: ItemId) -> Note? {
   claim if result is some(note) { is_honest(note, catalog, placement, item) }
 
+  // The supplier that it names is cheaper for this line, by just the amount that it gives.
+  claim if result is some(note) {
+    0 < note.premium == premium_over(catalog, placement, item, note.rival)
+  }
+
+  // A line has a note just when some supplier is cheaper.
+  claim (result is not none)
+    == any rival, _ in catalog.suppliers { premium_over(catalog, placement, item, rival) > 0 }
+
+  // The note names a saving just when the total would rise at every cheaper supplier.
+  claim if result is some(note) {
+    (note.saving() is not none) == every rival, _ in catalog.suppliers {
+      if premium_over(catalog, placement, item, rival) > 0 {
+        rise(catalog, placement, item, rival) > 0
+      }
+    }
+  }
+
+  // At none of them would it rise by less than that.
+  claim if result?.saving() is some(saving) {
+    every rival, _ in catalog.suppliers {
+      if premium_over(catalog, placement, item, rival) > 0 {
+        saving <= rise(catalog, placement, item, rival)
+      }
+    }
+  }
+
   var notes = List<Note>()
   for rival, _ in catalog.suppliers {
+    invariant every note in notes {
+      (note.saving() is not none) == (rise(catalog, placement, item, note.rival) > 0)
+        and catalog.suppliers.has(note.rival)
+    }
+
+    invariant every seen, _ in catalog.suppliers {
+      if not _rest.has(seen) and premium_over(catalog, placement, item, seen) > 0 {
+        any note in notes { note.rival == seen }
+      }
+    }
+
     if note_against(catalog, placement, item, rival) is some(note) { notes.push(note) }
   }
 
@@ -42,8 +80,33 @@ spec fn is_honest(note: Note, catalog: Catalog, placement: Placement, item: Item
   0 < saving and saving == at_rival.total() - split(catalog, placement).total()
 }
 
+// How much more the line's whole cases cost where it is than at the rival. That's 0 if it's on no
+// order, or the rival doesn't stock it.
+spec fn premium_over(
+  catalog: Catalog,
+  placement: Placement,
+  item: ItemId,
+  rival: SupplierId,
+) -> Money {
+  supplier = placement.get(item) else return 0
+  here = line_for(catalog, item, supplier) else return 0
+  there = line_for(catalog, item, rival) else return 0
+  here.cost - there.cost
+}
+
+// What the combined total would rise by, if this line alone went to the rival.
+spec fn rise(catalog: Catalog, placement: Placement, item: ItemId, rival: SupplierId) -> Money {
+  split(catalog, moved(placement, item, rival)).total() - split(catalog, placement).total()
+}
+
 fn note_against(catalog: Catalog, placement: Placement, item: ItemId, rival: SupplierId) -> Note? {
   claim if result is some(note) { is_honest(note, catalog, placement, item) }
+  claim (result is not none) == (premium_over(catalog, placement, item, rival) > 0)
+  claim if result is some(note) {
+    note.rival == rival
+      and note.premium == premium_over(catalog, placement, item, rival)
+      and (note.saving() is not none) == (rise(catalog, placement, item, rival) > 0)
+  }
 
   line = try line_for(catalog, item, try supplier_of(catalog, placement, item))
   premium = line.cost - (try line_for(catalog, item, rival)).cost

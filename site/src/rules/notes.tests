@@ -1,5 +1,7 @@
 import ./catalog { Offer, Supplier }
 import ./fixtures { DrawnCatalog, acme, brook, coffee, paper, pens, placed, small_catalog }
+import ./model
+import ./offices { Office, small_office }
 import ./search
 
 test "dearer pens get a note, and the cheapest lines don't" {
@@ -47,5 +49,31 @@ test "in the best split, every dearer line has a note, and no other does" (drawn
     offers = catalog.items[id].offers
     is_dearer = offers.any((_, offer) => offer.case_price < offers[supplier].case_price)
     expect (note_on(catalog, placement, id) is not none) == is_dearer
+  }
+}
+
+test "the reason that a note gives is true" {
+  set_time_limit(120s)
+  for seed in 0..500 {
+    Office { catalog, plan } = small_office(seed)
+    for item, supplier in plan.placement {
+      note = note_on(catalog, plan.placement, item) else continue
+      elsewhere = model.with_line(plan.placement, item, note.rival)
+      ours = model.bill(catalog, plan.placement, supplier)
+      ours_without = model.bill(catalog, elsewhere, supplier)
+      theirs = model.bill(catalog, plan.placement, note.rival)
+      theirs_with = model.bill(catalog, elsewhere, note.rival)
+      match note.reason {
+        :earns_free_delivery(_) => { expect ours.delivery == 0 and ours_without.delivery > 0 }
+        :avoids_delivery(_) => {
+          expect theirs.lines == 0 and theirs_with.delivery > note.premium
+        }
+        :meets_minimum => { expect not ours.is_short and ours_without.is_short }
+        :avoids_minimum => { expect not ours.is_short and theirs_with.is_short }
+        :no_gain => {
+          expect ours.is_short or not (ours_without.is_short or theirs_with.is_short)
+        }
+      }
+    }
   }
 }

@@ -1,6 +1,8 @@
 import test_tabs { css }
-import ../pages { open_office, shown }
-import ../rules/fixtures { acme, brook, small_catalog }
+import ../pages { open_office, open_sheet, shown }
+import ../rules/catalog { Money, Terms }
+import ../rules/fixtures { acme, brook, coffee, paper, pens, placed, small_catalog }
+import ../rules/worksheet { Worksheet }
 
 with test_tabs
 
@@ -30,6 +32,19 @@ test "the summary compares the total with buying by price alone" {
 test "the dearer pens have a note" {
   expect shown(open_office(), ".note")
     == ["Saves $8.00 overall. $2.00 dearer than at Brook, but it keeps this delivery free."]
+}
+
+test "a note says which delivery or minimum the dearer paper is there for" {
+  (acme_terms, brook_minimum, title, reason) = each(
+    (Terms { delivery: 10 }, 30, "Saves $3.00 overall.", "it avoids their delivery charge"),
+    (Terms { minimum: 46 }, 30, "Here for a minimum.", "an order there would be too small"),
+    (Terms {}, 41, "Here for a minimum.", "this order would be too small without it"),
+  )
+  var sheet = Worksheet { catalog: small_catalog(), last_id: 5 }
+  sheet.catalog.suppliers[acme].terms = acme_terms
+  sheet.catalog.suppliers[brook].terms.minimum = Money.units(brook_minimum * 100)
+  sheet.plan.placement = placed([], [paper, pens, coffee])
+  expect shown(open_sheet(sheet), ".note") == ["{title} $7.00 dearer than at Acme, but {reason}."]
 }
 
 test "a gauge shows the goods against the minimum and the threshold" {
