@@ -20,7 +20,8 @@ pub fn advise(catalog: Catalog, plan: Plan) -> Advice {
     0 < it.saving == split(catalog, plan.placement).total() - split(catalog, it.placement).total()
   }
 
-  claim every it in result.suggestions { vet(catalog, plan, it.placement) is not none }
+  // It does no harm, and `Plan.follow` won't refuse it.
+  claim every it in result.suggestions { it.holds_for(catalog, plan) }
 
   best = search.best_placement(catalog, plan)
   proposals = [best.placement] + single_moves(catalog, plan).filter(it => it != best.placement)

@@ -112,22 +112,42 @@ spec fn does_no_harm(catalog: Catalog, plan: Plan, proposed: Placement, item: It
   }
 }
 
-// The suggestion is vetted again, since prices may have changed after it was made. Returns false if
-// it no longer holds.
+// It's fit to suggest for this list, and saves what it says.
+pub spec fn Suggestion.holds_for(self, catalog: Catalog, plan: Plan) -> Bool {
+  vet(catalog, plan, @placement)?.saving == @saving
+}
+
+// The suggestion is vetted again, since another tab may have changed the list after it was made.
+// Returns false if it no longer holds.
 pub fn Plan.follow(edit self, catalog: Catalog, suggestion: Suggestion) -> ignorable Bool {
+  claim result == suggestion.holds_for(catalog, old self)
   claim if result {
-    split(catalog, @placement).total() < split(catalog, old @placement).total()
+    identical(self, Plan { ..old self, placement: suggestion.placement })
+  }
+
+  claim if result {
+    0
+      < suggestion.saving
+      == split(catalog, old @placement).total() - split(catalog, @placement).total()
   } else {
     identical(self, old self)
   }
 
   vetted = vet(catalog, self, suggestion.placement) else return false
+  if vetted.saving != suggestion.saving { return false }
   @placement = vetted.placement
   true
 }
 
 // The lines that would change supplier, in the order of the list.
 pub fn moves_between(catalog: Catalog, before: Placement, after: Placement) -> List<Move> {
+  claim every move: Move {
+    result.has(move)
+      == (move.from != move.to
+        and supplier_of(catalog, before, move.item) == move.from
+        and supplier_of(catalog, after, move.item) == move.to)
+  }
+
   catalog.items.filter_map((item, _) => {
     from = try supplier_of(catalog, before, item)
     to = try supplier_of(catalog, after, item)

@@ -73,3 +73,10 @@ test "a suggestion isn't followed once a new price has spoiled it" {
   expect plan.follow(small_catalog(), suggestion)
   expect plan.placement == placed([paper, pens], [coffee])
 }
+
+test "a suggestion isn't followed once it would save some other amount" {
+  var catalog = small_catalog(), plan = each_where_cheapest()
+  suggestion = vet(catalog, plan, placed([paper, pens], [coffee])) else panic("that saves $8")
+  catalog.items[pens].offers[acme].case_price = each(7.99, 15.99)
+  expect not plan.follow(catalog, suggestion)
+}
