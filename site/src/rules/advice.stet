@@ -2,12 +2,10 @@
 import ./catalog { Catalog, Money }
 import ./moves { Plan, Suggestion, moved, vet }
 import ./orders { Order, Placement, split }
+import ./repairs { Repair, vet_repair }
 import ./search
 
 const max_suggestions = 3
-
-// A repair gets lines out from under a minimum. It may well cost more, so it's never a suggestion.
-pub data Repair { placement: Placement, added: Money }
 
 // `is_certain` says that the search ran to its end, and `is_best` that it also found nothing better
 // than the plan.
@@ -23,6 +21,9 @@ pub fn advise(catalog: Catalog, plan: Plan) -> Advice {
   // It does no harm, and `Plan.follow` won't refuse it.
   claim every it in result.suggestions { it.holds_for(catalog, plan) }
 
+  // A repair costs what it says, and `Repair.make` won't refuse it.
+  claim if result.repair is some(it) { it.holds_for(catalog, plan) }
+
   best = search.best_placement(catalog, plan)
   proposals = [best.placement] + single_moves(catalog, plan).filter(it => it != best.placement)
 
@@ -33,7 +34,8 @@ pub fn advise(catalog: Catalog, plan: Plan) -> Advice {
   }
 
   is_best = best.is_certain and best.placement == plan.placement
-  repair = as_repair(catalog, plan, best.placement)
+  is_suggested = suggestions.any(it => it.placement == best.placement)
+  repair = if is_suggested { none } else { vet_repair(catalog, plan, best.placement) }
   Advice { suggestions, repair, is_certain: best.is_certain, is_best }
 }
 
@@ -60,15 +62,6 @@ fn single_moves(catalog: Catalog, plan: Plan) -> List<Placement> {
 
 fn added_by(order: Order, goods: Money) -> Money {
   goods + order.terms.delivery_on(order.goods + goods) - order.delivery
-}
-
-fn as_repair(catalog: Catalog, plan: Plan, proposed: Placement) -> Repair? {
-  before = split(catalog, plan.placement)
-  after = split(catalog, proposed)
-  if after.lines_waiting() >= before.lines_waiting() { return none }
-  if vet(catalog, plan, proposed) is not none { return none }
-
-  Repair { placement: proposed, added: after.total() - before.total() }
 }
 
 // What someone would do without this page: buy each ordered item wherever its cases cost least.

@@ -2,9 +2,10 @@
 import icons { Icon }
 import locale
 import ../desk { item_name, money, supplier_name }
-import ../rules/advice { Repair, advise }
+import ../rules/advice { advise }
 import ../rules/moves { Suggestion, moves_between }
 import ../rules/orders { Placement }
+import ../rules/repairs { Repair }
 import ./wording
 
 pub view AdvicePanel() {
@@ -70,12 +71,15 @@ view SuggestionRow(suggestion: Suggestion) {
 }
 
 view RepairRow(repair: Repair) {
+  fn make() {
+    chosen = copy repair
+    desk.change(sheet => chosen.make(sheet.catalog, edit sheet.plan))
+  }
+
   <li class="repair">
     <Icon name={icons.wrench}/>
     <p>"{describe(repair.placement)} That's {wording.difference(repair.added)} overall."</p>
-    <button class="small" on.click={desk.change(sheet => sheet.resplit())}>
-      "Fix the shortfall"
-    </button>
+    <button class="small" on.click={make()}>"Fix the shortfall"</button>
   </li>
 }
 
