@@ -58,6 +58,11 @@ pub spec fn can_fill(catalog: Catalog, item: ItemId, supplier: SupplierId) -> Bo
     and listed.offers.has(supplier)
 }
 
+// The item is needed, and somebody stocks it.
+pub spec fn can_order(catalog: Catalog, item: ItemId) -> Bool {
+  any supplier, _ in catalog.suppliers { can_fill(catalog, item, supplier) }
+}
+
 // The line that would buy this item from this supplier, if it's needed and they stock it.
 pub fn line_for(catalog: Catalog, item: ItemId, supplier: SupplierId) -> Line? {
   claim (result is not none) == can_fill(catalog, item, supplier)

@@ -10,6 +10,10 @@ pub data Choice { item: ItemId, supplier: Size, cost: Money }
 // An item that has to be bought somewhere. Its choices are in order, with the cheapest first.
 pub data Need { choices: List<Choice> } where not choices.is_empty()
 
+pub spec fn Need.narrows(self, wider: Need) -> Bool {
+  every choice in @choices { wider.choices.has(choice) }
+}
+
 // A lower score is better. Lines that wait on an order under its minimum count before money does.
 pub data Score { waiting: Int, total: Money }
 pub Score is Ordered
@@ -73,6 +77,15 @@ pub fn rough_floor(needs: [Need], terms: [Terms], aims: [Aim]) -> Score {
 }
 
 pub fn Scenario.new(all_needs: [Need], terms: [Terms], aims: [Aim]) -> Scenario {
+  // A need may lose some of its choices, but none is lost or made up.
+  claim every need in all_needs {
+    any kept in result.needs { kept.narrows(need) }
+  }
+
+  claim every kept in result.needs {
+    any need in all_needs { kept.narrows(need) }
+  }
+
   // An avoided supplier gets only the lines that nobody else can take.
   var needs = all_needs.map(need => {
     choices = need.choices.filter(choice => aims[choice.supplier] != :avoid)

@@ -1,8 +1,8 @@
-// Looks for the best split by branch and bound. None of this is proved, and it needn't be: it only
-// proposes a placement, from which orders.stet makes the orders.
-import ./catalog { Catalog, Money, Terms }
+// Looks for the best split by branch and bound. It's proved to keep the pins and to place all else
+// that's stocked, however soon it stops. That its split is the best is only tested.
+import ./catalog { Catalog, ItemId, Money, Terms }
 import ./moves { Plan }
-import ./orders { Placement, line_for }
+import ./orders { Placement, can_fill, can_order, line_for, supplier_of }
 import ./scenario { Aim, Choice, Need, Scenario, Score }
 
 // The search runs at each edit, so it stops after this many steps with the best that it has.
@@ -20,6 +20,16 @@ type Search { terms: List<Terms>, best: Score, best_picks: List<Choice>, steps_l
 // possible wait on an order that's under its minimum, and after that the total is as low as
 // possible. On a tie, the lines stay where they are.
 pub fn best_placement(catalog: Catalog, plan: Plan, budget: Int = usual_budget) -> Found {
+  // A pinned item stays with its supplier, or stays set aside.
+  claim every item in plan.pinned { result.placement.get(item) == plan.placement.get(item) }
+
+  // Any other is on an order, if it's needed and somebody stocks it.
+  claim every item: ItemId {
+    if can_order(catalog, item) and not plan.pinned.has(item) {
+      supplier_of(catalog, result.placement, item) is not none
+    }
+  }
+
   terms = catalog.suppliers.map((_, supplier) => supplier.terms)
   needs = needs_of(catalog, plan)
   picks = needs.map(need => {
@@ -30,31 +40,88 @@ pub fn best_placement(catalog: Catalog, plan: Plan, budget: Int = usual_budget) 
 
   var search = Search { terms, best: score_of(picks, terms), best_picks: picks }
   is_certain = search.run(needs, budget)
+  prove meets(search.best_picks, needs)
+  prove every pick in search.best_picks { is_allowed(catalog, plan, pick) }
 
   var placement = plan.placement
-  for pick in search.best_picks {
+  for at, pick in search.best_picks {
+    invariant every done in search.best_picks[..at] {
+      placement.get(done.item) is some(id) and can_fill(catalog, done.item, id)
+    }
+
     placement[pick.item] = catalog.suppliers.key_at(pick.supplier)
   }
 
   Found { placement, is_certain }
 }
 
-fn needs_of(catalog: Catalog, plan: Plan) -> List<Need> {
-  var needs = List<Need>()
-  for item, _ in catalog.items {
-    var choices = List<Choice>()
-    for supplier, id in catalog.suppliers.keys() {
-      if plan.pinned.has(item) and plan.placement.get(item) != id { continue }
-      line = line_for(catalog, item, id) else continue
-      choices.push(Choice { item, supplier, cost: line.cost })
-    }
+// The supplier can fill that line, and no pin forbids it.
+spec fn is_allowed(catalog: Catalog, plan: Plan, choice: Choice) -> Bool {
+  catalog.suppliers.keys().get(choice.supplier) is some(id)
+    and can_fill(catalog, choice.item, id)
+    and (not plan.pinned.has(choice.item) or plan.placement.get(choice.item) == id)
+}
 
-    if not choices.is_empty() {
-      needs.push(Need { choices: choices.sorted_by(it => it.cost) })
+// Each need has one of its choices picked, and nothing else is picked.
+spec fn meets(picks: [Choice], needs: [Need]) -> Bool {
+  (every need in needs {
+    any pick in picks { need.choices.has(pick) }
+  })
+    and every pick in picks {
+      any need in needs { need.choices.has(pick) }
+    }
+}
+
+// The picks are for the first needs, in order.
+spec fn begins(picks: [Choice], needs: [Need]) -> Bool {
+  picks.size <= needs.size and every at, pick in picks { needs[at].choices.has(pick) }
+}
+
+fn needs_of(catalog: Catalog, plan: Plan) -> List<Need> {
+  claim every need in result {
+    every choice in need.choices {
+      choice.item == need.choices[0].item and is_allowed(catalog, plan, choice)
     }
   }
 
+  claim every item: ItemId {
+    if can_order(catalog, item) and not plan.pinned.has(item) {
+      any need in result { need.choices[0].item == item }
+    }
+  }
+
+  var needs = List<Need>()
+  for item, _ in catalog.items {
+    invariant every done, _ in catalog.items {
+      if not _rest.has(done) and can_order(catalog, done) and not plan.pinned.has(done) {
+        any need in needs { need.choices[0].item == done }
+      }
+    }
+
+    choices = choices_for(catalog, plan, item)
+    if not choices.is_empty() { needs.push(Need { choices }) }
+  }
+
   needs
+}
+
+fn choices_for(catalog: Catalog, plan: Plan, item: ItemId) -> List<Choice> {
+  claim every choice in result { choice.item == item and is_allowed(catalog, plan, choice) }
+  claim if can_order(catalog, item) and not plan.pinned.has(item) { not result.is_empty() }
+
+  var choices = List<Choice>()
+  for supplier, id in catalog.suppliers.keys() {
+    invariant every choice in choices { choice.item == item and is_allowed(catalog, plan, choice) }
+    invariant if choices.is_empty() and not plan.pinned.has(item) {
+      every tried in catalog.suppliers.keys()[..supplier] { not can_fill(catalog, item, tried) }
+    }
+
+    if plan.pinned.has(item) and plan.placement.get(item) != id { continue }
+    line = line_for(catalog, item, id) else continue
+    choices.push(Choice { item, supplier, cost: line.cost })
+  }
+
+  choices.sorted_by(it => it.cost)
 }
 
 fn score_of(picks: [Choice], terms: [Terms]) -> Score {
@@ -71,6 +138,8 @@ fn score_of(picks: [Choice], terms: [Terms]) -> Score {
 
 // Goes round the scenarios, allowing each more steps every time. Returns true if all are settled.
 fn Search.run(edit self, needs: [Need], budget: Int) -> Bool {
+  claim @best_picks == old @best_picks or meets(@best_picks, needs)
+
   var unsettled =
     scenario.all_aims(@terms).map(aims => (scenario.rough_floor(needs, @terms, aims), aims))
   unsettled.sort_by(((floor, _)) => floor)
@@ -109,6 +178,8 @@ fn easiest_first(scenarios: [(Score, List<Aim>)], terms: [Terms]) -> List<(Score
 // Explores one scenario for up to `allowance` steps. Returns the steps that it took, with its
 // setup.
 fn Search.attempt(edit self, needs: [Need], aims: [Aim], allowance: Int) -> Int {
+  claim @best_picks == old @best_picks or meets(@best_picks, needs)
+
   @steps_left = allowance
   var picks = List<Choice>(), goods: List<Money> = List.filled(@terms.size, 0)
   @explore(Scenario(needs, @terms, aims), edit picks, edit goods)
@@ -117,6 +188,11 @@ fn Search.attempt(edit self, needs: [Need], aims: [Aim], allowance: Int) -> Int 
 
 // Tries each choice for the next need, unless nothing that follows could beat the best so far.
 fn Search.explore(edit self, within: Scenario, edit picks: List<Choice>, edit goods: List<Money>) {
+  proved require begins(picks, within.needs)
+  claim picks == old picks
+  claim @best_picks == old @best_picks
+    or (@best_picks.size == within.needs.size and begins(@best_picks, within.needs))
+
   if @steps_left == 0 { return }
   @steps_left -= 1
 

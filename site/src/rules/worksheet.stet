@@ -3,7 +3,7 @@ import json { Json }
 import unicode
 import ./catalog { Catalog, Item, ItemId, Quantity, Supplier, SupplierId }
 import ./moves { Plan, moved }
-import ./orders { can_fill, line_for }
+import ./orders { can_fill, can_order, line_for, supplier_of }
 import ./search
 
 // Each supplier triples the scenarios that the search has to consider.
@@ -124,10 +124,47 @@ pub fn Worksheet.unpin_all(edit self) {
   @resplit()
 }
 
+// The item is pinned and still needed, and it's either set aside or with a supplier that stocks it.
+pub spec fn Worksheet.has_good_pin(self, item: ItemId) -> Bool {
+  @plan.pinned.has(item)
+    and (@catalog.items.get(item) is some(listed) and listed.needed > 0)
+    and if @plan.placement.get(item) is some(supplier) {
+      can_fill(@catalog, item, supplier)
+    } else {
+      true
+    }
+}
+
+// All that's needed and stocked is on an order, unless it was set aside by hand.
+pub spec fn Worksheet.is_all_ordered(self) -> Bool {
+  every item, _ in @catalog.items {
+    is_set_aside = @plan.pinned.has(item) and not @plan.placement.has(item)
+    if can_order(@catalog, item) and not is_set_aside {
+      supplier_of(@catalog, @plan.placement, item) is not none
+    }
+  }
+}
+
 // Splits the list afresh around the pinned lines. A line that can no longer be bought where it was
 // loses its pin, so that it doesn't go unplaced while another supplier has it.
 pub fn Worksheet.resplit(edit self) {
-  for item, supplier in copy @plan.placement {
+  claim identical(self, Worksheet { ..old self, plan: @plan })
+  claim every item: ItemId { @plan.pinned.has(item) == (old self).has_good_pin(item) }
+  claim every item in @plan.pinned { @plan.placement.get(item) == (old @plan.placement).get(item) }
+  claim @is_all_ordered()
+
+  placed = copy @plan.placement
+  for item, supplier in placed {
+    invariant identical(self, Worksheet { ..old self, plan: @plan })
+    invariant every id: ItemId {
+      if placed.get(id) is some(meant) and not can_fill(@catalog, id, meant) and not _rest.has(id) {
+        not @plan.placement.has(id) and not @plan.pinned.has(id)
+      } else {
+        @plan.placement.get(id) == placed.get(id)
+          and @plan.pinned.has(id) == (old @plan.pinned).has(id)
+      }
+    }
+
     if line_for(@catalog, item, supplier) is none {
       @plan.placement.swap_remove(item)
       @plan.pinned.swap_remove(item)
