@@ -58,8 +58,16 @@ pub fn Worksheet.put_supplier(
   key
 }
 
+// An id past `last_id` may be in use, if a form was saved just as another tab replaced the list.
 fn Worksheet.new_id(edit self) -> Int {
+  claim not @catalog.items.has(ItemId(result)) and not @catalog.suppliers.has(SupplierId(result))
+  claim identical(self, Worksheet { ..old self, last_id: result })
+
   @last_id += 1
+  while @catalog.items.has(ItemId(@last_id)) or @catalog.suppliers.has(SupplierId(@last_id)) {
+    @last_id += 1
+  }
+
   @last_id
 }
 

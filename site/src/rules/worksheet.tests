@@ -50,6 +50,16 @@ test "there's room for eight suppliers, and each can still be edited" {
   expect sheet.put_supplier(sheet.supplier_named("s3"), Supplier { name: "Third" }) == SupplierId(3)
 }
 
+test "nothing new takes the place of what a form saved after another tab emptied the list" {
+  var sheet = Worksheet {}
+  sheet.put_item(ItemId(1), Item { name: "Paper" })
+  sheet.put_supplier(SupplierId(2), Supplier { name: "Acme" })
+  sheet.put_item(none, Item { name: "Ink" })
+  sheet.put_supplier(none, Supplier { name: "Cove" })
+  expect sheet.catalog.items.map((_, it) => it.name) == ["Paper", "Ink"]
+  expect sheet.catalog.suppliers.map((_, it) => it.name) == ["Acme", "Cove"]
+}
+
 type ItemNumber = Int where 0 <= it < 6
 type SupplierNumber = Int where 0 <= it < 3
 
