@@ -4,7 +4,7 @@ import unicode
 import ./catalog {
   CaseSize, Catalog, Item, ItemId, Money, Offer, Price, Quantity, Supplier, SupplierId,
 }
-import ./worksheet { Worksheet, max_suppliers }
+import ./worksheet { Worksheet, is_same_name, max_suppliers }
 
 pub const headings: List<Text> = [
   "Item", "Unit", "Needed", "Supplier", "Case size", "Case price", "Code",
@@ -47,6 +47,30 @@ pub fn import_into(edit sheet: Worksheet, text: Str) -> List<Column> fails BadRo
   // One that leaves the items and suppliers as they were moves no line.
   claim if sheet.catalog == old sheet.catalog { identical(sheet, old sheet) }
 
+  // Every supplier keeps its terms, and the items and prices that no row names stay as they were.
+  claim every id, supplier in old sheet.catalog.suppliers {
+    sheet.catalog.suppliers.get(id) == supplier
+  }
+
+  claim if succeeds {
+    changes_only_named(read_grid(text), old sheet.catalog, sheet.catalog)
+  }
+
+  claim sheet.letterhead == old sheet.letterhead
+
+  // A pinned item that's still needed keeps its pin and its place, and no other is pinned.
+  claim every id, item in sheet.catalog.items {
+    if (old sheet).has_good_pin(id) and item.needed > 0 { sheet.plan.pinned.has(id) }
+  }
+
+  claim every id in sheet.plan.pinned {
+    (old sheet.plan.pinned).has(id)
+      and sheet.plan.placement.get(id) == (old sheet.plan.placement).get(id)
+  }
+
+  // What it adds is ordered, if somebody stocks it.
+  claim if sheet.catalog != old sheet.catalog { sheet.is_all_ordered() }
+
   imported = merged(copy sheet, text)
   if imported.sheet.catalog != sheet.catalog {
     sheet = imported.sheet
@@ -59,12 +83,13 @@ pub fn import_into(edit sheet: Worksheet, text: Str) -> List<Column> fails BadRo
 // Returns the worksheet with these rows added. Items and suppliers are matched by name, and a blank
 // cell leaves what was there. One bad or repeated row refuses them all.
 pub fn merged(take sheet: Worksheet, text: Str) -> Imported fails BadRow {
-  separator = separator_of(text)
-  repaired = csv.repair(text, separator, csv.Leniency { quotes: :allow_bare })
-  var reader = csv.reader(repaired, separator)
+  claim if succeeds { only_adds(old sheet, result.sheet) }
+  claim if succeeds {
+    changes_only_named(read_grid(text), old sheet.catalog, result.sheet.catalog)
+  }
 
-  names: List<Text> = if next_row(edit reader) { reader.row.map(name => name.trim()) } else { [] }
-  if not names.any(name => name.equals_no_case_ascii("Item")) {
+  grid = read_grid(text)
+  if not grid.names.any(name => name.equals_no_case_ascii("Item")) {
     fail BadRow {
       row: 1,
       problem: "the first row needs headings, and one of them has to be “Item”.",
@@ -72,10 +97,12 @@ pub fn merged(take sheet: Worksheet, text: Str) -> Imported fails BadRow {
   }
 
   var entries = Map<ItemId, List<Entry>>(), filled_columns = Set<Int>()
-  while next_row(edit reader) {
-    if reader.row.all(cell => cell.is_blank()) { continue }
-    row = Row { number: reader.row_number, names, cells: reader.row }
-    if reader.row[min(names.size, reader.row.size)..].any(cell => not cell.is_blank()) {
+  for at in 0..grid.rows.size {
+    invariant only_adds(old sheet, sheet)
+    invariant changes_only_named(grid, old sheet.catalog, sheet.catalog)
+
+    row = grid.row(at)
+    if row.cells[min(row.names.size, row.cells.size)..].any(cell => not cell.is_blank()) {
       fail row.refusal("there are more cells than headings.")
     }
 
@@ -88,12 +115,66 @@ pub fn merged(take sheet: Worksheet, text: Str) -> Imported fails BadRow {
     }
 
     same_item.push(entry)
-    for at, cell in row.cells {
-      if not cell.is_blank() { filled_columns.add(at) }
+    for column, cell in row.cells {
+      if not cell.is_blank() { filled_columns.add(column) }
     }
   }
 
-  Imported { sheet, skipped: skipped_columns(names, filled_columns) }
+  if grid.unreadable is some(bad) { fail bad }
+  Imported { sheet, skipped: skipped_columns(grid.names, filled_columns) }
+}
+
+// No item or offer is lost, no item is renamed, and no supplier, pin or letterhead is touched.
+spec fn only_adds(before: Worksheet, after: Worksheet) -> Bool {
+  identical(after, Worksheet { ..before, catalog: after.catalog, last_id: after.last_id })
+    and (every id, supplier in before.catalog.suppliers {
+      after.catalog.suppliers.get(id) == supplier
+    })
+    and every id, item in before.catalog.items {
+      after.catalog.items.get(id) is some(kept)
+        and kept.name == item.name
+        and every supplier, _ in item.offers { kept.offers.has(supplier) }
+    }
+}
+
+// An item changes only if a row names it, and its offer only if that row names the supplier too.
+spec fn changes_only_named(grid: Grid, before: Catalog, after: Catalog) -> Bool {
+  every id, item in before.items {
+    after.items.get(id) is some(now)
+      and (identical(now, item)
+        or any at in 0..grid.rows.size { grid.row(at).gives("Item", item.name) })
+      and every seller, supplier in before.suppliers {
+        now.offers.get(seller) == item.offers.get(seller) or any at in 0..grid.rows.size {
+          grid.row(at).gives("Item", item.name) and grid.row(at).gives("Supplier", supplier.name)
+        }
+      }
+  }
+}
+
+// The headings, and the number and cells of each row that isn't blank. The rows stop at one that's
+// `unreadable`, which is only reported if those above it are good.
+type Grid { names: List<Text>, rows: List<(Int, List<Text>)> = [], unreadable: BadRow? = none }
+
+fn Grid.row(self, at: Int) -> Row {
+  Row { number: @rows[at].0, names: @names, cells: @rows[at].1 }
+}
+
+fn read_grid(text: Str) -> Grid fails BadRow {
+  separator = separator_of(text)
+  repaired = csv.repair(text, separator, csv.Leniency { quotes: :allow_bare })
+  var reader = csv.reader(repaired, separator)
+
+  var grid = Grid {
+    names: if next_row(edit reader) { reader.row.map(name => name.trim()) } else { [] },
+  }
+
+  loop {
+    has_row = next_row(edit reader) catch bad { return Grid { ..grid, unreadable: bad } }
+    if not has_row { return grid }
+    if reader.row.any(cell => not cell.is_blank()) {
+      grid.rows.push((reader.row_number, reader.row))
+    }
+  }
 }
 
 // The guess can be misled by what's in the cells, so it isn't used on this page's own download.
@@ -158,6 +239,10 @@ fn Row.cell(self, heading: Str) -> Text? {
   csv.unescape_formula(try found)
 }
 
+spec fn Row.gives(self, heading: Str, name: Str) -> Bool {
+  @cell(heading) returns some(cell) and is_same_name(name, cell)
+}
+
 fn Row.needed(self) -> Quantity? {
   read_quantity(try @cell("Needed"))
     else fail @refusal("“Needed” has to be a whole number from 0 to 100,000.")
@@ -166,6 +251,21 @@ fn Row.needed(self) -> Quantity? {
 fn Row.refusal(self, problem: Str) -> BadRow { BadRow { row: @number, problem } }
 
 fn merge_item(edit sheet: Worksheet, row: Row) -> ItemId {
+  claim if succeeds {
+    only_adds(old sheet, sheet) and sheet.catalog.items.has(result)
+  }
+
+  claim if succeeds {
+    every id, item in old sheet.catalog.items {
+      sheet.catalog.items.get(id) is some(now)
+        and if id == result {
+          row.gives("Item", item.name) and identical(now.offers, item.offers)
+        } else {
+          identical(now, item)
+        }
+    }
+  }
+
   name = row.cell("Item") else fail row.refusal("the item has no name.")
   id = sheet.item_named(name) else sheet.put_item(none, Item { name })
   edit item = sheet.catalog.items[id]
@@ -176,6 +276,17 @@ fn merge_item(edit sheet: Worksheet, row: Row) -> ItemId {
 
 // Returns the supplier that the row names, if it names one.
 fn merge_offer(edit sheet: Worksheet, item: ItemId, row: Row) -> SupplierId? {
+  claim if succeeds { only_adds(old sheet, sheet) }
+  claim if succeeds {
+    every id, was in old sheet.catalog.items {
+      sheet.catalog.items.get(id) is some(now)
+        and (id == item or identical(now, was))
+        and every seller, known in old sheet.catalog.suppliers {
+          now.offers.get(seller) == was.offers.get(seller) or row.gives("Supplier", known.name)
+        }
+    }
+  }
+
   name = row.cell("Supplier") else {
     if row.cell("Case price") is not none { fail row.refusal("there's a price, but no supplier.") }
     if row.cell("Case size") is none { return none }

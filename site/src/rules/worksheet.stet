@@ -79,7 +79,7 @@ pub fn Worksheet.supplier_named(self, name: Str) -> SupplierId? {
   @catalog.suppliers.keys().first_where(id => is_same_name(@catalog.suppliers[id].name, name))
 }
 
-fn is_same_name(a: Str, b: Str) -> Bool { unicode.name_key(a) == unicode.name_key(b) }
+pub fn is_same_name(a: Str, b: Str) -> Bool { unicode.name_key(a) == unicode.name_key(b) }
 
 pub fn Worksheet.set_needed(edit self, id: ItemId, needed: Quantity) {
   if edit @catalog.items.get(id) is some(item) { item.needed = needed }

@@ -1,5 +1,5 @@
 import test_tabs { BrowserTab, becomes_true, css, wait }
-import ../pages { open_office, shown, total }
+import ../pages { move_by_menu, open_office, shown, total }
 
 with test_tabs
 
@@ -51,6 +51,18 @@ test "a quantity counts once, whether one supplier's row gives it or both do" {
   expect tab.value("Paper needed") == "20" and total(tab) == "$98.00"
   tab.click("Split")
   expect tab.count(css(".order.tint-1 .line")) == 3
+}
+
+test "an import that changes the list keeps the pins, the terms and the other items" {
+  tab = open_office()
+  move_by_menu(tab, "Pens", "Brook")
+  import_rows(tab, "{all_columns}\nGlobe,,Acme,1,20\nPens,,Brook,,9")
+
+  // Acme's $65 is delivered free, and Brook's $43 for $6. The pens would be $1 less at Acme.
+  expect total(tab) == "$114.00"
+  tab.click("Split")
+  expect shown(tab, ".order.tint-1 .name") == ["Pens", "Coffee"]
+  expect tab.attribute("Pin Pens", "aria-pressed") == "true"
 }
 
 const notice = "[data-kind=warning]"
