@@ -1,6 +1,11 @@
+import json
 import test_tabs { css, open_tab }
-import ./pages { open_office, total }
+import ./pages { open_office, shown, total }
+import ./rules/catalog { Money }
 import ./rules/fixtures { acme, brook, item_of, paper, small_catalog }
+import ./rules/model
+import ./rules/offices { Office, small_office }
+import ./rules/worksheet { Worksheet }
 
 with test_tabs
 
@@ -25,6 +30,53 @@ test "the largest quantities and prices add up exactly" {
 
   // Everything goes to Brook, where the pens and coffee add $40.
   expect total(open_office(catalog)) == "$99,999,999,040.00"
+}
+
+test "the board and the printed orders show what the plain model works out" {
+  set_time_limit(120s)
+  tab = open_office()
+  var drafts = 0
+  for seed in 0..20 {
+    Office { catalog, plan } = small_office(seed)
+    var sheet = Worksheet { catalog, plan, last_id: 100 }
+    sheet.resplit()
+    tab.store(:unsent, "worksheet", json.encode(sheet))
+
+    bills = catalog.suppliers.map((id, _) => model.bill(catalog, sheet.plan.placement, id))
+    needed = catalog.items.count((_, item) => item.needed > 0)
+    tab.click("Split")
+    expect total(tab) == dollars(bills.sum(bill => bill.goods + bill.delivery))
+    expect shown(tab, ".order dd") == bills.flat_map(sums_of)
+    expect shown(tab, ".order .badge").map(badge => badge == "Ready")
+      == bills.map(bill => bill.lines > 0 and not bill.is_short)
+    expect tab.count(css(".line")) == needed
+
+    printed = bills.filter(bill => bill.lines > 0)
+    tab.click("Purchase orders")
+    expect shown(tab, ".paper dd") == printed.flat_map(sums_of)
+    expect shown(tab, ".paper header h3").map(title => title == "Purchase order")
+      == printed.map(bill => not bill.is_short)
+    expect tab.count(css(".paper tbody tr, .paper.unplaced li")) == needed
+    drafts += printed.count(bill => bill.is_short)
+  }
+
+  expect drafts > 0
+}
+
+fn sums_of(bill: model.Bill) -> List<Text> {
+  delivery: Text = if bill.lines == 0 {
+    "None"
+  } else if bill.delivery == 0 {
+    "Free"
+  } else {
+    dollars(bill.delivery)
+  }
+
+  [dollars(bill.goods), delivery, dollars(bill.goods + bill.delivery)]
+}
+
+fn dollars(amount: Money) -> Text {
+  "${(amount.units / 100).with_commas()}.{(amount.units % 100).zero_pad(2)}"
 }
 
 test "clicking and typing at random breaks nothing" {

@@ -25,6 +25,14 @@ pub live can_undo = @history.can_undo()
 pub live can_redo = @history.can_redo()
 live currency = @sheet.letterhead.currency
 
+// An item is unplaced only if she set it aside or nobody stocks it. A handler that changed the list
+// and didn't split it again would break this.
+tested claim have_reasons(@split.unplaced, @sheet)
+
+fn have_reasons(unplaced: [ItemId], saved: Worksheet) -> Bool {
+  unplaced.all(id => saved.plan.pinned.has(id) or saved.catalog.items[id].offers.is_empty())
+}
+
 pub fn money(amount: Money) -> Text { locale.money(amount, @currency.code) }
 
 // These may be asked about something that has just been removed, while its view is going.

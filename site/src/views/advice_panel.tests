@@ -1,9 +1,10 @@
 import random
-import test_tabs { css }
-import ../pages { move_by_menu, open_office, shown, total }
+import test_tabs { css, open_tab }
+import ../pages { move_by_menu, open_office, open_sheet, shown, total }
 import ../rules/catalog { Catalog, Item, ItemId, Money, Offer, Supplier, SupplierId, Terms }
-import ../rules/fixtures { acme, brook, small_catalog }
+import ../rules/fixtures { acme, brook, coffee, paper, pens, placed, small_catalog }
 import ../rules/offices { draw_catalog }
+import ../rules/worksheet { Worksheet }
 
 with test_tabs
 
@@ -38,6 +39,22 @@ test "a fix that costs more says so, and isn't offered as a suggestion" {
     == ["Brook is $1.00 under the minimum.", "Move “Paper” to Brook. That's $7.00 more overall."]
   tab.click("Fix the shortfall")
   expect total(tab) == "$100.00" and shown(tab, ".order .badge") == ["Ready", "Ready"]
+}
+
+test "a fix is priced again when another tab pins the line that it would move" {
+  var catalog = small_catalog()
+  catalog.suppliers[acme].terms.delivery = 0
+  catalog.suppliers[brook].terms.minimum = 35
+  var sheet = Worksheet { catalog, last_id: 5 }
+  sheet.plan.placement = placed([paper, pens], [coffee])
+  tab = open_sheet(sheet)
+  expect shown(tab, ".suggestion p") == ["Move “Pens” to Brook."] and tab.count(css(".repair")) == 0
+
+  other = open_tab("/")
+  other.click("Pin Pens")
+  expect shown(tab, ".repair p") == ["Move “Paper” to Brook. That's $7.00 more overall."]
+  tab.click("Fix the shortfall")
+  expect total(other) == "$100.00" and other.attribute("Pin Pens", "aria-pressed") == "true"
 }
 
 test "when no move can meet a minimum, the page says what else to do" {
