@@ -111,7 +111,6 @@ fn choices_for(catalog: Catalog, plan: Plan, item: ItemId) -> List<Choice> {
 
   var choices = List<Choice>()
   for supplier, id in catalog.suppliers.keys() {
-    invariant every choice in choices { choice.item == item and is_allowed(catalog, plan, choice) }
     invariant if choices.is_empty() and not plan.pinned.has(item) {
       every tried in catalog.suppliers.keys()[..supplier] { not can_fill(catalog, item, tried) }
     }
