@@ -55,25 +55,51 @@ These are proved for every list, in site/src/rules.
 - **Every item that's needed is ordered in enough whole cases, or is listed as unplaced.** It appears
   exactly once. Its line has the fewest cases that are enough, at that supplier's price. An item
   that's been given to a supplier who stocks it is never unplaced. (orders.stet)
+- **A new split orders all that's needed and stocked, unless you've set it aside,** even if the search
+  is cut short. A pinned item stays where it is. It loses its pin just when it's no longer needed, or
+  its supplier no longer stocks it. (search.stet, worksheet.stet)
 - **No order is ready while it's under its supplier's minimum,** and every other order that has lines
   is. Delivery is charged unless the order is empty or has reached the threshold. (orders.stet)
 - **A suggested move lowers the combined total, delivery included,** by just the amount that it names.
   It never does so by leaving an item out, by moving a pinned line, by taking a ready order under
   its minimum, or by moving a line to an order that won't be ready. (moves.stet, advice.stet)
-- **When a note says that a dearer item saves some amount,** the total would rise by just that much
-  if that line went to the supplier that the note names. (notes.stet)
-- **A move by hand moves no other line.** (worksheet.stet)
-- **An import that's refused changes nothing,** and one that leaves the items and suppliers as they
-  were moves no line. (price_list.stet)
+- **"Fix the shortfall" changes the total by just the amount that it shows,** and leaves fewer lines
+  waiting on a minimum, though some may still wait. It leaves no item out, and moves no pinned line.
+  (repairs.stet, advice.stet)
+- **Taking a suggestion or a fix makes just the moves that were offered.** It's refused, and nothing
+  changes, only if the list has since changed so that its rule above no longer holds.
+- **A drag shows the order that the line leaves and the one that it joins,** each with the delivery
+  charge that it has now and would have then, and the exact change in the total. (moves.stet)
+- **A move by hand makes that same move, and pins the line.** No other line or pin changes. It's
+  refused only if that supplier can't fill the line. (worksheet.stet)
+- **A line has a note just when another supplier's whole cases would cost less.** The supplier that it
+  names is cheaper by just the amount that it gives. It names a saving just when moving the line to
+  any cheaper supplier would raise the total. The total would rise by just that much at the supplier
+  that it names, and by no less at the others. (notes.stet)
+- **An import changes an item only if a row names it,** and a supplier's offer only if that row names
+  the supplier too. It never changes the terms of a supplier that you have, or the letterhead. If it
+  changes the list, it keeps pins and orders the rest as any new split does. If it doesn't, or is
+  refused, nothing changes. (price_list.stet)
 
-These are only tested.
+The proofs cover calls that finish without a panic. They stop at the rules, so they don't say that
+a button calls the right one, or that the page draws its answer. They take the combined total and the
+count of waiting lines from two short sums in orders.stet.
 
-- That the search places everything that somebody stocks, respects pins and finds the cheapest split.
-  It's compared with trying every split of generated lists of six items and three suppliers.
-- That a saving gets suggested, that each dearer line gets a note, and the reason that a note gives.
-- That an accepted import puts every quantity and price under a known heading on the list, just as its
-  row gave it. Also which imports are refused, and which columns are named as skipped.
+These are only tested. Many of the tests compare drawn offices with a plain model, in model.tests.
+
+- That a split which the page calls the cheapest is so. The search is compared with trying every split
+  of over 2,000 offices, from ten items and two suppliers to four items and eight, with cases, cents,
+  pins and an earlier placement. At thirty items it's compared only with each move of one line, and
+  with a search of the list in reverse.
+- That a tie moves nothing, and that a search which is cut short makes nothing worse.
+- That a saving or a fix gets offered, the reason that a note gives, and that a move changes no third
+  order. Also those two sums.
+- Reading an import's cells, and matching its names. That an accepted import puts every quantity and
+  price under a known heading on the list, just as its row gave it. Also which imports are refused,
+  and which columns are named as skipped.
 - That a downloaded list imports again with no refusal, no skipped column and no change.
+- That each edit splits the list again. After every event in the page tests, desk.stet checks that
+  whatever is unplaced is pinned, or is stocked by nobody.
 - Saving, undo, dragging, and all that the page draws and prints.
 
 ## What the brief left open
