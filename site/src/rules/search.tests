@@ -173,3 +173,9 @@ fn mostly_from(catalog: Catalog, favorites: [SupplierId]) -> Placement {
 
   placement
 }
+
+test "thirty items meet four steep minimums, though there's little to spare" {
+  var numbers = random.new(23)
+  catalog = draw_catalog(edit numbers, 4, 30)
+  expect model.rank(catalog, best_placement(catalog, Plan {}).placement) == (0, 1852.86)
+}
