@@ -179,3 +179,26 @@ test "thirty items meet four steep minimums, though there's little to spare" {
   catalog = draw_catalog(edit numbers, 4, 30)
   expect model.rank(catalog, best_placement(catalog, Plan {}).placement) == (0, 1852.86)
 }
+
+// Each minimum is nine tenths of what one drawn split buys there, so they can all be met.
+test "if some split of thirty items meets four minimums, then no line is left waiting" {
+  set_time_limit(120s)
+  var missed = List<Int>()
+  for seed in 0..60 {
+    var numbers = random.new(seed), known: Placement = Map()
+    var catalog = draw_catalog(edit numbers, 4, 30)
+    for id, item in catalog.items { known[id] = numbers.choice(item.offers.keys()) else continue }
+    for id in catalog.suppliers.keys() {
+      // No supplier can be avoided, since each has an item that nobody else stocks.
+      own = known.keys().first_where(item => known[item] == id) else continue
+      catalog.items[own].offers.retain((supplier, _) => supplier == id)
+      cents = model.bill(catalog, known, id).goods.units * 9 / 10
+      catalog.suppliers[id].terms.minimum = min(Money.units(cents), 1_000_000)
+    }
+
+    (waiting, _) = model.rank(catalog, best_placement(catalog, Plan {}).placement)
+    if waiting > 0 { missed.push(seed) }
+  }
+
+  expect missed == []
+}
