@@ -90,7 +90,7 @@ These are only tested. Many of the tests compare drawn offices with a plain mode
 - That a split which the page calls the cheapest is so. The search is compared with trying every split
   of over 2,000 offices, from ten items and two suppliers to four items and eight, with cases, cents,
   pins and an earlier placement. At thirty items it's compared only with each move of one line, and
-  with a search of the list in reverse.
+  with a search of the list in reverse, and it has to meet minimums that a known split meets.
 - That a tie moves nothing, and that a search which is cut short makes nothing worse.
 - That a saving or a fix gets offered, the reason that a note gives, and that a move changes no third
   order. Also those two sums.
@@ -114,9 +114,9 @@ These are only tested. Many of the tests compare drawn offices with a plain mode
 - A note compares one line with the cheaper suppliers while the rest stay put, so the savings in
   several notes can't be added up.
 - The search stops after a fixed number of steps. On drawn lists of thirty items, with close prices
-  and steep minimums, that cut it short about one time in twelve with four suppliers, and one in five
-  with eight. The page then says that its split is only the cheapest that it found, or that
-  another may meet a minimum that this one misses.
+  and steep minimums, that cut it short in 1 of 200 with four suppliers, and 4 of 40 with eight,
+  where the total was up to 6% too high. The page then says that its split is only the cheapest that
+  it found, or that another may meet a minimum that this one misses.
 - There's room for eight suppliers. Quantities go up to 100,000, and prices from 0.01 to 1,000,000.
 
 ## The code

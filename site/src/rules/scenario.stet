@@ -28,6 +28,8 @@ pub type Scenario {
   waiting: Int,
   // The least that the needs from each position onward can cost.
   least_from: List<Money>,
+  // The most that they can add to the orders that have something to reach.
+  most_from: List<Money>,
   // Each supplier's fillers, with the best value first.
   fillers: List<List<Filler>>,
 }
@@ -96,13 +98,16 @@ pub fn Scenario.new(all_needs: [Need], terms: [Terms], aims: [Aim]) -> Scenario 
   needs.sort_by(need => (need.choices.size > 1, -need.choices[0].cost))
 
   var least_from: List<Money> = List.filled(needs.size + 1, 0)
+  var most_from: List<Money> = List.filled(needs.size + 1, 0)
   for position, need in reverse needs {
+    dearest = need.choices.last_where(it => aims[it.supplier].target(terms[it.supplier]) > 0)
+    most_from[position] = most_from[position + 1] + (dearest?.cost else 0)
     least_from[position] = least_from[position + 1] + need.choices[0].cost
   }
 
   fillers = List.filled_by(terms.size, supplier => fillers_for(needs, supplier))
   waiting = rough_floor(all_needs, terms, aims).waiting
-  Scenario { needs, aims, terms, waiting, least_from, fillers }
+  Scenario { needs, aims, terms, waiting, least_from, most_from, fillers }
 }
 
 fn fillers_for(needs: [Need], supplier: Int) -> List<Filler> {
@@ -126,16 +131,24 @@ fn Filler.rate(self) -> F64 { F64(@premium.units) / F64(@cost.units) }
 // Returns none if the aims can no longer be met.
 pub fn Scenario.floor(self, next: Int, goods: [Money]) -> Score? {
   var spent: Money = 0, missing: Money = 0, premiums: Money = 0
-  for supplier, aim in @aims {
+  for supplier in 0..@aims.size {
     spent += goods[supplier] + @least_delivery(supplier, goods[supplier])
-    gap = aim.target(@terms[supplier]) - goods[supplier]
+    gap = @gap(supplier, goods)
     if gap > 0 {
       missing += gap
       premiums += try @least_premium(supplier, next, gap)
     }
   }
 
+  // There may be enough left to close any one gap, but a line can't go toward two.
+  if missing > @most_from[next] { return none }
+
   Score { waiting: @waiting, total: spent + max(@least_from[next] + premiums, missing) }
+}
+
+// What this supplier's order still lacks for its aim. It's 0 or less once that's reached.
+pub fn Scenario.gap(self, supplier: Int, goods: [Money]) -> Money {
+  @aims[supplier].target(@terms[supplier]) - goods[supplier]
 }
 
 fn Scenario.least_delivery(self, supplier: Int, goods: Money) -> Money {

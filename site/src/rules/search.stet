@@ -199,7 +199,15 @@ fn Search.explore(edit self, within: Scenario, edit picks: List<Choice>, edit go
   if floor >= @best { return }
 
   need = within.needs.get(picks.size) else return @consider(picks)
-  for choice in need.choices {
+
+  // Until the minimums have been met somehow, the orders that lack the most are tried first.
+  choices = if floor.waiting < @best.waiting {
+    need.choices.sorted_by(it => -max(within.gap(it.supplier, goods), 0))
+  } else {
+    need.choices
+  }
+
+  for choice in choices {
     picks.push(choice)
     goods[choice.supplier] += choice.cost
     @explore(within, edit picks, edit goods)

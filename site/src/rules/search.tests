@@ -116,15 +116,13 @@ test "a search that's cut short does no harm, and is certain only of the best" {
 }
 
 // There are too many splits to try, so this looks for a better one nearby, and from the other end.
-test "thirty items and four suppliers are mostly searched to the end, and then can't be bettered" {
+test "thirty items and four suppliers are searched to the end, and then can't be bettered" {
   set_time_limit(120s)
-  var finished = 0
   for seed in 0..40 {
     var numbers = random.new(seed)
     catalog = draw_catalog(edit numbers, 4, 30)
     found = best_placement(catalog, Plan {})
-    if not found.is_certain { continue }
-    finished += 1
+    expect found.is_certain
 
     best = model.rank(catalog, found.placement)
     for id, item in catalog.items {
@@ -140,9 +138,6 @@ test "thirty items and four suppliers are mostly searched to the end, and then c
 
     expect best <= model.rank(catalog, best_placement(backward, Plan {}).placement)
   }
-
-  // The other five run out of steps, and say so.
-  expect finished >= 35
 }
 
 test "with eight suppliers, a search that's cut short leaves no more lines waiting than two would" {

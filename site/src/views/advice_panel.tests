@@ -97,10 +97,8 @@ test "a list that's too large to search in full is all placed, and isn't called 
 
 test "when the search stops with an order under its minimum, the page says that it stopped" {
   set_time_limit(120s)
-
-  // A much longer search finds a split of this list that meets every minimum.
-  var numbers = random.new(23)
-  tab = open_office(draw_catalog(edit numbers, 4, 30))
+  var numbers = random.new(2)
+  tab = open_office(draw_catalog(edit numbers, 8, 30))
   expect tab.count(css(".short")) == 1
   expect tab.has_text(
     css(".short"),
