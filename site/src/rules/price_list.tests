@@ -99,6 +99,13 @@ test "a decimal comma isn't taken for a thousands mark" {
   expect read_price("0,125") is none and read_quantity("0,500") is none
 }
 
+test "a mark in the wrong place is refused, and doesn't join the digits around it" {
+  price = each("12€50", "12.50,", "4.5,0")
+  expect refusal_of("Item\tSupplier\tCase price\nPaper\tAcme\t{price}")
+    == BadRow { row: 2, problem: "“Case price” has to be an amount such as 12.50." }
+  expect read_quantity("1,2,500") is none
+}
+
 // There are few choices, so that rows often meet. Ink and Cove aren't on the list yet.
 table DrawnItem | title: Str {
   paper         | "Paper"
