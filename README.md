@@ -46,7 +46,8 @@ the message is about the first problem that's met in reading down.
   if two columns have the same known heading and it fills them differently. A code with no supplier
   is ignored.
 - **Numbers** may be written as 1,234.50 or as 1.234,50. Where either could be meant, 1,500 is fifteen
-  hundred and 1.500 is one and a half.
+  hundred and 1.500 is one and a half. A price may begin or end with $, £ or €. A mark that's out of
+  place, as in 12€50 or 1,2,500, is refused.
 
 ## The rules that it keeps
 

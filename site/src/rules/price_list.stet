@@ -314,22 +314,42 @@ fn read_offer(row: Row, known: Offer?) -> Offer {
   }
 }
 
-pub fn read_quantity(cell: Str) -> Quantity? { Quantity.of(try plain_number(cell).to_int()) }
+pub fn read_quantity(cell: Str) -> Quantity? { Quantity.of(try plain_number(cell)?.to_int()) }
 
-fn read_case_size(cell: Str) -> CaseSize? { CaseSize.of(try plain_number(cell).to_int()) }
+fn read_case_size(cell: Str) -> CaseSize? { CaseSize.of(try plain_number(cell)?.to_int()) }
 
 fn read_price(cell: Str) -> Price? {
-  bare = cell.replace("$", "").replace("£", "").replace("€", "")
-  Price.of(try Money.read(plain_number(bare.trim())))
+  Price.of(try Money.read(try plain_number(without_currency(cell).trim())))
 }
 
-// A spreadsheet may show 1234.5 as 1,234.50 or as 1.234,50.
-fn plain_number(cell: Str) -> Text {
-  if cell.cut_last(',') is (whole, some(fraction)) and is_decimal_comma(whole, fraction) {
-    "{whole.replace(".", "")}.{fraction}"
-  } else {
-    cell.replace(",", "")
+fn without_currency(cell: Str) -> Str {
+  for sign in ["$", "£", "€"] {
+    if cell.strip_prefix(sign) is some(rest) { return rest }
+    if cell.strip_suffix(sign) is some(rest) { return rest }
   }
+
+  cell
+}
+
+// A spreadsheet may show 1234.5 as 1,234.50 or as 1.234,50. Returns none if a thousands mark is out
+// of place, since leaving it out would make another number.
+fn plain_number(cell: Str) -> Text? {
+  has_decimal_comma =
+    cell.cut_last(',') is (before, some(after)) and is_decimal_comma(before, after)
+  (thousands_mark, decimal_mark) = if has_decimal_comma { (".", ",") } else { (",", ".") }
+  (whole, fraction) = cell.cut_text(decimal_mark)
+  groups = whole.split_text(thousands_mark).list()
+  if groups.size > 1 and not are_thousands(groups) { return none }
+  if fraction is some(digits) { "{groups.join("")}.{digits}" } else { groups.join("") }
+}
+
+// A group in the middle may have two digits, as it does in India.
+fn are_thousands(groups: [Str]) -> Bool {
+  last = groups.size - 1
+  groups[0].size <= 3
+    and groups[0].bytes.first() is some('1'..='9')
+    and groups[1..last].all(group => group.size is 2 | 3)
+    and groups[last].size == 3
 }
 
 // Whether a comma between these can't be a thousands mark.

@@ -41,6 +41,7 @@ test "a new price keeps the case size that's known" {
 
 test "prices are read as spreadsheets show them" {
   expect read_price(each("1234.5", "$1,234.50", "1.234,50 €", "£ 1234,5")) == 1234.50
+  expect read_price("1,23,456.00") == 123_456
   expect read_price(each("0", "-3", "1.005", "free")) is none
   expect read_quantity("1,000") == 1000 and read_quantity("1,5") is none
 }
