@@ -63,6 +63,10 @@ test "a stray quote is refused by its row, even below a cell of two lines" {
   expect refusal_of("Item,Needed\n\"Glue\nsticks\",3\n\"Ink\"s,2").row == 3
 }
 
+test "two ditto marks in pasted cells don't swallow the request between them" {
+  expect refusal_of("Item\tNeeded\tUnit\nGlue\t1\tpots\nPaper\t20\t\"\nPens\t30\t\"").row == 3
+}
+
 test "rows with no headings are refused" {
   expect merged(small_sheet(), each("", "Paper,3")) fails BadRow { row: 1, .. }
 }
