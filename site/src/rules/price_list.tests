@@ -177,6 +177,42 @@ test "each row is on the list as it was given, or is refused as a repeat" (drawn
   }
 }
 
+table DrawnUnit | cell: Str {
+  blank         | ""
+  plain         | "pots"
+  ditto         | `"`
+  opened        | `"large`
+  inches        | `12"`
+}
+
+test "whatever quotes a paste holds, it's refused or loses no quantity" (
+  rows: [(DrawnUnit, DrawnUnit); 4],
+  is_needed_last: Bool,
+) {
+  var text: Text = if is_needed_last {
+    "Item\tUnit\tNote\tNeeded"
+  } else {
+    "Item\tNeeded\tUnit\tNote"
+  }
+
+  for at, (unit, note) in rows {
+    (words, needed) = ("{unit.cell}\t{note.cell}", at + 1)
+    text += if is_needed_last {
+      "\nInk {at}\t{words}\t{needed}"
+    } else {
+      "\nInk {at}\t{needed}\t{words}"
+    }
+  }
+
+  imported = merged(Worksheet {}, text) catch bad {
+    (unit, note) = rows[bad.row - 2]
+    expect unit.cell.starts_with(`"`) or note.cell.starts_with(`"`)
+    return
+  }
+
+  expect imported.sheet.catalog.items.map((_, item) => item.needed) == [1, 2, 3, 4]
+}
+
 table DrawnHeading | text: Str {
   needed           | " NEEDED "
   quantity         | "Quantity"
