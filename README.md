@@ -44,7 +44,8 @@ the message is about the first problem that's met in reading down.
   that the page knows. The notice stays until it's closed.
 - **Cells that would be lost.** A row is refused if it has a case size or a price but no supplier, or
   if two columns have the same known heading and it fills them differently. A code with no supplier
-  is ignored.
+  is ignored. In cells that are parted by tabs, as pasted ones are, a row is refused if a quote mark
+  such as a ditto would join two of them. With commas or semicolons, quotes mean what they do in CSV.
 - **Numbers** may be written as 1,234.50 or as 1.234,50. Where either could be meant, 1,500 is fifteen
   hundred and 1.500 is one and a half. A price may begin or end with $, £ or €. A mark that's out of
   place, as in 12€50 or 1,2,500, is refused.

@@ -165,11 +165,11 @@ fn read_grid(text: Str) -> Grid fails BadRow {
   var reader = csv.reader(repaired, separator)
 
   var grid = Grid {
-    names: if next_row(edit reader) { reader.row.map(name => name.trim()) } else { [] },
+    names: if next_row(edit reader, separator) { reader.row.map(name => name.trim()) } else { [] },
   }
 
   loop {
-    has_row = next_row(edit reader) catch bad { return Grid { ..grid, unreadable: bad } }
+    has_row = next_row(edit reader, separator) catch bad { return Grid { ..grid, unreadable: bad } }
     if not has_row { return grid }
     if reader.row.any(cell => not cell.is_blank()) {
       grid.rows.push((reader.row_number, reader.row))
@@ -182,10 +182,20 @@ fn separator_of(text: Str) -> csv.Separator {
   if unicode.trim(text).starts_with(headings.join(",")) { ',' } else { csv.guess_separator(text) }
 }
 
-fn next_row(edit reader: csv.Reader) -> Bool {
-  reader.next() catch error {
+fn next_row(edit reader: csv.Reader, separator: csv.Separator) -> Bool {
+  has_row = reader.next() catch error {
     fail BadRow { row: reader.row_number, problem: "{error.kind.message()}." }
   }
+
+  // The quotes in pasted cells may not be escaped, and then one runs on to the next.
+  if has_row and separator == '\t' and reader.row.any(cell => cell.has('\t')) {
+    fail BadRow {
+      row: reader.row_number,
+      problem: "a cell begins with a quote mark, and runs on into the next. Take out that mark.",
+    }
+  }
+
+  has_row
 }
 
 fn skipped_columns(names: [Text], filled: Set<Int>) -> List<Column> {
