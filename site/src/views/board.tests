@@ -1,7 +1,7 @@
 import test_tabs { css }
 import ../pages { open_office, open_sheet, shown }
 import ../rules/catalog { Money, Terms }
-import ../rules/fixtures { acme, brook, coffee, paper, pens, placed, small_catalog }
+import ../rules/fixtures { acme, brook, coffee, item_of, paper, pens, placed, small_catalog }
 import ../rules/worksheet { Worksheet }
 
 with test_tabs
@@ -65,4 +65,12 @@ test "the summary says when buying by price alone would miss a minimum" {
   catalog.suppliers[acme].terms.minimum = 50
   expect shown(open_office(catalog), ".comparison")
     == ["$8.00 less than buying each item where it's cheapest, which would miss a minimum"]
+}
+
+test "no saving is shown over buying each item where it's cheapest, if that's what the split does" {
+  var catalog = small_catalog()
+  catalog.items[paper] = item_of("Paper", 1, [(acme, 1, 15), (brook, 1, 15)])
+  tab = open_office(catalog)
+  expect shown(tab, ".tint-1 .name") == ["Paper", "Pens", "Coffee"]
+  expect shown(tab, ".comparison") == []
 }
