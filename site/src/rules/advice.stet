@@ -1,7 +1,7 @@
 // What the page has to say about a plan: the moves that it suggests, and a repair if it needs one.
-import ./catalog { Catalog, Money }
+import ./catalog { Catalog, Item, Money, SupplierId }
 import ./moves { Plan, Suggestion, moved, vet }
-import ./orders { Order, Placement, split }
+import ./orders { Order, Placement, split, supplier_of }
 import ./repairs { Repair, vet_repair }
 import ./search
 
@@ -66,12 +66,32 @@ fn added_by(order: Order, goods: Money) -> Money {
 
 // What someone would do without this page: buy each ordered item wherever its cases cost least.
 pub fn each_where_cheapest(catalog: Catalog, placement: Placement) -> Placement {
+  // It buys just what's on order, each at its lowest cost, and moves no line that's already there.
+  claim every id, item in catalog.items {
+    if supplier_of(catalog, placement, id) is some(now) {
+      result.get(id) is some(to)
+        and is_cheapest(catalog, item, to)
+        and (to == now or not is_cheapest(catalog, item, now))
+    } else {
+      not result.has(id)
+    }
+  }
+
   var naive: Placement = Map()
   for id, item in catalog.items {
-    if orders.supplier_of(catalog, placement, id) is none { continue }
+    if supplier_of(catalog, placement, id) is none { continue }
     stockists = catalog.suppliers.keys().filter(supplier => item.offers.has(supplier))
     naive[id] = stockists.min_by(it => item.offers[it].cost_of(item.needed)) else continue
   }
 
   naive
+}
+
+spec fn is_cheapest(catalog: Catalog, item: Item, supplier: SupplierId) -> Bool {
+  offer = item.offers.get(supplier) else return false
+  catalog.suppliers.has(supplier) and every rival, _ in catalog.suppliers {
+    if item.offers.get(rival) is some(other) {
+      offer.cost_of(item.needed) <= other.cost_of(item.needed)
+    }
+  }
 }
