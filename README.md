@@ -78,6 +78,8 @@ These are proved for every list, in site/src/rules.
   names is cheaper by just the amount that it gives. It names a saving just when moving the line to
   any cheaper supplier would raise the total. The total would rise by just that much at the supplier
   that it names, and by no less at the others. (notes.stet)
+- **"Buying each item where it's cheapest", in the summary, means just that.** It covers the items that
+  are on order, and moves no line that's already at its lowest cost. (advice.stet)
 - **An import changes an item only if a row names it,** and a supplier's offer only if that row names
   the supplier too. It never changes the terms of a supplier that you have, or the letterhead. If it
   changes the list, it keeps pins and orders the rest as any new split does. If it doesn't, or is

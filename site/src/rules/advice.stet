@@ -79,9 +79,20 @@ pub fn each_where_cheapest(catalog: Catalog, placement: Placement) -> Placement 
 
   var naive: Placement = Map()
   for id, item in catalog.items {
-    if supplier_of(catalog, placement, id) is none { continue }
+    invariant every done, listed in catalog.items {
+      if not _rest.has(done) and supplier_of(catalog, placement, done) is some(was) {
+        naive.get(done) is some(to)
+          and is_cheapest(catalog, listed, to)
+          and (to == was or not is_cheapest(catalog, listed, was))
+      } else {
+        not naive.has(done)
+      }
+    }
+
+    now = supplier_of(catalog, placement, id) else continue
     stockists = catalog.suppliers.keys().filter(supplier => item.offers.has(supplier))
-    naive[id] = stockists.min_by(it => item.offers[it].cost_of(item.needed)) else continue
+    naive[id] =
+      stockists.min_by(it => (item.offers[it].cost_of(item.needed), it != now)) else continue
   }
 
   naive
