@@ -2,7 +2,7 @@ import random
 import test_tabs { css, open_tab }
 import ../pages { move_by_menu, open_office, open_sheet, shown, total }
 import ../rules/catalog { Catalog, Item, ItemId, Money, Offer, Supplier, SupplierId, Terms }
-import ../rules/fixtures { acme, brook, coffee, paper, pens, placed, small_catalog }
+import ../rules/fixtures { acme, brook, coffee, item_of, paper, pens, placed, small_catalog, tape }
 import ../rules/offices { draw_catalog }
 import ../rules/worksheet { Worksheet }
 
@@ -39,6 +39,19 @@ test "a fix that costs more says so, and isn't offered as a suggestion" {
     == ["Brook is $1.00 under the minimum.", "Move “Paper” to Brook. That's $7.00 more overall."]
   tab.click("Fix the shortfall")
   expect total(tab) == "$100.00" and shown(tab, ".order .badge") == ["Ready", "Ready"]
+}
+
+test "a fix says so if it would take a ready order under its minimum" {
+  var catalog = small_catalog()
+  catalog.suppliers[acme].terms.minimum = 40
+  catalog.suppliers[brook].terms.minimum = 60
+  catalog.items[pens] = item_of("Pens", 10, [(brook, 10, 6)])
+  catalog.items[tape].needed = 1
+  var sheet = Worksheet { catalog, last_id: 5 }
+  sheet.plan.placement = placed([paper, tape], [pens, coffee])
+  expect shown(open_sheet(sheet), ".repair p") == [
+    "Move “Paper” to Brook. That's $17.00 more overall. Acme would then be $31.00 under the minimum.",
+  ]
 }
 
 test "a fix is priced again when another tab pins the line that it would move" {
