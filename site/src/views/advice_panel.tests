@@ -1,9 +1,12 @@
+import json
 import random
-import test_tabs { css, open_tab }
+import test_tabs { css, open_tab, wait }
 import ../pages { move_by_menu, open_office, open_sheet, shown, total }
 import ../rules/catalog { Catalog, Item, ItemId, Money, Offer, Supplier, SupplierId, Terms }
 import ../rules/fixtures { acme, brook, coffee, item_of, paper, pens, placed, small_catalog, tape }
-import ../rules/offices { draw_catalog }
+import ../rules/model
+import ../rules/moves { Plan }
+import ../rules/offices { Office, draw_catalog, small_office }
 import ../rules/worksheet { Worksheet }
 
 with test_tabs
@@ -52,6 +55,31 @@ test "a fix says so if it would take a ready order under its minimum" {
   expect shown(open_sheet(sheet), ".repair p") == [
     "Move “Paper” to Brook. That's $17.00 more overall. Acme would then be $31.00 under the minimum.",
   ]
+}
+
+test "each shortfall that's left after a fix was named in its offer, and no other was" {
+  set_time_limit(120s)
+  tab = open_office()
+  var whole = 0, partial = 0
+  for seed in 0..400 {
+    Office { catalog, plan } = small_office(seed)
+    placement = model.allowed_placements(catalog, plan)[0]
+    sheet = Worksheet { catalog, plan: Plan { ..plan, placement }, last_id: 100 }
+    repair = advise(catalog, sheet.plan).repair else continue
+
+    // Most fixes meet every minimum, and a few of those will do.
+    is_whole = model.rank(catalog, repair.placement).0 == 0
+    if is_whole and whole == 3 { continue }
+    if is_whole { whole += 1 } else { partial += 1 }
+    tab.store(:unsent, "worksheet", json.encode(sheet))
+    wait(1s)
+
+    foretold = shown(tab, ".repair strong").map(it => it.replace("would then be", "is"))
+    tab.click("Fix the shortfall")
+    expect shown(tab, ".short strong") == foretold
+  }
+
+  expect whole == 3 and partial >= 5
 }
 
 test "a fix is priced again when another tab pins the line that it would move" {
