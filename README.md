@@ -96,8 +96,8 @@ These are only tested. Many of the tests compare drawn offices with a plain mode
   pins and an earlier placement. At thirty items it's compared only with each move of one line, and
   with a search of the list in reverse, and it has to meet minimums that a known split meets.
 - That a tie moves nothing, and that a search which is cut short makes nothing worse.
-- That a saving or a fix gets offered, the reason that a note gives, and that a move changes no third
-  order. Also those two sums.
+- That a saving or a fix gets offered, the shortfalls that a fix says it would leave, the reason that
+  a note gives, and that a move changes no third order. Also those two sums.
 - Reading an import's cells, and matching its names. That an accepted import puts every quantity and
   price under a known heading on the list, just as its row gave it. Also which imports are refused,
   and which columns are named as skipped.
@@ -114,7 +114,8 @@ These are only tested. Many of the tests compare drawn offices with a plain mode
   are left waiting, and such an order prints as a draft. The page never adds cases that aren't
   needed to reach a minimum or a threshold.
 - Getting an order up to its minimum may cost more. That's offered as "Fix the shortfall", with its
-  price, and never as a suggestion.
+  price, and never as a suggestion. The offer names each order that would be short afterward, which
+  may be one that's ready now.
 - A note compares one line with the cheaper suppliers while the rest stay put, so the savings in
   several notes can't be added up.
 - The search stops after a fixed number of steps. On drawn lists of thirty items, with close prices

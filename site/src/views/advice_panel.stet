@@ -4,16 +4,16 @@ import locale
 import ../desk { item_name, money, supplier_name }
 import ../rules/advice { advise }
 import ../rules/moves { Suggestion, moves_between }
-import ../rules/orders { Placement }
+import ../rules/orders { Order, Placement, Split }
 import ../rules/repairs { Repair }
 import ./wording
 
 pub view AdvicePanel() {
   live advice = advise(desk.catalog, desk.plan)
-  live short_orders = desk.split.orders.filter(order => order.status == :under_minimum)
+  live short = short_orders(desk.split)
 
   <ul class="advice" aria-label="Advice" tabindex="-1">
-    for order in @short_orders key order.supplier {
+    for order in @short key order.supplier {
       <li class="short">
         <Icon name={icons.triangle_alert}/>
         <p>
@@ -30,7 +30,7 @@ pub view AdvicePanel() {
     for rank, suggestion in @advice.suggestions key rank {
       <SuggestionRow suggestion={suggestion}/>
     }
-    if @advice.suggestions.is_empty() and @short_orders.is_empty() {
+    if @advice.suggestions.is_empty() and @short.is_empty() {
       <Verdict is_best={@advice.is_best}/>
     }
     if not desk.plan.pinned.is_empty() { <PinsRow/> }
@@ -71,6 +71,8 @@ view SuggestionRow(suggestion: Suggestion) {
 }
 
 view RepairRow(repair: Repair) {
+  live left_short = short_orders(orders.split(desk.catalog, repair.placement))
+
   fn make() {
     chosen = copy repair
     desk.change(sheet => chosen.make(sheet.catalog, edit sheet.plan))
@@ -78,7 +80,13 @@ view RepairRow(repair: Repair) {
 
   <li class="repair">
     <Icon name={icons.wrench}/>
-    <p>"{describe(repair.placement)} That's {wording.difference(repair.added)} overall."</p>
+    <p>
+      "{describe(repair.placement)} That's {wording.difference(repair.added)} overall."
+      for order in @left_short key order.supplier {
+        " "
+        <strong>"{supplier_name(order.supplier)} would then be {wording.shortfall(order)}."</strong>
+      }
+    </p>
     <button class="small" on.click={make()}>"Fix the shortfall"</button>
   </li>
 }
@@ -100,6 +108,10 @@ view PinsRow() {
     </p>
     <button class="small" on.click={desk.change(sheet => sheet.unpin_all())}>"Unpin all"</button>
   </li>
+}
+
+fn short_orders(split: Split) -> List<Order> {
+  split.orders.filter(order => order.status == :under_minimum)
 }
 
 // For example: Move “Pens” and “Tape” to Acme; “Paper” to Brook.
