@@ -26,3 +26,14 @@ pub fn move_by_menu(tab: BrowserTab, item: Str, supplier: Str) {
 }
 
 pub fn total(tab: BrowserTab) -> Text { shown(tab, ".running-total strong").join("") }
+
+pub fn saved_sheet(tab: BrowserTab) -> Worksheet {
+  json.decode<Worksheet>(tab.stored(:unsent, "worksheet") else panic("nothing is saved"))
+}
+
+// Another tab saves a change, and this one hasn't heard of it, as when the browser has frozen it.
+pub fn change_unheard(tab: BrowserTab, make_change: fn(edit Worksheet)) {
+  var sheet = saved_sheet(tab)
+  make_change(edit sheet)
+  tab.store(:unsent, "worksheet", json.encode(sheet), is_heard: false)
+}
