@@ -2,6 +2,7 @@
 import locale
 import storage
 import extra/undo { History }
+import widgets/toasts
 import ./rules/catalog { ItemId, Money, SupplierId }
 import ./rules/example { example }
 import ./rules/moves { Effect, effect_of }
@@ -43,6 +44,19 @@ pub fn supplier_name(id: SupplierId) -> Text { @catalog.suppliers.get(id)?.name 
 // The number of a supplier's color in style.css.
 pub fn tint(id: SupplierId) -> Int { @catalog.suppliers.position(id) else 0 }
 
+// A tab may not have heard of another's change, as when the browser has frozen it.
+pub fn catch_up() { @store.read_again() }
+
+// For a press that only suits the list on the screen. Returns false, and tells her, if that's
+// stale.
+fn check_as_shown() -> Bool {
+  shown = copy @sheet
+  catch_up()
+  if @sheet == shown { return true }
+  toasts.show("Nothing was done, since another tab had changed the list.", kind: :warning)
+  false
+}
+
 // Saves a change as one step for Undo, and returns its result.
 pub fn change<R: Owned, E>(make_change: pure fn(edit Worksheet) -> R fails E) -> ignorable R
     fails E {
@@ -75,11 +89,13 @@ pub fn move_by_hand(item: ItemId, to: SupplierId?) -> ignorable Bool {
 pub fn dismiss_last_move() { @last_move = none }
 
 pub fn step_back() {
+  if not check_as_shown() { return }
   var restored = copy @sheet
   if @history.undo(edit restored) { restore(restored) }
 }
 
 pub fn step_forward() {
+  if not check_as_shown() { return }
   var restored = copy @sheet
   if @history.redo(edit restored) { restore(restored) }
 }

@@ -1,5 +1,5 @@
 import test_tabs { BrowserTab }
-import ./pages { change_unheard, open_office, open_sheet, saved_sheet }
+import ./pages { change_unheard, open_office, open_sheet, saved_sheet, shown }
 import ./rules/catalog { Item }
 import ./rules/fixtures { paper }
 import ./rules/worksheet { Worksheet }
@@ -12,6 +12,13 @@ test "Undo can't erase a change that this tab hasn't heard of" {
   change_unheard(tab, other => other.set_needed(paper, 40))
   tab.click("Undo")
   expect saved_sheet(tab).catalog.items[paper].needed == 40
+}
+
+test "with no room to save, Undo still takes back just one step" {
+  tab = open_office()
+  tab.set_storage_full(true)
+  for label in ["Pin Pens", "Pin Paper", "Undo"] { tab.click(label) }
+  expect shown(tab, ".pins p") == ["You've pinned 1 line."]
 }
 
 // Presses these in turn. Just before the last, another tab adds an item.

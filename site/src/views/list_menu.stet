@@ -45,6 +45,7 @@ fn download() {
 action start_over(fresh: Worksheet, screen: Screen) {
   skip if running
 
+  desk.catch_up()
   has_work = desk.sheet != Worksheet {} and desk.sheet != example()
   detail = "Your suppliers, items and prices will all be replaced."
   if has_work
