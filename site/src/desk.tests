@@ -1,7 +1,7 @@
 import test_tabs { BrowserTab }
-import ./pages { change_unheard, open_office, open_sheet, saved_sheet, shown }
+import ./pages { change_unheard, move_by_menu, open_office, open_sheet, saved_sheet, shown, total }
 import ./rules/catalog { Item }
-import ./rules/fixtures { paper }
+import ./rules/fixtures { acme, brook, coffee, paper, pens, placed, small_catalog }
 import ./rules/worksheet { Worksheet }
 
 with test_tabs
@@ -56,4 +56,41 @@ test "starting over asks first, even if this tab hasn't heard that there's work 
   tab = open_sheet(Worksheet {})
   expect keeps_unheard_item(tab, ["More", each("Start an empty list", "Load the example")])
   expect tab.is_visible("Replace your list?")
+}
+
+const overtaken = "Nothing was done, since another tab had changed the list."
+
+test "a move that another tab has made impossible isn't shown as made" {
+  tab = open_office()
+  change_unheard(tab, other => other.catalog.items[pens].offers.swap_remove(brook))
+  move_by_menu(tab, "Pens", "Brook")
+  expect shown(tab, ".effect strong") == [] and total(tab) == "$93.00"
+  expect tab.is_visible(overtaken)
+}
+
+test "a suggestion or a fix whose price has changed in another tab says why it did nothing" {
+  var office = Worksheet { catalog: small_catalog(), last_id: 5 }
+  button = each("Save $8.00", "Fix the shortfall")
+  if button == "Fix the shortfall" {
+    office.catalog.suppliers[brook].terms.minimum = 35
+    office.plan.placement = placed([paper, pens], [coffee])
+  } else {
+    office.plan.placement = placed([paper], [pens, coffee])
+  }
+
+  tab = open_sheet(office)
+  change_unheard(tab, other => other.catalog.items[pens].offers[acme].case_price = 9)
+  tab.click(button)
+  expect saved_sheet(tab).plan == office.plan and tab.is_visible(overtaken)
+}
+
+test "a pin doesn't set aside an item that another tab has taken off the orders" {
+  tab = open_office()
+  change_unheard(tab, other => {
+    other.set_needed(pens, 0)
+    other.resplit()
+  })
+
+  tab.click("Pin Pens")
+  expect saved_sheet(tab).plan.pinned.is_empty() and tab.is_visible(overtaken)
 }
