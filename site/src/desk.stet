@@ -57,8 +57,8 @@ fn check_as_shown() -> Bool {
   false
 }
 
-// Saves a change as one step for Undo, and returns its result.
-pub fn change<R: Owned, E>(make_change: pure fn(edit Worksheet) -> R fails E) -> ignorable R
+// Saves a change as one step for Undo, and returns its result, which may be a refusal.
+pub fn change<R: Owned, E>(make_change: pure fn(edit Worksheet) -> R fails E) -> R
     fails E {
   (before, outcome) = @store.change(saved => {
     earlier = copy saved
