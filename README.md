@@ -68,7 +68,7 @@ These are proved for every list, in site/src/rules.
 - **"Fix the shortfall" changes the total by just the amount that it shows,** and leaves fewer lines
   waiting on a minimum, though some may still wait. It leaves no item out, and moves no pinned line.
   (repairs.stet, advice.stet)
-- **Taking a suggestion or a fix makes just the moves that were offered.** It's refused, and nothing
+- **Taking a suggestion or a fix gives just the split that was offered.** It's refused, and nothing
   changes, only if the list has since changed so that its rule above no longer holds.
 - **A drag shows the order that the line leaves and the one that it joins,** each with the delivery
   charge that it has now and would have then, and the exact change in the total. (moves.stet)

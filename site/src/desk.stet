@@ -49,17 +49,20 @@ pub fn catch_up() { @store.read_again() }
 
 // For a press that only suits the list on the screen. Returns false, and tells her, if that's
 // stale.
-fn check_as_shown() -> Bool {
+pub fn check_as_shown() -> Bool {
   shown = copy @sheet
   catch_up()
   if @sheet == shown { return true }
-  toasts.show("Nothing was done, since another tab had changed the list.", kind: :warning)
+  say_overtaken()
   false
 }
 
+fn say_overtaken() {
+  toasts.show("Nothing was done, since another tab had changed the list.", kind: :warning)
+}
+
 // Saves a change as one step for Undo, and returns its result, which may be a refusal.
-pub fn change<R: Owned, E>(make_change: pure fn(edit Worksheet) -> R fails E) -> R
-    fails E {
+pub fn change<R: Owned, E>(make_change: pure fn(edit Worksheet) -> R fails E) -> R fails E {
   (before, outcome) = @store.change(saved => {
     earlier = copy saved
     (earlier, make_change(edit saved))
@@ -78,12 +81,18 @@ pub fn change_and_resplit<E>(make_change: pure fn(edit Worksheet) fails E) fails
   })
 }
 
-// Returns false if the line can't go there.
-pub fn move_by_hand(item: ItemId, to: SupplierId?) -> ignorable Bool {
-  effect = effect_of(@catalog, @plan.placement, item, to) else return false
-  change(saved => saved.move_by_hand(item, to))
-  @last_move = effect
-  true
+// Saves a change that the page has offered. The rules refuse one only if the list has since
+// changed.
+pub fn take_offer(make_change: pure fn(edit Worksheet) -> Bool) -> ignorable Bool {
+  is_made = change(make_change)
+  if not is_made { say_overtaken() }
+  is_made
+}
+
+pub fn move_by_hand(item: ItemId, to: SupplierId?) {
+  if not check_as_shown() { return }
+  effect = effect_of(@catalog, @plan.placement, item, to)
+  if take_offer(saved => saved.move_by_hand(item, to)) { @last_move = effect }
 }
 
 pub fn dismiss_last_move() { @last_move = none }

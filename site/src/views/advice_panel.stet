@@ -60,7 +60,7 @@ view Verdict(is_best: Bool) {
 view SuggestionRow(suggestion: Suggestion) {
   fn follow() {
     chosen = copy suggestion
-    desk.change(sheet => sheet.plan.follow(sheet.catalog, chosen))
+    desk.take_offer(sheet => sheet.plan.follow(sheet.catalog, chosen))
   }
 
   <li class="suggestion">
@@ -75,7 +75,7 @@ view RepairRow(repair: Repair) {
 
   fn make() {
     chosen = copy repair
-    desk.change(sheet => chosen.make(sheet.catalog, edit sheet.plan))
+    desk.take_offer(sheet => chosen.make(sheet.catalog, edit sheet.plan))
   }
 
   <li class="repair">

@@ -63,7 +63,9 @@ fn drop(move: sortable.Move<ItemId>) {
   if move.from.list == move.to.list { return }
 
   to = supplier_at(move.to.list)
-  if not desk.move_by_hand(move.id, to) and to is some(supplier) {
+  if to is some(supplier) and desk.catalog.offer(move.id, supplier) is none {
     toasts.show("{supplier_name(supplier)} doesn't stock {item_name(move.id)}.", kind: :warning)
+  } else {
+    desk.move_by_hand(move.id, to)
   }
 }

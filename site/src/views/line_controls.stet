@@ -10,11 +10,12 @@ pub view PinButton(id: ItemId) {
   live is_pinned = desk.plan.pinned.has(id)
 
   fn toggle() {
+    if not desk.check_as_shown() { return }
     item = id
     if @is_pinned {
       desk.change_and_resplit(sheet => sheet.plan.pinned.swap_remove(item))
     } else {
-      desk.change(sheet => sheet.plan.pinned.add(item))
+      desk.take_offer(sheet => sheet.plan.pinned.add(item))
     }
   }
 
