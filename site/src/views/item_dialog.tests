@@ -1,5 +1,6 @@
 import test_tabs { BrowserTab, css, open_tab }
-import ../pages { open_office, shown, total }
+import ../pages { open_office, saved_sheet, shown, total }
+import ../rules/fixtures { acme, paper }
 
 with test_tabs
 
@@ -80,4 +81,20 @@ test "a form that's open doesn't bring back the price of a supplier that has gon
   tab.click("Save")
   tab.click("Split")
   expect shown(tab, ".unplaced .detail") == ["No supplier stocks this", "No supplier stocks this"]
+}
+
+test "saving a form keeps what another tab has changed since it was opened" {
+  tab = open_form("Edit Paper")
+  other = open_tab("/")
+  other.click("Supply list")
+  other.click("Edit Paper")
+  other.type("How many", "40")
+  other.type("Case price at Acme", "12")
+  other.click("Save")
+  tab.type("Code at Acme", "A-17")
+  tab.click("Save")
+
+  saved = saved_sheet(tab).catalog.items[paper]
+  expect saved.needed == 40
+  expect saved.offers[acme] == Offer { case_size: 5, case_price: 12, code: "A-17" }
 }

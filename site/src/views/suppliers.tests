@@ -1,4 +1,4 @@
-import test_tabs { BrowserTab, css }
+import test_tabs { BrowserTab, css, open_tab }
 import ../pages { open_office, shown, total }
 
 with test_tabs
@@ -50,4 +50,17 @@ test "what only a removed supplier stocked is listed as unplaced" {
   tab.click("Remove Brook")
   tab.click("Split")
   expect shown(tab, ".unplaced .name") == ["Coffee", "Globe"]
+}
+
+test "saving a supplier's form keeps the minimum that another tab has raised" {
+  tab = open_suppliers()
+  tab.click("Edit Brook")
+  other = open_tab("/")
+  other.click("Suppliers")
+  other.click("Edit Brook")
+  other.type("Minimum order", "95")
+  other.click("Save")
+  tab.type("Delivery charge", "7")
+  tab.click("Save")
+  expect shown(tab, ".tint-1 dd") == ["$95.00", "$7.00", "From $100.00", "3 of 5 items"]
 }
