@@ -4,6 +4,7 @@ import unicode
 import ./catalog { Catalog, Item, ItemId, Quantity, Supplier, SupplierId }
 import ./moves { Plan, moved }
 import ./orders { can_fill, can_order, line_for, supplier_of }
+import ./revisions { revised_item, revised_supplier }
 import ./search
 
 // Each supplier triples the scenarios that the search has to consider.
@@ -56,6 +57,18 @@ pub fn Worksheet.put_supplier(
   if not @catalog.suppliers.has(key) and @catalog.suppliers.size >= max_suppliers { return none }
   @catalog.suppliers[key] = supplier
   key
+}
+
+// Saves an item's form. `id` is none for a new item.
+pub fn Worksheet.save_item(edit self, id: ItemId?, opened: Item, entered: Item) {
+  saved = if id is some(key) { @catalog.items.get(key) } else { none }
+  @put_item(id, revised_item(opened, entered, saved else opened))
+}
+
+// Saves a supplier's form. `id` is none for a new supplier.
+pub fn Worksheet.save_supplier(edit self, id: SupplierId?, opened: Supplier, entered: Supplier) {
+  saved = if id is some(key) { @catalog.suppliers.get(key) } else { none }
+  @put_supplier(id, revised_supplier(opened, entered, saved else opened))
 }
 
 // An id past `last_id` may be in use, if a form was saved just as another tab replaced the list.

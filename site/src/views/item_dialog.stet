@@ -27,7 +27,7 @@ fn drafts_for(item: Item) -> List<OfferDraft> {
   })
 }
 
-// `id` is none for a new item.
+// `id` is none for a new item, and `item` is as it was when the form was opened.
 pub view ItemDialog(id: ItemId?, item: Item, on.close) {
   var name = item.name
   var unit = item.unit
@@ -50,11 +50,15 @@ pub view ItemDialog(id: ItemId?, item: Item, on.close) {
     if @problem is not none { return }
 
     offers = Map.of_pairs(@drafts.filter_map(draft => some((draft.supplier, try draft.offer()))))
-    (key, entered) = (
-      id,
-      Item { name: unicode.trim(@name), unit: unicode.trim(@unit), needed: @needed else 0, offers },
-    )
-    desk.change_and_resplit(sheet => sheet.put_item(key, copy entered))
+    entered = Item {
+      name: unicode.trim(@name),
+      unit: unicode.trim(@unit),
+      needed: @needed else 0,
+      offers,
+    }
+
+    (key, opened) = (id, copy item)
+    desk.change_and_resplit(sheet => sheet.save_item(key, opened, entered))
     if id is none {
       toasts.show("Added {entered.name} to the end of the list.", kind: :success)
     }

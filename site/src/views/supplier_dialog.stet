@@ -5,7 +5,7 @@ import ../rules/catalog { Charge, Supplier, SupplierId, Terms }
 import ../rules/worksheet { max_suppliers }
 import ./form_dialog { FormDialog }
 
-// `id` is none for a new supplier.
+// `id` is none for a new supplier, and `supplier` is as it was when the form was opened.
 pub view SupplierDialog(id: SupplierId?, supplier: Supplier, on.close) {
   var name = supplier.name
   var contact = supplier.contact
@@ -34,8 +34,8 @@ pub view SupplierDialog(id: SupplierId?, supplier: Supplier, on.close) {
 
     terms = Terms { minimum: @minimum else 0, delivery: @delivery else 0, free_from: @free_from }
     entered = Supplier { name: unicode.trim(@name), contact: unicode.trim(@contact), terms }
-    key = id
-    desk.change_and_resplit(sheet => sheet.put_supplier(key, copy entered))
+    (key, opened) = (id, copy supplier)
+    desk.change_and_resplit(sheet => sheet.save_supplier(key, opened, entered))
     on.close()
   }
 

@@ -8,7 +8,7 @@ import ./supplier_dialog { SupplierDialog }
 
 pub view Suppliers() {
   var is_adding = false
-  var editing: SupplierId? = none
+  var editing: (SupplierId, Supplier)? = none
 
   <header class="screen-head">
     <hgroup>
@@ -34,12 +34,12 @@ pub view Suppliers() {
   }
   <div class="suppliers">
     for id, supplier in desk.catalog.suppliers key id {
-      <SupplierCard id={id} supplier={supplier} on.edit={@editing = id}/>
+      <SupplierCard id={id} supplier={supplier} on.edit={@editing = (id, supplier)}/>
     }
   </div>
   if @is_adding {
     <SupplierDialog id={none} supplier={Supplier { name: "" }} on.close={@is_adding = false}/>
-  } else if @editing is some(id) and desk.catalog.suppliers.get(id) is some(supplier) {
+  } else if @editing is some((id, supplier)) and desk.catalog.suppliers.has(id) {
     <SupplierDialog id={id} supplier={supplier} on.close={@editing = none}/>
   }
 }

@@ -30,7 +30,7 @@ fn columns_for(suppliers: Map<SupplierId, Supplier>) -> List<data_table.Column> 
 
 pub view SupplyList() {
   var is_adding = false
-  var editing: ItemId? = none
+  var editing: (ItemId, Item)? = none
 
   live rows = desk.catalog.items.map((id, item) => Row {
     id,
@@ -79,7 +79,11 @@ pub view SupplyList() {
       } else if field == "quantity" {
         <QuantityCell row={row} on.next={focus_after(row.id)}/>
       } else if field == "actions" {
-        <RowButtons name={row.name} on.edit={@editing = row.id} on.remove={remove(row.id)}/>
+        <RowButtons
+          name={row.name}
+          on.edit={@editing = (row.id, desk.catalog.items[row.id])}
+          on.remove={remove(row.id)}
+        />
       } else {
         {row.name}
         if desk.split.unplaced.has(row.id) { " " <span class="badge warning">"Unplaced"</span> }
@@ -88,7 +92,7 @@ pub view SupplyList() {
   </data_table.Table>
   if @is_adding {
     <ItemDialog id={none} item={Item { name: "" }} on.close={@is_adding = false}/>
-  } else if @editing is some(id) and desk.catalog.items.get(id) is some(item) {
+  } else if @editing is some((id, item)) and desk.catalog.items.has(id) {
     <ItemDialog id={id} item={item} on.close={@editing = none}/>
   }
 }

@@ -1,0 +1,49 @@
+// What saving a form does to an item or a supplier. The form began as `opened` and now holds
+// `entered`. Meanwhile another tab may have changed what's `saved`.
+import ./catalog { CaseSize, Item, Offer, Price, Supplier, SupplierId, Terms }
+
+// What she changed is as she entered it, and what she left alone is as it was last saved.
+spec fn loses_nothing<T: Equal>(opened: T, entered: T, saved: T, now: T) -> Bool {
+  (entered == opened or now == entered) and (entered != opened or now == saved)
+}
+
+pub fn revised_supplier(opened: Supplier, entered: Supplier, saved: Supplier) -> Supplier {
+  claim loses_nothing(opened.name, entered.name, saved.name, result.name)
+  claim loses_nothing(opened.contact, entered.contact, saved.contact, result.contact)
+  claim loses_no_term(opened.terms, entered.terms, saved.terms, result.terms)
+
+  entered
+}
+
+spec fn loses_no_term(opened: Terms, entered: Terms, saved: Terms, now: Terms) -> Bool {
+  loses_nothing(opened.minimum, entered.minimum, saved.minimum, now.minimum)
+    and loses_nothing(opened.delivery, entered.delivery, saved.delivery, now.delivery)
+    and loses_nothing(opened.free_from, entered.free_from, saved.free_from, now.free_from)
+}
+
+pub fn revised_item(opened: Item, entered: Item, saved: Item) -> Item {
+  claim loses_nothing(opened.name, entered.name, saved.name, result.name)
+  claim loses_nothing(opened.unit, entered.unit, saved.unit, result.unit)
+  claim loses_nothing(opened.needed, entered.needed, saved.needed, result.needed)
+  claim every id: SupplierId {
+    loses_no_price(
+      opened.offers.get(id),
+      entered.offers.get(id),
+      saved.offers.get(id),
+      result.offers.get(id),
+    )
+  }
+
+  entered
+}
+
+// A price is for a case of some size, so those two go together.
+spec fn loses_no_price(opened: Offer?, entered: Offer?, saved: Offer?, now: Offer?) -> Bool {
+  (some(was), some(typed), some(latest)) =
+    (opened, entered, saved) else return loses_nothing(opened, entered, saved, now)
+  now is some(kept)
+    and loses_nothing(case_of(was), case_of(typed), case_of(latest), case_of(kept))
+    and loses_nothing(was.code, typed.code, latest.code, kept.code)
+}
+
+fn case_of(offer: Offer) -> (CaseSize, Price) { (offer.case_size, offer.case_price) }
