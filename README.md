@@ -80,6 +80,9 @@ These are proved for every list, in site/src/rules.
   that it names, and by no less at the others. (notes.stet)
 - **"Buying each item where it's cheapest", in the summary, means just that.** It covers the items that
   are on order, and moves no line that's already at its lowest cost. (advice.stet)
+- **Saving a form changes just the fields that you changed in it,** whatever another tab has saved
+  since it was opened. A case size and its price count as one field, and so does a supplier's whole
+  row if either tab added or cleared it. (revisions.stet)
 - **An import changes an item only if a row names it,** and a supplier's offer only if that row names
   the supplier too. It never changes the terms of a supplier that you have, or the letterhead. If it
   changes the list, it keeps pins and orders the rest as any new split does. If it doesn't, or is

@@ -7,12 +7,25 @@ spec fn loses_nothing<T: Equal>(opened: T, entered: T, saved: T, now: T) -> Bool
   (entered == opened or now == entered) and (entered != opened or now == saved)
 }
 
+fn newer<T: Equal + Copy>(opened: T, entered: T, saved: T) -> T {
+  if entered == opened { saved } else { entered }
+}
+
 pub fn revised_supplier(opened: Supplier, entered: Supplier, saved: Supplier) -> Supplier {
   claim loses_nothing(opened.name, entered.name, saved.name, result.name)
   claim loses_nothing(opened.contact, entered.contact, saved.contact, result.contact)
   claim loses_no_term(opened.terms, entered.terms, saved.terms, result.terms)
 
-  entered
+  (was, typed, latest) = (opened.terms, entered.terms, saved.terms)
+  Supplier {
+    name: newer(opened.name, entered.name, saved.name),
+    contact: newer(opened.contact, entered.contact, saved.contact),
+    terms: Terms {
+      minimum: newer(was.minimum, typed.minimum, latest.minimum),
+      delivery: newer(was.delivery, typed.delivery, latest.delivery),
+      free_from: newer(was.free_from, typed.free_from, latest.free_from),
+    },
+  }
 }
 
 spec fn loses_no_term(opened: Terms, entered: Terms, saved: Terms, now: Terms) -> Bool {
@@ -34,7 +47,35 @@ pub fn revised_item(opened: Item, entered: Item, saved: Item) -> Item {
     )
   }
 
-  entered
+  var offers = saved.offers
+  in_form = opened.offers.keys() + entered.offers.keys()
+  for at, id in in_form {
+    invariant every it: SupplierId {
+      offers.get(it)
+        == if in_form[..at].has(it) {
+          revised_offer(opened.offers.get(it), entered.offers.get(it), saved.offers.get(it))
+        } else {
+          saved.offers.get(it)
+        }
+    }
+
+    offer = revised_offer(opened.offers.get(id), entered.offers.get(id), saved.offers.get(id))
+    if offer is some(kept) { offers[id] = kept } else { offers.swap_remove(id) }
+  }
+
+  Item {
+    name: newer(opened.name, entered.name, saved.name),
+    unit: newer(opened.unit, entered.unit, saved.unit),
+    needed: newer(opened.needed, entered.needed, saved.needed),
+    offers,
+  }
+}
+
+fn revised_offer(opened: Offer?, entered: Offer?, saved: Offer?) -> Offer? {
+  (some(was), some(typed), some(latest)) =
+    (opened, entered, saved) else return newer(opened, entered, saved)
+  (case_size, case_price) = newer(case_of(was), case_of(typed), case_of(latest))
+  Offer { case_size, case_price, code: newer(was.code, typed.code, latest.code) }
 }
 
 // A price is for a case of some size, so those two go together.
