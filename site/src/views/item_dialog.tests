@@ -1,6 +1,8 @@
+import json
 import test_tabs { BrowserTab, css, open_tab }
 import ../pages { open_office, saved_sheet, shown, total }
-import ../rules/fixtures { acme, paper }
+import ../rules/example { example }
+import ../rules/fixtures { acme, paper, tape }
 
 with test_tabs
 
@@ -97,4 +99,25 @@ test "saving a form keeps what another tab has changed since it was opened" {
   saved = saved_sheet(tab).catalog.items[paper]
   expect saved.needed == 40
   expect saved.offers[acme] == Offer { case_size: 5, case_price: 12, code: "A-17" }
+}
+
+test "a form keeps what's typed, and says why it can't be saved, once its item has gone" {
+  tab = open_form("Edit Paper")
+  tab.type("Code at Acme", "A-17")
+  other = open_tab("/")
+  other.click("Supply list")
+  other.click("Remove Paper")
+  expect tab.count(css("dialog")) == 1
+  tab.click("Save")
+  expect shown(tab, "dialog .alert")
+    == ["Another tab has removed or renamed Paper, so this can't be saved."]
+  expect tab.value("Code at Acme") == "A-17"
+}
+
+test "a form isn't saved over the item that has its id in another list" {
+  tab = open_form("Edit Tape")
+  tab.type("How many", "3")
+  tab.store(:unsent, "worksheet", json.encode(example()))
+  tab.click("Save")
+  expect saved_sheet(tab).catalog.items[tape] == example().catalog.items[tape]
 }
