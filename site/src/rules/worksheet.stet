@@ -59,14 +59,39 @@ pub fn Worksheet.put_supplier(
   key
 }
 
+// Why a form can't be saved. `name_taken` has the name as the list spells it.
+pub type Refusal = gone | name_taken(Text) | no_room
+
 // Saves an item's form. `id` is none for a new item.
-pub fn Worksheet.save_item(edit self, id: ItemId?, opened: Item, entered: Item) {
+pub fn Worksheet.save_item(edit self, id: ItemId?, opened: Item, entered: Item) fails Refusal {
+  // The list still has the item that she opened, and no other has the name that she entered.
+  spec before = old @catalog.items
+  spec is_there = if id is some(key) { before.get(key)?.name == opened.name }
+  spec is_free = every key, it in before { key == id or not is_same_name(it.name, entered.name) }
+  claim succeeds == (is_there and is_free)
+  claim if fails { identical(self, old self) }
+  claim every key, it in before { key == id or @catalog.items.get(key) == it }
+
   saved = if id is some(key) { @catalog.items.get(key) } else { none }
   @put_item(id, revised_item(opened, entered, saved else opened))
 }
 
 // Saves a supplier's form. `id` is none for a new supplier.
-pub fn Worksheet.save_supplier(edit self, id: SupplierId?, opened: Supplier, entered: Supplier) {
+pub fn Worksheet.save_supplier(edit self, id: SupplierId?, opened: Supplier, entered: Supplier)
+    fails Refusal {
+  // It's as for an item, and a new supplier also needs room.
+  spec before = old @catalog.suppliers
+  spec has_place = if id is some(key) {
+    before.get(key)?.name == opened.name
+  } else {
+    before.size < max_suppliers
+  }
+
+  spec is_free = every key, it in before { key == id or not is_same_name(it.name, entered.name) }
+  claim succeeds == (has_place and is_free)
+  claim if fails { identical(self, old self) }
+  claim every key, it in before { key == id or @catalog.suppliers.get(key) == it }
+
   saved = if id is some(key) { @catalog.suppliers.get(key) } else { none }
   @put_supplier(id, revised_supplier(opened, entered, saved else opened))
 }
