@@ -82,7 +82,9 @@ These are proved for every list, in site/src/rules.
   are on order, and moves no line that's already at its lowest cost. (advice.stet)
 - **Saving a form changes just the fields that you changed in it,** whatever another tab has saved
   since it was opened. A case size and its price count as one field, and so does a supplier's whole
-  row if either tab added or cleared it. (revisions.stet)
+  row if either tab added or cleared it. The rules refuse a form just when its name is taken, there's
+  no room for another supplier, or what it edits has been removed or renamed. (revisions.stet,
+  worksheet.stet)
 - **An import changes an item only if a row names it,** and a supplier's offer only if that row names
   the supplier too. It never changes the terms of a supplier that you have, or the letterhead. If it
   changes the list, it keeps pins and orders the rest as any new split does. If it doesn't, or is
@@ -107,6 +109,7 @@ These are only tested. Many of the tests compare drawn offices with a plain mode
 - That a downloaded list imports again with no refusal, no skipped column and no change.
 - That each edit splits the list again. After every event in the page tests, desk.stet checks that
   whatever is unplaced is pinned, or is stocked by nobody.
+- That a form's merged fields are what gets stored, less the prices of any supplier that has gone.
 - Saving, undo, dragging, and all that the page draws and prints.
 
 ## What the brief left open

@@ -73,6 +73,11 @@ pub fn Worksheet.save_item(edit self, id: ItemId?, opened: Item, entered: Item) 
   claim every key, it in before { key == id or @catalog.items.get(key) == it }
 
   saved = if id is some(key) { @catalog.items.get(key) } else { none }
+  if id is not none and saved?.name != opened.name { fail Refusal.gone }
+  for key, other in @catalog.items {
+    if key != id and is_same_name(other.name, entered.name) { fail Refusal.name_taken(other.name) }
+  }
+
   @put_item(id, revised_item(opened, entered, saved else opened))
 }
 
@@ -93,10 +98,16 @@ pub fn Worksheet.save_supplier(edit self, id: SupplierId?, opened: Supplier, ent
   claim every key, it in before { key == id or @catalog.suppliers.get(key) == it }
 
   saved = if id is some(key) { @catalog.suppliers.get(key) } else { none }
+  if id is not none and saved?.name != opened.name { fail Refusal.gone }
+  for key, other in @catalog.suppliers {
+    if key != id and is_same_name(other.name, entered.name) { fail Refusal.name_taken(other.name) }
+  }
+
+  if id is none and @catalog.suppliers.size >= max_suppliers { fail Refusal.no_room }
   @put_supplier(id, revised_supplier(opened, entered, saved else opened))
 }
 
-// An id past `last_id` may be in use, if a form was saved just as another tab replaced the list.
+// A list that an earlier version saved may use an id past `last_id`.
 fn Worksheet.new_id(edit self) -> Int {
   claim not @catalog.items.has(ItemId(result)) and not @catalog.suppliers.has(SupplierId(result))
   claim identical(self, Worksheet { ..old self, last_id: result })

@@ -4,6 +4,7 @@ import widgets/toasts
 import ../desk { supplier_name }
 import ../rules/catalog { CaseSize, Item, ItemId, Offer, Price, Quantity, SupplierId }
 import ./form_dialog { FormDialog }
+import ./wording
 
 data OfferDraft { key supplier: SupplierId, case_size: CaseSize?, case_price: Price?, code: Text }
 
@@ -37,10 +38,6 @@ pub view ItemDialog(id: ItemId?, item: Item, on.close) {
 
   fn find_problem() -> Text? {
     if @name.is_blank() { return "Give the item a name." }
-    if desk.sheet.item_named(@name) is some(other) and other != id {
-      return "{desk.item_name(other)} is already on the list."
-    }
-
     unfinished = try @drafts.first_where(draft => not draft.is_blank() and draft.offer() is none)
     "Give both a case size and a price for {supplier_name(unfinished.supplier)}, or clear that row."
   }
@@ -58,7 +55,16 @@ pub view ItemDialog(id: ItemId?, item: Item, on.close) {
     }
 
     (key, opened) = (id, copy item)
-    desk.change_and_resplit(sheet => sheet.save_item(key, opened, entered))
+    desk.change_and_resplit(sheet => sheet.save_item(key, opened, entered)) catch refusal {
+      @problem = match refusal {
+        :gone => wording.gone(item.name)
+        :name_taken(taken) => "{taken} is already on the list."
+        :no_room => panic("there's no limit on items")
+      }
+
+      return
+    }
+
     if id is none {
       toasts.show("Added {entered.name} to the end of the list.", kind: :success)
     }

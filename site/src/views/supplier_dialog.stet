@@ -4,6 +4,7 @@ import ../desk
 import ../rules/catalog { Charge, Supplier, SupplierId, Terms }
 import ../rules/worksheet { max_suppliers }
 import ./form_dialog { FormDialog }
+import ./wording
 
 // `id` is none for a new supplier, and `supplier` is as it was when the form was opened.
 pub view SupplierDialog(id: SupplierId?, supplier: Supplier, on.close) {
@@ -14,28 +15,25 @@ pub view SupplierDialog(id: SupplierId?, supplier: Supplier, on.close) {
   var free_from: Charge? = supplier.terms.free_from
   var problem: Text? = none
 
-  fn find_problem() -> Text? {
-    if @name.is_blank() { return "Give the supplier a name." }
-    if desk.sheet.supplier_named(@name) is some(other) and other != id {
-      return "You already have a supplier called {desk.supplier_name(other)}."
-    }
-
-    // Another tab may have taken the last place since this form was opened.
-    if id is none and desk.catalog.suppliers.size >= max_suppliers {
-      return "There's only room for {max_suppliers} suppliers."
-    }
-
-    none
-  }
-
   fn save() {
-    @problem = find_problem()
-    if @problem is not none { return }
+    if @name.is_blank() {
+      @problem = "Give the supplier a name."
+      return
+    }
 
     terms = Terms { minimum: @minimum else 0, delivery: @delivery else 0, free_from: @free_from }
     entered = Supplier { name: unicode.trim(@name), contact: unicode.trim(@contact), terms }
     (key, opened) = (id, copy supplier)
-    desk.change_and_resplit(sheet => sheet.save_supplier(key, opened, entered))
+    desk.change_and_resplit(sheet => sheet.save_supplier(key, opened, entered)) catch refusal {
+      @problem = match refusal {
+        :gone => wording.gone(supplier.name)
+        :name_taken(taken) => "You already have a supplier called {taken}."
+        :no_room => "There's only room for {max_suppliers} suppliers."
+      }
+
+      return
+    }
+
     on.close()
   }
 

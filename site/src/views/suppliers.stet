@@ -39,7 +39,7 @@ pub view Suppliers() {
   </div>
   if @is_adding {
     <SupplierDialog id={none} supplier={Supplier { name: "" }} on.close={@is_adding = false}/>
-  } else if @editing is some((id, supplier)) and desk.catalog.suppliers.has(id) {
+  } else if @editing is some((id, supplier)) {
     <SupplierDialog id={id} supplier={supplier} on.close={@editing = none}/>
   }
 }

@@ -1,5 +1,5 @@
 import test_tabs { BrowserTab, css, open_tab }
-import ../pages { open_office, shown, total }
+import ../pages { change_unheard, open_office, shown, total }
 
 with test_tabs
 
@@ -63,4 +63,32 @@ test "saving a supplier's form keeps the minimum that another tab has raised" {
   tab.type("Delivery charge", "7")
   tab.click("Save")
   expect shown(tab, ".tint-1 dd") == ["$95.00", "$7.00", "From $100.00", "3 of 5 items"]
+}
+
+test "a new supplier isn't dropped or doubled by a change that this tab hasn't heard of" {
+  (added, problem) = each(
+    ("Cove", "You already have a supplier called Cove."),
+    ("C D E F G H", "There's only room for 8 suppliers."),
+  )
+
+  tab = open_suppliers()
+  tab.click("Add supplier")
+  tab.type("Name", "cove")
+  change_unheard(tab, other => {
+    for name in added.words() { other.put_supplier(none, Supplier { name }) }
+  })
+
+  tab.click("Save")
+  expect shown(tab, "dialog .alert") == [problem]
+}
+
+test "a supplier's form stays open once that supplier has gone" {
+  tab = open_suppliers()
+  tab.click("Edit Brook")
+  other = open_tab("/")
+  other.click("Suppliers")
+  other.click("Remove Brook")
+  tab.click("Save")
+  expect shown(tab, "dialog .alert")
+    == ["Another tab has removed or renamed Brook, so this can't be saved."]
 }

@@ -92,7 +92,7 @@ pub view SupplyList() {
   </data_table.Table>
   if @is_adding {
     <ItemDialog id={none} item={Item { name: "" }} on.close={@is_adding = false}/>
-  } else if @editing is some((id, item)) and desk.catalog.items.has(id) {
+  } else if @editing is some((id, item)) {
     <ItemDialog id={id} item={item} on.close={@editing = none}/>
   }
 }
