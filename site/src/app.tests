@@ -79,6 +79,14 @@ fn dollars(amount: Money) -> Text {
   "${(amount.units / 100).with_commas()}.{(amount.units % 100).zero_pad(2)}"
 }
 
+test "the browser asks before a reload loses a quantity that's been typed" {
+  tab = open_office()
+  tab.click("Supply list")
+  tab.type("Paper needed", "40")
+  tab.reload()
+  expect tab.browser_messages() == ["Leave site?"]
+}
+
 test "clicking and typing at random breaks nothing" {
   set_time_limit(120s)
   open_office().run_random_steps(80)
