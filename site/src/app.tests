@@ -1,6 +1,6 @@
 import json
 import test_tabs { css, open_tab }
-import ./pages { open_office, shown, total }
+import ./pages { open_office, saved_sheet, shown, total }
 import ./rules/catalog { Money }
 import ./rules/fixtures { acme, brook, item_of, paper, small_catalog }
 import ./rules/model
@@ -83,6 +83,35 @@ test "the browser asks before a reload loses a quantity that's been typed" {
   tab = open_office()
   tab.click("Supply list")
   tab.type("Paper needed", "40")
+  tab.reload()
+  expect tab.browser_messages() == ["Leave site?"]
+}
+
+test "wherever she types, the browser asks before leaving just while that's unsaved" {
+  set_time_limit(120s)
+  (way_there, field, typed, way_to_save) = each(
+    ("Supply list", "Pens needed", "40", "Paper needed"),
+    ("Supply list, Add item", "Name", "Ink", "Save"),
+    ("Suppliers, Edit Brook", "Minimum order", "40", "Save"),
+    ("More, Import from a spreadsheet…", "Rows", "Item\nInk", "Import"),
+    ("Purchase orders", "Delivery address", "4 Quay Street", "Your company"),
+  )
+
+  tab = open_office()
+  before = saved_sheet(tab)
+  for label in way_there.split_text(", ") { tab.click(label) }
+  tab.type(field, typed)
+  is_saved = each(false, true)
+  if is_saved { tab.click(way_to_save) }
+  tab.reload()
+  expect (saved_sheet(tab) != before) == is_saved
+  expect tab.browser_messages().has("Leave site?") == not is_saved
+}
+
+test "the browser asks before leaving a change that it had no room to save" {
+  tab = open_office()
+  tab.set_storage_full(true)
+  tab.click("Pin Pens")
   tab.reload()
   expect tab.browser_messages() == ["Leave site?"]
 }
