@@ -24,7 +24,7 @@ It opens on an example office, with thirty items and four suppliers.
 
 Any change can be undone until the page is reloaded, or another tab changes the list. The ⋯ menu
 imports rows from a spreadsheet, and downloads the items and prices as CSV, without the suppliers'
-terms.
+terms. The browser asks before you leave with typing that isn't saved, or after a save has failed.
 
 ## Importing
 

@@ -12,6 +12,7 @@ import ./views/print_screen { PrintScreen }
 import ./views/split_screen { SplitScreen }
 import ./views/suppliers { Suppliers }
 import ./views/supply_list { SupplyList }
+import ./views/unsaved { AskBeforeLeaving }
 
 type Step = back | forward
 
@@ -67,6 +68,7 @@ view Page() {
         }
       </tabs.Panel>
     </main>
+    <AskBeforeLeaving is_unsaved={desk.is_unsaved}/>
     <dialog.ConfirmDialog/>
     <toasts.ToastList/>
     <tooltips.Tooltips/>

@@ -22,6 +22,7 @@ pub live catalog = @sheet.catalog
 pub live plan = @sheet.plan
 pub live split = orders.split(@catalog, @plan.placement)
 pub live is_unreadable = @store.is_unreadable
+pub live is_unsaved = @store.has_failed
 pub live can_undo = @history.can_undo()
 pub live can_redo = @history.can_redo()
 live currency = @sheet.letterhead.currency

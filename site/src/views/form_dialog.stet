@@ -1,5 +1,6 @@
 // The frame that the page's forms share.
 import widgets/dialog
+import ./unsaved { AskBeforeLeaving }
 
 // A click outside doesn't close it, since that would throw away a half-filled form.
 pub view FormDialog(
@@ -10,8 +11,10 @@ pub view FormDialog(
   on.close,
   accept: Str = "Save",
 ) {
+  var is_edited = false
+
   <dialog.AlertDialog class="form-dialog" aria-label={title} on.close={on.close()}>
-    <form on.submit={on.save()}>
+    <form on.input={@is_edited = true} on.submit={on.save()}>
       <h2>{title}</h2>
       children()
       if problem is some(message) { <p class="alert danger" role="alert">{message}</p> }
@@ -20,5 +23,6 @@ pub view FormDialog(
         <button class="primary">{accept}</button>
       </footer>
     </form>
+    <AskBeforeLeaving is_unsaved={@is_edited}/>
   </dialog.AlertDialog>
 }

@@ -5,6 +5,7 @@ import ../desk { supplier_name }
 import ../rules/catalog { SupplierId }
 import ../rules/worksheet { Currency }
 import ./purchase_order { PurchaseOrder, usual_reference }
+import ./unsaved { SavedOnChange }
 import ./wording
 
 pub view PrintScreen() {
@@ -29,7 +30,7 @@ pub view PrintScreen() {
   <div class="print-screen">
     <aside class="stack">
       <header class="screen-head"><h2>"Print your orders"</h2></header>
-      <LetterheadFields usual={usual_reference(date)}/>
+      <SavedOnChange><LetterheadFields usual={usual_reference(date)}/></SavedOnChange>
       <label>
         "Orders to print"
         <select value={@chosen} on.change={@only = value}>

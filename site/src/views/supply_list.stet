@@ -10,6 +10,7 @@ import ../rules/orders { line_for, supplier_of }
 import ../rules/price_list { read_quantity }
 import ./item_dialog { ItemDialog }
 import ./row_buttons { RowButtons }
+import ./unsaved { SavedOnChange }
 
 data Row { id: ItemId, name: Text, unit: Text, needed: Quantity }
 pub Row is fields.Fields
@@ -77,7 +78,7 @@ pub view SupplyList() {
       if field.to_int() is some(supplier) {
         <PriceCell item={row.id} supplier={SupplierId(supplier)}/>
       } else if field == "quantity" {
-        <QuantityCell row={row} on.next={focus_after(row.id)}/>
+        <SavedOnChange><QuantityCell row={row} on.next={focus_after(row.id)}/></SavedOnChange>
       } else if field == "actions" {
         <RowButtons
           name={row.name}
