@@ -109,7 +109,7 @@ These are only tested. Many of the tests compare drawn offices with a plain mode
 - That a downloaded list imports again with no refusal, no skipped column and no change.
 - That each edit splits the list again. After every event in the page tests, desk.stet checks that
   whatever is unplaced is pinned, or is stocked by nobody.
-- That a form's merged fields are what gets stored, less the prices of any supplier that has gone.
+- That a new item or supplier is stored as it was entered.
 - Saving, undo, dragging, and all that the page draws and prints.
 
 ## What the brief left open

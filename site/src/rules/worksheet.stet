@@ -72,6 +72,16 @@ pub fn Worksheet.save_item(edit self, id: ItemId?, opened: Item, entered: Item) 
   claim if fails { identical(self, old self) }
   claim every key, it in before { key == id or @catalog.items.get(key) == it }
 
+  // An edit is stored as it's revised, less the prices of any supplier that has gone.
+  claim if succeeds and id is some(key) and before.get(key) is some(latest) {
+    meant = revised_item(opened, entered, latest)
+    @catalog.items.get(key) is some(now)
+      and (now.name, now.unit, now.needed) == (meant.name, meant.unit, meant.needed)
+      and every seller, _ in @catalog.suppliers {
+        now.offers.get(seller) == meant.offers.get(seller)
+      }
+  }
+
   saved = if id is some(key) { @catalog.items.get(key) } else { none }
   if id is not none and saved?.name != opened.name { fail Refusal.gone }
   for key, other in @catalog.items {
@@ -96,6 +106,9 @@ pub fn Worksheet.save_supplier(edit self, id: SupplierId?, opened: Supplier, ent
   claim succeeds == (has_place and is_free)
   claim if fails { identical(self, old self) }
   claim every key, it in before { key == id or @catalog.suppliers.get(key) == it }
+  claim if succeeds and id is some(key) and before.get(key) is some(latest) {
+    @catalog.suppliers.get(key) == revised_supplier(opened, entered, latest)
+  }
 
   saved = if id is some(key) { @catalog.suppliers.get(key) } else { none }
   if id is not none and saved?.name != opened.name { fail Refusal.gone }

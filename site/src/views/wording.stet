@@ -48,7 +48,9 @@ pub fn shortfall(order: Order) -> Text {
   "{money(order.terms.minimum - order.goods)} under the minimum"
 }
 
-pub fn gone(name: Str) -> Text { "Another tab has removed or renamed {name}, so this can't be saved." }
+pub fn gone(name: Str) -> Text {
+  "Another tab has removed or renamed {name}, so this can't be saved."
+}
 
 pub fn why_unplaced(item: Item) -> Text {
   if item.offers.is_empty() { "No supplier stocks this" } else { "Set aside by you" }
