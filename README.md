@@ -10,6 +10,19 @@ whose pages are experimental, and has been tried only in Chromium.
     stet prove
     stet release        # writes the site to site/dist
 
+## Questions for the owner
+
+- **Should a minimum be met at any price?** Today it is. To close a shortfall of $1, a new split may
+  buy a $45 item for $400, and only the summary shows what that cost. It could leave the draft, and
+  offer "Fix the shortfall" instead.
+- **May a fix, or a new split, take one order under its minimum to get another over?** Today it may,
+  if fewer lines then wait, whatever they're worth.
+- **Should an import refuse two rows that give one item different units, or a code with no supplier?**
+  Today the last unit wins, and the code is dropped. Neither gets a notice.
+- **Do order numbers have to be unique?** Today one ends in its supplier's position. So a second order
+  on the same day repeats it, and removing a supplier gives its number to the next.
+- **Should Escape ask before it closes a form that's been filled in?** Today it's the same as Cancel.
+
 ## Using it
 
 It opens on an example office, with thirty items and four suppliers.
@@ -25,6 +38,9 @@ It opens on an example office, with thirty items and four suppliers.
 Any change can be undone until the page is reloaded, or another tab changes the list. The ⋯ menu
 imports rows from a spreadsheet, and downloads the items and prices as CSV, without the suppliers'
 terms. The browser asks before you leave with typing that isn't saved, or after a save has failed.
+
+Tabs share one list. If a tab hasn't yet heard of another's change, then a move, a pin, Undo or Redo
+only brings it up to date, and says so.
 
 ## Importing
 
@@ -72,8 +88,8 @@ These are proved for every list, in site/src/rules.
   changes, only if the list has since changed so that its rule above no longer holds.
 - **A drag shows the order that the line leaves and the one that it joins,** each with the delivery
   charge that it has now and would have then, and the exact change in the total. (moves.stet)
-- **A move by hand makes that same move, and pins the line.** No other line or pin changes. It's
-  refused only if that supplier can't fill the line. (worksheet.stet)
+- **A move by hand makes that same move, and pins the line.** No other line or pin changes. The rules
+  refuse it only if that supplier can't fill the line. (worksheet.stet)
 - **A line has a note just when another supplier's whole cases would cost less.** The supplier that it
   names is cheaper by just the amount that it gives. It names a saving just when moving the line to
   any cheaper supplier would raise the total. The total would rise by just that much at the supplier
