@@ -10,19 +10,6 @@ whose pages are experimental, and has been tried only in Chromium.
     stet prove
     stet release        # writes the site to site/dist
 
-## Questions for the owner
-
-- **Should a minimum be met at any price?** Today it is. To close a shortfall of $1, a new split may
-  buy a $45 item for $400, and only the summary shows what that cost. It could leave the draft, and
-  offer "Fix the shortfall" instead.
-- **May a fix, or a new split, take one order under its minimum to get another over?** Today it may,
-  if fewer lines then wait, whatever they're worth.
-- **Should an import refuse two rows that give one item different units, or a code with no supplier?**
-  Today the last unit wins, and the code is dropped. Neither gets a notice.
-- **Do order numbers have to be unique?** Today one ends in its supplier's position. So a second order
-  on the same day repeats it, and removing a supplier gives its number to the next.
-- **Should Escape ask before it closes a form that's been filled in?** Today it's the same as Cancel.
-
 ## Using it
 
 It opens on an example office, with thirty items and four suppliers.
@@ -38,9 +25,24 @@ It opens on an example office, with thirty items and four suppliers.
 Any change can be undone until the page is reloaded, or another tab changes the list. The ⋯ menu
 imports rows from a spreadsheet, and downloads the items and prices as CSV, without the suppliers'
 terms. The browser asks before you leave with typing that isn't saved, or after a save has failed.
+Escape asks before it discards a form that you've changed, including the import's rows. An untouched
+form closes at once, and Cancel never asks.
 
 Tabs share one list. If a tab hasn't yet heard of another's change, then a move, a pin, Undo or Redo
 only brings it up to date, and says so.
+
+## When a minimum isn't worth its price
+
+A new split meets minimums at any price, so the Split screen may offer the other way. A split's *cost
+to send* is its combined total plus the shortfall of each draft. When there's no move to suggest, the
+page looks among the splits that keep your pins and order the same items, for those with both a lower
+total and a lower cost to send. It offers the one with the lowest cost to send, and on a tie the
+lowest total. If the search is cut short, it offers the best that it found.
+
+The offer names the moves, the saving, and each order that would be short and by how much. You'd have
+to order more there before sending. "Leave it short" makes just those moves and pins the lines that
+moved, as one step to undo. It adds no cases. The Purchase orders screen gives the saving and leads to
+the offer, and that's never printed.
 
 ## Importing
 
@@ -52,9 +54,10 @@ A supplier has one case size and price for an item.
 One bad row refuses the whole import. Nothing changes, the rows stay in the box to be mended, and
 the message is about the first problem that's met in reading down.
 
-- **Repeated rows.** An item may be on several rows only to give different suppliers' prices. The
-  import is refused if two of its rows name the same supplier, or both name none, even if they're
-  alike. It's also refused if both give Needed, and the numbers differ. Quantities are never added up.
+- **Repeated rows.** An item may have a row for each supplier, and beside those one row with no
+  supplier. The import is refused if two of its rows name the same supplier, or both name none, even
+  if they're alike. It's also refused if both give Needed, and the numbers differ. Quantities are
+  never added up.
 - **Unknown columns.** A column with any other heading is skipped, and the rest is imported. If any of
   its cells is filled, a notice names it, by its number if its heading is blank, and gives the headings
   that the page knows. The notice stays until it's closed.
@@ -138,6 +141,10 @@ These are only tested. Many of the tests compare drawn offices with a plain mode
 - Getting an order up to its minimum may cost more. That's offered as "Fix the shortfall", with its
   price, and never as a suggestion. The offer names each order that would be short afterward, which
   may be one that's ready now.
+- A fix or a new split may take one order under its minimum to get another over, if fewer lines then
+  wait, whatever they're worth.
+- Order numbers may repeat. Each ends in its supplier's position, and by default begins with the date,
+  so a second list in a day needs its own "Order numbers begin with".
 - A note compares one line with the cheaper suppliers while the rest stay put, so the savings in
   several notes can't be added up.
 - The search stops after a fixed number of steps. On drawn lists of thirty items, with close prices
