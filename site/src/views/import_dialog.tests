@@ -1,5 +1,5 @@
-import test_tabs { BrowserTab, becomes_true, css, wait }
-import ../pages { move_by_menu, open_office, shown, total }
+import test_tabs { BrowserTab, becomes_true, css, open_tab, wait }
+import ../pages { move_by_menu, open_office, saved_sheet, shown, total }
 
 with test_tabs
 
@@ -63,6 +63,44 @@ test "an import that changes the list keeps the pins, the terms and the other it
   tab.click("Split")
   expect shown(tab, ".order.tint-1 .name") == ["Pens", "Coffee"]
   expect tab.attribute("Pin Pens", "aria-pressed") == "true"
+}
+
+const unit_columns = "Item,Unit,Supplier,Case size,Case price"
+
+fn unit_of(tab: BrowserTab, name: Str) -> Text? {
+  sheet = saved_sheet(tab)
+  sheet.catalog.items[try sheet.item_named(name)].unit
+}
+
+test "a price in sheets doesn't turn 24 reams into 24 sheets" {
+  tab = open_tab("/")
+  import_rows(tab, "{unit_columns}\n\"Copy paper, letter\",sheets,Bulk Depot,5000,46.90")
+  expect total(tab) == "$809.80"
+  expect shown(tab, "dialog .alert") == [
+    "Nothing was imported. Row 2: “Copy paper, letter” is already counted in reams, but this row has sheets. "
+      + "Change its Unit to reams, and count its Needed and Case size in reams too.",
+  ]
+
+  tab.type("Rows", "{unit_columns}\n\"Copy paper, letter\",Reams,Bulk Depot,10,46.90")
+  tab.click("Import")
+  expect tab.is_visible("Imported.") and total(tab) == "$809.80"
+  expect shown(tab, ".quantity .muted")[0] == "reams"
+}
+
+test "two rows can't give a new item different units" {
+  expect refusal_of("{unit_columns}\nCard,packs,Acme,5,15\nCard,sheets,Brook,250,26")
+    == "Nothing was imported. Row 3: “Card” is already counted in packs, but this row has sheets. "
+      + "Change its Unit to packs, and count its Needed and Case size in packs too."
+}
+
+test "a blank cell leaves an item's unit, and its form can still change that" {
+  tab = open_office()
+  import_rows(tab, "{unit_columns}\nCard,packs,Acme,5,15\nCard,,Brook,250,26")
+  expect tab.is_visible("Imported.") and unit_of(tab, "Card") == "packs"
+  tab.click("Edit Card")
+  tab.type("Counted in", "sheets")
+  tab.click("Save")
+  expect unit_of(tab, "Card") == "sheets"
 }
 
 const notice = "[data-kind=warning]"
