@@ -58,6 +58,11 @@ pub fn import_into(edit sheet: Worksheet, text: Str) -> List<Column> fails BadRo
 
   claim sheet.letterhead == old sheet.letterhead
 
+  // Quantities and case sizes are counted in an item's unit, so an item that has one keeps it.
+  claim every id, item in old sheet.catalog.items {
+    item.unit == "" or sheet.catalog.items.get(id)?.unit == item.unit
+  }
+
   // A pinned item that's still needed keeps its pin and its place, and no other is pinned.
   claim every id, item in sheet.catalog.items {
     if (old sheet).has_good_pin(id) and item.needed > 0 { sheet.plan.pinned.has(id) }

@@ -177,6 +177,41 @@ test "each row is on the list as it was given, or is refused as a repeat" (drawn
   }
 }
 
+// Two spellings are the same unit if they have the same `meaning`.
+table Spelling | cell: Str | meaning: Int {
+  blank        | ""        | 0
+  boxes        | "boîtes"  | 1
+  capitals     | "BOÎTES"  | 1
+  unaccented   | "boites"  | 2
+  box          | "boîte"   | 3
+}
+
+test "an item keeps its first unit, and just the rows that give another are refused" (
+  listed: Spelling,
+  drawn: [(DrawnItem, Spelling); 6],
+) {
+  var sheet = small_sheet(), first = Map.of_pairs([(DrawnItem.paper, listed)])
+  sheet.catalog.items[paper].unit = listed.cell
+
+  // Each row has a supplier of its own, so that it's no repeat. One that's refused is left out.
+  var text = "Item,Unit,Supplier,Case size,Case price", number = 2
+  for (item, given) in drawn {
+    longer = "{text}\n{item.title},{given.cell},Shop {number},1,5"
+    known = first.get(item) else :blank
+    if known != :blank and given != :blank and known.meaning != given.meaning {
+      expect merged(sheet, longer) fails BadRow { row, problem }
+        and row == number
+        and [item.title, " {known.cell},", " {given.cell}."].all(it => problem.contains(it))
+      continue
+    }
+
+    (text, number) = (longer, number + 1)
+    if known == :blank { first[item] = given }
+    units = Map.of(merged(sheet, text).sheet.catalog.items.values(), it => (it.name, it.unit))
+    expect first.all((named, unit) => units.get(named.title) == unit.cell)
+  }
+}
+
 table DrawnUnit | cell: Str {
   blank         | ""
   plain         | "pots"
