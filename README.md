@@ -58,6 +58,9 @@ the message is about the first problem that's met in reading down.
   supplier. The import is refused if two of its rows name the same supplier, or both name none, even
   if they're alike. It's also refused if both give Needed, and the numbers differ. Quantities are
   never added up.
+- **Units.** A row is refused if its Unit differs, apart from capitals, from the one that its item
+  already has, on the list or from an earlier row. Where only the capitals differ, the first spelling
+  stays. An item with no unit takes the first that's given. Only the item's form can change a unit.
 - **Unknown columns.** A column with any other heading is skipped, and the rest is imported. If any of
   its cells is filled, a notice names it, by its number if its heading is blank, and gives the headings
   that the page knows. The notice stays until it's closed.
@@ -105,9 +108,9 @@ These are proved for every list, in site/src/rules.
   no room for another supplier, or what it edits has been removed or renamed. (revisions.stet,
   worksheet.stet)
 - **An import changes an item only if a row names it,** and a supplier's offer only if that row names
-  the supplier too. It never changes the terms of a supplier that you have, or the letterhead. If it
-  changes the list, it keeps pins and orders the rest as any new split does. If it doesn't, or is
-  refused, nothing changes. (price_list.stet)
+  the supplier too. It never changes the unit of an item on your list that has one, the terms of a
+  supplier that you have, or the letterhead. If it changes the list, it keeps pins and orders the rest
+  as any new split does. If it doesn't, or is refused, nothing changes. (price_list.stet)
 
 The proofs cover calls that finish without a panic. They stop at the rules, so they don't say that
 a button calls the right one, or that the page draws its answer. They take the combined total and the
@@ -124,7 +127,7 @@ These are only tested. Many of the tests compare drawn offices with a plain mode
   a note gives, and that a move changes no third order. Also those two sums.
 - Reading an import's cells, and matching its names. That an accepted import puts every quantity and
   price under a known heading on the list, just as its row gave it. Also which imports are refused,
-  and which columns are named as skipped.
+  as for a second unit, and which columns are named as skipped.
 - That a downloaded list imports again with no refusal, no skipped column and no change.
 - That each edit splits the list again. After every event in the page tests, desk.stet checks that
   whatever is unplaced is pinned, or is stocked by nobody.

@@ -129,7 +129,8 @@ pub fn merged(take sheet: Worksheet, text: Str) -> Imported fails BadRow {
   Imported { sheet, skipped: skipped_columns(grid.names, filled_columns) }
 }
 
-// No item or offer is lost, no item is renamed, and no supplier, pin or letterhead is touched.
+// No item, unit or offer is lost, no item is renamed, and no supplier, pin or letterhead is
+// touched.
 spec fn only_adds(before: Worksheet, after: Worksheet) -> Bool {
   identical(after, Worksheet { ..before, catalog: after.catalog, last_id: after.last_id })
     and (every id, supplier in before.catalog.suppliers {
@@ -138,6 +139,7 @@ spec fn only_adds(before: Worksheet, after: Worksheet) -> Bool {
     and every id, item in before.catalog.items {
       after.catalog.items.get(id) is some(kept)
         and kept.name == item.name
+        and (item.unit == "" or kept.unit == item.unit)
         and every supplier, _ in item.offers { kept.offers.has(supplier) }
     }
 }
@@ -284,9 +286,19 @@ fn merge_item(edit sheet: Worksheet, row: Row) -> ItemId {
   name = row.cell("Item") else fail row.refusal("the item has no name.")
   id = sheet.item_named(name) else sheet.put_item(none, Item { name })
   edit item = sheet.catalog.items[id]
-  if row.cell("Unit") is some(unit) { item.unit = unit }
+  if row.cell("Unit") is some(unit) {
+    if item.unit == "" { item.unit = unit }
+    if not is_same_name(item.unit, unit) { fail row.refusal(unit_clash(item, unit)) }
+  }
+
   if row.needed() is some(needed) { item.needed = needed }
   id
+}
+
+// Changing just the word would leave the row's numbers in the other unit.
+fn unit_clash(item: Item, unit: Str) -> Text {
+  "“{item.name}” is already counted in {item.unit}, but this row has {unit}. "
+    + "Change its Unit to {item.unit}, and count its Needed and Case size in {item.unit} too."
 }
 
 // Returns the supplier that the row names, if it names one.
