@@ -135,6 +135,25 @@ test "a column with no heading is named by its number, even when a supplier is a
   expect shown(tab, ".supplier h3") == ["Acme", "Brook", "Cove"]
 }
 
+test "a code with no supplier is named until the notice is closed, and the rest is imported" {
+  tab = open_office()
+  import_rows(tab, "Item,Needed,Code\nTape,5,\nGlue,2,G-1")
+  expect tab.value("Tape needed") == "5" and tab.value("Glue needed") == "2"
+  expect not tab.is_visible("Imported.")
+  wait(1m)
+  expect tab.is_visible("Imported, but skipped codes with no supplier. The first is on row 3.")
+  tab.click("Dismiss")
+  expect becomes_true(1s, () => tab.count(css(notice)) == 0)
+}
+
+test "a skipped code and a skipped column are both named, even if nothing was changed" {
+  tab = open_office()
+  import_rows(tab, "Item,Code,VAT\nPaper,P-1,4")
+  expect tab.is_visible("Imported, but skipped codes with no supplier. The first is on row 2.")
+  expect tab.is_visible("Imported, but skipped column “VAT”. {known_headings}")
+  expect tab.is_disabled("Undo")
+}
+
 test "a notice that's left open isn't printed on the orders" {
   tab = open_office()
   import_rows(tab, "Item,Quantity\nPaper,50")
