@@ -16,8 +16,11 @@ pub data BadRow { row: Int, problem: Text }
 // Columns are numbered from 1.
 pub type Column = headed(Text) | numbered(Int)
 
-// `skipped` has each column whose heading isn't known, unless all of its cells are blank.
-pub data Imported { sheet: Worksheet, skipped: List<Column> }
+// `columns` has each column whose heading isn't known, unless all of its cells are blank.
+// `code_row` is the first row that has a code but no supplier.
+pub data Skipped { columns: List<Column> = [], code_row: Int? = none }
+
+pub data Imported { sheet: Worksheet, skipped: Skipped }
 
 pub fn write(catalog: Catalog) -> Text {
   var writer = csv.Writer.for_people(',')
@@ -39,8 +42,8 @@ fn offer_cells(supplier: Supplier, offer: Offer) -> List<Text> {
   [supplier.name, "{offer.case_size}", "{offer.case_price}", offer.code]
 }
 
-// Adds these rows to the list, and splits it again if they changed it. Returns the skipped columns.
-pub fn import_into(edit sheet: Worksheet, text: Str) -> List<Column> fails BadRow {
+// Adds these rows to the list, and splits it again if they changed it. Returns what was skipped.
+pub fn import_into(edit sheet: Worksheet, text: Str) -> Skipped fails BadRow {
   // An import that's refused changes nothing.
   claim if fails { identical(sheet, old sheet) }
 
@@ -126,7 +129,7 @@ pub fn merged(take sheet: Worksheet, text: Str) -> Imported fails BadRow {
   }
 
   if grid.unreadable is some(bad) { fail bad }
-  Imported { sheet, skipped: skipped_columns(grid.names, filled_columns) }
+  Imported { sheet, skipped: Skipped { columns: skipped_columns(grid.names, filled_columns) } }
 }
 
 // No item, unit or offer is lost, no item is renamed, and no supplier, pin or letterhead is

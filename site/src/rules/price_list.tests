@@ -281,7 +281,7 @@ test "each filled column is on the list, or is named as skipped" (drawn: List<Dr
   }
 
   expect merged(small_sheet(), "{top}\n{paper_row}\n{pens_row}")
-    == Imported { sheet: expected, skipped }
+    == Imported { sheet: expected, skipped: Skipped { columns: skipped } }
 }
 
 test "whichever cells are filled, a row that's accepted has lost none of its numbers" {
@@ -302,6 +302,28 @@ test "whichever cells are filled, a row that's accepted has lost none of its num
     expect needs.all(cell => cell == "" or cell == "{item.needed}")
     expect sizes.all(cell => cell == "" or cell == "{item.offers[acme].case_size}")
     expect prices.all(cell => cell == "" or cell == "{item.offers[acme].case_price}")
+  }
+}
+
+test "each filled cell is on the list, or its row is refused, or it's reported as skipped" (
+  filled: [[Bool; 6]; 4],
+) {
+  // No two cells are alike, so each can be looked for in the download. The blank row is counted.
+  var text = "{headings.join(",")}\n", number = 3, first_lost: Int? = none
+  for is_filled in filled {
+    cells =
+      ["Ink {number}"] + List.filled_by(6, at => if is_filled[at] { "{number}{at}" } else { "" })
+    imported = merged(Worksheet {}, "{text}\n{cells.join(",")}") catch bad {
+      // An offer needs all of a supplier, a case size and a price.
+      expect bad.row == number and is_filled[2..5].has(true) and is_filled[2..5].has(false)
+      continue
+    }
+
+    listed = write(imported.sheet.catalog).lines().flat_map(line => line.split(',').list())
+    is_lost = cells.any(cell => cell != "" and not listed.has(cell) and not listed.has("{cell}.00"))
+    if is_lost and first_lost is none { first_lost = number }
+    expect imported.skipped == Skipped { code_row: first_lost }
+    (text, number) = ("{text}\n{cells.join(",")}", number + 1)
   }
 }
 
@@ -362,5 +384,5 @@ test "any list that's downloaded imports again as it was" (
     sheet.put_item(none, item)
   }
 
-  expect merged(sheet, "\u{feff}{write(sheet.catalog)}") == Imported { sheet, skipped: [] }
+  expect merged(sheet, "\u{feff}{write(sheet.catalog)}") == Imported { sheet, skipped: Skipped {} }
 }

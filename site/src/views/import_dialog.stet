@@ -2,7 +2,7 @@
 import uploads
 import widgets/toasts
 import ../desk
-import ../rules/price_list { Column }
+import ../rules/price_list { Column, Skipped }
 import ../screens
 import ./form_dialog { FormDialog }
 
@@ -34,7 +34,7 @@ pub view ImportDialog(on.close) {
       return
     }
 
-    if not skipped.is_empty() { show_skipped(skipped) }
+    if not skipped.columns.is_empty() { show_skipped(skipped.columns) }
     if desk.catalog.suppliers.size > suppliers_before {
       toasts.show(
         "Imported. Now give each new supplier its minimum and delivery charge.",
@@ -42,7 +42,7 @@ pub view ImportDialog(on.close) {
       )
       screens.show(:suppliers)
     } else {
-      if skipped.is_empty() { toasts.show("Imported.", kind: :success) }
+      if skipped == Skipped {} { toasts.show("Imported.", kind: :success) }
       screens.show(:list)
     }
 
