@@ -64,10 +64,12 @@ the message is about the first problem that's met in reading down.
 - **Unknown columns.** A column with any other heading is skipped, and the rest is imported. If any of
   its cells is filled, a notice names it, by its number if its heading is blank, and gives the headings
   that the page knows. The notice stays until it's closed.
+- **Codes with no supplier** are skipped, and the rest is imported. A notice says so, names the first
+  row that has one, and stays until it's closed.
 - **Cells that would be lost.** A row is refused if it has a case size or a price but no supplier, or
-  if two columns have the same known heading and it fills them differently. A code with no supplier
-  is ignored. In cells that are parted by tabs, as pasted ones are, a row is refused if a quote mark
-  such as a ditto would join two of them. With commas or semicolons, quotes mean what they do in CSV.
+  if two columns have the same known heading and it fills them differently, unless those are skipped
+  codes. In cells that are parted by tabs, as pasted ones are, a row is refused if a quote mark such
+  as a ditto would join two of them. With commas or semicolons, quotes mean what they do in CSV.
 - **Numbers** may be written as 1,234.50 or as 1.234,50. Where either could be meant, 1,500 is fifteen
   hundred and 1.500 is one and a half. A price may begin or end with $, £ or €. A mark that's out of
   place, as in 12€50 or 1,2,500, is refused.
@@ -127,7 +129,7 @@ These are only tested. Many of the tests compare drawn offices with a plain mode
   a note gives, and that a move changes no third order. Also those two sums.
 - Reading an import's cells, and matching its names. That an accepted import puts every quantity and
   price under a known heading on the list, just as its row gave it. Also which imports are refused,
-  as for a second unit, and which columns are named as skipped.
+  as for a second unit, and which columns and codes are named as skipped.
 - That a downloaded list imports again with no refusal, no skipped column and no change.
 - That each edit splits the list again. After every event in the page tests, desk.stet checks that
   whatever is unplaced is pinned, or is stocked by nobody.

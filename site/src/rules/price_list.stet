@@ -104,7 +104,7 @@ pub fn merged(take sheet: Worksheet, text: Str) -> Imported fails BadRow {
     }
   }
 
-  var entries = Map<ItemId, List<Entry>>(), filled_columns = Set<Int>()
+  var entries = Map<ItemId, List<Entry>>(), filled_columns = Set<Int>(), code_row: Int? = none
   for at in 0..grid.rows.size {
     invariant only_adds(old sheet, sheet)
     invariant changes_only_named(grid, old sheet.catalog, sheet.catalog)
@@ -123,13 +123,17 @@ pub fn merged(take sheet: Worksheet, text: Str) -> Imported fails BadRow {
     }
 
     same_item.push(entry)
+    if code_row is none and supplier is none and row.fills("Code") { code_row = row.number }
     for column, cell in row.cells {
       if not cell.is_blank() { filled_columns.add(column) }
     }
   }
 
   if grid.unreadable is some(bad) { fail bad }
-  Imported { sheet, skipped: Skipped { columns: skipped_columns(grid.names, filled_columns) } }
+  Imported {
+    sheet,
+    skipped: Skipped { columns: skipped_columns(grid.names, filled_columns), code_row },
+  }
 }
 
 // No item, unit or offer is lost, no item is renamed, and no supplier, pin or letterhead is
@@ -257,6 +261,16 @@ fn Row.cell(self, heading: Str) -> Text? {
   }
 
   csv.unescape_formula(try found)
+}
+
+// Unlike `cell`, this doesn't mind if two columns differ, so it suits a cell that's skipped.
+fn Row.fills(self, heading: Str) -> Bool {
+  for at, name in @names {
+    cell = @cells.get(at) else break
+    if name.equals_no_case_ascii(heading) and not cell.is_blank() { return true }
+  }
+
+  false
 }
 
 spec fn Row.gives(self, heading: Str, name: Str) -> Bool {

@@ -99,6 +99,11 @@ test "a case size with no supplier is refused" {
     == BadRow { row: 2, problem: "there's a case size, but no supplier." }
 }
 
+test "codes with no supplier are skipped, even if two columns give them differently" {
+  imported = merged(small_sheet(), "Item,Code,code\nPens, ,\nPaper,{each("", "P-1")},P-2")
+  expect imported == Imported { sheet: small_sheet(), skipped: Skipped { code_row: 3 } }
+}
+
 test "a decimal comma isn't taken for a thousands mark" {
   expect read_price("4,5000") == 4.50 and read_price("1.200,000") == 1200
   expect read_price("0,125") is none and read_quantity("0,500") is none

@@ -34,7 +34,11 @@ pub view ImportDialog(on.close) {
       return
     }
 
-    if not skipped.columns.is_empty() { show_skipped(skipped.columns) }
+    if not skipped.columns.is_empty() { show_skipped(describe(skipped.columns)) }
+    if skipped.code_row is some(row) {
+      show_skipped("codes with no supplier. The first is on row {row}.")
+    }
+
     if desk.catalog.suppliers.size > suppliers_before {
       toasts.show(
         "Imported. Now give each new supplier its minimum and delivery charge.",
@@ -75,13 +79,16 @@ pub view ImportDialog(on.close) {
   </FormDialog>
 }
 
-// This notice stays until it's closed, since the orders may be wrong without those columns.
-fn show_skipped(columns: [Column]) {
+// This notice stays until it's closed, since the orders may be wrong without what was skipped.
+fn show_skipped(what: Str) {
+  toasts.show("Imported, but skipped {what}", kind: :warning, duration: 0s)
+}
+
+fn describe(columns: [Column]) -> Text {
   names = columns.map(column => match column {
     :headed(heading) => "column “{heading}”"
     :numbered(number) => "column {number}"
   })
 
-  known = "The headings that this page knows are {price_list.headings.join(", ")}."
-  toasts.show("Imported, but skipped {names.join(", ")}. {known}", kind: :warning, duration: 0s)
+  "{names.join(", ")}. The headings that this page knows are {price_list.headings.join(", ")}."
 }
