@@ -134,7 +134,7 @@ These are only tested. Many of the tests compare drawn offices with a plain mode
 - That each edit splits the list again. After every event in the page tests, desk.stet checks that
   whatever is unplaced is pinned, or is stocked by nobody.
 - That a new item or supplier is stored as it was entered.
-- Saving, undo, dragging, and all that the page draws and prints.
+- Saving, undo, dragging, when Escape asks, and all that the page draws and prints.
 
 ## What the brief left open
 
@@ -168,5 +168,7 @@ tooltips and shortcuts. It leaves out these parts, which might seem to fit.
 
 - The lines of a printed order are a plain table. They're part of a document, so they need none of
   data_table's sorting, paging or scrolling, and mustn't turn into cards.
+- Escape's question is a dialog with a form of its own, and not `dialog.confirm`. Answering that one
+  cleared any amount that was mistyped, and repeated Escapes couldn't close it.
 - The supply list doesn't use data_table's grid, since only its quantities are edited in place, and
   plain fields show that without a cell cursor to learn.

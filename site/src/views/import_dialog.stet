@@ -57,6 +57,7 @@ pub view ImportDialog(on.close) {
     title="Import from a spreadsheet"
     accept="Import"
     problem={@problem}
+    is_filled={@rows != ""}
     on.save={save()}
     on.close={on.close()}
   >

@@ -42,6 +42,7 @@ test "an amount that doesn't fit stops the form" {
   tab.click("Save")
   expect tab.count(css("dialog")) == 1
   tab.press("escape")
+  tab.click("Discard")
   expect tab.count(css("dialog")) == 0 and tab.is_disabled("Undo")
 }
 

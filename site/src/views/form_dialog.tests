@@ -1,0 +1,79 @@
+import test_tabs { BrowserTab, css }
+import ../pages { open_office, shown }
+
+with test_tabs
+
+const question = "Discard your changes?"
+
+fn open_form(way_there: Str) -> BrowserTab {
+  tab = open_office()
+  for label in way_there.split_text(", ") { tab.click(label) }
+  tab
+}
+
+test "Escape closes an untouched form, and asks once a name has been typed" {
+  tab = open_form("Suppliers, Add supplier")
+  tab.press("escape")
+  expect tab.count(css("dialog")) == 0
+
+  tab.click("Add supplier")
+  tab.type("Name", "Cove")
+  tab.press("escape")
+  expect tab.is_visible(question)
+  tab.click("Keep editing")
+  expect tab.value("Name") == "Cove" and not tab.is_visible(question)
+
+  tab.press("escape")
+  tab.click("Discard")
+  expect tab.count(css("dialog")) == 0 and shown(tab, ".supplier h3") == ["Acme", "Brook"]
+  expect tab.is_focused("Add supplier")
+}
+
+test "each form keeps its typing through Escape, even what doesn't fit, and Cancel never asks" {
+  set_time_limit(120s)
+  (way_there, field, typed) = each(
+    ("Suppliers, Edit Brook", "Minimum order", "thirty"),
+    ("Supply list, Add item", "Case price at Acme", "4."),
+    ("Supply list, Edit Pens", "Name", ""),
+    ("More, Import from a spreadsheet…", "Rows", "Item\nInk"),
+  )
+
+  tab = open_form(way_there)
+  tab.type(field, typed)
+  tab.press("escape")
+  tab.click("Keep editing")
+  expect tab.value(field) == typed
+  tab.click("Cancel")
+  expect tab.count(css("dialog")) == 0 and tab.is_disabled("Undo")
+}
+
+test "Escape asks before it discards rows that came from a file" {
+  tab = open_form("More, Import from a spreadsheet…")
+  tab.press("escape")
+  expect tab.count(css("dialog")) == 0
+
+  tab.click("More")
+  tab.click("Import from a spreadsheet…")
+  tab.add_file("list.csv", "text/csv", "Item\nInk".bytes)
+  tab.drop_files("Rows", ["list.csv"])
+  tab.press("escape")
+  tab.click("Keep editing")
+  expect tab.value("Rows") == "Item\nInk"
+}
+
+// Chromium closes a dialog at a second Escape, whatever the page says. The menu takes this test
+// there.
+test "however often Escape is pressed, it discards nothing" {
+  tab = open_form("More, Import from a spreadsheet…")
+  tab.type("Rows", "Item")
+  for _ in 0..4 {
+    tab.press("escape")
+    expect tab.is_visible(question)
+    tab.press("escape")
+    expect not tab.is_visible(question) and tab.value("Rows") == "Item"
+  }
+
+  tab.press("escape")
+  tab.click("Keep editing")
+  expect tab.is_focused("Rows")
+}
