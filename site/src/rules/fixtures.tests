@@ -11,6 +11,8 @@ pub const pens = ItemId(2)
 pub const coffee = ItemId(3)
 pub const globe = ItemId(4)
 pub const tape = ItemId(5)
+pub const toner = ItemId(6)
+pub const ink = ItemId(7)
 
 pub fn item_of(name: Str, needed: Quantity, offers: [(SupplierId, CaseSize, Price)]) -> Item {
   Item {
@@ -39,6 +41,25 @@ pub fn small_catalog() -> Catalog {
       (tape, item_of("Tape", 0, [(acme, 6, 9)])),
     ]),
   }
+}
+
+// Acme has no minimum, Brook's is $100, and delivery costs nothing.
+pub fn steep_catalog(items: [(ItemId, Item)]) -> Catalog {
+  Catalog {
+    suppliers: Map.of_pairs([
+      (acme, Supplier { name: "Acme" }),
+      (brook, Supplier { name: "Brook", terms: Terms { minimum: 100 } }),
+    ]),
+    items: Map.of_pairs(items),
+  }
+}
+
+// Only the toner can bring Brook's coffee up to its minimum.
+pub fn toner_catalog(at_brook: Price = 400) -> Catalog {
+  steep_catalog([
+    (coffee, item_of("Coffee", 1, [(brook, 1, 99)])),
+    (toner, item_of("Toner", 1, [(acme, 1, 45), (brook, 1, at_brook)])),
+  ])
 }
 
 pub fn placed(at_acme: [ItemId], at_brook: [ItemId]) -> Placement {

@@ -36,10 +36,17 @@ pub type Order {
 
 pub fn Order.total(self) -> Money { @goods + @delivery }
 
+// How much more would have to be ordered before a draft could be sent.
+pub fn Order.shortfall(self) -> Money {
+  if @status == :under_minimum { @terms.minimum - @goods } else { 0 }
+}
+
 pub data Split { orders: List<Order>, unplaced: List<ItemId> }
 
 // The combined total, delivery included.
 pub fn Split.total(self) -> Money { @orders.sum(order => order.goods + order.delivery) }
+
+pub fn Split.cost_to_send(self) -> Money { @total() + @orders.sum(order => order.shortfall()) }
 
 pub fn Split.is_ready(self, supplier: SupplierId?) -> Bool {
   @orders.any(order => order.supplier == supplier and order.status == :ready)
