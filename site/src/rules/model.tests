@@ -46,6 +46,32 @@ pub fn rank(catalog: Catalog, placement: Placement) -> (Int, Money) {
   (waiting, paid)
 }
 
+// The cost to send, and then the total. Lower is better.
+pub fn rank_to_send(catalog: Catalog, placement: Placement) -> (Money, Money) {
+  var lacking: Money = 0, paid: Money = 0
+  for id, supplier in catalog.suppliers {
+    owed = bill(catalog, placement, id)
+    if owed.is_short { lacking += supplier.terms.minimum - owed.goods }
+    paid += owed.goods + owed.delivery
+  }
+
+  (paid + lacking, paid)
+}
+
+// Every split that keeps the pins and orders the same items, for a lower total and cost to send.
+pub fn undercuts(catalog: Catalog, plan: Plan) -> List<Placement> {
+  var held = copy plan
+  for id, item in catalog.items {
+    if not (plan.placement.get(id) is some(supplier) and item.offers.has(supplier)) { held.pinned.add(id) }
+  }
+
+  now = rank_to_send(catalog, plan.placement)
+  allowed_placements(catalog, held).filter(other => {
+    (to_send, paid) = rank_to_send(catalog, other)
+    to_send < now.0 and paid < now.1
+  })
+}
+
 pub fn with_line(take placement: Placement, item: ItemId, supplier: SupplierId) -> Placement {
   placement[item] = supplier
   placement

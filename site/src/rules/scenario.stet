@@ -14,8 +14,13 @@ pub spec fn Need.narrows(self, wider: Need) -> Bool {
   every choice in @choices { wider.choices.has(choice) }
 }
 
-// A lower score is better. Lines that wait on an order under its minimum count before money does.
-pub data Score { waiting: Int, total: Money }
+// A new split meets the minimums first. The other goal is the lowest cost to send among the splits
+// whose total is under `limit`, and there an order that aims at its minimum may fall short of it.
+pub type Goal = meet_minimums | undercut(limit: Money)
+
+// A lower score is better. The goal decides what counts before the total: the lines that wait on an
+// order under its minimum, or the cost to send. The other is left at 0.
+pub data Score { waiting: Int = 0, to_send: Money = 0, total: Money }
 pub Score is Ordered
 
 // A need that could fill up a supplier's order, for `premium` more than its cheapest choice.
@@ -53,6 +58,11 @@ fn Aim.target(self, terms: Terms) -> Money {
   }
 }
 
+// The part of the target that an order has to reach even if it's left short.
+fn Aim.threshold(self, terms: Terms) -> Money {
+  if self == :deliver_free { terms.free_from else 0 } else { 0 }
+}
+
 pub fn goods_to_reach(terms: [Terms], aims: [Aim]) -> Money {
   var goods: Money = 0
   for supplier, aim in aims { goods += aim.target(terms[supplier]) }
@@ -76,6 +86,16 @@ pub fn rough_floor(needs: [Need], terms: [Terms], aims: [Aim]) -> Score {
   }
 
   floor
+}
+
+// The rough floor for this goal. Returns none if these aims are no use to it.
+pub fn Goal.rough_floor(self, needs: [Need], terms: [Terms], aims: [Aim]) -> Score? {
+  floor = rough_floor(needs, terms, aims)
+  :undercut(limit) = self else return floor
+
+  // An order that can't be avoided is covered by the scenarios that aim at its minimum.
+  if floor.waiting > 0 or floor.total >= limit { return none }
+  Score { to_send: max(floor.total, goods_to_reach(terms, aims)), total: floor.total }
 }
 
 pub fn Scenario.new(all_needs: [Need], terms: [Terms], aims: [Aim]) -> Scenario {
@@ -144,6 +164,36 @@ pub fn Scenario.floor(self, next: Int, goods: [Money]) -> Score? {
   if missing > @most_from[next] { return none }
 
   Score { waiting: @waiting, total: spent + max(@least_from[next] + premiums, missing) }
+}
+
+// The same for the cost to send, where a minimum may be missed at the price of its shortfall. Returns
+// none if a threshold can no longer be reached, or the total can't stay under `limit`.
+pub fn Scenario.floor_to_send(self, next: Int, goods: [Money], limit: Money) -> Score? {
+  var spent: Money = 0, missing: Money = 0, premiums: Money = 0
+  var required: Money = 0, required_premiums: Money = 0
+  for supplier, aim in @aims {
+    spent += goods[supplier] + @least_delivery(supplier, goods[supplier])
+    gap = @gap(supplier, goods)
+    if gap <= 0 { continue }
+    premium = @least_premium(supplier, next, gap)
+    missing += gap
+    premiums += premium else gap - @all_fillers_save(supplier, next)
+
+    to_free = aim.threshold(@terms[supplier]) - goods[supplier]
+    if to_free > 0 {
+      required += to_free
+      required_premiums += try if to_free == gap { premium } else { @least_premium(supplier, next, to_free) }
+    }
+  }
+
+  total = spent + max(@least_from[next] + required_premiums, required)
+  if required > @most_from[next] or total >= limit { return none }
+  Score { to_send: spent + max(@least_from[next] + premiums, missing), total }
+}
+
+// What the remaining fillers would take off a shortfall that they can't close, less their premiums.
+fn Scenario.all_fillers_save(self, supplier: Int, next: Int) -> Money {
+  @fillers[supplier].sum(it => if it.position < next { 0 } else { it.cost - it.premium })
 }
 
 // What this supplier's order still lacks for its aim. It's 0 or less once that's reached.

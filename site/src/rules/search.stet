@@ -3,7 +3,7 @@
 import ./catalog { Catalog, ItemId, Money, Terms }
 import ./moves { Plan }
 import ./orders { Placement, can_fill, can_order, line_for, supplier_of }
-import ./scenario { Aim, Choice, Need, Scenario, Score }
+import ./scenario { Aim, Choice, Goal, Need, Scenario, Score }
 
 // The search runs at each edit, so it stops after this many steps with the best that it has.
 const usual_budget = 60_000
@@ -14,7 +14,13 @@ const first_try = 200
 // `is_certain` says that the search ran to its end, so no placement is better.
 pub data Found { placement: Placement, is_certain: Bool }
 
-type Search { terms: List<Terms>, best: Score, best_picks: List<Choice>, steps_left: Int = 0 }
+type Search {
+  goal: Goal,
+  terms: List<Terms>,
+  best: Score,
+  best_picks: List<Choice>,
+  steps_left: Int = 0,
+}
 
 // Places every needed item that somebody stocks, leaving pinned ones alone. As few lines as
 // possible wait on an order that's under its minimum, and after that the total is as low as
@@ -32,13 +38,15 @@ pub fn best_placement(catalog: Catalog, plan: Plan, budget: Int = usual_budget) 
 
   terms = catalog.suppliers.map((_, supplier) => supplier.terms)
   needs = needs_of(catalog, plan)
-  picks = needs.map(need => {
-    current = plan.placement.get(need.choices[0].item)
-    need.choices.first_where(it => catalog.suppliers.key_at(it.supplier) == current)
-      else need.choices[0]
-  })
+  picks = needs.map(need => present_choice(catalog, plan, need) else need.choices[0])
 
-  var search = Search { terms, best: score_of(picks, terms), best_picks: picks }
+  var search = Search {
+    goal: :meet_minimums,
+    terms,
+    best: score_of(picks, terms),
+    best_picks: picks,
+  }
+
   is_certain = search.run(needs, budget)
   prove meets(search.best_picks, needs)
   prove every pick in search.best_picks { is_allowed(catalog, plan, pick) }
@@ -53,6 +61,35 @@ pub fn best_placement(catalog: Catalog, plan: Plan, budget: Int = usual_budget) 
   }
 
   Found { placement, is_certain }
+}
+
+// Of the splits that keep the pins and order the same items, for both a lower total and a lower
+// cost to send, finds the one with the lowest cost to send and then the lowest total. If there's
+// none, the lines stay where they are.
+pub fn best_undercut(catalog: Catalog, plan: Plan, budget: Int = usual_budget) -> Found {
+  terms = catalog.suppliers.map((_, supplier) => supplier.terms)
+  needs = needs_of(catalog, plan).filter(need => present_choice(catalog, plan, need) is not none)
+  present = needs.filter_map(need => present_choice(catalog, plan, need))
+  now = score_to_send(goods_of(present, terms), terms)
+
+  // No total is under 0, so only a lower cost to send can beat this.
+  to_beat = Score { to_send: now.to_send, total: 0 }
+  var search = Search { goal: :undercut(now.total), terms, best: to_beat, best_picks: present }
+  search.nudge(needs, present)
+  is_certain = search.run(needs, budget)
+  search.nudge(needs, present)
+
+  var placement = plan.placement
+  for pick in search.best_picks {
+    placement[pick.item] = catalog.suppliers.key_at(pick.supplier)
+  }
+
+  Found { placement, is_certain }
+}
+
+fn present_choice(catalog: Catalog, plan: Plan, need: Need) -> Choice? {
+  current = plan.placement.get(need.choices[0].item)
+  need.choices.first_where(it => catalog.suppliers.key_at(it.supplier) == current)
 }
 
 // The supplier can fill that line, and no pin forbids it.
@@ -135,12 +172,57 @@ fn score_of(picks: [Choice], terms: [Terms]) -> Score {
   score
 }
 
+fn goods_of(picks: [Choice], terms: [Terms]) -> List<Money> {
+  var goods: List<Money> = List.filled(terms.size, 0)
+  for pick in picks { goods[pick.supplier] += pick.cost }
+  goods
+}
+
+fn score_to_send(goods: [Money], terms: [Terms]) -> Score {
+  var score = Score { total: 0 }
+  for supplier, offered in terms {
+    if goods[supplier] == 0 { continue }
+    delivery = offered.delivery_on(goods[supplier])
+    score.total += goods[supplier] + delivery
+    score.to_send += max(goods[supplier], offered.minimum) + delivery
+  }
+
+  score
+}
+
+// Moves one line at a time while that lowers the cost to send, so that a search which is cut short
+// misses nothing so plain. It also puts back any line that has left its `present` place for no
+// gain.
+fn Search.nudge(edit self, needs: [Need], present: [Choice]) {
+  picked = Map.of(@best_picks, pick => (pick.item, pick))
+  var picks = present.map(it => picked[it.item]), goods = goods_of(@best_picks, @terms)
+  var is_settled = false
+  while not is_settled {
+    is_settled = true
+    for at, need in needs {
+      for choice in need.choices {
+        if choice == picks[at] { continue }
+        var after = copy goods
+        after[picks[at].supplier] -= picks[at].cost
+        after[choice.supplier] += choice.cost
+        score = score_to_send(after, @terms)
+        if @is_better(score) or (score == @best and choice == present[at]) {
+          (@best, goods, is_settled) = (score, after, false)
+          picks[at] = choice
+        }
+      }
+    }
+  }
+
+  @best_picks = picks
+}
+
 // Goes round the scenarios, allowing each more steps every time. Returns true if all are settled.
 fn Search.run(edit self, needs: [Need], budget: Int) -> Bool {
   claim @best_picks == old @best_picks or meets(@best_picks, needs)
 
-  var unsettled =
-    scenario.all_aims(@terms).map(aims => (scenario.rough_floor(needs, @terms, aims), aims))
+  var unsettled = scenario.all_aims(@terms)
+    .filter_map(aims => some((try @goal.rough_floor(needs, @terms, aims), aims)))
   unsettled.sort_by(((floor, _)) => floor)
 
   var allowance = first_try + needs.size, spent = 0
@@ -195,7 +277,12 @@ fn Search.explore(edit self, within: Scenario, edit picks: List<Choice>, edit go
   if @steps_left == 0 { return }
   @steps_left -= 1
 
-  floor = within.floor(picks.size, goods) else return
+  reachable = match @goal {
+    :meet_minimums => within.floor(picks.size, goods)
+    :undercut(limit) => within.floor_to_send(picks.size, goods, limit)
+  }
+
+  floor = reachable else return
   if floor >= @best { return }
 
   need = within.needs.get(picks.size) else return @consider(picks)
@@ -217,6 +304,15 @@ fn Search.explore(edit self, within: Scenario, edit picks: List<Choice>, edit go
 }
 
 fn Search.consider(edit self, picks: [Choice]) {
-  score = score_of(picks, @terms)
-  if score < @best { (@best, @best_picks) = (score, picks) }
+  score = match @goal {
+    :meet_minimums => score_of(picks, @terms)
+    :undercut(_) => score_to_send(goods_of(picks, @terms), @terms)
+  }
+
+  if @is_better(score) { (@best, @best_picks) = (score, picks) }
+}
+
+fn Search.is_better(self, score: Score) -> Bool {
+  if @goal is :undercut(limit) and score.total >= limit { return false }
+  score < @best
 }

@@ -197,3 +197,64 @@ test "if some split of thirty items meets four minimums, then no line is left wa
 
   expect missed == []
 }
+
+// Returns true if the split can be undercut.
+fn expect_best_undercut(catalog: Catalog, plan: Plan) -> ignorable Bool {
+  undercuts = model.undercuts(catalog, plan)
+  found = best_undercut(catalog, plan)
+  expect found.is_certain
+  if undercuts.is_empty() {
+    expect found.placement == plan.placement
+    return false
+  }
+
+  reached = model.rank_to_send(catalog, found.placement)
+  expect undercuts.has(found.placement)
+  expect reached == undercuts.map(it => model.rank_to_send(catalog, it)).min()
+
+  // No line moves for nothing, since it would then be pinned.
+  for id, was in plan.placement {
+    if found.placement[id] == was { continue }
+    expect model.rank_to_send(catalog, model.with_line(found.placement, id, was)) != reached
+  }
+
+  true
+}
+
+test "whatever the placement, no undercut is better than the one that's found" (seed: Int) {
+  Office { catalog, plan } = small_office(seed)
+  expect_best_undercut(catalog, plan)
+}
+
+test "no undercut is better in two thousand offices, as they're drawn and once they're split" {
+  set_time_limit(120s)
+  var undercut = 0
+  for seed in 0..2000 {
+    Office { catalog, plan } = small_office(seed)
+    expect_best_undercut(catalog, plan)
+    placement = best_placement(catalog, plan).placement
+    if expect_best_undercut(catalog, Plan { ..plan, placement }) { undercut += 1 }
+  }
+
+  expect undercut > 200
+}
+
+test "an undercut that's cut short is sound, and no worse than any move of one line" {
+  set_time_limit(120s)
+  var cut_short = 0
+  for seed in 0..500 {
+    Office { catalog, plan } = small_office(seed)
+    undercuts = model.undercuts(catalog, plan)
+    found = best_undercut(catalog, plan, budget: seed % 20)
+    if not found.is_certain { cut_short += 1 }
+    expect found.placement == plan.placement or undercuts.has(found.placement)
+    for other in undercuts {
+      is_near = other.count((id, to) => found.placement[id] != to) == 1
+      if is_near or found.is_certain {
+        expect model.rank_to_send(catalog, found.placement) <= model.rank_to_send(catalog, other)
+      }
+    }
+  }
+
+  expect cut_short > 100
+}
