@@ -1,15 +1,23 @@
-// What the page has to say about a plan: the moves that it suggests, and a repair if it needs one.
+// What the page has to say about a plan: the moves that it suggests, a repair if it needs one, and
+// a tradeoff if a minimum isn't worth its price.
 import ./catalog { Catalog, Item, Money, SupplierId }
-import ./moves { Plan, Suggestion, moved, vet }
+import ./moves { Plan, Suggestion, moved, moves_between, vet }
 import ./orders { Order, Placement, split, supplier_of }
 import ./repairs { Repair, vet_repair }
 import ./search
+import ./tradeoffs { Tradeoff, vet_tradeoff }
 
 const max_suggestions = 3
 
 // `is_certain` says that the search ran to its end, and `is_best` that it also found nothing better
 // than the plan.
-pub data Advice { suggestions: List<Suggestion>, repair: Repair?, is_certain: Bool, is_best: Bool }
+pub data Advice {
+  suggestions: List<Suggestion>,
+  repair: Repair?,
+  tradeoff: Tradeoff?,
+  is_certain: Bool,
+  is_best: Bool,
+}
 
 pub fn advise(catalog: Catalog, plan: Plan) -> Advice {
   // Every suggestion lowers the combined total, delivery included, by just the saving that it
@@ -33,10 +41,22 @@ pub fn advise(catalog: Catalog, plan: Plan) -> Advice {
     if vet(catalog, plan, proposed) is some(suggestion) { suggestions.push(suggestion) }
   }
 
+  var tradeoff: Tradeoff? = none
+  if suggestions.is_empty() {
+    undercut = search.best_undercut(catalog, plan).placement
+    tradeoff = vet_tradeoff(catalog, plan, moves_between(catalog, plan.placement, undercut))
+
+    // If the first search was cut short, this one may find a saving that leaves nothing short.
+    if tradeoff?.shortfalls.size == 0 and vet(catalog, plan, undercut) is some(suggestion) {
+      suggestions.push(suggestion)
+      tradeoff = none
+    }
+  }
+
   is_best = best.is_certain and best.placement == plan.placement
   is_suggested = suggestions.any(it => it.placement == best.placement)
   repair = if is_suggested { none } else { vet_repair(catalog, plan, best.placement) }
-  Advice { suggestions, repair, is_certain: best.is_certain, is_best }
+  Advice { suggestions, repair, tradeoff, is_certain: best.is_certain, is_best }
 }
 
 // The moves of one line that look cheaper, with the best first. Only two orders change, so this is

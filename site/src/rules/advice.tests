@@ -1,6 +1,7 @@
+import random
 import ./fixtures { brook, coffee, paper, pens, placed, small_catalog }
 import ./model
-import ./offices { Office, small_office }
+import ./offices { Office, draw_catalog, small_office }
 
 test "the largest saving is suggested first, and only once" {
   advice = advise(small_catalog(), Plan { placement: placed([paper], [pens, coffee]) })
@@ -74,4 +75,58 @@ test "a move of one line that's fit to suggest is left out only for three others
       }
     }
   }
+}
+
+test "with no move to suggest, the best undercut is offered, and it does just what it says" {
+  set_time_limit(120s)
+  var offered = 0
+  for seed in 0..2000 {
+    Office { catalog, plan: drawn } = fully_placed(seed / 2)
+    best = search.best_placement(catalog, drawn).placement
+    plan = if seed % 2 == 0 { drawn } else { Plan { ..drawn, placement: best } }
+    advice = advise(catalog, plan)
+    ranks = model.undercuts(catalog, plan).map(it => model.rank_to_send(catalog, it))
+    expect (advice.tradeoff is not none) == (advice.suggestions.is_empty() and not ranks.is_empty())
+
+    tradeoff = advice.tradeoff else continue
+    offered += 1
+    var pressed = copy plan
+    expect tradeoff.make(catalog, edit pressed)
+    (to_send, total) = model.rank_to_send(catalog, pressed.placement)
+    expect (to_send, total) == ranks.min()
+    expect tradeoff.saving == model.rank(catalog, plan.placement).1 - total
+    expect tradeoff.shortfalls.map(it => (it.supplier, it.amount))
+      == catalog.suppliers.filter_map((id, supplier) => {
+        owed = model.bill(catalog, pressed.placement, id)
+        if owed.is_short { some((id, supplier.terms.minimum - owed.goods)) } else { none }
+      })
+
+    for id, _ in catalog.items {
+      has_moved = pressed.placement.get(id) != plan.placement.get(id)
+      expect pressed.pinned.has(id) == (has_moved or plan.pinned.has(id))
+    }
+
+    expect advise(catalog, pressed).tradeoff is none
+  }
+
+  expect offered > 100
+}
+
+test "with eight suppliers, a saving that leaves nothing short is suggested, whichever search finds it" {
+  set_time_limit(120s)
+  var found_late = 0
+  for seed in 0..40 {
+    var numbers = random.new(seed)
+    catalog = draw_catalog(edit numbers, 8, 30)
+    plan = Plan { placement: search.best_placement(catalog, Plan {}).placement }
+    advice = advise(catalog, plan)
+    expect advice.tradeoff?.shortfalls.size != 0
+    undercut = search.best_undercut(catalog, plan).placement
+    if advice.suggestions.any(it => it.placement == undercut) {
+      expect advice.tradeoff is none
+      found_late += 1
+    }
+  }
+
+  expect found_late > 0
 }
