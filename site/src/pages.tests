@@ -13,7 +13,7 @@ pub fn open_sheet(sheet: Worksheet) -> BrowserTab {
 
 // In the small catalog, the best split has paper and pens at Acme and coffee at Brook, for $93.
 pub fn open_office(catalog: Catalog = small_catalog()) -> BrowserTab {
-  var sheet = Worksheet { catalog, last_id: 5 }
+  var sheet = Worksheet { catalog, last_id: 7 }
   sheet.resplit()
   open_sheet(sheet)
 }

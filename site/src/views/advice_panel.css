@@ -18,3 +18,14 @@ button { flex: none }
 .short, .repair { color: var(--bad) }
 .pins { color: var(--muted-foreground) }
 .verdict :global(svg) { width: 2rem; height: 2rem }
+
+.tradeoff {
+  margin: 0.25rem -0.5rem;
+  padding-inline: 0.5rem;
+  border: 1px dashed currentColor;
+  border-radius: 0.4rem;
+  background: color-mix(in srgb, currentColor 8%, transparent);
+  color: light-dark(#8a5a00, #e8b05c);
+}
+
+.tradeoff + li { border-top: 0 }

@@ -3,9 +3,10 @@ import icons { Icon }
 import locale
 import ../desk { item_name, money, supplier_name }
 import ../rules/advice { advise }
-import ../rules/moves { Suggestion, moves_between }
+import ../rules/moves { Move, Suggestion, moves_between }
 import ../rules/orders { Order, Placement, Split }
 import ../rules/repairs { Repair }
+import ../rules/tradeoffs { Tradeoff }
 import ./wording
 
 pub view AdvicePanel() {
@@ -31,14 +32,17 @@ pub view AdvicePanel() {
       <SuggestionRow suggestion={suggestion}/>
     }
     if @advice.suggestions.is_empty() and @short.is_empty() {
-      <Verdict is_best={@advice.is_best}/>
+      <Verdict is_best={@advice.is_best} has_tradeoff={@advice.tradeoff is not none}/>
     }
+    if @advice.tradeoff is some(tradeoff) { <TradeoffRow tradeoff={tradeoff}/> }
     if not desk.plan.pinned.is_empty() { <PinsRow/> }
   </ul>
 }
 
-view Verdict(is_best: Bool) {
-  live headline = if not is_best {
+view Verdict(is_best: Bool, has_tradeoff: Bool) {
+  live headline = if not is_best and has_tradeoff {
+    "No cheaper split was found that meets every minimum. There were too many to try them all."
+  } else if not is_best {
     "This is the cheapest split that was found. There were too many to try them all."
   } else if desk.plan.pinned.is_empty() {
     "This is the cheapest split that meets every minimum."
@@ -91,6 +95,26 @@ view RepairRow(repair: Repair) {
   </li>
 }
 
+view TradeoffRow(tradeoff: Tradeoff) {
+  live left_short =
+    tradeoff.shortfalls.map(it => "{supplier_name(it.supplier)} {money(it.amount)} short")
+
+  fn make() {
+    chosen = copy tradeoff
+    desk.take_offer(sheet => chosen.make(sheet.catalog, edit sheet.plan))
+  }
+
+  <li class="tradeoff">
+    <Icon name={icons.scale}/>
+    <p>
+      "{describe_moves(tradeoff.moves)} "
+      <strong>"That saves {money(tradeoff.saving)}, but leaves {locale.list(@left_short)}."</strong>
+      " You'd have to order more there before sending."
+    </p>
+    <button class="small" on.click={make()}>"Leave it short"</button>
+  </li>
+}
+
 view PinsRow() {
   live added = {
     var unpinned = copy desk.sheet
@@ -114,9 +138,12 @@ fn short_orders(split: Split) -> List<Order> {
   split.orders.filter(order => order.status == :under_minimum)
 }
 
-// For example: Move “Pens” and “Tape” to Acme; “Paper” to Brook.
 fn describe(proposed: Placement) -> Text {
-  all_moves = moves_between(desk.catalog, desk.plan.placement, proposed)
+  describe_moves(moves_between(desk.catalog, desk.plan.placement, proposed))
+}
+
+// For example: Move “Pens” and “Tape” to Acme; “Paper” to Brook.
+fn describe_moves(all_moves: [Move]) -> Text {
   parts = desk.catalog.suppliers.filter_map((id, supplier) => {
     names = all_moves.filter(move => move.to == id).map(move => "“{item_name(move.item)}”")
     if names.is_empty() { none } else { some("{locale.list(names)} to {supplier.name}") }

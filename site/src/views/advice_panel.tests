@@ -1,9 +1,12 @@
 import json
 import random
 import test_tabs { css, open_tab, wait }
-import ../pages { move_by_menu, open_office, open_sheet, shown, total }
+import ../pages { change_unheard, move_by_menu, open_office, open_sheet, saved_sheet, shown, total }
 import ../rules/catalog { Catalog, Item, ItemId, Money, Offer, Supplier, SupplierId, Terms }
-import ../rules/fixtures { acme, brook, coffee, item_of, paper, pens, placed, small_catalog, tape }
+import ../rules/fixtures {
+  acme, brook, coffee, ink, item_of, paper, pens, placed, small_catalog, steep_catalog, tape, toner,
+  toner_catalog,
+}
 import ../rules/model
 import ../rules/moves { Plan }
 import ../rules/offices { Office, draw_catalog, small_office }
@@ -106,6 +109,89 @@ test "when no move can meet a minimum, the page says what else to do" {
   ]
 }
 
+const order_more = "You'd have to order more there before sending."
+
+test "a $400 toner that closes a $1 shortfall can be moved, in one step that pins it" {
+  tab = open_office(toner_catalog())
+  expect total(tab) == "$499.00" and shown(tab, ".order.tint-1 .name") == ["Coffee", "Toner"]
+  expect tab.count(css(".suggestion")) == 0
+  expect shown(tab, ".tradeoff p")
+    == ["Move “Toner” to Acme. That saves $355.00, but leaves Brook $1.00 short. {order_more}"]
+
+  tab.click("Leave it short")
+  expect total(tab) == "$144.00" and tab.count(css(".tradeoff")) == 0
+  expect saved_sheet(tab).plan.pinned == Set.of([toner])
+  expect saved_sheet(tab).catalog == toner_catalog()
+  expect shown(tab, ".short strong") == ["Brook is $1.00 under the minimum."]
+  expect shown(tab, ".order .badge").map(badge => badge == "Ready") == [true, false]
+
+  tab.click("Undo")
+  expect total(tab) == "$499.00" and saved_sheet(tab).plan.pinned.is_empty()
+  tab.click("Redo")
+  tab.click("Supply list")
+  tab.type("Coffee needed", "2")
+  tab.click("Split")
+  expect total(tab) == "$243.00" and shown(tab, ".order .badge") == ["Ready", "Ready"]
+}
+
+test "there's no offer if the cost to send would be the same" {
+  tab = open_office(toner_catalog(at_brook: 46))
+  expect total(tab) == "$145.00" and tab.count(css(".tradeoff")) == 0
+}
+
+test "there's an offer if the cost to send would be a cent less" {
+  expect shown(open_office(toner_catalog(at_brook: 46.01)), ".tradeoff strong")
+    == ["That saves $1.01, but leaves Brook $1.00 short."]
+}
+
+test "an offer may move two lines, but not one that's pinned" {
+  tab = open_office(steep_catalog([
+    (paper, item_of("Paper", 1, [(acme, 1, 70), (brook, 1, 45)])),
+    (ink, item_of("Ink", 1, [(acme, 1, 75), (brook, 1, 50)])),
+  ]))
+
+  expect total(tab) == "$145.00" and shown(tab, ".order.tint-0 .name") == ["Paper", "Ink"]
+  expect shown(tab, ".tradeoff p") == [
+    "Move “Paper” and “Ink” to Brook. That saves $50.00, but leaves Brook $5.00 short. {order_more}",
+  ]
+
+  tab.click("Pin Paper")
+  expect tab.count(css(".tradeoff")) == 0
+}
+
+test "an offer may add a line to an order that's short already" {
+  var catalog = steep_catalog([
+    (coffee, item_of("Coffee", 1, [(brook, 1, 78)])),
+    (paper, item_of("Paper", 1, [(acme, 1, 40), (brook, 1, 20)])),
+  ])
+
+  catalog.suppliers[acme].terms.delivery = 15
+  catalog.suppliers[brook].terms.delivery = 6
+  tab = open_office(catalog)
+  expect total(tab) == "$139.00"
+    and shown(tab, ".short strong") == ["Brook is $22.00 under the minimum."]
+  expect shown(tab, ".tradeoff p")
+    == ["Move “Paper” to Brook. That saves $35.00, but leaves Brook $2.00 short. {order_more}"]
+}
+
+test "an offer names each order that would be short, even one that it doesn't change" {
+  var catalog = toner_catalog()
+  cove = SupplierId(3)
+  catalog.suppliers[cove] = Supplier { name: "Cove", terms: Terms { minimum: 20 } }
+  catalog.items[ink] = item_of("Ink", 1, [(cove, 1, 12)])
+  expect shown(open_office(catalog), ".tradeoff strong")
+    == ["That saves $355.00, but leaves Brook $1.00 short and Cove $8.00 short."]
+}
+
+test "an offer whose shortfall has changed in another tab is refused, and is made afresh" {
+  tab = open_office(toner_catalog())
+  change_unheard(tab, other => other.catalog.suppliers[brook].terms.minimum = 120)
+  tab.click("Leave it short")
+  expect tab.is_visible("Nothing was done, since another tab had changed the list.")
+  expect total(tab) == "$499.00" and saved_sheet(tab).plan.pinned.is_empty()
+  expect shown(tab, ".tradeoff strong") == ["That saves $355.00, but leaves Brook $21.00 short."]
+}
+
 // Eight suppliers stock all of 300 items at much the same prices.
 fn crowded_catalog() -> Catalog {
   var catalog = Catalog {}, numbers = random.new(1)
@@ -145,4 +231,18 @@ test "when the search stops with an order under its minimum, the page says that 
     css(".short"),
     "There were too many splits to try them all, so another may meet it.",
   )
+}
+
+test "when the search stops, a split isn't called the cheapest beside an offer that's cheaper" {
+  set_time_limit(120s)
+  var catalog = crowded_catalog()
+  catalog.suppliers[SupplierId(7)].terms = Terms { minimum: 100 }
+  for _, edit item in catalog.items { item.offers.swap_remove(SupplierId(7)) }
+  catalog.items[ItemId(300)] = item_of("Coffee", 1, [(SupplierId(7), 1, 99)])
+  catalog.items[ItemId(301)] =
+    item_of("Toner", 1, [(SupplierId(0), 1, 45), (SupplierId(7), 1, 400)])
+  tab = open_office(catalog)
+  expect tab.has_text(css(".tradeoff"), "but leaves Supplier 7 $1.00 short.")
+  expect shown(tab, ".verdict strong")
+    == ["No cheaper split was found that meets every minimum. There were too many to try them all."]
 }
