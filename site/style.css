@@ -7,6 +7,7 @@
   --desk: light-dark(#f5f2ea, #171614);
   --good: light-dark(#17694b, #79d6ae);
   --bad: light-dark(#ab3a16, #ffa07c);
+  --caution: light-dark(#8a5a00, #e8b05c);
 }
 
 @media screen {
@@ -15,6 +16,13 @@
 
 .good { color: var(--good) }
 .bad { color: var(--bad) }
+
+/* The offer to leave an order short looks alike on both screens, and unlike a suggestion. */
+.tradeoff {
+  border: 1px dashed var(--caution);
+  border-radius: 0.4rem;
+  background: color-mix(in srgb, var(--caution) 8%, var(--card));
+}
 
 /* Each supplier has one color on every screen. */
 .tint-0 { --tint: light-dark(#2c7a5b, #62c39b) }

@@ -10,7 +10,7 @@
 }
 
 li { display: flex; align-items: center; gap: 0.75rem; margin: 0; padding-block: 0.4rem }
-li + li { border-top: 1px solid var(--border) }
+li + li:not(.tradeoff) { border-top: 1px solid var(--border) }
 p { flex: 1; margin: 0; color: var(--foreground) }
 button { flex: none }
 
@@ -19,13 +19,5 @@ button { flex: none }
 .pins { color: var(--muted-foreground) }
 .verdict :global(svg) { width: 2rem; height: 2rem }
 
-.tradeoff {
-  margin: 0.25rem -0.5rem;
-  padding-inline: 0.5rem;
-  border: 1px dashed currentColor;
-  border-radius: 0.4rem;
-  background: color-mix(in srgb, currentColor 8%, transparent);
-  color: light-dark(#8a5a00, #e8b05c);
-}
-
-.tradeoff + li { border-top: 0 }
+.tradeoff { margin: 0.25rem -0.5rem; padding-inline: 0.5rem; color: var(--caution) }
+.advice .tradeoff + li { border-top: 0 }

@@ -13,7 +13,7 @@ pub view AdvicePanel() {
   live advice = advise(desk.catalog, desk.plan)
   live short = short_orders(desk.split)
 
-  <ul class="advice" aria-label="Advice" tabindex="-1">
+  <ul id="advice" class="advice" aria-label="Advice" tabindex="-1">
     for order in @short key order.supplier {
       <li class="short">
         <Icon name={icons.triangle_alert}/>

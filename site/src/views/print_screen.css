@@ -1,6 +1,7 @@
 .print-screen :global(.paper) { background: white; color: var(--foreground) }
 .print-screen :global(.paper h3) { margin: 0; font: 700 1.9rem/1.1 var(--font-heading) }
 .unplaced p { margin-block: 0.5rem }
+.tradeoff { margin-bottom: 1rem; padding: 0.5rem 0.75rem }
 
 @media screen {
   .print-screen {
@@ -23,6 +24,6 @@
 }
 
 @media print {
-  aside { display: none }
+  aside, .tradeoff { display: none }
   .print-screen :global(.paper + .paper) { break-before: page }
 }

@@ -1,9 +1,11 @@
 // The screen with the purchase orders, and the details that go at the top of each.
 import icons { Icon }
 import locale
-import ../desk { supplier_name }
+import ../desk { money, supplier_name }
+import ../rules/advice { advise }
 import ../rules/catalog { SupplierId }
 import ../rules/worksheet { Currency }
+import ../screens
 import ./purchase_order { PurchaseOrder, usual_reference }
 import ./unsaved { SavedOnChange }
 import ./wording
@@ -45,6 +47,7 @@ pub view PrintScreen() {
       </button>
     </aside>
     <div>
+      <TradeoffNotice/>
       if @is_empty {
         <p class="empty">
           "There's nothing to order yet. Enter some quantities on the supply list."
@@ -58,6 +61,27 @@ pub view PrintScreen() {
       if @chosen is none and not desk.split.unplaced.is_empty() { <UnplacedSheet/> }
     </div>
   </div>
+}
+
+view TradeoffNotice() {
+  live advice = advise(desk.catalog, desk.plan)
+
+  // The orders may have been scrolled a long way, and the focus brings the offer into sight.
+  fn show_offer() {
+    screens.show(:split)
+    Window.focus("advice")
+  }
+
+  if @advice.tradeoff is some(tradeoff) {
+    <div class="tradeoff row">
+      <p>
+        "Another split would save "
+        <strong>{money(tradeoff.saving)}</strong>
+        ", but miss a minimum."
+      </p>
+      <button class="small end" on.click={show_offer()}>"See the offer"</button>
+    </div>
+  }
 }
 
 view LetterheadFields(usual: Str) {

@@ -1,7 +1,7 @@
 import test_tabs { BrowserTab, css, wait }
 import ../pages { move_by_menu, open_office, open_sheet, shown }
 import ../rules/catalog { Catalog }
-import ../rules/fixtures { acme, brook, paper, small_catalog }
+import ../rules/fixtures { acme, brook, paper, small_catalog, toner_catalog }
 import ../rules/worksheet { Worksheet }
 
 with test_tabs
@@ -81,4 +81,22 @@ test "a dearer line that saves nothing is pointed out on the board, and not on i
   expect shown(tab, ".tint-1 .note") == ["Saves nothing here. $7.00 dearer than at Acme."]
   tab.click("Purchase orders")
   expect tab.count(css(".note")) == 0
+}
+
+test "an offer's saving is given beside the orders until it's taken, with a way to get to it" {
+  tab = open_orders(toner_catalog())
+  expect shown(tab, ".tradeoff p") == ["Another split would save $355.00, but miss a minimum."]
+  tab.click("See the offer")
+  expect tab.is_focused(css(".advice"))
+  tab.click("Leave it short")
+  tab.click("Purchase orders")
+  expect tab.count(css(".tradeoff")) == 0
+  expect shown(tab, ".paper h3") == ["Purchase order", "Draft order"]
+}
+
+test "an offer isn't printed" {
+  tab = open_orders(toner_catalog())
+  expect tab.is_visible(css(".tradeoff"))
+  tab.set_printing(true)
+  expect not tab.is_visible(css(".tradeoff")) and shown(tab, ".paper h3") == ["Purchase order"]
 }
