@@ -37,7 +37,8 @@ A new split meets minimums at any price, so the Split screen may offer the other
 to send* is its combined total plus the shortfall of each draft. When there's no move to suggest, the
 page looks among the splits that keep your pins and order the same items, for those with both a lower
 total and a lower cost to send. It offers the one with the lowest cost to send, and on a tie the
-lowest total. If the search is cut short, it offers the best that it found.
+lowest total. If the search is cut short, it offers the best that it found. If that leaves no order
+short, which happens only when the search for a new split was cut short, it's an ordinary suggestion.
 
 The offer names the moves, the saving, and each order that would be short and by how much. You'd have
 to order more there before sending. "Leave it short" makes just those moves and pins the lines that
@@ -94,6 +95,12 @@ These are proved for every list, in site/src/rules.
   (repairs.stet, advice.stet)
 - **Taking a suggestion or a fix gives just the split that was offered.** It's refused, and nothing
   changes, only if the list has since changed so that its rule above no longer holds.
+- **"Leave it short" lowers the total by just the amount that it shows, which is more than it adds to
+  the shortfalls.** It makes just the moves that it names, and pins just those lines. It leaves no item
+  out, and moves no pinned line. It names each order that would be short, and by just how much. It's
+  offered only when there's no suggestion. It's refused, and nothing changes, just when the list has
+  since changed so that its moves, its saving or its shortfalls are no longer as it said, or one of
+  its lines is pinned, or it no longer lowers the cost to send. (tradeoffs.stet, advice.stet)
 - **A drag shows the order that the line leaves and the one that it joins,** each with the delivery
   charge that it has now and would have then, and the exact change in the total. (moves.stet)
 - **A move by hand makes that same move, and pins the line.** No other line or pin changes. The rules
@@ -124,6 +131,9 @@ These are only tested. Many of the tests compare drawn offices with a plain mode
   of over 2,000 offices, from ten items and two suppliers to four items and eight, with cases, cents,
   pins and an earlier placement. At thirty items it's compared only with each move of one line, and
   with a search of the list in reverse, and it has to meet minimums that a known split meets.
+- That "Leave it short" is offered whenever it should be, and is the split with the lowest cost to send
+  and then the lowest total. That's compared with trying every split of the same offices. Also that it
+  moves no line which could be put back at no cost.
 - That a tie moves nothing, and that a search which is cut short makes nothing worse.
 - That a saving or a fix gets offered, the shortfalls that a fix says it would leave, the reason that
   a note gives, and that a move changes no third order. Also those two sums.
@@ -140,9 +150,9 @@ These are only tested. Many of the tests compare drawn offices with a plain mode
 
 - Minimums and thresholds count the goods alone, and reaching one exactly is enough. There's no tax.
   Choosing a currency changes the symbol, and converts nothing.
-- Meeting minimums comes before a lower total. If they can't all be met, as few lines as possible
-  are left waiting, and such an order prints as a draft. The page never adds cases that aren't
-  needed to reach a minimum or a threshold.
+- In a new split, meeting minimums comes before a lower total. If they can't all be met, as few lines
+  as possible are left waiting, and such an order prints as a draft. The page never adds cases that
+  aren't needed to reach a minimum or a threshold.
 - Getting an order up to its minimum may cost more. That's offered as "Fix the shortfall", with its
   price, and never as a suggestion. The offer names each order that would be short afterward, which
   may be one that's ready now.
@@ -155,7 +165,8 @@ These are only tested. Many of the tests compare drawn offices with a plain mode
 - The search stops after a fixed number of steps. On drawn lists of thirty items, with close prices
   and steep minimums, that cut it short in 1 of 200 with four suppliers, and 4 of 40 with eight,
   where the total was up to 6% too high. The page then says that its split is only the cheapest that
-  it found, or that another may meet a minimum that this one misses.
+  it found, or that another may meet a minimum that this one misses. The search for "Leave it short"
+  has as many steps, and was cut short in 1 of those 240 lists. The page doesn't say when that happens.
 - There's room for eight suppliers. Quantities go up to 100,000, and prices from 0.01 to 1,000,000.
 
 ## The code

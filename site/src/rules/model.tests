@@ -62,7 +62,9 @@ pub fn rank_to_send(catalog: Catalog, placement: Placement) -> (Money, Money) {
 pub fn undercuts(catalog: Catalog, plan: Plan) -> List<Placement> {
   var held = copy plan
   for id, item in catalog.items {
-    if not (plan.placement.get(id) is some(supplier) and item.offers.has(supplier)) { held.pinned.add(id) }
+    if not (plan.placement.get(id) is some(supplier) and item.offers.has(supplier)) {
+      held.pinned.add(id)
+    }
   }
 
   now = rank_to_send(catalog, plan.placement)

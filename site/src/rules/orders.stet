@@ -46,7 +46,20 @@ pub data Split { orders: List<Order>, unplaced: List<ItemId> }
 // The combined total, delivery included.
 pub fn Split.total(self) -> Money { @orders.sum(order => order.goods + order.delivery) }
 
-pub fn Split.cost_to_send(self) -> Money { @total() + @orders.sum(order => order.shortfall()) }
+pub fn Split.cost_to_send(self) -> Money {
+  claim result == @total() + @lacking()
+
+  @total() + @orders.sum(order => order.shortfall())
+}
+
+// What the orders that have lines lack for their minimums, in all.
+pub spec fn Split.lacking(self) -> Money {
+  @orders.sum(order => if order.lines.is_empty() {
+    0
+  } else {
+    max(order.terms.minimum - order.goods, 0)
+  })
+}
 
 pub fn Split.is_ready(self, supplier: SupplierId?) -> Bool {
   @orders.any(order => order.supplier == supplier and order.status == :ready)

@@ -166,8 +166,8 @@ pub fn Scenario.floor(self, next: Int, goods: [Money]) -> Score? {
   Score { waiting: @waiting, total: spent + max(@least_from[next] + premiums, missing) }
 }
 
-// The same for the cost to send, where a minimum may be missed at the price of its shortfall. Returns
-// none if a threshold can no longer be reached, or the total can't stay under `limit`.
+// The same for the cost to send, where a minimum may be missed at the price of its shortfall.
+// Returns none if a threshold can no longer be reached, or the total can't stay under `limit`.
 pub fn Scenario.floor_to_send(self, next: Int, goods: [Money], limit: Money) -> Score? {
   var spent: Money = 0, missing: Money = 0, premiums: Money = 0
   var required: Money = 0, required_premiums: Money = 0
@@ -182,7 +182,11 @@ pub fn Scenario.floor_to_send(self, next: Int, goods: [Money], limit: Money) -> 
     to_free = aim.threshold(@terms[supplier]) - goods[supplier]
     if to_free > 0 {
       required += to_free
-      required_premiums += try if to_free == gap { premium } else { @least_premium(supplier, next, to_free) }
+      required_premiums += try if to_free == gap {
+        premium
+      } else {
+        @least_premium(supplier, next, to_free)
+      }
     }
   }
 
