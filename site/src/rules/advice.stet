@@ -32,8 +32,7 @@ pub fn advise(catalog: Catalog, plan: Plan) -> Advice {
   // A repair costs what it says, and `Repair.make` won't refuse it.
   claim if result.repair is some(it) { it.holds_for(catalog, plan) }
 
-  // A tradeoff is offered only when there's no move to suggest, and `Tradeoff.make` won't refuse
-  // it.
+  // A tradeoff comes only with no move to suggest, and `Tradeoff.make` won't refuse it.
   claim if result.tradeoff is some(it) {
     result.suggestions.is_empty() and it.holds_for(catalog, plan)
   }

@@ -1,5 +1,6 @@
 // Looks for the best split by branch and bound. It's proved to keep the pins and to place all else
-// that's stocked, however soon it stops. That its split is the best is only tested.
+// that's stocked, however soon it stops. That its split is the best is only tested. The same search
+// looks for a split to offer as a tradeoff, which tradeoffs.stet then vets.
 import ./catalog { Catalog, ItemId, Money, Terms }
 import ./moves { Plan }
 import ./orders { Placement, can_fill, can_order, line_for, supplier_of }

@@ -1,10 +1,10 @@
 // A tradeoff leaves orders under their minimums, where that saves more than it adds to the
 // shortfalls. She'd have to order more before sending them, so it's never a suggestion.
 import ./catalog { Catalog, ItemId, Money, SupplierId }
-import ./moves { Move, Plan, moved, moves_between }
+import ./moves { Move, Plan, moves_between }
 import ./orders { Placement, Split, split, supplier_of }
 
-pub data Shortfall { key supplier: SupplierId, amount: Money }
+pub data Shortfall { supplier: SupplierId, amount: Money }
 
 // Only `vet_tradeoff` can make one of these. It holds just what she's told.
 pub type Tradeoff {

@@ -1,4 +1,4 @@
-import ./fixtures { acme, brook, coffee, item_of, pens, placed, tape, toner, toner_catalog }
+import ./fixtures { acme, brook, coffee, item_of, placed, tape, toner, toner_catalog }
 
 const toner_to_acme = Move { item: toner, from: brook, to: acme }
 

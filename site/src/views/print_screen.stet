@@ -66,7 +66,7 @@ pub view PrintScreen() {
 view TradeoffNotice() {
   live advice = advise(desk.catalog, desk.plan)
 
-  // The orders may have been scrolled a long way, and the focus brings the offer into sight.
+  // The button goes with this screen, and moving the focus also brings the offer into sight.
   fn show_offer() {
     screens.show(:split)
     Window.focus("advice")

@@ -44,9 +44,7 @@ pub fn difference(added: Money) -> Text {
   "{money(added.abs())} {if added < 0 { "less" } else { "more" }}"
 }
 
-pub fn shortfall(order: Order) -> Text {
-  "{money(order.terms.minimum - order.goods)} under the minimum"
-}
+pub fn shortfall(order: Order) -> Text { "{money(order.shortfall())} under the minimum" }
 
 pub fn gone(name: Str) -> Text {
   "Another tab has removed or renamed {name}, so this can't be saved."
