@@ -166,7 +166,7 @@ These are only tested. Many of the tests compare drawn offices with a plain mode
   and steep minimums, that cut it short in 1 of 200 with four suppliers, and 4 of 40 with eight,
   where the total was up to 6% too high. The page then says that its split is only the cheapest that
   it found, or that another may meet a minimum that this one misses. The search for "Leave it short"
-  has as many steps, and was cut short in 1 of those 240 lists. The page doesn't say when that happens.
+  has as many steps, and was cut short in 1 of 240 such lists. The page doesn't say when that happens.
 - There's room for eight suppliers. Quantities go up to 100,000, and prices from 0.01 to 1,000,000.
 
 ## The code
