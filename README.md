@@ -20,7 +20,8 @@ It opens on an example office, with thirty items and four suppliers.
 3. **Split.** Drag a line to another supplier, or use its ⇄ menu, to see what happens to both
    delivery charges. A line that you move is pinned there, and the page suggests moves around it.
 4. **Purchase orders.** Print them. Each starts a new sheet, and has a note wherever a dearer item
-   saved money overall.
+   saved money overall. Mark each one as sent when it has gone out.
+5. **Sent orders.** Open or print any order that you've sent, and check in its delivery or cancel it.
 
 Any change can be undone until the page is reloaded, or another tab changes the list. The ⋯ menu
 imports rows from a spreadsheet, and downloads the items and prices as CSV, without the suppliers'
@@ -28,8 +29,36 @@ terms. The browser asks before you leave with typing that isn't saved, or after 
 Escape asks before it discards a form that you've changed, including the import's rows. An untouched
 form closes at once, and Cancel never asks.
 
-Tabs share one list. If a tab hasn't yet heard of another's change, then a move, a pin, Undo or Redo
-only brings it up to date, and says so.
+Tabs share one list. If a tab hasn't yet heard of another's change, then a move, a pin, "Mark as
+sent", Undo or Redo only brings it up to date, and says so.
+
+## Sent orders
+
+*Needed* means what's still to be ordered. Totals, splits and advice cover only that, and sent goods
+count toward no later minimum or threshold. The supply list shows the units that are on awaited orders,
+as in "15 on order", and never takes them off what you type or import.
+
+- **"Mark as sent"** records a ready order just as it's shown, with its number and date. Its items' Needed
+  become 0, and they lose their pins. No other line or pin changes. A draft can't be marked, and
+  printing records nothing.
+- **Numbers don't repeat.** If an order's usual number is on record, even as cancelled, it takes the
+  first of -2, -3 and so on that makes it new, and shows that before you mark it.
+- **The record** is listed with the latest sent first. An order is awaited, received, received short or
+  cancelled. It prints as it was sent, with its addresses, currency and notes, whatever you've since
+  edited or removed. The switch for notes still hides them, and a cancelled order prints as cancelled.
+- **"Receive"** asks how many cases of each line came, from 0 to the number ordered, and closes the
+  order. A line's *lack* is what was needed when it was sent, less the units that came, and never below
+  0. Each lack is added to its item's present Needed, even if the item was renamed, and the page says
+  what went back. If anything did, the list is split again around your pins.
+- **"Cancel order"** asks first, and then treats an awaited order as if nothing came.
+- An order is closed only once, even from two tabs. If a Needed would pass 100,000, nothing changes,
+  and the refusal names the item.
+- Marking, receiving and cancelling are each one step to undo. Undoing a mark frees its number.
+- While an item is on an awaited order, it can't be removed, and a unit that it has can't be changed.
+  The refusal names the order. A supplier can still be removed.
+- "Clear quantities" and imports leave the record alone. Starting an empty list or loading the example
+  clears it, and the question says how many sent orders would go. A list that was saved before there
+  was a record opens with an empty one.
 
 ## When a minimum isn't worth its price
 
@@ -158,8 +187,8 @@ These are only tested. Many of the tests compare drawn offices with a plain mode
   may be one that's ready now.
 - A fix or a new split may take one order under its minimum to get another over, if fewer lines then
   wait, whatever they're worth.
-- Order numbers may repeat. Each ends in its supplier's position, and by default begins with the date,
-  so a second list in a day needs its own "Order numbers begin with".
+- An order's usual number ends in its supplier's position, and by default begins with the date.
+- A printed order gives each case size with its item's unit, as in "10 reams".
 - A note compares one line with the cheaper suppliers while the rest stay put, so the savings in
   several notes can't be added up.
 - The search stops after a fixed number of steps. On drawn lists of thirty items, with close prices
