@@ -25,7 +25,7 @@ pub live is_unreadable = @store.is_unreadable
 pub live is_unsaved = @store.has_failed
 pub live can_undo = @history.can_undo()
 pub live can_redo = @history.can_redo()
-live currency = @sheet.letterhead.currency
+pub live currency = @sheet.letterhead.currency
 
 // An item is unplaced only if she set it aside or nobody stocks it. A handler that changed the list
 // and didn't split it again would break this.

@@ -3,6 +3,7 @@ import ../desk { money }
 import ../rules/catalog { ItemId, SupplierId }
 import ../rules/notes { note_on }
 import ../rules/orders { line_for, supplier_of }
+import ../rules/printouts { printed_note }
 import ./line_controls { MoveMenu, PinButton }
 import ./wording
 
@@ -30,8 +31,10 @@ pub view LineCard(id: ItemId, bound_for: SupplierId?) {
       <span class="controls"><PinButton id={id}/><MoveMenu id={id}/></span>
     }
     if bound_for is none and @note is some(note) {
+      named = printed_note(desk.catalog, note)
       <p class="note" class.saves={note.saving() is not none}>
-        <strong>{wording.note_title(note)}</strong>" {wording.note_detail(note)}"
+        <strong>{wording.note_title(named, desk.currency)}</strong>
+        " {wording.note_detail(named, desk.currency)}"
       </p>
     }
   </div>

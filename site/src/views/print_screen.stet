@@ -1,12 +1,15 @@
 // The screen with the purchase orders, and the details that go at the top of each.
 import icons { Icon }
 import locale
+import time
 import ../desk { money, supplier_name }
 import ../rules/advice { advise }
 import ../rules/catalog { SupplierId }
+import ../rules/orders { Order }
+import ../rules/printouts { printout_of, usual_reference }
 import ../rules/worksheet { Currency }
 import ../screens
-import ./purchase_order { PurchaseOrder, usual_reference }
+import ./purchase_order { PurchaseOrder }
 import ./unsaved { SavedOnChange }
 import ./wording
 
@@ -55,12 +58,23 @@ pub view PrintScreen() {
       }
       for order in @orders key order.supplier {
         if @chosen is none or @chosen == order.supplier {
-          <PurchaseOrder order={order} date={date}/>
+          <UnsentOrder order={order} date={date}/>
         }
       }
       if @chosen is none and not desk.split.unplaced.is_empty() { <UnplacedSheet/> }
     </div>
   </div>
+}
+
+view UnsentOrder(order: Order, date: time.Date) {
+  live printout = printout_of(desk.sheet, order.supplier, date)
+
+  shown = @printout else return
+
+  <PurchaseOrder
+    printout={shown}
+    standing={if order.status == :ready { :ready } else { :draft(order) }}
+  />
 }
 
 view TradeoffNotice() {

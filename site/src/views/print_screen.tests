@@ -23,6 +23,12 @@ test "each purchase order has its own lines and sums, and the unplaced items fol
   expect shown(tab, ".unplaced li") == ["Globe, 1 needed. No supplier stocks this."]
 }
 
+test "a case size is printed with its item's unit" {
+  var catalog = small_catalog()
+  catalog.items[paper].unit = "reams"
+  expect shown(open_orders(catalog), ".tint-0 td:nth-child(2)") == ["5 reams", "12"]
+}
+
 test "a dearer item's note is on its order, unless notes are turned off" {
   tab = open_orders()
   expect shown(tab, ".tint-0 .note")

@@ -1,35 +1,38 @@
 // One purchase order, as it's printed.
 import locale
-import time
-import ../desk { money }
-import ../rules/notes { note_on }
-import ../rules/orders { Line, Order }
+import ../desk
+import ../rules/orders { Order }
+import ../rules/printouts { Party, PrintedLine, Printout }
+import ../rules/worksheet { Currency }
 import ./wording
 
-pub view PurchaseOrder(order: Order, date: time.Date) {
-  live letterhead = desk.sheet.letterhead
+pub type Standing = ready | draft(Order)
 
-  supplier = desk.catalog.suppliers.get(order.supplier) else return
+pub view PurchaseOrder(printout: Printout, standing: Standing) {
+  live currency = printout.currency
 
-  <article class="paper light tint-{desk.tint(order.supplier)}">
+  <article class="paper light tint-{printout.position}">
     <header>
       <h3>
-        if order.status == :ready { "Purchase order" } else { "Draft order" }
+        match standing {
+          :ready => "Purchase order"
+          :draft(_) => "Draft order"
+        }
       </h3>
       <p>
-        <strong class="reference">{reference(order, date)}</strong>
+        <strong class="reference">{printout.number}</strong>
         <br/>
-        {locale.date(date, style: :long)}
+        {locale.date(printout.date, style: :long)}
       </p>
     </header>
-    if order.status != :ready {
+    if standing is :draft(order) {
       <p class="not-ready">
-        "Not ready to send: {wording.shortfall(order)} of {money(order.terms.minimum)}."
+        "Not ready to send: {wording.shortfall(order)} of {desk.money(order.terms.minimum)}."
       </p>
     }
     <div class="parties">
-      <Party title="Supplier" name={supplier.name} details={supplier.contact}/>
-      <Party title="Deliver to" name={@letterhead.company} details={@letterhead.deliver_to}/>
+      <Address title="Supplier" party={printout.supplier}/>
+      <Address title="Deliver to" party={printout.deliver_to}/>
     </div>
     <table>
       <thead>
@@ -38,49 +41,41 @@ pub view PurchaseOrder(order: Order, date: time.Date) {
         </tr>
       </thead>
       <tbody>
-        for line in order.lines key line.item { <OrderLine line={line}/> }
+        for id, line in printout.lines key id { <OrderLine line={line} currency={@currency}/> }
       </tbody>
     </table>
     <dl>
-      <dt>"Goods"</dt><dd>{money(order.goods)}</dd>
-      <dt>"Delivery"</dt><dd>{wording.delivery(order)}</dd>
-      <dt>"Total"</dt><dd>{money(order.total())}</dd>
+      <dt>"Goods"</dt><dd>{wording.money_in(@currency, printout.goods)}</dd>
+      <dt>"Delivery"</dt><dd>{wording.charge_in(@currency, printout.delivery)}</dd>
+      <dt>"Total"</dt><dd>{wording.money_in(@currency, printout.total())}</dd>
     </dl>
-    if order.status == :ready {
+    if standing is :ready {
       <footer><span>"Approved by"</span><span>"Date"</span></footer>
     }
   </article>
 }
 
-// The supplier's position ends the number, so it stays the same when another order is emptied.
-fn reference(order: Order, date: time.Date) -> Text {
-  position = desk.catalog.suppliers.position(order.supplier) else 0
-  typed = desk.sheet.letterhead.reference.trim()
-  "{if typed.is_empty() { usual_reference(date) } else { typed }}-{position + 1}"
+view Address(title: Str, party: Party) {
+  <p class="party">
+    <small>{title}</small><strong>{party.name}</strong><span>{party.details}</span>
+  </p>
 }
 
-pub fn usual_reference(date: time.Date) -> Text { "PO-" + "{date}".replace("-", "") }
-
-view Party(title: Str, name: Str, details: Str) {
-  <p class="party"><small>{title}</small><strong>{name}</strong><span>{details}</span></p>
-}
-
-view OrderLine(line: Line) {
-  live note = note_on(desk.catalog, desk.plan.placement, line.item)
-
+view OrderLine(line: PrintedLine, currency: Currency) {
   <tr>
     <td>
-      {desk.item_name(line.item)}
+      {line.name}
       if not line.offer.code.is_empty() { " " <small class="code">{line.offer.code}</small> }
-      if desk.sheet.letterhead.shows_notes and @note is some(note) and note.reason != :no_gain {
+      if desk.sheet.letterhead.shows_notes and line.note is some(note) {
         <p class="note">
-          <strong>{wording.note_title(note)}</strong>" {wording.note_detail(note)}"
+          <strong>{wording.note_title(note, currency)}</strong>
+          " {wording.note_detail(note, currency)}"
         </p>
       }
     </td>
-    <td>{line.offer.case_size.with_commas()}</td>
-    <td><strong>{line.cases.with_commas()}</strong></td>
-    <td>{money(line.offer.case_price)}</td>
-    <td>{money(line.cost)}</td>
+    <td>{wording.units(line.offer.case_size, line.unit)}</td>
+    <td><strong>{line.cases().with_commas()}</strong></td>
+    <td>{wording.money_in(currency, line.offer.case_price)}</td>
+    <td>{wording.money_in(currency, line.cost())}</td>
   </tr>
 }

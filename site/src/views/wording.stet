@@ -1,8 +1,21 @@
 // Phrases that more than one screen uses.
-import ../desk { money, supplier_name }
+import locale
+import ../desk { money }
 import ../rules/catalog { Item, Money }
-import ../rules/notes { Note }
 import ../rules/orders { Line, Order }
+import ../rules/printouts { PrintedNote }
+import ../rules/worksheet { Currency }
+
+pub fn money_in(currency: Currency, amount: Money) -> Text { locale.money(amount, currency.code) }
+
+pub fn charge_in(currency: Currency, amount: Money) -> Text {
+  if amount == 0 { "Free" } else { money_in(currency, amount) }
+}
+
+// For example, "10 reams", or just "10" for an item that has no unit.
+pub fn units(count: Int, unit: Str) -> Text {
+  if unit.is_empty() { count.with_commas() } else { "{count.with_commas()} {unit}" }
+}
 
 // For example, "3 cases of 12".
 pub fn cases(line: Line) -> Text {
@@ -10,16 +23,16 @@ pub fn cases(line: Line) -> Text {
   "{line.cases.with_noun("case", "cases")} of {line.offer.case_size.with_commas()}"
 }
 
-pub fn note_title(note: Note) -> Text {
+pub fn note_title(note: PrintedNote, currency: Currency) -> Text {
   match note.reason {
-    :earns_free_delivery(saving) | :avoids_delivery(saving) => "Saves {money(saving)} overall."
+    :earns_free_delivery(saving) | :avoids_delivery(saving) => "Saves {money_in(currency, saving)} overall."
     :meets_minimum | :avoids_minimum => "Here for a minimum."
     :no_gain => "Saves nothing here."
   }
 }
 
-pub fn note_detail(note: Note) -> Text {
-  dearer = "{money(note.premium)} dearer than at {supplier_name(note.rival)}"
+pub fn note_detail(note: PrintedNote, currency: Currency) -> Text {
+  dearer = "{money_in(currency, note.premium)} dearer than at {note.rival}"
   match note.reason {
     :earns_free_delivery(_) => "{dearer}, but it keeps this delivery free."
     :avoids_delivery(_) => "{dearer}, but it avoids their delivery charge."
@@ -30,13 +43,7 @@ pub fn note_detail(note: Note) -> Text {
 }
 
 pub fn delivery(order: Order) -> Text {
-  if order.status == :empty {
-    "None"
-  } else if order.delivery == 0 {
-    "Free"
-  } else {
-    money(order.delivery)
-  }
+  if order.status == :empty { "None" } else { charge_in(desk.currency, order.delivery) }
 }
 
 pub fn difference(added: Money) -> Text {

@@ -1,0 +1,81 @@
+// All that's printed on a purchase order. It looks nothing up on the list, so it can be kept after
+// the list has changed.
+import time
+import ./catalog { Catalog, ItemId, Money, Offer, Quantity, SupplierId }
+import ./notes { Note, Reason, note_on }
+import ./orders { Line, Placement, order_for }
+import ./worksheet { Currency, Worksheet }
+
+pub data Party { name: Text, details: Text }
+
+// `rival` is the cheaper supplier's name.
+pub data PrintedNote { rival: Text, premium: Money, reason: Reason }
+
+pub fn printed_note(catalog: Catalog, note: Note) -> PrintedNote {
+  PrintedNote { rival: catalog.suppliers[note.rival].name, premium: note.premium, reason: note.reason }
+}
+
+pub data PrintedLine { name: Text, unit: Text, needed: Quantity, offer: Offer, note: PrintedNote? }
+
+pub fn PrintedLine.cases(self) -> Quantity { @offer.cases_for(@needed) }
+
+pub fn PrintedLine.cost(self) -> Money { @offer.cost_of(@needed) }
+
+// `position` is the supplier's among the others, which gives the order its color.
+pub data Printout {
+  number: Text,
+  date: time.Date,
+  position: Int,
+  supplier: Party,
+  deliver_to: Party,
+  currency: Currency,
+  lines: Map<ItemId, PrintedLine>,
+  goods: Money,
+  delivery: Money,
+}
+
+pub fn Printout.total(self) -> Money { @goods + @delivery }
+
+// Returns none if there's no such supplier.
+pub fn printout_of(sheet: Worksheet, id: SupplierId, date: time.Date) -> Printout? {
+  position = try sheet.catalog.suppliers.position(id)
+  supplier = sheet.catalog.suppliers[id]
+  order = order_for(sheet.catalog, sheet.plan.placement, id)
+
+  var lines = Map<ItemId, PrintedLine>()
+  for line in order.lines {
+    lines[line.item] = printed_line(sheet.catalog, sheet.plan.placement, line)
+  }
+
+  Printout {
+    number: usual_number(sheet.letterhead.reference, date, position),
+    date,
+    position,
+    supplier: Party { name: supplier.name, details: supplier.contact },
+    deliver_to: Party { name: sheet.letterhead.company, details: sheet.letterhead.deliver_to },
+    currency: sheet.letterhead.currency,
+    lines,
+    goods: order.goods,
+    delivery: order.delivery,
+  }
+}
+
+// A line that saves nothing is pointed out on the board, and not on its order.
+fn printed_line(catalog: Catalog, placement: Placement, line: Line) -> PrintedLine {
+  item = catalog.items[line.item]
+  note = if note_on(catalog, placement, line.item) is some(it) and it.reason != :no_gain {
+    some(printed_note(catalog, it))
+  } else {
+    none
+  }
+
+  PrintedLine { name: item.name, unit: item.unit, needed: line.needed, offer: line.offer, note }
+}
+
+// The supplier's position ends the number, so it stays the same when another order is emptied.
+fn usual_number(reference: Str, date: time.Date, position: Int) -> Text {
+  typed = reference.trim()
+  "{if typed.is_empty() { usual_reference(date) } else { typed }}-{position + 1}"
+}
+
+pub fn usual_reference(date: time.Date) -> Text { "PO-" + "{date}".replace("-", "") }
