@@ -1,8 +1,12 @@
 // A catalog that's small enough to work out by hand, for the tests to share.
+import time
 import ./catalog {
   CaseSize, Catalog, Item, ItemId, Money, Offer, Price, Quantity, Supplier, SupplierId, Terms,
 }
 import ./orders { Placement }
+import ./printouts { printout_of }
+import ./sending { mark_sent }
+import ./worksheet { Letterhead, Worksheet }
 
 pub const acme = SupplierId(1)
 pub const brook = SupplierId(2)
@@ -41,6 +45,25 @@ pub fn small_catalog() -> Catalog {
       (tape, item_of("Tape", 0, [(acme, 6, 9)])),
     ]),
   }
+}
+
+// The small catalog's paper, pens and coffee, with their units. Paper and pens are at Acme on W-1,
+// for $53, and coffee is at Brook on W-2, for $40.
+pub fn w_office() -> Worksheet {
+  letterhead = Letterhead { company: "Wren & Co", deliver_to: "4 Quay Street", reference: "W" }
+  var sheet = Worksheet { catalog: small_catalog(), letterhead, last_id: 7 }
+  sheet.catalog.items.retain((id, _) => id != globe and id != tape)
+  sheet.catalog.items[paper].unit = "reams"
+  sheet.catalog.items[pens].unit = "pens"
+  sheet.catalog.items[coffee].unit = "bags"
+  sheet.resplit()
+  sheet
+}
+
+pub const march_1 = time.Date { year: 2027, month: 3, day: 1 }
+
+pub fn send(edit sheet: Worksheet, supplier: SupplierId) -> ignorable Bool {
+  mark_sent(edit sheet, supplier, printout_of(sheet, supplier, march_1) else return false)
 }
 
 // Acme has no minimum, Brook's is $100, and delivery costs nothing.

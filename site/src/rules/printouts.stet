@@ -48,7 +48,7 @@ pub fn printout_of(sheet: Worksheet, id: SupplierId, date: time.Date) -> Printou
   }
 
   Printout {
-    number: usual_number(sheet.letterhead.reference, date, position),
+    number: sheet.sent.new_number(usual_number(sheet.letterhead.reference, date, position)),
     date,
     position,
     supplier: Party { name: supplier.name, details: supplier.contact },

@@ -4,6 +4,7 @@ import unicode
 import ./catalog { Catalog, Item, ItemId, Quantity, Supplier, SupplierId }
 import ./moves { Plan, moved }
 import ./orders { can_fill, can_order, line_for, supplier_of }
+import ./record { Record }
 import ./revisions { revised_item, revised_supplier }
 import ./search
 
@@ -33,6 +34,7 @@ pub data Worksheet {
   letterhead: Letterhead = Letterhead {},
   is_example: Bool = false,
   last_id: Int = 0,
+  sent: Record = Record(),
 }
 
 pub Worksheet is Json

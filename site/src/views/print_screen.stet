@@ -2,11 +2,13 @@
 import icons { Icon }
 import locale
 import time
+import widgets/toasts
 import ../desk { money, supplier_name }
 import ../rules/advice { advise }
 import ../rules/catalog { SupplierId }
 import ../rules/orders { Order }
-import ../rules/printouts { printout_of, usual_reference }
+import ../rules/printouts { Printout, printout_of, usual_reference }
+import ../rules/sending { mark_sent }
 import ../rules/worksheet { Currency }
 import ../screens
 import ./purchase_order { PurchaseOrder }
@@ -49,7 +51,7 @@ pub view PrintScreen() {
         <Icon name={icons.printer}/>"Print or save as PDF"
       </button>
     </aside>
-    <div>
+    <div tabindex="-1">
       <TradeoffNotice/>
       if @is_empty {
         <p class="empty">
@@ -71,10 +73,26 @@ view UnsentOrder(order: Order, date: time.Date) {
 
   shown = @printout else return
 
-  <PurchaseOrder
-    printout={shown}
-    standing={if order.status == :ready { :ready } else { :draft(order) }}
-  />
+  if order.status == :ready {
+    <PurchaseOrder printout={shown} standing={:ready}>
+      <button
+        class="small"
+        aria-label="Mark as sent: {shown.number}"
+        on.click={mark(order.supplier, shown)}
+      >
+        <Icon name={icons.send}/>"Mark as sent"
+      </button>
+    </PurchaseOrder>
+  } else {
+    <PurchaseOrder printout={shown} standing={:draft(order)}/>
+  }
+}
+
+fn mark(supplier: SupplierId, shown: Printout) {
+  if not desk.check_as_shown() { return }
+  if desk.take_offer(sheet => mark_sent(edit sheet, supplier, shown)) {
+    toasts.show("Marked {shown.number} as sent. It's now under Sent orders.", kind: :success)
+  }
 }
 
 view TradeoffNotice() {

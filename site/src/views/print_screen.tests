@@ -1,7 +1,7 @@
 import test_tabs { BrowserTab, css, wait }
-import ../pages { move_by_menu, open_office, open_sheet, shown }
+import ../pages { change_unheard, move_by_menu, open_office, open_sheet, saved_sheet, shown, total }
 import ../rules/catalog { Catalog }
-import ../rules/fixtures { acme, brook, paper, small_catalog, toner_catalog }
+import ../rules/fixtures { acme, brook, coffee, paper, small_catalog, toner_catalog, w_office }
 import ../rules/worksheet { Worksheet }
 
 with test_tabs
@@ -62,8 +62,10 @@ test "the letterhead and currency reach the order that's chosen" {
 test "a printout has the orders and none of the controls" {
   tab = open_orders()
   expect tab.is_visible("Print or save as PDF") and tab.is_visible("Supply list")
+  expect tab.is_visible("Mark as sent: PO-20270301-1")
   tab.set_printing(true)
   expect not tab.is_visible("Print or save as PDF") and not tab.is_visible("Supply list")
+  expect not tab.is_visible("Mark as sent: PO-20270301-1")
   expect shown(tab, ".paper h3").size == 3
 }
 
@@ -105,4 +107,24 @@ test "an offer isn't printed" {
   expect tab.is_visible(css(".tradeoff"))
   tab.set_printing(true)
   expect not tab.is_visible(css(".tradeoff")) and shown(tab, ".paper h3") == ["Purchase order"]
+}
+
+test "an order is recorded with the number and date that it shows, and printing records nothing" {
+  tab = open_orders()
+  tab.click("Print or save as PDF")
+  expect saved_sheet(tab).sent.orders.is_empty()
+  wait(24h)
+  tab.click("Mark as sent: PO-20270301-2")
+  expect saved_sheet(tab).sent.orders.map((number, it) => "{number} {it.printout.date}")
+    == ["PO-20270301-2 2027-03-01"]
+  expect shown(tab, ".reference") == ["PO-20270301-1"] and total(tab) == "$53.00"
+}
+
+test "marking is refused if another tab has changed the list, even on another order" {
+  tab = open_sheet(w_office())
+  tab.click("Purchase orders")
+  change_unheard(tab, other => other.set_needed(coffee, 3))
+  tab.click("Mark as sent: W-1")
+  expect tab.is_visible("Nothing was done, since another tab had changed the list.")
+  expect saved_sheet(tab).sent.orders.is_empty() and total(tab) == "$110.00"
 }

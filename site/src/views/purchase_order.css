@@ -1,3 +1,10 @@
+.buttons { margin-bottom: 1rem; text-align: end }
+.buttons:empty { display: none }
+
+@media print {
+  .buttons { display: none }
+}
+
 header {
   display: flex;
   align-items: end;

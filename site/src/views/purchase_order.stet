@@ -8,10 +8,12 @@ import ./wording
 
 pub type Standing = ready | draft(Order)
 
-pub view PurchaseOrder(printout: Printout, standing: Standing) {
+// The children are its buttons, which aren't printed.
+pub view PurchaseOrder(printout: Printout, standing: Standing, children: view() = view() {}) {
   live currency = printout.currency
 
   <article class="paper light tint-{printout.position}">
+    <div class="buttons">children()</div>
     <header>
       <h3>
         match standing {
