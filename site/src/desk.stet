@@ -20,6 +20,8 @@ pub var last_move: Effect? = none
 pub live sheet = @store.value
 pub live catalog = @sheet.catalog
 pub live plan = @sheet.plan
+pub live sent = @sheet.sent
+pub live on_order = @sent.on_order()
 pub live split = orders.split(@catalog, @plan.placement)
 pub live is_unreadable = @store.is_unreadable
 pub live is_unsaved = @store.has_failed

@@ -2,7 +2,7 @@
 import json
 import test_tabs { BrowserTab, css, open_tab }
 import ./rules/catalog { Catalog }
-import ./rules/fixtures { small_catalog }
+import ./rules/fixtures { acme, send, small_catalog, w_office }
 import ./rules/worksheet { Worksheet }
 
 pub fn open_sheet(sheet: Worksheet) -> BrowserTab {
@@ -15,6 +15,13 @@ pub fn open_sheet(sheet: Worksheet) -> BrowserTab {
 pub fn open_office(catalog: Catalog = small_catalog()) -> BrowserTab {
   var sheet = Worksheet { catalog, last_id: 7 }
   sheet.resplit()
+  open_sheet(sheet)
+}
+
+// Acme's order has been sent as W-1, with 3 cases of paper and 1 of pens.
+pub fn open_after_sending() -> BrowserTab {
+  var sheet = w_office()
+  send(edit sheet, acme)
   open_sheet(sheet)
 }
 

@@ -1,10 +1,15 @@
 // The orders that have been sent.
 import json { Json }
+import ./catalog { ItemId }
 import ./printouts { Printout }
 
 pub type Outcome = awaited
 
 pub data SentOrder { printout: Printout, outcome: Outcome = :awaited }
+
+pub fn SentOrder.awaits(self, item: ItemId) -> Bool {
+  @outcome is :awaited and @printout.lines.has(item)
+}
 
 // The orders are kept by number, with the earliest sent first. They're frozen so that the steps of
 // Undo share them.
@@ -27,4 +32,31 @@ pub fn Record.add(edit self, take printout: Printout) {
 
   number = copy printout.number
   @orders[number] = Frozen.of(SentOrder { printout })
+}
+
+pub spec fn Record.awaits(self, item: ItemId) -> Bool {
+  any _, order in @orders { order.awaits(item) }
+}
+
+// The numbers of the awaited orders that have this item.
+pub fn Record.awaiting(self, item: ItemId) -> List<Text> {
+  var numbers = List<Text>()
+  for number, order in @orders {
+    if order.awaits(item) { numbers.push(number) }
+  }
+
+  numbers
+}
+
+// The units of each item that are on awaited orders, spare ones included.
+pub fn Record.on_order(self) -> Map<ItemId, Int> {
+  var units = Map<ItemId, Int>()
+  for _, order in @orders {
+    if order.outcome is not :awaited { continue }
+    for item, line in order.printout.lines {
+      units.get_or_insert(item, 0) += line.cases() * line.offer.case_size
+    }
+  }
+
+  units
 }

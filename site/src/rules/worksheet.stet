@@ -61,8 +61,12 @@ pub fn Worksheet.put_supplier(
   key
 }
 
+// The numbers of the awaited orders that keep an item from being removed, or its unit from
+// changing.
+pub data OnOrder { numbers: List<Text> }
+
 // Why a form can't be saved. `name_taken` has the name as the list spells it.
-pub type Refusal = gone | name_taken(Text) | no_room
+pub type Refusal = gone | name_taken(Text) | no_room | unit_on_order(OnOrder)
 
 // Saves an item's form. `id` is none for a new item.
 pub fn Worksheet.save_item(edit self, id: ItemId?, opened: Item, entered: Item) fails Refusal {
@@ -70,7 +74,15 @@ pub fn Worksheet.save_item(edit self, id: ItemId?, opened: Item, entered: Item) 
   spec before = old @catalog.items
   spec is_there = if id is some(key) { before.get(key)?.name == opened.name }
   spec is_free = every key, it in before { key == id or not is_same_name(it.name, entered.name) }
-  claim succeeds == (is_there and is_free)
+
+  // Nor would it change a unit that an awaited order is counted in.
+  spec keeps_unit = if id is some(key)
+      and before.get(key) is some(latest)
+      and old @sent.awaits(key) {
+    latest.unit == "" or revised_item(opened, entered, latest).unit == latest.unit
+  }
+
+  claim succeeds == (is_there and is_free and keeps_unit)
   claim if fails { identical(self, old self) }
   claim every key, it in before { key == id or @catalog.items.get(key) == it }
 
@@ -90,7 +102,13 @@ pub fn Worksheet.save_item(edit self, id: ItemId?, opened: Item, entered: Item) 
     if key != id and is_same_name(other.name, entered.name) { fail Refusal.name_taken(other.name) }
   }
 
-  @put_item(id, revised_item(opened, entered, saved else opened))
+  revised = revised_item(opened, entered, saved else opened)
+  if id is some(key) and saved is some(item) and item.unit != "" and revised.unit != item.unit {
+    numbers = @sent.awaiting(key)
+    if not numbers.is_empty() { fail Refusal.unit_on_order(OnOrder { numbers }) }
+  }
+
+  @put_item(id, revised)
 }
 
 // Saves a supplier's form. `id` is none for a new supplier.
@@ -153,7 +171,9 @@ pub fn Worksheet.clear_quantities(edit self) {
   for id in @catalog.items.keys() { @set_needed(id, 0) }
 }
 
-pub fn Worksheet.remove_item(edit self, id: ItemId) {
+pub fn Worksheet.remove_item(edit self, id: ItemId) fails OnOrder {
+  numbers = @sent.awaiting(id)
+  if not numbers.is_empty() { fail OnOrder { numbers } }
   @catalog.items.retain((other, _) => other != id)
 }
 

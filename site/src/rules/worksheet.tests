@@ -1,5 +1,5 @@
 import ./fixtures {
-  DrawnCatalog, Few, acme, brook, coffee, globe, paper, pens, placed, small_catalog,
+  DrawnCatalog, Few, acme, brook, coffee, globe, paper, pens, placed, send, small_catalog, w_office,
 }
 
 fn small_sheet() -> Worksheet {
@@ -58,6 +58,33 @@ test "nothing new takes the place of what a form saved after another tab emptied
   sheet.put_supplier(none, Supplier { name: "Cove" })
   expect sheet.catalog.items.map((_, it) => it.name) == ["Paper", "Ink"]
   expect sheet.catalog.suppliers.map((_, it) => it.name) == ["Acme", "Cove"]
+}
+
+test "an awaited item keeps a unit that it has, but may be given one" {
+  var sheet = w_office()
+  sheet.catalog.items[pens].unit = ""
+  send(edit sheet, acme)
+  sheet.set_needed(paper, 4)
+  sheet.resplit()
+  send(edit sheet, acme)
+
+  opened = copy sheet.catalog.items
+  expect sheet.save_item(paper, opened[paper], Item {
+    ..opened[paper],
+    unit: each("", "Reams"),
+  }) fails Refusal.unit_on_order(OnOrder { numbers: ["W-1", "W-1-2"] })
+
+  sheet.save_item(coffee, opened[coffee], Item { ..opened[coffee], unit: "tins" })
+  sheet.save_item(pens, opened[pens], Item { ..opened[pens], unit: "pens" })
+
+  // This form was opened before the pens had a unit.
+  expect sheet.save_item(pens, opened[pens], Item {
+    ..opened[pens],
+    unit: "boxes",
+  }) fails Refusal.unit_on_order(OnOrder { numbers: ["W-1"] })
+
+  sheet.save_item(pens, opened[pens], Item { ..opened[pens], name: "Biros" })
+  expect sheet.catalog.items.map((_, it) => it.unit) == ["reams", "pens", "tins"]
 }
 
 type ItemNumber = Int where 0 <= it < 6

@@ -59,6 +59,7 @@ pub view ItemDialog(id: ItemId?, item: Item, on.close) {
       @problem = match refusal {
         :gone => wording.gone(item.name)
         :name_taken(taken) => "{taken} is already on the list."
+        :unit_on_order(held) => "{wording.awaited(item.name, held)}, so its unit can't be changed."
         :no_room => panic("there's no limit on items")
       }
 

@@ -2,12 +2,9 @@
 import icons { Icon }
 import widgets/toasts
 
-pub view RowButtons(name: Str, on.edit, on.remove) {
-  fn remove() {
-    toasts.show("Removed {name}. Undo brings it back.")
-    on.remove()
-  }
+pub fn say_removed(name: Str) { toasts.show("Removed {name}. Undo brings it back.") }
 
+pub view RowButtons(name: Str, on.edit, on.remove) {
   <span class="row-buttons">
     <button class="ghost icon small" aria-label="Edit {name}" data-tip="Edit" on.click={on.edit()}>
       <Icon name={icons.pencil}/>
@@ -16,7 +13,7 @@ pub view RowButtons(name: Str, on.edit, on.remove) {
       class="ghost icon small"
       aria-label="Remove {name}"
       data-tip="Remove"
-      on.click={remove()}
+      on.click={on.remove()}
     >
       <Icon name={icons.trash_2}/>
     </button>

@@ -29,6 +29,7 @@ pub view SupplierDialog(id: SupplierId?, supplier: Supplier, on.close) {
         :gone => wording.gone(supplier.name)
         :name_taken(taken) => "You already have a supplier called {taken}."
         :no_room => "There's only room for {max_suppliers} suppliers."
+        :unit_on_order(_) => panic("a supplier has no unit")
       }
 
       return

@@ -3,7 +3,7 @@ import icons { Icon }
 import ../desk { money }
 import ../rules/catalog { Supplier, SupplierId, Terms }
 import ../rules/worksheet { max_suppliers }
-import ./row_buttons { RowButtons }
+import ./row_buttons { RowButtons, say_removed }
 import ./supplier_dialog { SupplierDialog }
 
 pub view Suppliers() {
@@ -51,7 +51,7 @@ view SupplierCard(id: SupplierId, supplier: Supplier, on.edit) {
   <article class="supplier tint-{desk.tint(id)}">
     <header>
       <h3>{supplier.name}</h3>
-      <RowButtons name={supplier.name} on.edit={on.edit()} on.remove={remove(id)}/>
+      <RowButtons name={supplier.name} on.edit={on.edit()} on.remove={remove(id, supplier.name)}/>
     </header>
     <p class="muted">{supplier.contact}</p>
     <dl>
@@ -74,4 +74,7 @@ fn when_free(terms: Terms) -> Text {
   if terms.free_from is some(threshold) { "From {money(threshold)}" } else { "Never" }
 }
 
-fn remove(id: SupplierId) { desk.change_and_resplit(sheet => sheet.remove_supplier(id)) }
+fn remove(id: SupplierId, name: Str) {
+  desk.change_and_resplit(sheet => sheet.remove_supplier(id))
+  say_removed(name)
+}

@@ -9,8 +9,9 @@ import ../rules/catalog { Item, ItemId, Quantity, Supplier, SupplierId }
 import ../rules/orders { line_for, supplier_of }
 import ../rules/price_list { read_quantity }
 import ./item_dialog { ItemDialog }
-import ./row_buttons { RowButtons }
+import ./row_buttons { RowButtons, say_removed }
 import ./unsaved { SavedOnChange }
+import ./wording
 
 data Row { id: ItemId, name: Text, unit: Text, needed: Quantity }
 pub Row is fields.Fields
@@ -83,7 +84,7 @@ pub view SupplyList() {
         <RowButtons
           name={row.name}
           on.edit={@editing = (row.id, desk.catalog.items[row.id])}
-          on.remove={remove(row.id)}
+          on.remove={remove(row.id, row.name)}
         />
       } else {
         {row.name}
@@ -98,7 +99,14 @@ pub view SupplyList() {
   }
 }
 
-fn remove(id: ItemId) { desk.change_and_resplit(sheet => sheet.remove_item(id)) }
+fn remove(id: ItemId, name: Str) {
+  desk.change_and_resplit(sheet => sheet.remove_item(id)) catch held {
+    toasts.show("{wording.awaited(name, held)}, so it can't be removed.", kind: :error)
+    return
+  }
+
+  say_removed(name)
+}
 
 view QuantityCell(row: Row, on.next) {
   live shown: Text = if row.needed == 0 { "" } else { "{row.needed}" }
@@ -125,6 +133,9 @@ view QuantityCell(row: Row, on.next) {
       on.keydown.enter={on.next()}
     />
     <span class="muted">{row.unit}</span>
+    if desk.on_order.get(row.id) is some(units) {
+      <span class="badge on-order">"{units.with_commas()} on order"</span>
+    }
   </span>
 }
 

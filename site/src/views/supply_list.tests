@@ -1,5 +1,5 @@
 import test_tabs { BrowserTab, css }
-import ../pages { open_office, shown, total }
+import ../pages { open_after_sending, open_office, shown, total }
 
 with test_tabs
 
@@ -61,4 +61,23 @@ test "clearing the quantities leaves nothing to split" {
   tab.click("Go to the supply list")
   tab.click("Undo")
   expect tab.value("Paper needed") == "12"
+}
+
+test "what's on order is shown, and isn't taken off what she types" {
+  tab = open_after_sending()
+  tab.click("Supply list")
+  tab.type("Paper needed", "4")
+  tab.press("enter")
+  expect shown(tab, ".on-order") == ["15 on order", "12 on order"]
+  expect tab.value("Paper needed") == "4" and total(tab) == "$65.00"
+}
+
+test "an item that's awaited isn't removed, or said to be" {
+  tab = open_after_sending()
+  tab.click("Supply list")
+  tab.click("Remove Paper")
+  expect tab.is_visible("Paper is still awaited on W-1, so it can't be removed.")
+  expect not tab.has_text(css(".toasts"), "Removed") and tab.is_disabled("Undo")
+  tab.click("Remove Coffee")
+  expect tab.is_visible("Removed Coffee. Undo brings it back.")
 }

@@ -4,7 +4,7 @@ import ../desk { money }
 import ../rules/catalog { Item, Money }
 import ../rules/orders { Line, Order }
 import ../rules/printouts { PrintedNote }
-import ../rules/worksheet { Currency }
+import ../rules/worksheet { Currency, OnOrder }
 
 pub fn money_in(currency: Currency, amount: Money) -> Text { locale.money(amount, currency.code) }
 
@@ -55,6 +55,10 @@ pub fn shortfall(order: Order) -> Text { "{money(order.shortfall())} under the m
 
 pub fn gone(name: Str) -> Text {
   "Another tab has removed or renamed {name}, so this can't be saved."
+}
+
+pub fn awaited(name: Str, held: OnOrder) -> Text {
+  "{name} is still awaited on {locale.list(held.numbers)}"
 }
 
 pub fn why_unplaced(item: Item) -> Text {
