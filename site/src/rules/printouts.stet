@@ -21,6 +21,11 @@ pub fn PrintedLine.cases(self) -> Quantity { @offer.cases_for(@needed) }
 
 pub fn PrintedLine.cost(self) -> Money { @offer.cost_of(@needed) }
 
+// What's still needed once this many cases have come.
+pub fn PrintedLine.lack(self, came: Quantity) -> Quantity {
+  max(@needed - came * @offer.case_size, 0)
+}
+
 // `position` is the supplier's among the others, which gives the order its color.
 pub data Printout {
   number: Text,

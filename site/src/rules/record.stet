@@ -1,14 +1,23 @@
-// The orders that have been sent.
+// The orders that have been sent, and what came of each.
 import json { Json }
-import ./catalog { ItemId }
+import ./catalog { ItemId, Quantity }
 import ./printouts { Printout }
 
-pub type Outcome = awaited
+// A delivery has the number of cases that came of each item.
+pub type Closing = received(Map<ItemId, Quantity>) | cancelled
 
-pub data SentOrder { printout: Printout, outcome: Outcome = :awaited }
+pub fn Closing.cases_of(self, item: ItemId) -> Quantity {
+  match self {
+    :received(cases) => cases.get(item) else 0
+    :cancelled => 0
+  }
+}
+
+// An order is awaited until it has a closing.
+pub data SentOrder { printout: Printout, closing: Closing? = none }
 
 pub fn SentOrder.awaits(self, item: ItemId) -> Bool {
-  @outcome is :awaited and @printout.lines.has(item)
+  @closing is none and @printout.lines.has(item)
 }
 
 // The orders are kept by number, with the earliest sent first. They're frozen so that the steps of
@@ -34,6 +43,12 @@ pub fn Record.add(edit self, take printout: Printout) {
   @orders[number] = Frozen.of(SentOrder { printout })
 }
 
+pub fn Record.close(edit self, number: Str, take closing: Closing) {
+  require @orders.get(number) is some(order) and order.closing is none
+
+  @orders[number] = Frozen.of(SentOrder { printout: @orders[number].printout, closing })
+}
+
 pub spec fn Record.awaits(self, item: ItemId) -> Bool {
   any _, order in @orders { order.awaits(item) }
 }
@@ -52,7 +67,7 @@ pub fn Record.awaiting(self, item: ItemId) -> List<Text> {
 pub fn Record.on_order(self) -> Map<ItemId, Int> {
   var units = Map<ItemId, Int>()
   for _, order in @orders {
-    if order.outcome is not :awaited { continue }
+    if order.closing is not none { continue }
     for item, line in order.printout.lines {
       units.get_or_insert(item, 0) += line.cases() * line.offer.case_size
     }

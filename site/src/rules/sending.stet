@@ -1,7 +1,8 @@
-// Moves needs from the list to the record, as an order is sent.
-import ./catalog { SupplierId }
+// Moves needs from the list to the record, as an order is sent, and back as it's closed.
+import ./catalog { ItemId, Quantity, SupplierId }
 import ./orders { order_for }
 import ./printouts { Printout, printout_of }
+import ./record { Closing }
 import ./worksheet { Worksheet }
 
 // Records a supplier's order as she was shown it, and takes its needs off the list. Returns false,
@@ -18,4 +19,32 @@ pub fn mark_sent(edit sheet: Worksheet, supplier: SupplierId, shown: Printout) -
   }
 
   true
+}
+
+// Why an order can't be closed. `over_ordered` has a line's name, and `too_many` its item's present
+// one.
+pub type CloseRefusal = not_on_record | already_closed | over_ordered(Text) | too_many(Text)
+
+// Closes an awaited order, and adds each line's lack to its item's Needed. Returns the lacks that
+// went back. The whole printout is compared, since Undo may have freed its number for another.
+pub fn close(edit sheet: Worksheet, opened: Printout, closing: Closing) -> Map<ItemId, Quantity>
+    fails CloseRefusal {
+  order = sheet.sent.orders.get(opened.number) else fail CloseRefusal.not_on_record
+  if order.printout != opened { fail CloseRefusal.not_on_record }
+  if order.closing is not none { fail CloseRefusal.already_closed }
+
+  var lacks = Map<ItemId, Quantity>()
+  for id, line in opened.lines {
+    if closing.cases_of(id) > line.cases() { fail CloseRefusal.over_ordered(line.name) }
+    lack = line.lack(closing.cases_of(id))
+    if lack == 0 { continue }
+    item = sheet.catalog.items[id]
+    if Quantity.of(item.needed + lack) is none { fail CloseRefusal.too_many(item.name) }
+    lacks[id] = lack
+  }
+
+  sheet.sent.close(opened.number, closing)
+  for id, lack in lacks { sheet.catalog.items[id].needed += lack }
+  if not lacks.is_empty() { sheet.resplit() }
+  lacks
 }

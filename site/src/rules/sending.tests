@@ -1,5 +1,8 @@
 import json
-import ./fixtures { acme, brook, coffee, march_1, paper, pens, placed, send, w_office }
+import ./fixtures {
+  DrawnCatalog, Few, acme, brook, coffee, march_1, paper, pens, placed, send, w_office,
+}
+import ./model
 import ./moves { Plan }
 
 fn number_at(sheet: Worksheet, supplier: SupplierId) -> Text? {
@@ -63,4 +66,173 @@ test "a list that was saved before there was a record opens with an empty one" {
   )
 
   expect sheet.sent.orders.is_empty() and sheet.catalog.items[paper].needed == 12
+}
+
+fn after_sending() -> (Worksheet, Printout) {
+  var sheet = w_office()
+  send(edit sheet, acme)
+  (copy sheet, sheet.sent.orders["W-1"].printout)
+}
+
+fn came(of_paper: Quantity, of_pens: Quantity) -> Closing {
+  :received(Map.of_pairs([(paper, of_paper), (pens, of_pens)]))
+}
+
+test "what was needed and didn't come goes back, and the spare units don't" {
+  (closing, needs) = each(
+    (came(3, 1), [0, 0, 2]),
+    (came(2, 1), [2, 0, 2]),
+    (came(1, 0), [7, 10, 2]),
+    (Closing.cancelled, [12, 10, 2]),
+  )
+
+  (sent, w_1) = after_sending()
+  var sheet = sent
+  _ = close(edit sheet, w_1, closing)
+  expect sheet.catalog.items.map((_, item) => item.needed) == needs
+  expect sheet.sent.on_order().is_empty() and sheet.sent.orders["W-1"].printout == w_1
+
+  closed = copy sheet
+  expect close(edit sheet, w_1, :cancelled) fails CloseRefusal.already_closed
+  expect sheet == closed
+}
+
+test "a Needed may reach 100,000, and one more refuses every line" {
+  (sent, w_1) = after_sending()
+  var sheet = sent
+  sheet.catalog.items[pens].name = "Biros"
+  sheet.set_needed(pens, 99_991)
+  before = copy sheet
+  expect close(edit sheet, w_1, :cancelled) fails CloseRefusal.too_many("Biros")
+  expect close(edit sheet, w_1, came(4, 1)) fails CloseRefusal.over_ordered("Paper")
+  expect sheet == before
+
+  sheet.set_needed(pens, 99_990)
+  expect close(edit sheet, w_1, :cancelled) == Map.of_pairs([(paper, 12), (pens, 10)])
+  expect sheet.catalog.items[pens].needed == 100_000
+}
+
+test "a delivery isn't checked in against another order that has taken its number" {
+  (_, w_1) = after_sending()
+  var sheet = w_office()
+  expect close(edit sheet, w_1, came(0, 0)) fails CloseRefusal.not_on_record
+  sheet.set_needed(paper, 20)
+  send(edit sheet, acme)
+  expect close(edit sheet, w_1, came(0, 0)) fails CloseRefusal.not_on_record
+}
+
+test "the list is split again around the pins, but only if something went back" {
+  (sent, w_1) = after_sending()
+  var sheet = sent
+
+  // The pens would be cheaper at Brook, with the coffee.
+  sheet.set_needed(pens, 10)
+  sheet.plan.placement[pens] = acme
+  (closing, is_pinned, split) = each(
+    (came(3, 1), false, placed([pens], [coffee])),
+    (came(0, 1), true, placed([paper, pens], [coffee])),
+    (came(1, 1), false, placed([], [paper, pens, coffee])),
+    (came(1, 1), true, placed([pens], [paper, coffee])),
+  )
+
+  if is_pinned { sheet.plan.pinned.add(pens) }
+  _ = close(edit sheet, w_1, closing)
+  expect sheet.plan.placement == split
+}
+
+type ItemNumber = Int where 0 <= it < 6
+type SupplierNumber = Int where 0 <= it < 3
+
+type Event =
+  | request(ItemNumber, Few)
+  | send_to(SupplierNumber)
+  | deliver(order: Few, cases: [Few; 6])
+  | cancel(order: Few)
+  | remove_item(ItemNumber)
+  | remove_supplier(SupplierNumber)
+
+// A plain account of each sent line, kept beside the worksheet.
+data Promise { number: Text, item: ItemId, needed: Int, units: Int, is_open: Bool = true }
+
+test "every unit that's asked for is on the list, awaited or delivered, and just one of those" (
+  drawn: DrawnCatalog,
+  events: List<Event>,
+) {
+  var sheet = Worksheet { catalog: drawn.catalog(), last_id: 6 }
+  for _, edit item in sheet.catalog.items {
+    for seller, edit offer in item.offers { offer.case_size = Int(seller) + 1 }
+  }
+
+  sheet.resplit()
+  var unmet = sheet.catalog.items.map((_, item) => Int(item.needed))
+  var promises = List<Promise>(), printouts = List<Printout>()
+  for event in events {
+    match event {
+      :request(at, more) => if sheet.catalog.items.get(ItemId(at))?.needed is some(needed) {
+        sheet.set_needed(ItemId(at), needed + more)
+        sheet.resplit()
+        unmet[at] += more
+      }
+      :send_to(at) => {
+        shown = printout_of(sheet, SupplierId(at), march_1) else continue
+        before = copy sheet
+        bill = model.bill(sheet.catalog, sheet.plan.placement, SupplierId(at))
+        expect mark_sent(edit sheet, SupplierId(at), shown)
+          == (bill.lines > 0 and not bill.is_short)
+        if sheet == before { continue }
+        expect shown.total() == bill.goods + bill.delivery
+        expect printouts.all(it => it.number != shown.number)
+        printouts.push(shown)
+        for item, seller in before.plan.placement {
+          if seller != SupplierId(at) { continue }
+          needed = before.catalog.items[item].needed
+          units = Int(needed).ceil_div(at + 1) * (at + 1)
+          promises.push(Promise { number: shown.number, item, needed, units })
+        }
+      }
+      :deliver(at, _) | :cancel(at) => {
+        if printouts.is_empty() { continue }
+        opened = printouts[at % printouts.size]
+        closing: Closing = if event is :deliver(_, cases) {
+          :received(
+            Map.of_pairs(opened.lines.map((id, it) => (id, min(cases[Int(id)], it.cases()))))
+          )
+        } else {
+          :cancelled
+        }
+
+        if not promises.any(it => it.number == opened.number and it.is_open) {
+          expect close(edit sheet, opened, closing) fails CloseRefusal.already_closed
+        } else {
+          _ = close(edit sheet, opened, closing)
+        }
+
+        for edit it in promises {
+          if it.number != opened.number or not it.is_open { continue }
+          it.is_open = false
+          case_size = opened.lines[it.item].offer.case_size
+          unmet[Int(it.item)] -= min(it.needed, closing.cases_of(it.item) * case_size)
+        }
+      }
+      :remove_item(at) => if promises.any(it => it.item == ItemId(at) and it.is_open) {
+        expect sheet.remove_item(ItemId(at)) fails
+      } else {
+        sheet.remove_item(ItemId(at))
+        sheet.resplit()
+      }
+      :remove_supplier(at) => {
+        sheet.remove_supplier(SupplierId(at))
+        sheet.resplit()
+      }
+    }
+
+    expect sheet.sent.orders.map((_, it) => it.printout) == printouts
+    for id, item in sheet.catalog.items {
+      open = promises.filter(it => it.item == id and it.is_open)
+      expect item.needed + open.sum(it => it.needed) == unmet[Int(id)]
+      expect (sheet.sent.on_order().get(id) else 0) == open.sum(it => it.units)
+    }
+  }
+
+  expect json.try_decode<Worksheet>(json.encode(sheet)) == sheet
 }
