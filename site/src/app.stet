@@ -9,6 +9,7 @@ import ./desk
 import ./screens { Screen }
 import ./views/list_menu { ExampleBanner, ListMenu }
 import ./views/print_screen { PrintScreen }
+import ./views/sent_screen { SentScreen }
 import ./views/split_screen { SplitScreen }
 import ./views/suppliers { Suppliers }
 import ./views/supply_list { SupplyList }
@@ -65,6 +66,7 @@ view Page() {
           :list => <SupplyList/>
           :split => <SplitScreen/>
           :orders => <PrintScreen/>
+          :sent => <SentScreen/>
         }
       </tabs.Panel>
     </main>

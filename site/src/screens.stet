@@ -6,6 +6,7 @@ pub table Screen | title: Str {
   list           | "Supply list"
   split          | "Split"
   orders         | "Purchase orders"
+  sent           | "Sent orders"
 }
 
 pub var current = Screen.split

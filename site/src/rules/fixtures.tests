@@ -5,6 +5,7 @@ import ./catalog {
 }
 import ./orders { Placement }
 import ./printouts { printout_of }
+import ./record { Closing }
 import ./sending { mark_sent }
 import ./worksheet { Letterhead, Worksheet }
 
@@ -64,6 +65,11 @@ pub const march_1 = time.Date { year: 2027, month: 3, day: 1 }
 
 pub fn send(edit sheet: Worksheet, supplier: SupplierId) -> ignorable Bool {
   mark_sent(edit sheet, supplier, printout_of(sheet, supplier, march_1) else return false)
+}
+
+// A delivery of so many cases.
+pub fn came(of_paper: Quantity, of_pens: Quantity) -> Closing {
+  :received(Map.of_pairs([(paper, of_paper), (pens, of_pens)]))
 }
 
 // Acme has no minimum, Brook's is $100, and delivery costs nothing.

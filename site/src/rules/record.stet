@@ -20,6 +20,32 @@ pub fn SentOrder.awaits(self, item: ItemId) -> Bool {
   @closing is none and @printout.lines.has(item)
 }
 
+pub table State | title: Str {
+  awaited | "Awaited"
+  received | "Received"
+  received_short | "Received short"
+  cancelled | "Cancelled"
+}
+
+pub fn SentOrder.state(self) -> State {
+  match @closing {
+    none => :awaited
+    some(:cancelled) => :cancelled
+    some(:received(_)) => if @short_lines().is_empty() { :received } else { :received_short }
+  }
+}
+
+// `came` and `ordered` count cases.
+pub data ShortLine { item: ItemId, name: Text, came: Quantity, ordered: Quantity }
+
+pub fn SentOrder.short_lines(self) -> List<ShortLine> {
+  closing = @closing else return []
+  if closing is :cancelled { return [] }
+  @printout.lines
+    .map((item, line) => ShortLine { item, name: line.name, came: closing.cases_of(item), ordered: line.cases() })
+    .filter(line => line.came < line.ordered)
+}
+
 // The orders are kept by number, with the earliest sent first. They're frozen so that the steps of
 // Undo share them.
 pub type Record { pub readonly orders: Map<Text, Frozen<SentOrder>> = Map() }

@@ -1,6 +1,6 @@
 import json
 import ./fixtures {
-  DrawnCatalog, Few, acme, brook, coffee, march_1, paper, pens, placed, send, w_office,
+  DrawnCatalog, Few, acme, brook, came, coffee, march_1, paper, pens, placed, send, w_office,
 }
 import ./model
 import ./moves { Plan }
@@ -72,10 +72,6 @@ fn after_sending() -> (Worksheet, Printout) {
   var sheet = w_office()
   send(edit sheet, acme)
   (copy sheet, sheet.sent.orders["W-1"].printout)
-}
-
-fn came(of_paper: Quantity, of_pens: Quantity) -> Closing {
-  :received(Map.of_pairs([(paper, of_paper), (pens, of_pens)]))
 }
 
 test "what was needed and didn't come goes back, and the spare units don't" {

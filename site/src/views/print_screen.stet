@@ -34,8 +34,8 @@ pub view PrintScreen() {
 
   date = @today else return
 
-  <div class="print-screen">
-    <aside class="stack">
+  <PrintLayout>
+    view controls() {
       <header class="screen-head"><h2>"Print your orders"</h2></header>
       <SavedOnChange><LetterheadFields usual={usual_reference(date)}/></SavedOnChange>
       <label>
@@ -50,21 +50,25 @@ pub view PrintScreen() {
       <button class="primary" disabled={@is_empty} on.click={print()}>
         <Icon name={icons.printer}/>"Print or save as PDF"
       </button>
-    </aside>
-    <div tabindex="-1">
-      <TradeoffNotice/>
-      if @is_empty {
-        <p class="empty">
-          "There's nothing to order yet. Enter some quantities on the supply list."
-        </p>
+    }
+    <TradeoffNotice/>
+    if @is_empty {
+      <p class="empty">"There's nothing to order yet. Enter some quantities on the supply list."</p>
+    }
+    for order in @orders key order.supplier {
+      if @chosen is none or @chosen == order.supplier {
+        <UnsentOrder order={order} date={date}/>
       }
-      for order in @orders key order.supplier {
-        if @chosen is none or @chosen == order.supplier {
-          <UnsentOrder order={order} date={date}/>
-        }
-      }
-      if @chosen is none and not desk.split.unplaced.is_empty() { <UnplacedSheet/> }
-    </div>
+    }
+    if @chosen is none and not desk.split.unplaced.is_empty() { <UnplacedSheet/> }
+  </PrintLayout>
+}
+
+// The children are the sheets of paper, and the controls beside them aren't printed.
+pub view PrintLayout(controls: view(), children: view()) {
+  <div class="print-screen">
+    <aside class="stack">controls()</aside>
+    <div tabindex="-1">children()</div>
   </div>
 }
 
@@ -147,11 +151,15 @@ view LetterheadFields(usual: Str) {
       for currency in Currency.all { <option value={currency.name}>{currency.code}</option> }
     </select>
   </label>
+  <NotesSwitch/>
+}
+
+pub view NotesSwitch() {
   <label>
     <input
       type="checkbox"
       role="switch"
-      checked={@saved.shows_notes}
+      checked={desk.sheet.letterhead.shows_notes}
       on.change={desk.change(it => it.letterhead.shows_notes = checked)}
     />
     "Notes on dearer items"

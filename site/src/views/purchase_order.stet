@@ -6,7 +6,7 @@ import ../rules/printouts { Party, PrintedLine, Printout }
 import ../rules/worksheet { Currency }
 import ./wording
 
-pub type Standing = ready | draft(Order)
+pub type Standing = ready | draft(Order) | cancelled
 
 // The children are its buttons, which aren't printed.
 pub view PurchaseOrder(printout: Printout, standing: Standing, children: view() = view() {}) {
@@ -19,6 +19,7 @@ pub view PurchaseOrder(printout: Printout, standing: Standing, children: view() 
         match standing {
           :ready => "Purchase order"
           :draft(_) => "Draft order"
+          :cancelled => "Cancelled order"
         }
       </h3>
       <p>
@@ -31,6 +32,8 @@ pub view PurchaseOrder(printout: Printout, standing: Standing, children: view() 
       <p class="not-ready">
         "Not ready to send: {wording.shortfall(order)} of {desk.money(order.terms.minimum)}."
       </p>
+    } else if standing is :cancelled {
+      <p class="not-ready">"This order has been cancelled."</p>
     }
     <div class="parties">
       <Address title="Supplier" party={printout.supplier}/>
