@@ -21,9 +21,9 @@ pub fn mark_sent(edit sheet: Worksheet, supplier: SupplierId, shown: Printout) -
   true
 }
 
-// Why an order can't be closed. `over_ordered` has a line's name, and `too_many` its item's present
-// one.
-pub type CloseRefusal = not_on_record | already_closed | over_ordered(Text) | too_many(Text)
+// Why an order can't be closed. `too_many` has the present name of an item whose Needed would pass
+// the limit.
+pub type CloseRefusal = not_on_record | already_closed | over_ordered(ItemId) | too_many(Text)
 
 // Closes an awaited order, and adds each line's lack to its item's Needed. Returns the lacks that
 // went back. The whole printout is compared, since Undo may have freed its number for another.
@@ -35,7 +35,7 @@ pub fn close(edit sheet: Worksheet, opened: Printout, closing: Closing) -> Map<I
 
   var lacks = Map<ItemId, Quantity>()
   for id, line in opened.lines {
-    if closing.cases_of(id) > line.cases() { fail CloseRefusal.over_ordered(line.name) }
+    if closing.cases_of(id) > line.cases() { fail CloseRefusal.over_ordered(id) }
     lack = line.lack(closing.cases_of(id))
     if lack == 0 { continue }
     item = sheet.catalog.items[id]

@@ -100,7 +100,7 @@ test "a Needed may reach 100,000, and one more refuses every line" {
   sheet.set_needed(pens, 99_991)
   before = copy sheet
   expect close(edit sheet, w_1, :cancelled) fails CloseRefusal.too_many("Biros")
-  expect close(edit sheet, w_1, came(4, 1)) fails CloseRefusal.over_ordered("Paper")
+  expect close(edit sheet, w_1, came(4, 1)) fails CloseRefusal.over_ordered(paper)
   expect sheet == before
 
   sheet.set_needed(pens, 99_990)

@@ -9,3 +9,4 @@
 
 h2 { overflow-wrap: anywhere }
 .progress { display: grid; justify-items: start; gap: 0.15rem }
+.closing { display: inline-flex; gap: 0.5rem }

@@ -6,7 +6,9 @@ import time
 import extra/data_table
 import ../desk
 import ../rules/catalog { Money }
+import ../rules/printouts { Printout }
 import ../rules/record { SentOrder, State }
+import ./deliveries { ReceiveDialog }
 import ./print_screen { NotesSwitch, PrintLayout }
 import ./purchase_order { PurchaseOrder }
 import ./wording
@@ -26,6 +28,7 @@ fn row_for(order: SentOrder) -> Row {
 
 pub view SentScreen() {
   var opened: Text? = none
+  var receiving: Printout? = none
 
   live rows = desk.sent.orders.map((_, order) => row_for(order)).reversed()
   live columns = [
@@ -34,6 +37,7 @@ pub view SentScreen() {
     data_table.column("date", "Date"),
     data_table.column("total", "Total", numeric: true),
     data_table.column("state", "State", cell_class: "wrap"),
+    data_table.actions_column("Actions", width: 210),
   ]
 
   live table = data_table.table(@rows, row => row.number, @columns)
@@ -45,7 +49,7 @@ pub view SentScreen() {
 
   <div id="sent" class="stack" tabindex="-1">
     if @opened is some(number) and desk.sent.orders.get(number) is some(order) {
-      <SentCopy order={order} on.close={show(none)}/>
+      <SentCopy order={order} on.receive={@receiving = order.printout} on.close={show(none)}/>
     } else {
       <header class="screen-head">
         <hgroup>
@@ -73,6 +77,7 @@ pub view SentScreen() {
             "supplier" => "{row.supplier}"
             "date" => "{locale.date(row.date)}"
             "total" => "{wording.money_in(order.printout.currency, row.total)}"
+            "actions" => <ClosingButtons order={order} on.receive={@receiving = order.printout}/>
             else => <Progress order={order}/>
           }
         }
@@ -80,9 +85,31 @@ pub view SentScreen() {
       <data_table.Footer table={@table}/>
     }
   </div>
+  if @receiving is some(printout) {
+    <ReceiveDialog order={printout} on.close={@receiving = none}/>
+  }
 }
 
-view SentCopy(order: SentOrder, on.close) {
+view ClosingButtons(order: SentOrder, on.receive) {
+  live number = order.printout.number
+
+  if order.closing is none {
+    <span class="closing">
+      <button class="small" aria-label="Receive {@number}" on.click={on.receive()}>
+        "Receive"
+      </button>
+      <button
+        class="ghost small"
+        aria-label="Cancel order {@number}"
+        on.click={deliveries.cancel_order(order.printout)}
+      >
+        "Cancel order"
+      </button>
+    </span>
+  }
+}
+
+view SentCopy(order: SentOrder, on.receive, on.close) {
   <PrintLayout>
     view controls() {
       <div>
@@ -92,6 +119,7 @@ view SentCopy(order: SentOrder, on.close) {
       </div>
       <header class="screen-head"><h2>{order.printout.number}</h2></header>
       <Progress order={order}/>
+      <ClosingButtons order={order} on.receive={on.receive()}/>
       <NotesSwitch/>
       <button class="primary" on.click={Window.print()}>
         <Icon name={icons.printer}/>"Print or save as PDF"

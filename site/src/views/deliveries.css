@@ -1,0 +1,4 @@
+.count { grid-template-columns: minmax(0, 1fr) 5rem; align-items: center; column-gap: 1rem }
+.count span { display: grid; overflow-wrap: anywhere }
+.count small { color: var(--muted-foreground); font-weight: 400 }
+.count input { width: 100%; text-align: end }
