@@ -47,7 +47,11 @@ action start_over(fresh: Worksheet, screen: Screen) {
 
   desk.catch_up()
   has_work = desk.sheet != Worksheet {} and desk.sheet != example()
-  detail = "Your suppliers, items and prices will all be replaced."
+  var detail = "Your suppliers, items and prices will all be replaced."
+  if not desk.sent.orders.is_empty() {
+    detail += " {desk.sent.orders.size.with_noun("sent order", "sent orders")} would go too."
+  }
+
   if has_work
       and not await dialog.confirm(
         "Replace your list?",

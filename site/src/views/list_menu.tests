@@ -1,5 +1,5 @@
 import test_tabs { BrowserTab, css, open_tab }
-import ../pages { move_by_menu, open_office, shown, total }
+import ../pages { move_by_menu, open_after_sending, open_office, saved_sheet, shown, total }
 
 with test_tabs
 
@@ -78,6 +78,39 @@ test "starting over asks first if there's work to lose" {
 
   tab.click("Start my own list")
   expect tab.is_visible("No suppliers yet") and tab.count(css(".example")) == 0
+}
+
+test "marking an order on the example moves nothing else, and starting over says that it would go" {
+  set_time_limit(120s)
+  tab = open_tab("/")
+  move_by_menu(tab, "Black toner", "Bulk Depot")
+  expect total(tab) == "$837.75"
+  others = ".order:not(.tint-3) .line .name, .order:not(.tint-3) dd, .unplaced .name"
+  before = shown(tab, others)
+  expect shown(tab, ".tint-3 h2") == ["Dune Pantry"] and shown(tab, ".tint-3 dd")[2] == "$202.40"
+
+  tab.click("Purchase orders")
+  tab.click("Mark as sent: PO-20270301-4")
+  tab.click("Split")
+  expect total(tab) == "$635.35" and shown(tab, others) == before
+  expect tab.attribute("Pin Black toner", "aria-pressed") == "true"
+
+  choose(tab, each("Start an empty list", "Load the example"))
+  expect tab.is_visible(
+    "Your suppliers, items and prices will all be replaced. 1 sent order would go too."
+  )
+  tab.click("Replace")
+  expect saved_sheet(tab).sent.orders.is_empty()
+}
+
+test "an import leaves the record alone, and what's on order isn't taken off its quantities" {
+  tab = open_after_sending()
+  before = saved_sheet(tab)
+  choose(tab, "Import from a spreadsheet…")
+  tab.type("Rows", "Item,Needed,Supplier,Case size,Case price\nPaper,16,Acme,8,30")
+  tab.click("Import")
+  expect tab.value("Paper needed") == "16" and saved_sheet(tab).sent == before.sent
+  expect shown(tab, ".on-order") == ["15 on order", "12 on order"]
 }
 
 test "a saved list that can't be read is reported" {
