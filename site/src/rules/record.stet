@@ -72,7 +72,7 @@ pub fn Record.add(edit self, take printout: Printout) {
 pub fn Record.close(edit self, number: Str, take closing: Closing) {
   require @orders.get(number) is some(order) and order.closing is none
 
-  @orders[number] = Frozen.of(SentOrder { printout: @orders[number].printout, closing })
+  @orders[number] = Frozen.of(SentOrder { printout: copy @orders[number].printout, closing })
 }
 
 pub spec fn Record.awaits(self, item: ItemId) -> Bool {

@@ -1,6 +1,6 @@
 import test_tabs { BrowserTab, css, open_tab, wait }
 import ../pages { change_unheard, open_after_sending, open_sheet, saved_sheet, shown, total }
-import ../rules/fixtures { acme, came, send, w_office }
+import ../rules/fixtures { acme, came, paper, send, w_office }
 import ../rules/sending { close }
 import ../rules/worksheet { Worksheet }
 
@@ -267,4 +267,19 @@ test "nor can a tab close an order before it has heard that another did" {
 
   expect tab.is_visible(closed_elsewhere) and saved_sheet(tab) == closed
   expect total(tab) == "$92.00"
+}
+
+test "with 400 orders on record, quantities are typed and the latest order is listed first" {
+  set_time_limit(120s)
+  var sheet = w_office()
+  for _ in 0..400 {
+    sheet.set_needed(paper, 12)
+    sheet.move_by_hand(paper, acme)
+    send(edit sheet, acme)
+  }
+
+  tab = open_sheet(sheet)
+  for needed in ["3", "4", "5"] { set_needed(tab, "Paper", needed) }
+  expect shown(tab, ".on-order") == ["6,000 on order", "12 on order"]
+  expect record(tab)[..4] == ["W-1-400", "Awaited", "W-1-399", "Awaited"]
 }
