@@ -29,6 +29,7 @@ h1 img { width: 1.6rem }
   .bar, main { padding-inline: 0.75rem }
   h1 { font-size: 1rem }
   .running-total { display: none }
+  .screens { flex-wrap: wrap; row-gap: 0 }
 }
 
 @media print {

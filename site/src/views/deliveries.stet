@@ -8,6 +8,7 @@ import ../rules/printouts { PrintedLine, Printout }
 import ../rules/record { Closing }
 import ../rules/sending { close }
 import ./form_dialog { FormDialog }
+import ./supply_list { select_text }
 import ./wording
 
 data Count { key item: ItemId, cases: Quantity? }
@@ -41,8 +42,8 @@ pub view ReceiveDialog(order: Printout, on.close) {
         <span>
           {line.name}
           <small>
-            "{line.cases().with_noun("case", "cases")} of "
-            "{wording.units(line.offer.case_size, line.unit)} ordered"
+            "{line.cases().with_noun("case", "cases")} ordered"
+            if line.offer.case_size > 1 { ", of {wording.units(line.offer.case_size, line.unit)} each" }
           </small>
         </span>
         <input
@@ -51,6 +52,7 @@ pub view ReceiveDialog(order: Printout, on.close) {
           autocomplete="off"
           autofocus={at == 0}
           value={edit @counts[at].cases}
+          on.focus={select_text(event.handle)}
         />
       </label>
     }
@@ -88,8 +90,8 @@ fn close_order(order: Printout, closing: Closing) -> Text? {
   if lacks.is_empty() {
     toasts.show("{done} Nothing went back on the list.", kind: :success)
   } else {
-    // This stays until it's closed, since it may name every line of the order.
-    toasts.show("{done} Back on the list: {locale.list(lacks.map(describe))}.", duration: 0s)
+    // This stays for longer, since it may name every line of the order.
+    toasts.show("{done} Back on the list: {locale.list(lacks.map(describe))}.", duration: 20s)
   }
 
   none

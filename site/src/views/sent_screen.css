@@ -7,6 +7,7 @@
   background: var(--card);
 }
 
+#sent { scroll-margin-top: 12rem }
 h2 { overflow-wrap: anywhere }
 .progress { display: grid; justify-items: start; gap: 0.15rem }
 .closing { display: inline-flex; gap: 0.5rem }

@@ -133,7 +133,7 @@ view SentCopy(order: SentOrder, on.receive, on.close) {
 }
 
 table tone(state: State) -> Literal {
-  :awaited        => "primary"
+  :awaited        => "hue-1"
   :received       => "success"
   :received_short => "warning"
   :cancelled      => "muted"

@@ -168,9 +168,11 @@ test "cancelling asks first, and an open order can be closed from its copy" {
   tab.click("Keep it")
   expect tab.is_disabled("Undo")
   tab.click("Receive W-1")
+  tab.press("1")
+  expect tab.value("Cases of Paper that came") == "1"
   tab.type("Cases of Pens that came", "0")
   tab.click("Save")
-  expect shown(tab, ".short-line") == ["Pens: 0 of 1 case came"]
+  expect shown(tab, ".short-line") == ["Paper: 1 of 3 cases came", "Pens: 0 of 1 case came"]
 }
 
 test "a sent order prints the same after any edits, and its needs go back to the renamed item" {
@@ -282,4 +284,14 @@ test "with 400 orders on record, quantities are typed and the latest order is li
   for needed in ["3", "4", "5"] { set_needed(tab, "Paper", needed) }
   expect shown(tab, ".on-order") == ["6,000 on order", "12 on order"]
   expect record(tab)[..4] == ["W-1-400", "Awaited", "W-1-399", "Awaited"]
+}
+
+test "the record, its forms and its tab fit a phone" {
+  tab = open_after_sending()
+  tab.resize(360, 740)
+  expect not tab.overflows_horizontally(css(".screens"))
+  for label in ["Supply list", "Sent orders", "Open W-1", "Receive W-1"] {
+    tab.click(label)
+    expect not tab.overflows_horizontally(css("html"))
+  }
 }

@@ -11,6 +11,7 @@
   .supplies { max-height: max(24rem, 100dvh - 13rem) }
 }
 
+.on-order { display: block; color: var(--good); font-weight: 600 }
 .quantity { display: inline-flex; align-items: center; gap: 0.5rem }
 .quantity input { width: 5rem; text-align: end }
 

@@ -89,6 +89,9 @@ pub view SupplyList() {
       } else {
         {row.name}
         if desk.split.unplaced.has(row.id) { " " <span class="badge warning">"Unplaced"</span> }
+        if desk.on_order.get(row.id) is some(units) {
+          <small class="on-order">"{units.with_commas()} on order"</small>
+        }
       }
     }
   </data_table.Table>
@@ -133,14 +136,11 @@ view QuantityCell(row: Row, on.next) {
       on.keydown.enter={on.next()}
     />
     <span class="muted">{row.unit}</span>
-    if desk.on_order.get(row.id) is some(units) {
-      <span class="badge on-order">"{units.with_commas()} on order"</span>
-    }
   </span>
 }
 
 // What's typed next should replace the old quantity, and not be added to its digits.
-fn select_text(handle: EventHandle) {
+pub fn select_text(handle: EventHandle) {
   if browser.event_of(handle)?.target?.as<HTMLInputElement>() is some(field) { field.select() }
 }
 
