@@ -3,7 +3,7 @@
 import time
 import ./catalog { Catalog, ItemId, Money, Offer, Quantity, SupplierId }
 import ./notes { Note, Reason, note_on }
-import ./orders { Line, Placement, order_for }
+import ./orders { Placement, order_for }
 import ./worksheet { Currency, Worksheet }
 
 pub data Party { name: Text, details: Text }
@@ -15,7 +15,22 @@ pub fn printed_note(catalog: Catalog, note: Note) -> PrintedNote {
   PrintedNote { rival: catalog.suppliers[note.rival].name, premium: note.premium, reason: note.reason }
 }
 
-pub data PrintedLine { name: Text, unit: Text, needed: Quantity, offer: Offer, note: PrintedNote? }
+// An order's notes are apart from its Printout, since they're slow to work out on a long list. A
+// line that saves nothing is pointed out on the board, and not on its order.
+pub type Notes = Map<ItemId, PrintedNote>
+
+pub fn notes_for(catalog: Catalog, placement: Placement, supplier: SupplierId) -> Notes {
+  var printed: Notes = Map()
+  for item, chosen in placement {
+    if chosen != supplier { continue }
+    note = note_on(catalog, placement, item) else continue
+    if note.reason != :no_gain { printed[item] = printed_note(catalog, note) }
+  }
+
+  printed
+}
+
+pub data PrintedLine { name: Text, unit: Text, needed: Quantity, offer: Offer }
 
 pub fn PrintedLine.cases(self) -> Quantity { @offer.cases_for(@needed) }
 
@@ -49,7 +64,8 @@ pub fn printout_of(sheet: Worksheet, id: SupplierId, date: time.Date) -> Printou
 
   var lines = Map<ItemId, PrintedLine>()
   for line in order.lines {
-    lines[line.item] = printed_line(sheet.catalog, sheet.plan.placement, line)
+    item = sheet.catalog.items[line.item]
+    lines[line.item] = PrintedLine { name: item.name, unit: item.unit, needed: line.needed, offer: line.offer }
   }
 
   Printout {
@@ -63,18 +79,6 @@ pub fn printout_of(sheet: Worksheet, id: SupplierId, date: time.Date) -> Printou
     goods: order.goods,
     delivery: order.delivery,
   }
-}
-
-// A line that saves nothing is pointed out on the board, and not on its order.
-fn printed_line(catalog: Catalog, placement: Placement, line: Line) -> PrintedLine {
-  item = catalog.items[line.item]
-  note = if note_on(catalog, placement, line.item) is some(it) and it.reason != :no_gain {
-    some(printed_note(catalog, it))
-  } else {
-    none
-  }
-
-  PrintedLine { name: item.name, unit: item.unit, needed: line.needed, offer: line.offer, note }
 }
 
 // The supplier's position ends the number, so it stays the same when another order is emptied.

@@ -1,7 +1,7 @@
 // The orders that have been sent, and what came of each.
 import json { Json }
 import ./catalog { ItemId, Quantity }
-import ./printouts { Printout }
+import ./printouts { Notes, Printout }
 
 // A delivery has the number of cases that came of each item.
 pub type Closing = received(Map<ItemId, Quantity>) | cancelled
@@ -14,7 +14,7 @@ pub fn Closing.cases_of(self, item: ItemId) -> Quantity {
 }
 
 // An order is awaited until it has a closing.
-pub data SentOrder { printout: Printout, closing: Closing? = none }
+pub data SentOrder { printout: Printout, notes: Notes, closing: Closing? = none }
 
 pub fn SentOrder.awaits(self, item: ItemId) -> Bool {
   @closing is none and @printout.lines.has(item)
@@ -62,17 +62,17 @@ pub fn Record.new_number(self, usual: Str) -> Text {
   "{usual}-{suffix}"
 }
 
-pub fn Record.add(edit self, take printout: Printout) {
+pub fn Record.add(edit self, take printout: Printout, take notes: Notes) {
   require not @orders.has(printout.number)
 
   number = copy printout.number
-  @orders[number] = Frozen.of(SentOrder { printout })
+  @orders[number] = Frozen.of(SentOrder { printout, notes })
 }
 
 pub fn Record.close(edit self, number: Str, take closing: Closing) {
   require @orders.get(number) is some(order) and order.closing is none
 
-  @orders[number] = Frozen.of(SentOrder { printout: copy @orders[number].printout, closing })
+  @orders[number] = Frozen.of(SentOrder { ..copy @orders[number].value, closing })
 }
 
 pub spec fn Record.awaits(self, item: ItemId) -> Bool {

@@ -1,7 +1,7 @@
 // Moves needs from the list to the record, as an order is sent, and back as it's closed.
 import ./catalog { ItemId, Quantity, SupplierId }
 import ./orders { order_for }
-import ./printouts { Printout, printout_of }
+import ./printouts { Printout, notes_for, printout_of }
 import ./record { Closing }
 import ./worksheet { Worksheet }
 
@@ -11,7 +11,7 @@ pub fn mark_sent(edit sheet: Worksheet, supplier: SupplierId, shown: Printout) -
   if printout_of(sheet, supplier, shown.date) != shown { return false }
   if order_for(sheet.catalog, sheet.plan.placement, supplier).status != :ready { return false }
 
-  sheet.sent.add(shown)
+  sheet.sent.add(shown, notes_for(sheet.catalog, sheet.plan.placement, supplier))
   for item, _ in shown.lines {
     sheet.set_needed(item, 0)
     sheet.plan.placement.swap_remove(item)

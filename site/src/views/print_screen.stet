@@ -7,7 +7,7 @@ import ../desk { money, supplier_name }
 import ../rules/advice { advise }
 import ../rules/catalog { SupplierId }
 import ../rules/orders { Order }
-import ../rules/printouts { Printout, printout_of, usual_reference }
+import ../rules/printouts { Notes, Printout, notes_for, printout_of, usual_reference }
 import ../rules/sending { mark_sent }
 import ../rules/worksheet { Currency }
 import ../screens
@@ -74,11 +74,17 @@ pub view PrintLayout(controls: view(), children: view()) {
 
 view UnsentOrder(order: Order, date: time.Date) {
   live printout = printout_of(desk.sheet, order.supplier, date)
+  live shows_notes = desk.sheet.letterhead.shows_notes
+  live notes: Notes = if @shows_notes {
+    notes_for(desk.catalog, desk.plan.placement, order.supplier)
+  } else {
+    Map()
+  }
 
   shown = @printout else return
 
   if order.status == :ready {
-    <PurchaseOrder printout={shown} standing={:ready}>
+    <PurchaseOrder printout={shown} notes={@notes} standing={:ready}>
       <button
         class="small"
         aria-label="Mark as sent: {shown.number}"
@@ -88,7 +94,7 @@ view UnsentOrder(order: Order, date: time.Date) {
       </button>
     </PurchaseOrder>
   } else {
-    <PurchaseOrder printout={shown} standing={:draft(order)}/>
+    <PurchaseOrder printout={shown} notes={@notes} standing={:draft(order)}/>
   }
 }
 

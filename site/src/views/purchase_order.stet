@@ -2,14 +2,14 @@
 import locale
 import ../desk
 import ../rules/orders { Order }
-import ../rules/printouts { Party, PrintedLine, Printout }
+import ../rules/printouts { Notes, Party, PrintedLine, PrintedNote, Printout }
 import ../rules/worksheet { Currency }
 import ./wording
 
 pub type Standing = ready | draft(Order) | cancelled
 
 // The children are its buttons, which aren't printed.
-pub view PurchaseOrder(printout: Printout, standing: Standing, children: view() = view() {}) {
+pub view PurchaseOrder(printout: Printout, notes: Notes, standing: Standing, children: view() = view() {}) {
   live currency = printout.currency
 
   <article class="paper light tint-{printout.position}">
@@ -46,7 +46,7 @@ pub view PurchaseOrder(printout: Printout, standing: Standing, children: view() 
         </tr>
       </thead>
       <tbody>
-        for id, line in printout.lines key id { <OrderLine line={line} currency={@currency}/> }
+        for id, line in printout.lines key id { <OrderLine line={line} note={notes.get(id)} currency={@currency}/> }
       </tbody>
     </table>
     <dl>
@@ -66,15 +66,15 @@ view Address(title: Str, party: Party) {
   </p>
 }
 
-view OrderLine(line: PrintedLine, currency: Currency) {
+view OrderLine(line: PrintedLine, note: PrintedNote?, currency: Currency) {
   <tr>
     <td>
       {line.name}
       if not line.offer.code.is_empty() { " " <small class="code">{line.offer.code}</small> }
-      if desk.sheet.letterhead.shows_notes and line.note is some(note) {
+      if desk.sheet.letterhead.shows_notes and note is some(it) {
         <p class="note">
-          <strong>{wording.note_title(note, currency)}</strong>
-          " {wording.note_detail(note, currency)}"
+          <strong>{wording.note_title(it, currency)}</strong>
+          " {wording.note_detail(it, currency)}"
         </p>
       }
     </td>

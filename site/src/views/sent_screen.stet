@@ -127,6 +127,7 @@ view SentCopy(order: SentOrder, on.receive, on.close) {
     }
     <PurchaseOrder
       printout={order.printout}
+      notes={order.notes}
       standing={if order.state() == :cancelled { :cancelled } else { :ready }}
     />
   </PrintLayout>
