@@ -4,7 +4,7 @@ import unicode
 import ./catalog {
   CaseSize, Catalog, Item, ItemId, Money, Offer, Price, Quantity, Supplier, SupplierId,
 }
-import ./worksheet { Worksheet, is_same_name, max_suppliers }
+import ./worksheet { Worksheet, is_same_name, max_suppliers, respects_record }
 
 pub const headings: List<Text> = [
   "Item", "Unit", "Needed", "Supplier", "Case size", "Case price", "Code",
@@ -60,6 +60,7 @@ pub fn import_into(edit sheet: Worksheet, text: Str) -> Skipped fails BadRow {
   }
 
   claim sheet.letterhead == old sheet.letterhead
+  claim respects_record(old sheet, sheet)
 
   // Quantities and case sizes are counted in an item's unit, so an item that has one keeps it.
   claim every id, item in old sheet.catalog.items {

@@ -20,11 +20,11 @@ pub fn SentOrder.awaits(self, item: ItemId) -> Bool {
   @closing is none and @printout.lines.has(item)
 }
 
-pub table State | title: Str {
-  awaited | "Awaited"
-  received | "Received"
+pub table State  | title: Str {
+  awaited        | "Awaited"
+  received       | "Received"
   received_short | "Received short"
-  cancelled | "Cancelled"
+  cancelled      | "Cancelled"
 }
 
 pub fn SentOrder.state(self) -> State {
@@ -42,13 +42,31 @@ pub fn SentOrder.short_lines(self) -> List<ShortLine> {
   closing = @closing else return []
   if closing is :cancelled { return [] }
   @printout.lines
-    .map((item, line) => ShortLine { item, name: line.name, came: closing.cases_of(item), ordered: line.cases() })
+    .map((item, line) => ShortLine {
+      item,
+      name: line.name,
+      came: closing.cases_of(item),
+      ordered: line.cases(),
+    })
     .filter(line => line.came < line.ordered)
 }
 
 // The orders are kept by number, with the earliest sent first. They're frozen so that the steps of
 // Undo share them.
 pub type Record { pub readonly orders: Map<Text, Frozen<SentOrder>> = Map() }
+  // So no two orders share a number.
+  claim every number, order in @orders { order.printout.number == number }
+  claim every method { keeps_orders(old self, self) }
+
+// No order is lost, none prints differently, and one that's closed stays just as it was closed.
+pub spec fn keeps_orders(before: Record, after: Record) -> Bool {
+  every number, was in before.orders {
+    after.orders.get(number) is some(now)
+      and identical(now.printout, was.printout)
+      and identical(now.notes, was.notes)
+      and (was.closing is none or identical(now.closing, was.closing))
+  }
+}
 
 pub Record is Json
 
@@ -56,6 +74,9 @@ pub fn Record.new() -> Record { Record {} }
 
 // The usual number if it's new, and otherwise the first of -2, -3 and so on that makes it so.
 pub fn Record.new_number(self, usual: Str) -> Text {
+  claim not @orders.has(result)
+  claim @orders.has(usual) or result == usual
+
   if not @orders.has(usual) { return usual }
   var suffix = 2
   while @orders.has("{usual}-{suffix}") { suffix += 1 }
@@ -81,6 +102,11 @@ pub spec fn Record.awaits(self, item: ItemId) -> Bool {
 
 // The numbers of the awaited orders that have this item.
 pub fn Record.awaiting(self, item: ItemId) -> List<Text> {
+  claim result.is_empty() == not @awaits(item)
+  claim every number: Text {
+    result.has(number) == (@orders.get(number) is some(order) and order.awaits(item))
+  }
+
   var numbers = List<Text>()
   for number, order in @orders {
     if order.awaits(item) { numbers.push(number) }

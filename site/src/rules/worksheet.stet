@@ -39,6 +39,16 @@ pub data Worksheet {
 
 pub Worksheet is Json
 
+// What every edit keeps to. The record is as it was, and an item that's awaited stays on the list,
+// with its unit if it has one.
+pub spec fn respects_record(before: Worksheet, after: Worksheet) -> Bool {
+  identical(after.sent, before.sent) and every id, item in before.catalog.items {
+    if before.sent.awaits(id) {
+      after.catalog.items.get(id) is some(now) and (item.unit == "" or now.unit == item.unit)
+    }
+  }
+}
+
 // Adds the item, or replaces the one that has this id.
 pub fn Worksheet.put_item(edit self, id: ItemId?, take item: Item) -> ignorable ItemId {
   // A supplier may have been removed in another tab while the item's form was open.
@@ -85,6 +95,7 @@ pub fn Worksheet.save_item(edit self, id: ItemId?, opened: Item, entered: Item) 
   claim succeeds == (is_there and is_free and keeps_unit)
   claim if fails { identical(self, old self) }
   claim every key, it in before { key == id or @catalog.items.get(key) == it }
+  claim respects_record(old self, self)
 
   // An edit is stored as it's revised, less the prices of any supplier that has gone.
   claim if succeeds and id is some(key) and before.get(key) is some(latest) {
@@ -126,6 +137,7 @@ pub fn Worksheet.save_supplier(edit self, id: SupplierId?, opened: Supplier, ent
   claim succeeds == (has_place and is_free)
   claim if fails { identical(self, old self) }
   claim every key, it in before { key == id or @catalog.suppliers.get(key) == it }
+  claim respects_record(old self, self)
   claim if succeeds and id is some(key) and before.get(key) is some(latest) {
     @catalog.suppliers.get(key) == revised_supplier(opened, entered, latest)
   }
@@ -164,20 +176,30 @@ pub fn Worksheet.supplier_named(self, name: Str) -> SupplierId? {
 pub fn is_same_name(a: Str, b: Str) -> Bool { unicode.name_key(a) == unicode.name_key(b) }
 
 pub fn Worksheet.set_needed(edit self, id: ItemId, needed: Quantity) {
+  claim respects_record(old self, self)
+
   if edit @catalog.items.get(id) is some(item) { item.needed = needed }
 }
 
 pub fn Worksheet.clear_quantities(edit self) {
+  claim respects_record(old self, self)
+
   for id in @catalog.items.keys() { @set_needed(id, 0) }
 }
 
 pub fn Worksheet.remove_item(edit self, id: ItemId) fails OnOrder {
+  claim fails == old @sent.awaits(id)
+  claim if fails { identical(self, old self) } else { not @catalog.items.has(id) }
+  claim respects_record(old self, self)
+
   numbers = @sent.awaiting(id)
   if not numbers.is_empty() { fail OnOrder { numbers } }
   @catalog.items.retain((other, _) => other != id)
 }
 
 pub fn Worksheet.remove_supplier(edit self, id: SupplierId) {
+  claim respects_record(old self, self)
+
   @catalog.suppliers.retain((other, _) => other != id)
   for _, edit item in @catalog.items { item.offers.retain((other, _) => other != id) }
 }
@@ -212,6 +234,8 @@ pub fn Worksheet.move_by_hand(edit self, item: ItemId, to: SupplierId?) -> ignor
 }
 
 pub fn Worksheet.unpin_all(edit self) {
+  claim respects_record(old self, self)
+
   @plan.pinned.clear()
   @resplit()
 }

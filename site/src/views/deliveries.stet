@@ -31,7 +31,12 @@ pub view ReceiveDialog(order: Printout, on.close) {
     if @problem is none { on.close() }
   }
 
-  <FormDialog title="Receive {order.number}" problem={@problem} on.save={save()} on.close={on.close()}>
+  <FormDialog
+    title="Receive {order.number}"
+    problem={@problem}
+    on.save={save()}
+    on.close={on.close()}
+  >
     <p class="muted">
       "How many cases came from {order.supplier.name}? Saving closes the order, and what you still "
       "need goes back on the supply list."
@@ -43,7 +48,9 @@ pub view ReceiveDialog(order: Printout, on.close) {
           {line.name}
           <small>
             "{line.cases().with_noun("case", "cases")} ordered"
-            if line.offer.case_size > 1 { ", of {wording.units(line.offer.case_size, line.unit)} each" }
+            if line.offer.case_size > 1 {
+              ", of {wording.units(line.offer.case_size, line.unit)} each"
+            }
           </small>
         </span>
         <input

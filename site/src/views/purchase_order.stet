@@ -9,7 +9,12 @@ import ./wording
 pub type Standing = ready | draft(Order) | cancelled
 
 // The children are its buttons, which aren't printed.
-pub view PurchaseOrder(printout: Printout, notes: Notes, standing: Standing, children: view() = view() {}) {
+pub view PurchaseOrder(
+  printout: Printout,
+  notes: Notes,
+  standing: Standing,
+  children: view() = view() {},
+) {
   live currency = printout.currency
 
   <article class="paper light tint-{printout.position}">
@@ -46,7 +51,9 @@ pub view PurchaseOrder(printout: Printout, notes: Notes, standing: Standing, chi
         </tr>
       </thead>
       <tbody>
-        for id, line in printout.lines key id { <OrderLine line={line} note={notes.get(id)} currency={@currency}/> }
+        for id, line in printout.lines key id {
+          <OrderLine line={line} note={notes.get(id)} currency={@currency}/>
+        }
       </tbody>
     </table>
     <dl>

@@ -2,7 +2,6 @@ import test_tabs { BrowserTab, css, open_tab, wait }
 import ../pages { change_unheard, open_after_sending, open_sheet, saved_sheet, shown, total }
 import ../rules/fixtures { acme, came, paper, send, w_office }
 import ../rules/sending { close }
-import ../rules/worksheet { Worksheet }
 
 with test_tabs
 

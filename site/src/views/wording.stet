@@ -25,7 +25,8 @@ pub fn cases(line: Line) -> Text {
 
 pub fn note_title(note: PrintedNote, currency: Currency) -> Text {
   match note.reason {
-    :earns_free_delivery(saving) | :avoids_delivery(saving) => "Saves {money_in(currency, saving)} overall."
+    :earns_free_delivery(saving) | :avoids_delivery(saving) =>
+      "Saves {money_in(currency, saving)} overall."
     :meets_minimum | :avoids_minimum => "Here for a minimum."
     :no_gain => "Saves nothing here."
   }
