@@ -54,7 +54,7 @@ pub fn SentOrder.short_lines(self) -> List<ShortLine> {
 // The orders are kept by number, with the earliest sent first. They're frozen so that the steps of
 // Undo share them.
 pub type Record { pub readonly orders: Map<Text, Frozen<SentOrder>> = Map() }
-  // So no two orders share a number.
+  // Each order is kept under its own number, so no two share one.
   claim every number, order in @orders { order.printout.number == number }
   claim every method { keeps_orders(old self, self) }
 
@@ -97,7 +97,7 @@ pub fn Record.close(edit self, number: Str, take closing: Closing) {
 }
 
 pub spec fn Record.awaits(self, item: ItemId) -> Bool {
-  any _, order in @orders { order.awaits(item) }
+  any _, order in @orders { order.closing is none and order.printout.lines.has(item) }
 }
 
 // The numbers of the awaited orders that have this item.

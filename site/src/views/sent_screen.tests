@@ -294,3 +294,10 @@ test "the record, its forms and its tab fit a phone" {
     expect not tab.overflows_horizontally(css("html"))
   }
 }
+
+test "clicking and typing at random breaks nothing once an order has been sent" {
+  set_time_limit(120s)
+  tab = open_after_sending()
+  tab.click("Sent orders")
+  tab.run_random_steps(60)
+}
