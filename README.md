@@ -139,16 +139,29 @@ These are proved for every list, in site/src/rules.
   any cheaper supplier would raise the total. The total would rise by just that much at the supplier
   that it names, and by no less at the others. (notes.stet)
 - **"Buying each item where it's cheapest", in the summary, means just that.** It covers the items that
-  are on order, and moves no line that's already at its lowest cost. (advice.stet)
+  the split orders, and moves no line that's already at its lowest cost. (advice.stet)
 - **Saving a form changes just the fields that you changed in it,** whatever another tab has saved
   since it was opened. A case size and its price count as one field, and so does a supplier's whole
   row if either tab added or cleared it. The rules refuse a form just when its name is taken, there's
-  no room for another supplier, or what it edits has been removed or renamed. (revisions.stet,
-  worksheet.stet)
+  no room for another supplier, what it edits has been removed or renamed, or it would change the unit
+  of an awaited item. (revisions.stet, worksheet.stet)
 - **An import changes an item only if a row names it,** and a supplier's offer only if that row names
   the supplier too. It never changes the unit of an item on your list that has one, the terms of a
   supplier that you have, or the letterhead. If it changes the list, it keeps pins and orders the rest
   as any new split does. If it doesn't, or is refused, nothing changes. (price_list.stet)
+- **Only a ready order is recorded, and no two on record share a number.** It's recorded as it was
+  shown, with just that order's lines and sums. Marking is refused, and nothing changes, just when the
+  order isn't ready or would no longer print that way, notes aside. (sending.stet, printouts.stet)
+- **No need is lost or counted twice.** Marking moves just that order's needs from the list to the
+  record, and unpins just its items. No other line or pin changes. Closing adds just each line's lack to
+  its item's Needed, and a closed order can't be closed again. If anything went back, all that's needed
+  and stocked is ordered around your pins, and otherwise no line moves. Closing is refused, and nothing
+  changes, just when that order isn't awaited, more cases came than were ordered, or a Needed would pass
+  100,000. (sending.stet)
+- **No later edit or import changes a sent order.** That covers the forms, quantities, removals, moves
+  by hand, new splits and imports. None of them removes an awaited item, or changes a unit that it has.
+  Marking and closing change no earlier order's lines, amounts, addresses, notes, number or date.
+  (record.stet, worksheet.stet, price_list.stet)
 
 The proofs cover calls that finish without a panic. They stop at the rules, so they don't say that
 a button calls the right one, or that the page draws its answer. They take the combined total and the
@@ -173,6 +186,10 @@ These are only tested. Many of the tests compare drawn offices with a plain mode
 - That each edit splits the list again. After every event in the page tests, desk.stet checks that
   whatever is unplaced is pinned, or is stocked by nobody.
 - That a new item or supplier is stored as it was entered.
+- That a sent order's addresses, currency and notes are the ones that were shown, and that editing the
+  letterhead leaves them. That a number takes the first ending that's free. An order's state, and its
+  short lines. The units on order, which are compared with a plain account of drawn requests, sendings
+  and deliveries. That starting over clears the record, and that an older list opens with an empty one.
 - Saving, undo, dragging, when Escape asks, and all that the page draws and prints.
 
 ## What the brief left open
@@ -188,7 +205,16 @@ These are only tested. Many of the tests compare drawn offices with a plain mode
 - A fix or a new split may take one order under its minimum to get another over, if fewer lines then
   wait, whatever they're worth.
 - An order's usual number ends in its supplier's position, and by default begins with the date.
-- A printed order gives each case size with its item's unit, as in "10 reams".
+- A printed order gives each case size with its item's unit, as in "10 reams". The unit is spelled as
+  you gave it, so a single is "1 reams".
+- An order is marked with the date that it shows. If the screen has been open since yesterday, that's
+  yesterday's until you print or come back to it. Numbers that differ only in capitals count as two.
+- A sent order keeps its notes even if they were switched off when it went. What came of its short
+  lines is shown beside it, and isn't printed. A delivery of nothing is "received short".
+- An awaited item with no unit may be given one. One that has a unit can't change even its capitals.
+- The record is saved with the list, and only starting over clears it. A browser has room for about
+  5 MB, and 400 orders take 0.5 MB at seven lines each, or 1.5 MB at 29. Entering a quantity on the
+  example took about 35 ms with no record, and about 40 and 50 ms with those.
 - A note compares one line with the cheaper suppliers while the rest stay put, so the savings in
   several notes can't be added up.
 - The search stops after a fixed number of steps. On drawn lists of thirty items, with close prices
