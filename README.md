@@ -20,7 +20,8 @@ It opens on an example office, with thirty items and four suppliers.
 3. **Split.** Drag a line to another supplier, or use its ⇄ menu, to see what happens to both
    delivery charges. A line that you move is pinned there, and the page suggests moves around it.
 4. **Purchase orders.** Print them. Each starts a new sheet, and has a note wherever a dearer item
-   saved money overall. Mark each one as sent when it has gone out.
+   saved money overall. Then press "Mark these as sent", or mark one by its own button. Mark them on
+   the day that you print, since an order's date and usual number follow the day.
 5. **Sent orders.** Open or print any order that you've sent, and check in its delivery or cancel it.
 
 Any change can be undone until the page is reloaded, or another tab changes the list. The ⋯ menu
@@ -29,8 +30,8 @@ terms. The browser asks before you leave with typing that isn't saved, or after 
 Escape asks before it discards a form that you've changed, including the import's rows. An untouched
 form closes at once, and Cancel never asks.
 
-Tabs share one list. If a tab hasn't yet heard of another's change, then a move, a pin, "Mark as
-sent", Undo or Redo only brings it up to date, and says so.
+Tabs share one list. If a tab hasn't yet heard of another's change, then a move, a pin, either way
+of marking, Undo or Redo only brings it up to date, and says so.
 
 ## Sent orders
 
@@ -41,6 +42,11 @@ as in "15 on order", and never takes them off what you type or import.
 - **"Mark as sent"** records a ready order just as it's shown, with its number and date. Its items' Needed
   become 0, and they lose their pins. No other line or pin changes. A draft can't be marked, and
   printing records nothing.
+- **"Mark these as sent"** does that for all the ready orders that "Orders to print" shows, and is
+  disabled if there are none. It asks first, giving how many they are, their combined total, and how
+  many drafts would stay on the list. Each is recorded with the number, date and notes that it had when
+  you pressed the button. They go on record from the top of the screen down, and a notice gives their
+  numbers. If the list has changed in any way since it asked, nothing is marked, and the page says so.
 - **Numbers don't repeat.** If an order's usual number is on record, even as cancelled, it takes the
   first of -2, -3 and so on that makes it new, and shows that before you mark it.
 - **The record** is listed with the latest sent first. An order is awaited, received, received short or
@@ -53,7 +59,8 @@ as in "15 on order", and never takes them off what you type or import.
 - **"Cancel order"** asks first, and then treats an awaited order as if nothing came.
 - An order is closed only once, even from two tabs. If a Needed would pass 100,000, nothing changes,
   and the refusal names the item.
-- Marking, receiving and cancelling are each one step to undo. Undoing a mark frees its number.
+- Marking, receiving and cancelling are each one step to undo, however many orders were marked together.
+  Undoing a mark frees its numbers.
 - While an item is on an awaited order, it can't be removed, and a unit that it has can't be changed.
   The refusal names the order. A supplier can still be removed.
 - "Clear quantities" and imports leave the record alone. Starting an empty list or loading the example
@@ -206,7 +213,7 @@ These are only tested. Many of the tests compare drawn offices with a plain mode
   wait, whatever they're worth.
 - An order's usual number ends in its supplier's position, and by default begins with the date.
 - A printed order gives each case size with its item's unit, as in "10 reams". The unit is spelled as
-  you gave it, so a single is "1 reams".
+  you gave it. A case size of 1 reads "Each (reams)", or "1" if there's no unit, on sent orders too.
 - An order is marked with the date that it shows. If the screen has been open since yesterday, that's
   yesterday's until you print or come back to it. Numbers that differ only in capitals count as two.
 - A sent order keeps its notes even if they were switched off when it went. What came of its short
