@@ -1,7 +1,9 @@
 import test_tabs { BrowserTab, css, wait }
 import ../pages { change_unheard, move_by_menu, open_office, open_sheet, saved_sheet, shown, total }
 import ../rules/catalog { Catalog }
-import ../rules/fixtures { acme, brook, coffee, paper, small_catalog, toner_catalog, w_office }
+import ../rules/fixtures {
+  acme, brook, coffee, paper, send, small_catalog, toner_catalog, w_office,
+}
 import ../rules/worksheet { Worksheet }
 
 with test_tabs
@@ -27,6 +29,20 @@ test "a case size is printed with its item's unit" {
   var catalog = small_catalog()
   catalog.items[paper].unit = "reams"
   expect shown(open_orders(catalog), ".tint-0 td:nth-child(2)") == ["5 reams", "12"]
+}
+
+test "a case size of 1 reads as Each if there's a unit, on a draft or a sent order too" {
+  (unit, printed) = each(("bags", "Each (bags)"), ("", "1"))
+  var sheet = w_office()
+  sheet.catalog.items[coffee].unit = unit
+  state = each("ready", "draft", "sent")
+  if state == "draft" { sheet.set_needed(coffee, 1) }
+  if state == "sent" { send(edit sheet, brook) }
+
+  tab = open_sheet(sheet)
+  tab.click(if state == "sent" { "Sent orders" } else { "Purchase orders" })
+  if state == "sent" { tab.click("Open W-2") }
+  expect shown(tab, ".tint-1 td:nth-child(2)") == [printed]
 }
 
 test "a dearer item's note is on its order, unless notes are turned off" {

@@ -85,9 +85,15 @@ view OrderLine(line: PrintedLine, note: PrintedNote?, currency: Currency) {
         </p>
       }
     </td>
-    <td>{wording.units(line.offer.case_size, line.unit)}</td>
+    <td>{case_size(line)}</td>
     <td><strong>{line.cases().with_commas()}</strong></td>
     <td>{wording.money_in(currency, line.offer.case_price)}</td>
     <td>{wording.money_in(currency, line.cost())}</td>
   </tr>
+}
+
+// A unit is spelled as she gave it, which is usually plural, so a single can't be "1 reams".
+fn case_size(line: PrintedLine) -> Text {
+  if line.offer.case_size == 1 and not line.unit.is_empty() { return "Each ({line.unit})" }
+  wording.units(line.offer.case_size, line.unit)
 }
