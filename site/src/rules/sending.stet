@@ -1,7 +1,8 @@
 // Moves needs from the list to the record, as an order is sent, and back as it's closed.
+import time
 import ./catalog { Item, ItemId, Quantity, SupplierId }
 import ./orders { order_for, supplier_of }
-import ./printouts { Printout, notes_for, printout_of }
+import ./printouts { Notes, Printout, notes_for, printout_of }
 import ./record { Closing, keeps_orders }
 import ./worksheet { Worksheet }
 
@@ -48,10 +49,52 @@ pub fn mark_sent(edit sheet: Worksheet, supplier: SupplierId, shown: Printout) -
   if printout_of(sheet, supplier, shown.date) != shown { return false }
   if order_for(sheet.catalog, sheet.plan.placement, supplier).status != :ready { return false }
 
-  sheet.sent.add(shown, notes_for(sheet.catalog, sheet.plan.placement, supplier))
-  for item, _ in shown.lines {
+  move_to_record(edit sheet, shown, notes_for(sheet.catalog, sheet.plan.placement, supplier))
+  true
+}
+
+// The ready orders among those that she's printing, from the top of the screen down. `only` is none
+// if she's printing them all.
+pub fn ready_printouts(
+  sheet: Worksheet,
+  only: SupplierId?,
+  date: time.Date,
+) -> Map<SupplierId, Printout> {
+  var ready = Map<SupplierId, Printout>()
+  for supplier, _ in sheet.catalog.suppliers {
+    if only is not none and only != supplier { continue }
+    if order_for(sheet.catalog, sheet.plan.placement, supplier).status != :ready { continue }
+    ready[supplier] = printout_of(sheet, supplier, date) else panic("the supplier is on the list")
+  }
+
+  ready
+}
+
+// Records all the ready orders that she's printing. Each is taken from `shown`, the list as she saw
+// it, since marking one changes the notes on the rest. Returns false, and does nothing, if the list
+// has changed since.
+pub fn mark_all_sent(
+  edit sheet: Worksheet,
+  shown: Worksheet,
+  only: SupplierId?,
+  date: time.Date,
+) -> ignorable Bool {
+  if sheet != shown { return false }
+
+  for supplier, printout in ready_printouts(shown, only, date) {
+    move_to_record(edit sheet, printout, notes_for(shown.catalog, shown.plan.placement, supplier))
+  }
+
+  true
+}
+
+fn move_to_record(edit sheet: Worksheet, printout: Printout, take notes: Notes) {
+  spec before = old sheet
+
+  sheet.sent.add(printout, notes)
+  for item, _ in printout.lines {
     invariant every id, was in before.catalog.items {
-      is_taken = shown.lines.has(id) and not _rest.has(id)
+      is_taken = printout.lines.has(id) and not _rest.has(id)
       sheet.catalog.items.get(id) is some(now)
         and identical(now, if is_taken { Item { ..was, needed: 0 } } else { was })
         and sheet.plan.pinned.has(id) == (before.plan.pinned.has(id) and not is_taken)
@@ -62,8 +105,6 @@ pub fn mark_sent(edit sheet: Worksheet, supplier: SupplierId, shown: Printout) -
     sheet.plan.placement.swap_remove(item)
     sheet.plan.pinned.swap_remove(item)
   }
-
-  true
 }
 
 // Why an order can't be closed. `too_many` has the present name of an item whose Needed would pass

@@ -1,9 +1,12 @@
 import json
+import ./example { example }
 import ./fixtures {
   DrawnCatalog, Few, acme, brook, came, coffee, march_1, paper, pens, placed, send, w_office,
 }
 import ./model
 import ./moves { Plan }
+import ./notes { Reason }
+import ./offices { Office, small_office }
 
 fn number_at(sheet: Worksheet, supplier: SupplierId) -> Text? {
   printout_of(sheet, supplier, march_1)?.number
@@ -56,6 +59,72 @@ test "a number that's on record takes the first ending that makes it new" {
   saved = json.decode<Worksheet>(json.encode(sheet))
   expect saved == sheet and saved.sent.orders.keys() == ["W-1-2", "W-1", "W-1-3", "W-1-4"]
   expect number_at(sheet, brook) == "W-2"
+}
+
+test "orders that are marked together keep the notes that marking one by one would change" {
+  shown = example()
+  var together = copy shown, in_turn = copy shown
+  expect mark_all_sent(edit together, shown, none, march_1)
+  for supplier, _ in shown.catalog.suppliers { send(edit in_turn, supplier) }
+
+  expect corner_reasons(together) == [:earns_free_delivery(6.50)]
+  expect corner_reasons(in_turn) == [:earns_free_delivery(30.50)]
+}
+
+fn corner_reasons(sheet: Worksheet) -> List<Reason> {
+  sheet.sent.orders["PO-20270301-3"].notes.map((_, note) => note.reason)
+}
+
+test "nothing is marked together if anything on the list has changed" {
+  shown = w_office()
+  var sheet = copy shown
+  match each(0..5) {
+    0 => sheet.set_needed(coffee, 3)
+    1 => sheet.move_by_hand(pens, acme)
+    2 => sheet.remove_supplier(brook)
+    3 => send(edit sheet, brook)
+
+    // This changes a note on Acme's order, and nothing else that's printed.
+    else => sheet.catalog.items[pens].offers[brook].case_price = 5
+  }
+
+  before = copy sheet
+  expect not mark_all_sent(edit sheet, shown, each(none, some(acme)), march_1) and sheet == before
+}
+
+test "marking together is marking each ready order as if it were the only one" {
+  var marked = 0, drafts = 0
+  for seed in 0..150 {
+    Office { catalog, plan } = small_office(seed)
+    var shown = Worksheet { catalog, plan }
+    suppliers = catalog.suppliers.keys()
+
+    // With these on record, the usual numbers need endings.
+    for at in 0..seed % 4 {
+      shown.letterhead.reference = if at == 1 { "W-1" } else { "W" }
+      for supplier in suppliers { send(edit shown, supplier) }
+      shown = Worksheet { ..shown, catalog, plan }
+    }
+
+    only = if seed % 3 == 0 { suppliers.get(seed % 5) } else { none }
+    var orders = shown.sent.orders.values(), expected = copy shown
+    for supplier in suppliers.filter(it => only is none or only == it) {
+      bill = model.bill(catalog, plan.placement, supplier)
+      if bill.is_short { drafts += 1 }
+      if bill.lines == 0 or bill.is_short { continue }
+      var alone = copy shown
+      expect send(edit alone, supplier) and send(edit expected, supplier)
+      orders.push(alone.sent.orders.values().last() else panic("it was just sent"))
+      marked += 1
+    }
+
+    var sheet = copy shown
+    expect mark_all_sent(edit sheet, shown, only, march_1)
+    expect sheet.sent.orders.values() == orders
+    expect sheet == Worksheet { ..expected, sent: sheet.sent }
+  }
+
+  expect marked > 100 and drafts > 20
 }
 
 test "a list that was saved before there was a record opens with an empty one" {
