@@ -2,13 +2,14 @@
 import icons { Icon }
 import locale
 import time
+import widgets/dialog
 import widgets/toasts
 import ../desk { money, supplier_name }
 import ../rules/advice { advise }
 import ../rules/catalog { SupplierId }
 import ../rules/orders { Order }
 import ../rules/printouts { Notes, Printout, notes_for, printout_of, usual_reference }
-import ../rules/sending { mark_sent }
+import ../rules/sending { mark_all_sent, mark_sent, ready_printouts }
 import ../rules/worksheet { Currency }
 import ../screens
 import ./purchase_order { PurchaseOrder }
@@ -21,6 +22,7 @@ pub view PrintScreen() {
 
   live orders = desk.split.orders.filter(order => order.status != :empty)
   live chosen = @orders.first_where(order => order.supplier == @only)?.supplier
+  live printing = @orders.filter(order => @chosen is none or @chosen == order.supplier)
   live is_empty = @orders.is_empty() and desk.split.unplaced.is_empty()
 
   // The screen may have been left open overnight.
@@ -50,16 +52,17 @@ pub view PrintScreen() {
       <button class="primary" disabled={@is_empty} on.click={print()}>
         <Icon name={icons.printer}/>"Print or save as PDF"
       </button>
+      <MarkAllButton
+        only={@chosen}
+        date={date}
+        drafts={@printing.count(order => order.status != :ready)}
+      />
     }
     <TradeoffNotice/>
     if @is_empty {
       <p class="empty">"There's nothing to order yet. Enter some quantities on the supply list."</p>
     }
-    for order in @orders key order.supplier {
-      if @chosen is none or @chosen == order.supplier {
-        <UnsentOrder order={order} date={date}/>
-      }
-    }
+    for order in @printing key order.supplier { <UnsentOrder order={order} date={date}/> }
     if @chosen is none and not desk.split.unplaced.is_empty() { <UnplacedSheet/> }
   </PrintLayout>
 }
@@ -103,6 +106,58 @@ fn mark(supplier: SupplierId, shown: Printout) {
   if desk.take_offer(sheet => mark_sent(edit sheet, supplier, shown)) {
     toasts.show("Marked {shown.number} as sent. It's now under Sent orders.", kind: :success)
   }
+}
+
+view MarkAllButton(only: SupplierId?, date: time.Date, drafts: Int) {
+  live ready = ready_printouts(desk.sheet, only, date).values()
+
+  action mark_all() {
+    skip if running
+
+    if not desk.check_as_shown() { return }
+
+    // What's marked is settled now, since the screen may change behind the question.
+    (shown, printouts, supplier, day) = (copy desk.sheet, copy @ready, only, date)
+    if not await confirm_marking(printouts, drafts) { return }
+
+    if desk.change(sheet => mark_all_sent(edit sheet, shown, supplier, day)) {
+      say_marked(printouts.map(it => it.number))
+    } else {
+      toasts.show(
+        "Nothing was marked, since the list has changed. Check the orders against what you printed.",
+        kind: :warning,
+        duration: 10s,
+      )
+    }
+  }
+
+  <button disabled={@ready.is_empty()} on.click={mark_all()}>
+    <Icon name={icons.send}/>"Mark these as sent"
+  </button>
+}
+
+fn confirm_marking(printouts: [Printout], drafts: Int) -> Bool {
+  var detail = "The total is {money(printouts.sum(it => it.total()))}, delivery included."
+  if drafts > 0 {
+    detail += " That leaves out {drafts.with_noun("draft", "drafts")}, which can't be marked."
+  }
+
+  await dialog.confirm(
+    "Mark {printouts.size.with_noun("order", "orders")} as sent?",
+    detail: detail,
+    accept: "Mark as sent",
+    decline: "Not yet",
+  )
+}
+
+// This stays for longer, since it may give a number for every supplier.
+fn say_marked(numbers: [Text]) {
+  subject = if numbers.size == 1 { "It's" } else { "They're" }
+  toasts.show(
+    "Marked {locale.list(numbers)} as sent. {subject} now under Sent orders.",
+    kind: :success,
+    duration: 10s,
+  )
 }
 
 view TradeoffNotice() {
