@@ -221,3 +221,13 @@ test "the keyboard can undo it, though the button that had the focus is now disa
   tab.press("ctrl+z")
   expect total(tab) == "$93.00" and record(tab) == []
 }
+
+test "in a short window, the button can be reached without scrolling past every order" {
+  tab = open_orders(example())
+  tab.resize(1366, 600)
+  tab.scroll_by(css(".paper.tint-0"), 0.0, 200.0)
+  tab.scroll_by("Currency", 0.0, 200.0)
+  wait(1s)
+  button = tab.bounding_box(mark_these)
+  expect button.y + button.height <= 600.0 and tab.bounding_box(css(".paper.tint-1")).y > 0.0
+}

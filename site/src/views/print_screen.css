@@ -1,6 +1,7 @@
 .print-screen :global(.paper) { background: white; color: var(--foreground) }
 .print-screen :global(.paper h3) { margin: 0; font: 700 1.9rem/1.1 var(--font-heading) }
 .unplaced p { margin-block: 0.5rem }
+.mark-all { border: 1px solid var(--border); background: var(--card) }
 .tradeoff { margin-bottom: 1rem; padding: 0.5rem 0.75rem }
 
 @media screen {
@@ -20,7 +21,18 @@
 
 @media screen and (width >= 56rem) {
   .print-screen { grid-template-columns: 18rem minmax(0, 52rem); justify-content: center }
-  aside { position: sticky; top: 1rem }
+
+  /* In a short window the controls scroll by themselves. The padding leaves room for focus rings. */
+  aside {
+    position: sticky;
+    top: 0.5rem;
+    max-height: calc(100dvh - 1rem);
+    margin: -0.5rem;
+    padding: 0.5rem;
+    overflow-y: auto;
+  }
+
+  aside > :global(*) { flex: none }
 }
 
 @media print {

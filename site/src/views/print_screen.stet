@@ -131,7 +131,7 @@ view MarkAllButton(only: SupplierId?, date: time.Date, drafts: Int) {
     }
   }
 
-  <button disabled={@ready.is_empty()} on.click={mark_all()}>
+  <button class="mark-all" disabled={@ready.is_empty()} on.click={mark_all()}>
     <Icon name={icons.send}/>"Mark these as sent"
   </button>
 }
