@@ -3,7 +3,7 @@ import time
 import ./catalog { Item, ItemId, Quantity, SupplierId }
 import ./orders { order_for, supplier_of }
 import ./printouts { Notes, Printout, notes_for, printout_of }
-import ./record { Closing, keeps_orders }
+import ./record { Closing, Record, keeps_orders }
 import ./worksheet { Worksheet }
 
 // Records a supplier's order as she was shown it, and takes its needs off the list. Returns false,
@@ -60,14 +60,55 @@ pub fn ready_printouts(
   only: SupplierId?,
   date: time.Date,
 ) -> Map<SupplierId, Printout> {
+  claim every id: SupplierId { result.has(id) == is_to_mark(sheet, only, id) }
+  claim is_top_down(sheet, result.keys())
+  claim every id, printout in result { identical(printout_of(sheet, id, date), some(printout)) }
+
+  // Each has just its supplier's lines, for all that's needed, and none is under its minimum.
+  claim every id, printout in result {
+    every item: ItemId {
+      if supplier_of(sheet.catalog, sheet.plan.placement, item) == id {
+        printout.lines.get(item) is some(line)
+          and sheet.catalog.items.get(item)?.needed == line.needed
+      } else {
+        not printout.lines.has(item)
+      }
+    }
+  }
+
+  claim every id, printout in result { printout.goods >= sheet.catalog.suppliers[id].terms.minimum }
+
   var ready = Map<SupplierId, Printout>()
-  for supplier, _ in sheet.catalog.suppliers {
+  suppliers = sheet.catalog.suppliers.keys()
+  for at, supplier in suppliers {
+    invariant is_top_down(sheet, ready.keys())
+    invariant every id in ready.keys() {
+      sheet.catalog.suppliers.position(id) is some(it) and it < at
+    }
+
     if only is not none and only != supplier { continue }
     if order_for(sheet.catalog, sheet.plan.placement, supplier).status != :ready { continue }
+    prove is_to_mark(sheet, only, supplier) and not ready.has(supplier)
     ready[supplier] = printout_of(sheet, supplier, date) else panic("the supplier is on the list")
   }
 
   ready
+}
+
+// She's printing this supplier's order, and it's ready.
+spec fn is_to_mark(sheet: Worksheet, only: SupplierId?, id: SupplierId) -> Bool {
+  sheet.catalog.suppliers.has(id)
+    and (only is none or only == id)
+    and order_for(sheet.catalog, sheet.plan.placement, id).status == :ready
+}
+
+// The screen has the orders in the same order as their suppliers.
+spec fn is_top_down(sheet: Worksheet, ids: [SupplierId]) -> Bool {
+  every at in 1..ids.size {
+    sheet.catalog.suppliers.position(ids[at - 1]) is some(above)
+      and sheet.catalog.suppliers.position(ids[at]) is some(below)
+      and above < below
+  }
 }
 
 // Records all the ready orders that she's printing. Each is taken from `shown`, the list as she saw
@@ -79,17 +120,94 @@ pub fn mark_all_sent(
   only: SupplierId?,
   date: time.Date,
 ) -> ignorable Bool {
+  spec before = old sheet
+  spec ready = ready_printouts(shown, only, date)
+  claim result == (before == shown)
+  claim result or identical(sheet, before)
+
+  // Just those orders go on record, in turn and after all the others, under numbers that are new.
+  claim keeps_orders(before.sent, sheet.sent)
+  claim if result {
+    sheet.sent.orders.keys() == before.sent.orders.keys() + ready.values().map(it => it.number)
+  }
+
+  // Each is awaited, and is just as it was before any of them was marked, notes included.
+  claim if result {
+    every supplier, printout in ready {
+      is_awaited_as(sheet.sent, printout, notes_for(shown.catalog, shown.plan.placement, supplier))
+    }
+  }
+
+  // Their items' needs move to the record, and they lose their pins. No other line or pin changes.
+  claim if result {
+    every id, item in before.catalog.items {
+      if supplier_of(shown.catalog, shown.plan.placement, id) is some(supplier)
+          and ready.get(supplier) is some(printout) {
+        printout.lines.get(id)?.needed == item.needed
+          and sheet.catalog.items.get(id) == Item { ..item, needed: 0 }
+          and not sheet.plan.pinned.has(id)
+      } else {
+        sheet.catalog.items.get(id) == item
+          and sheet.plan.placement.get(id) == before.plan.placement.get(id)
+          and sheet.plan.pinned.has(id) == before.plan.pinned.has(id)
+      }
+    }
+  }
+
   if sheet != shown { return false }
 
-  for supplier, printout in ready_printouts(shown, only, date) {
+  printouts = ready_printouts(shown, only, date)
+  for supplier, printout in printouts {
+    invariant keeps_orders(before.sent, sheet.sent)
+    invariant sheet.sent.orders.keys()
+      == before.sent.orders.keys()
+        + ready.values()[..ready.size - _rest.size()].map(it => it.number)
+
+    invariant every done, it in ready {
+      _rest.has(done)
+        or is_awaited_as(sheet.sent, it, notes_for(shown.catalog, shown.plan.placement, done))
+    }
+
+    invariant every id, item in before.catalog.items {
+      is_taken = supplier_of(shown.catalog, shown.plan.placement, id) is some(seller)
+        and ready.has(seller)
+        and not _rest.has(seller)
+      sheet.catalog.items.get(id) is some(now)
+        and identical(now, if is_taken { Item { ..item, needed: 0 } } else { item })
+        and sheet.plan.pinned.has(id) == (before.plan.pinned.has(id) and not is_taken)
+        and (is_taken or sheet.plan.placement.get(id) == before.plan.placement.get(id))
+    }
+
     move_to_record(edit sheet, printout, notes_for(shown.catalog, shown.plan.placement, supplier))
   }
 
   true
 }
 
+// The order is on record under its number, with these notes, and is awaited.
+spec fn is_awaited_as(sent: Record, printout: Printout, notes: Notes) -> Bool {
+  sent.orders.get(printout.number) is some(order)
+    and identical(order.printout, printout)
+    and identical(order.notes, notes)
+    and order.closing is none
+}
+
 fn move_to_record(edit sheet: Worksheet, printout: Printout, take notes: Notes) {
   spec before = old sheet
+  claim sheet.sent.orders.keys() == before.sent.orders.keys() + [printout.number]
+  claim not before.sent.orders.has(printout.number)
+    and is_awaited_as(sheet.sent, printout, old notes)
+  claim every number, was in before.sent.orders {
+    identical(sheet.sent.orders.get(number), some(was))
+  }
+
+  claim every id, was in before.catalog.items {
+    is_taken = printout.lines.has(id)
+    sheet.catalog.items.get(id) is some(now)
+      and identical(now, if is_taken { Item { ..was, needed: 0 } } else { was })
+      and sheet.plan.pinned.has(id) == (before.plan.pinned.has(id) and not is_taken)
+      and (is_taken or sheet.plan.placement.get(id) == before.plan.placement.get(id))
+  }
 
   sheet.sent.add(printout, notes)
   for item, _ in printout.lines {
