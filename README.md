@@ -159,8 +159,12 @@ These are proved for every list, in site/src/rules.
 - **Only a ready order is recorded, and no two on record share a number.** It's recorded as it was
   shown, with just that order's lines and sums. Marking is refused, and nothing changes, just when the
   order isn't ready or would no longer print that way, notes aside. (sending.stet, printouts.stet)
-- **No need is lost or counted twice.** Marking moves just that order's needs from the list to the
-  record, and unpins just its items. No other line or pin changes. Closing adds just each line's lack to
+- **"Mark these as sent" records just the ready orders that you're printing,** from the top down, and
+  all as awaited. Each has the lines, sums, number, date and notes that the rules gave it before any was
+  marked. It's refused, and nothing changes, just when the list differs from the one that it asked
+  about. That the orders' numbers differ from each other is checked on every call. (sending.stet)
+- **No need is lost or counted twice.** Marking moves just the marked orders' needs from the list to the
+  record, and unpins just their items. No other line or pin changes. Closing adds just each line's lack to
   its item's Needed, and a closed order can't be closed again. If anything went back, all that's needed
   and stocked is ordered around your pins, and otherwise no line moves. Closing is refused, and nothing
   changes, just when that order isn't awaited, more cases came than were ordered, or a Needed would pass
@@ -197,6 +201,8 @@ These are only tested. Many of the tests compare drawn offices with a plain mode
   letterhead leaves them. That a number takes the first ending that's free. An order's state, and its
   short lines. The units on order, which are compared with a plain account of drawn requests, sendings
   and deliveries. That starting over clears the record, and that an older list opens with an empty one.
+- That "Mark these as sent" is given the list, date and choice that were on the screen, so that each copy
+  reads as its paper did. The figures in its question, and that one Undo takes it all back.
 - Saving, undo, dragging, when Escape asks, and all that the page draws and prints.
 
 ## What the brief left open
@@ -216,6 +222,8 @@ These are only tested. Many of the tests compare drawn offices with a plain mode
   you gave it. A case size of 1 reads "Each (reams)", or "1" if there's no unit, on sent orders too.
 - An order is marked with the date that it shows. If the screen has been open since yesterday, that's
   yesterday's until you print or come back to it. Numbers that differ only in capitals count as two.
+- Marking changes the notes on the orders that are left. So copies match a single printing only if you
+  mark all of its orders together.
 - A sent order keeps its notes even if they were switched off when it went. What came of its short
   lines is shown beside it, and isn't printed. A delivery of nothing is "received short".
 - An awaited item with no unit may be given one. One that has a unit can't change even its capitals.
