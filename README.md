@@ -46,7 +46,7 @@ as in "15 on order", and never takes them off what you type or import.
   disabled if there are none. It asks first, giving how many they are, their combined total, and how
   many drafts would stay on the list. Each is recorded with the number, date and notes that it had when
   you pressed the button. They go on record from the top of the screen down, and a notice gives their
-  numbers. If the list has changed in any way since it asked, nothing is marked, and the page says so.
+  numbers. If the list is no longer just as it was when it asked, nothing is marked, and it says so.
 - **Numbers don't repeat.** If an order's usual number is on record, even as cancelled, it takes the
   first of -2, -3 and so on that makes it new, and shows that before you mark it.
 - **The record** is listed with the latest sent first. An order is awaited, received, received short or
