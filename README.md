@@ -113,7 +113,7 @@ the message is about the first problem that's met in reading down.
 
 ## The rules that it keeps
 
-These are proved for every list, in site/src/rules.
+These are proved for every list, in site/src/rules. That a split is the cheapest is only tested.
 
 - **Every item that's needed is ordered in enough whole cases, or is listed as unplaced.** It appears
   exactly once. Its line has the fewest cases that are enough, at that supplier's price. An item
@@ -121,30 +121,31 @@ These are proved for every list, in site/src/rules.
 - **A new split orders all that's needed and stocked, unless you've set it aside,** even if the search
   is cut short. A pinned item stays where it is. It loses its pin just when it's no longer needed, or
   its supplier no longer stocks it. (search.stet, worksheet.stet)
-- **No order is ready while it's under its supplier's minimum,** and every other order that has lines
-  is. Delivery is charged unless the order is empty or has reached the threshold. (orders.stet)
+- **No order is ready while it's under its supplier's minimum.** An order that has lines and meets its
+  minimum is ready. Delivery is charged unless the order is empty or has reached the threshold.
+  (orders.stet)
 - **A suggested move lowers the combined total, delivery included,** by just the amount that it names.
   It never does so by leaving an item out, by moving a pinned line, by taking a ready order under
   its minimum, or by moving a line to an order that won't be ready. (moves.stet, advice.stet)
 - **"Fix the shortfall" changes the total by just the amount that it shows,** and leaves fewer lines
-  waiting on a minimum, though some may still wait. It leaves no item out, and moves no pinned line.
-  (repairs.stet, advice.stet)
+  waiting on a minimum. Some may still wait, even on an order that's ready now. It leaves no item out,
+  and moves no pinned line. (repairs.stet, advice.stet)
 - **Taking a suggestion or a fix gives just the split that was offered.** It's refused, and nothing
   changes, only if the list has since changed so that its rule above no longer holds.
 - **"Leave it short" lowers the total by just the amount that it shows, which is more than it adds to
   the shortfalls.** It makes just the moves that it names, and pins just those lines. It leaves no item
   out, and moves no pinned line. It names each order that would be short, and by just how much. It's
-  offered only when there's no suggestion. It's refused, and nothing changes, just when the list has
-  since changed so that its moves, its saving or its shortfalls are no longer as it said, or one of
-  its lines is pinned, or it no longer lowers the cost to send. (tradeoffs.stet, advice.stet)
+  refused, and nothing changes, just when the list has since changed so that any of this would be
+  untrue. It's offered only when there's no suggestion. (tradeoffs.stet, advice.stet)
 - **A drag shows the order that the line leaves and the one that it joins,** each with the delivery
   charge that it has now and would have then, and the exact change in the total. (moves.stet)
 - **A move by hand makes that same move, and pins the line.** No other line or pin changes. The rules
   refuse it only if that supplier can't fill the line. (worksheet.stet)
-- **A line has a note just when another supplier's whole cases would cost less.** The supplier that it
-  names is cheaper by just the amount that it gives. It names a saving just when moving the line to
-  any cheaper supplier would raise the total. The total would rise by just that much at the supplier
-  that it names, and by no less at the others. (notes.stet)
+- **On the Split screen, a line has a note just when it would cost less at another supplier.** The note
+  names one, and the exact difference. It gives a saving just when the total would rise whichever cheaper
+  supplier the line went to. The saving is the smallest such rise, and is at the supplier that it names.
+  A printed order leaves out the notes that say "Saves nothing here". It's only tested that the others
+  reach the paper. (notes.stet)
 - **"Buying each item where it's cheapest", in the summary, means just that.** It covers the items that
   the split orders, and moves no line that's already at its lowest cost. (advice.stet)
 - **Saving a form changes just the fields that you changed in it,** whatever another tab has saved
@@ -156,27 +157,35 @@ These are proved for every list, in site/src/rules.
   the supplier too. It never changes the unit of an item on your list that has one, the terms of a
   supplier that you have, or the letterhead. If it changes the list, it keeps pins and orders the rest
   as any new split does. If it doesn't, or is refused, nothing changes. (price_list.stet)
-- **Only a ready order is recorded, and no two on record share a number.** It's recorded as it was
-  shown, with just that order's lines and sums. Marking is refused, and nothing changes, just when the
-  order isn't ready or would no longer print that way, notes aside. (sending.stet, printouts.stet)
+- **Only a ready order is recorded, and no two on record share a number.** The record has just that
+  order's items, quantities, prices, cost of goods and delivery charge. "Mark as sent" is refused, and
+  nothing changes, just when the order isn't ready, or something on it other than a note has changed since
+  it was shown. (sending.stet, printouts.stet)
 - **"Mark these as sent" records just the ready orders that you're printing,** from the top down, and
-  all as awaited. Each has the lines, sums, number, date and notes that the rules gave it before any was
+  all as awaited. Each has the lines, sums, number, date and notes that it had before any was
   marked. It's refused, and nothing changes, just when the list differs from the one that it asked
   about. That the orders' numbers differ from each other is checked on every call. (sending.stet)
-- **No need is lost or counted twice.** Marking moves just the marked orders' needs from the list to the
-  record, and unpins just their items. No other line or pin changes. Closing adds just each line's lack to
-  its item's Needed, and a closed order can't be closed again. If anything went back, all that's needed
-  and stocked is ordered around your pins, and otherwise no line moves. Closing is refused, and nothing
-  changes, just when that order isn't awaited, more cases came than were ordered, or a Needed would pass
-  100,000. (sending.stet)
+- **Marking moves just the marked orders' needs from the list to the record,** and unpins just their
+  items. No other line or pin changes. If you type or import those quantities again, they're ordered
+  again. (sending.stet)
+- **Receiving or cancelling an order adds to each item's Needed just what's still lacking of it.** If
+  anything goes back, the list is split again around your pins, and otherwise no line moves. It's refused,
+  and nothing changes, just when the order is no longer awaited, more cases came than were ordered, or
+  a Needed would pass 100,000. So nothing goes back twice. (sending.stet)
 - **No later edit or import changes a sent order.** That covers the forms, quantities, removals, moves
   by hand, new splits and imports. None of them removes an awaited item, or changes a unit that it has.
-  Marking and closing change no earlier order's lines, amounts, addresses, notes, number or date.
-  (record.stet, worksheet.stet, price_list.stet)
+  Marking, receiving and cancelling change no earlier order's lines, amounts, addresses, notes, number or
+  date. Undo and starting over can still take an order off the record. (record.stet, worksheet.stet,
+  price_list.stet)
 
-The proofs cover calls that finish without a panic. They stop at the rules, so they don't say that
-a button calls the right one, or that the page draws its answer. They take the combined total and the
-count of waiting lines from two short sums in orders.stet.
+The proofs have these limits.
+
+- They stop at the rules. They don't say that a button calls the right one, or that the page draws its
+  answer. Nor do they cover a call that panics.
+- They trust two short sums in orders.stet: the combined total, and the count of lines that wait on a
+  minimum.
+- It isn't proved that a supplier's form leaves the items alone, or that an item's form, marking,
+  receiving and cancelling leave the suppliers alone.
 
 These are only tested. Many of the tests compare drawn offices with a plain model, in model.tests.
 
@@ -190,6 +199,7 @@ These are only tested. Many of the tests compare drawn offices with a plain mode
 - That a tie moves nothing, and that a search which is cut short makes nothing worse.
 - That a saving or a fix gets offered, the shortfalls that a fix says it would leave, the reason that
   a note gives, and that a move changes no third order. Also those two sums.
+- The Amount of each line on a printed order, and its Total, whether or not it's been sent.
 - Reading an import's cells, and matching its names. That an accepted import puts every quantity and
   price under a known heading on the list, just as its row gave it. Also which imports are refused,
   as for a second unit, and which columns and codes are named as skipped.
