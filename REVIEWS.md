@@ -64,3 +64,77 @@ Each of these was seen. Most follow README.md, but could cost a user something.
    the page has no way to it.
 8. **Should "Replace your list?" be refused if the list changes while it's open?** Four orders that another
    tab marked meanwhile were cleared, though the question named none. Undo brought them back.
+
+## January 8, 2027, at 5cbdd9f
+
+A second look, at what the review above didn't try. I drove the built page in Chromium with mouse and
+key events, and changed no code. I didn't try the three bugs above again, and the code is the same.
+
+- Mistyped forms, and what happens around an open one. Ctrl+Z in fields, in dialogs and during a drag.
+  A half-typed quantity that meets scrolling, resizing or another tab.
+- Imported text with spaces that can't be seen, line breaks and stray quotes, followed through to marking.
+- Drags by mouse and by keyboard, including ones that are abandoned. Phone widths, and eight locales.
+- PDFs in dark mode, with a notice open, and of several sheets. Sorting and searching 64 sent orders.
+- Killing the browser just after marking, coming Back to the page, and blocked storage. The marks were
+  kept through the first two, and in the third the page said that it couldn't save.
+- Lists of 30 to 1,000 items that are all needed, with four or eight suppliers. No step took 3 s.
+
+### Bugs, worst first
+
+**1. Closing a notice empties a form's mistyped fields, and Save then stores them as nothing.**
+
+- *Input:* on the example, import `Item,Needed,Notes` with the row `Staples,5,x`, which leaves a notice
+  open. Edit Dune Pantry, and type `$250` for its minimum and `$15` for delivery. Save is refused. Close
+  the notice by its ×, and press Save again. At 390 by 750 pixels, such a notice covers Save.
+- *Right:* the fields keep what was typed, and Save is still refused, as it is after Escape and "Keep
+  editing". She never cleared them. With a minimum of $250, Dune Pantry's $190.40 of goods isn't ready.
+- *Seen:* both fields go blank with no message, and the form saves. Dune Pantry now has no minimum and
+  free delivery, so its old $75 and $12 are lost too. Its order is ready, for $190.40. In the same way,
+  `30 reams` under "How many" saves Copy paper as not needed, so it's neither ordered nor unplaced.
+
+**2. An awaited item can't be edited at all if its imported unit ends in a no-break space.**
+
+- *Input:* on the example, import `Item,Unit,Needed,Supplier,Case size,Case price` with the row
+  `Chalk,boxes ,2,Alder Office,1,3.00`, where the space after `boxes` is U+00A0, as in text copied from a
+  web page. Mark the orders as sent. Edit Chalk, change only its price to 3.50, and save.
+- *Right:* it saves, as it does for plain `boxes`. README.md says "Saving a form changes just the fields
+  that you changed in it".
+- *Seen:* "Chalk is still awaited on PO-20270108-1, so its unit can't be changed." Typing the unit again
+  doesn't help, and the price stays $3.00.
+
+**3. A euro price in its usual German form is refused.**
+
+- *Input:* paste a row for Staples, Alder Office and a case size of 1, with a Case price of `12,50 €`,
+  where the space is U+00A0. That's how JavaScript's own German format writes it.
+- *Right:* 12.50, as it is with an ordinary space. README.md allows a decimal comma and a closing €.
+- *Seen:* "Nothing was imported. Row 2: “Case price” has to be an amount such as 12.50." The two cells
+  look alike in the box.
+
+**4. On a narrow phone, an order's items can hardly be read.**
+
+- *Input:* open the example's Purchase orders at 360 pixels wide.
+- *Right:* whole words, as at 430 pixels.
+- *Seen:* Alder Office's Item column is 32 pixels wide. It reads "Leg / al / pad / s" and
+  "AO- / 690 / 2", and the line with a note is 653 pixels tall. At 390 it has "batterie / s".
+
+### For the owner to decide
+
+Each of these was seen.
+
+1. **Should names that differ only in their spaces be one item?** On the example, import 2 of
+   `Color toner` from Alder Office at 80.00, and 2 from Bulk Depot at 82.00 with two spaces in the name.
+   It says "Imported.", and orders both, under names that look the same: $1,129.25, and not $968.70.
+   A no-break space also makes a second item, or a second supplier with no minimum.
+2. **Should saving a form with no change split the list again?** Move Black toner to Bulk Depot. Then open
+   Dune Pantry's form, and press Save. With no notice, Alder Office's order goes from $86.70 to $184.20,
+   and Bulk Depot's from $429.30 to $312.50. If they were printed, the paper no longer matches.
+3. **Should Undo say when it takes orders off the record?** Mark all four, type a quantity on the supply
+   list, and press Ctrl+Z twice outside the field. The record is empty, with no notice, and all four are
+   to be ordered again. The next edit takes Redo away.
+4. **Should an awaited item with no unit be able to take one?** Send 24 of Chalk, in cases of 12 at $3.00.
+   Then count it in boxes, with a case size of 1, and cancel the order. 24 boxes go back on the list, so
+   $6.00 of chalk becomes $72.00.
+5. **Should every sheet name its order?** An order of 30 lines takes two sheets. The second has the total,
+   but no number or supplier, and on a draft it doesn't say that it's a draft.
+6. **Should a drop outside the board do nothing?** Drag Legal pads up to the top bar, and let go over Undo.
+   It's set aside, since Unplaced is the nearest column. The bar at the foot does say so.
