@@ -32,6 +32,13 @@ pub fn move_by_menu(tab: BrowserTab, item: Str, supplier: Str) {
   tab.click(css("[role=menuitem]", showing: "Move to {supplier}"))
 }
 
+pub fn import_rows(tab: BrowserTab, rows: Str) {
+  tab.click("More")
+  tab.click("Import from a spreadsheet…")
+  tab.type("Rows", rows)
+  tab.click("Import")
+}
+
 pub fn total(tab: BrowserTab) -> Text { shown(tab, ".running-total strong").join("") }
 
 pub fn saved_sheet(tab: BrowserTab) -> Worksheet {

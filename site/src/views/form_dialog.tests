@@ -1,5 +1,5 @@
-import test_tabs { BrowserTab, css }
-import ../pages { open_office, shown }
+import test_tabs { BrowserTab, css, open_tab, wait }
+import ../pages { import_rows, open_office, shown, total }
 
 with test_tabs
 
@@ -76,4 +76,50 @@ test "however often Escape is pressed, it discards nothing" {
   tab.press("escape")
   tab.click("Keep editing")
   expect tab.is_focused("Rows")
+}
+
+fn leave_a_notice_open(tab: BrowserTab) { import_rows(tab, "Item,Needed,Notes\nStaples,5,x") }
+
+fn close_the_notice(tab: BrowserTab) {
+  tab.click("Dismiss")
+  wait(1s)
+}
+
+test "closing a notice leaves a supplier's mistyped terms, until they're mended or cleared" {
+  set_time_limit(120s)
+  tab = open_tab("/")
+  leave_a_notice_open(tab)
+  tab.click("Suppliers")
+  tab.click("Edit Dune Pantry")
+  tab.type("Minimum order", "$250")
+  tab.type("Delivery charge", "$15")
+  tab.click("Save")
+  close_the_notice(tab)
+  expect tab.value("Minimum order") == "$250" and tab.value("Delivery charge") == "$15"
+  tab.click("Save")
+  expect tab.count(css("dialog")) == 1 and total(tab) == "$809.80"
+
+  tab.type("Minimum order", "250")
+  tab.type("Delivery charge", "15")
+  tab.click("Save")
+  expect total(tab) == "$827.10"
+
+  tab.click("Edit Dune Pantry")
+  tab.type("Minimum order", "")
+  tab.type("Delivery charge", "")
+  tab.click("Save")
+  expect total(tab) == "$797.80"
+}
+
+test "closing a notice leaves a mistyped quantity, even before Save has refused it" {
+  set_time_limit(120s)
+  tab = open_tab("/")
+  leave_a_notice_open(tab)
+  tab.click("Edit Copy paper, letter")
+  tab.type("How many", "30 reams")
+  close_the_notice(tab)
+  tab.click("Save")
+  expect tab.count(css("dialog")) == 1 and tab.value("How many") == "30 reams"
+  tab.click("Cancel")
+  expect tab.value("Copy paper, letter needed") == "24" and total(tab) == "$809.80"
 }

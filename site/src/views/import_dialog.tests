@@ -1,16 +1,9 @@
 import test_tabs { BrowserTab, becomes_true, css, open_tab, wait }
-import ../pages { move_by_menu, open_office, saved_sheet, shown, total }
+import ../pages { import_rows, move_by_menu, open_office, saved_sheet, shown, total }
 
 with test_tabs
 
 const all_columns = "Item,Needed,Supplier,Case size,Case price"
-
-fn import_rows(tab: BrowserTab, rows: Str) {
-  tab.click("More")
-  tab.click("Import from a spreadsheet…")
-  tab.type("Rows", rows)
-  tab.click("Import")
-}
 
 // Checks that the rows change nothing and stay in the box, and returns what the page says.
 fn refusal_of(rows: Str) -> Text {
