@@ -1,5 +1,7 @@
+import json
 import test_tabs { BrowserTab, css, open_tab, wait }
-import ../pages { import_rows, open_office, shown, total }
+import ../pages { import_rows, open_after_sending, open_office, saved_sheet, shown, total }
+import ../rules/fixtures { coffee }
 
 with test_tabs
 
@@ -122,4 +124,66 @@ test "closing a notice leaves a mistyped quantity, even before Save has refused 
   expect tab.count(css("dialog")) == 1 and tab.value("How many") == "30 reams"
   tab.click("Cancel")
   expect tab.value("Copy paper, letter needed") == "24" and total(tab) == "$809.80"
+}
+
+// Every form, with the labels of its fields for words and of those for numbers.
+const forms: List<(Text, List<Text>, List<Text>)> = [
+  (
+    "Suppliers, Edit Brook",
+    ["Name", "Address and account number"],
+    ["Minimum order", "Delivery charge", "Free delivery from"],
+  ),
+  (
+    "Supply list, Edit Coffee",
+    ["Name", "Counted in", "Code at Acme", "Code at Brook"],
+    [
+      "How many",
+      "Case size at Acme",
+      "Case price at Acme",
+      "Case size at Brook",
+      "Case price at Brook",
+    ],
+  ),
+  ("Sent orders, Receive W-1", [], ["Cases of Paper that came", "Cases of Pens that came"]),
+  ("More, Import from a spreadsheet…", ["Rows"], []),
+]
+
+const mistakes: List<Text> = ["$2", "3 reams", "-1", "1.0.5", "9999999"]
+
+test "whatever happens around a form, each field keeps its text, and any that's mistyped stops Save" {
+  set_time_limit(180s)
+  (way_there, for_words, for_numbers) = forms[each(0..forms.size)]
+  tab = open_after_sending()
+  leave_a_notice_open(tab)
+  for label in way_there.split_text(", ") { tab.click(label) }
+  labels = for_words + for_numbers
+  expect tab.count(css("dialog :is(input:not([type=file]), textarea, select)")) == labels.size
+
+  good = for_numbers.map(label => tab.value(label))
+  typed = List.filled_by(labels.size, at => mistakes[at % mistakes.size])
+  for at, label in labels { tab.type(label, typed[at]) }
+
+  close_the_notice(tab)
+  var sheet = saved_sheet(tab)
+  sheet.set_needed(coffee, 5)
+  tab.store(:unsent, "worksheet", json.encode(sheet))
+  tab.press("escape")
+  tab.click("Keep editing")
+  tab.hide()
+  tab.show()
+  expect labels.map(label => tab.value(label)) == typed
+
+  for at, label in for_numbers { tab.type(label, good[at]) }
+  for at, label in for_numbers {
+    tab.type(label, typed[for_words.size + at])
+    tab.click("Save")
+    expect saved_sheet(tab) == sheet and tab.value(label) == typed[for_words.size + at]
+    tab.type(label, good[at])
+  }
+
+  // It was only the mistakes that stopped it.
+  if not for_numbers.is_empty() {
+    tab.click("Save")
+    expect tab.count(css("dialog")) == 0 and saved_sheet(tab) != sheet
+  }
 }
