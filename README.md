@@ -28,7 +28,8 @@ Any change can be undone until the page is reloaded, or another tab changes the 
 imports rows from a spreadsheet, and downloads the items and prices as CSV, without the suppliers'
 terms. The browser asks before you leave with typing that isn't saved, or after a save has failed.
 Escape asks before it discards a form that you've changed, including the import's rows. An untouched
-form closes at once, and Cancel never asks.
+form closes at once, and Cancel never asks. A form's field keeps what you typed, whatever happens around
+the form. If that isn't a valid number, the form says why, and can't be saved until you mend or clear it.
 
 Tabs share one list. If a tab hasn't yet heard of another's change, then a move, a pin, either way
 of marking, Undo or Redo only brings it up to date, and says so.
@@ -206,7 +207,8 @@ These are only tested. Many of the tests compare drawn offices with a plain mode
 - That a downloaded list imports again with no refusal, no skipped column and no change.
 - That each edit splits the list again. After every event in the page tests, desk.stet checks that
   whatever is unplaced is pinned, or is stocked by nobody.
-- That a new item or supplier is stored as it was entered.
+- That a new item or supplier is stored as it was entered. That each field of each form keeps its text,
+  and that a mistyped number stops Save.
 - That a sent order's addresses, currency and notes are the ones that were shown, and that editing the
   letterhead leaves them. That a number takes the first ending that's free. An order's state, and its
   short lines. The units on order, which are compared with a plain account of drawn requests, sendings
@@ -259,7 +261,7 @@ tooltips and shortcuts. It leaves out these parts, which might seem to fit.
 
 - The lines of a printed order are a plain table. They're part of a document, so they need none of
   data_table's sorting, paging or scrolling, and mustn't turn into cards.
-- Escape's question is a dialog with a form of its own, and not `dialog.confirm`. Answering that one
-  cleared any amount that was mistyped, and repeated Escapes couldn't close it.
+- Escape's question is a dialog of its own, and not `dialog.confirm`, which repeated Escapes couldn't
+  close.
 - The supply list doesn't use data_table's grid, since only its quantities are edited in place, and
   plain fields show that without a cell cursor to learn.

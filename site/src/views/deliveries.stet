@@ -1,4 +1,5 @@
 // The two ways to close an awaited order: checking in its delivery, and cancelling it.
+import editing { Draft }
 import locale
 import widgets/dialog
 import widgets/toasts
@@ -7,7 +8,7 @@ import ../rules/catalog { ItemId, Quantity }
 import ../rules/printouts { PrintedLine, Printout }
 import ../rules/record { Closing }
 import ../rules/sending { close }
-import ./form_dialog { FormDialog }
+import ./form_dialog { FormDialog, FormFooter }
 import ./supply_list { select_text }
 import ./wording
 
@@ -15,12 +16,14 @@ data Count { key item: ItemId, cases: Quantity? }
 
 // `order` is as it was when the form was opened.
 pub view ReceiveDialog(order: Printout, on.close) {
-  var counts = order.lines.map((item, line) => Count { item, cases: line.cases() })
+  live in_full = order.lines.map((item, line) => Count { item, cases: line.cases() })
+
+  var draft = Draft<List<Count>>.blank().preset((edit new) => new.set(@in_full))
   var problem: Text? = none
 
-  fn save() {
+  fn save(counts: List<Count>) {
     var came = Map<ItemId, Quantity>()
-    for count in @counts {
+    for count in counts {
       came[count.item] = count.cases else {
         @problem = ask_for_count(order.lines[count.item])
         return
@@ -31,38 +34,36 @@ pub view ReceiveDialog(order: Printout, on.close) {
     if @problem is none { on.close() }
   }
 
-  <FormDialog
-    title="Receive {order.number}"
-    problem={@problem}
-    on.save={save()}
-    on.close={on.close()}
-  >
-    <p class="muted">
-      "How many cases came from {order.supplier.name}? Saving closes the order, and what you still "
-      "need goes back on the supply list."
-    </p>
-    for at, count in @counts {
-      line = order.lines[count.item]
-      <label class="count">
-        <span>
-          {line.name}
-          <small>
-            "{line.cases().with_noun("case", "cases")} ordered"
-            if line.offer.case_size > 1 {
-              ", of {wording.units(line.offer.case_size, line.unit)} each"
-            }
-          </small>
-        </span>
-        <input
-          aria-label="Cases of {line.name} that came"
-          inputmode="numeric"
-          autocomplete="off"
-          autofocus={at == 0}
-          value={edit @counts[at].cases}
-          on.focus={select_text(event.handle)}
-        />
-      </label>
-    }
+  <FormDialog title="Receive {order.number}" on.close={on.close()}>
+    <form edits={edit @draft} key="delivery" on.submit={save(form)}>
+      <p class="muted">
+        "How many cases came from {order.supplier.name}? Saving closes the order, and what you still "
+        "need goes back on the supply list."
+      </p>
+      for at, count in @in_full {
+        line = order.lines[count.item]
+        <label class="count">
+          <span>
+            {line.name}
+            <small>
+              "{line.cases().with_noun("case", "cases")} ordered"
+              if line.offer.case_size > 1 {
+                ", of {wording.units(line.offer.case_size, line.unit)} each"
+              }
+            </small>
+          </span>
+          <input
+            aria-label="Cases of {line.name} that came"
+            inputmode="numeric"
+            autocomplete="off"
+            autofocus={at == 0}
+            value={edit @draft[at].cases}
+            on.focus={select_text(event.handle)}
+          />
+        </label>
+      }
+      <FormFooter problem={@problem} on.close={on.close()}/>
+    </form>
   </FormDialog>
 }
 

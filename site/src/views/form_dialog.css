@@ -1,2 +1,2 @@
 .form-dialog { width: 40rem; max-width: calc(100vw - 1.5rem) }
-form { max-width: none }
+.form-dialog :global(form) { max-width: none }

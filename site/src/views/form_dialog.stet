@@ -4,15 +4,11 @@ import ./unsaved { AskBeforeLeaving }
 
 // A click outside doesn't close it, since that would throw away a half-filled form. It sees typing
 // for itself, and `is_filled` tells it of any other change, as when a file is dropped on a field.
-pub view FormDialog(
-  title: Str,
-  problem: Text?,
-  children: view(),
-  on.save,
-  on.close,
-  accept: Str = "Save",
-  is_filled: Bool = false,
-) {
+//
+// The children are a form that ends in a `FormFooter`. One that has numbers has to edit a `Draft`,
+// which keeps text that isn't valid. Stet empties such a field if it's tied to a plain var, as soon
+// as a click changes the page.
+pub view FormDialog(title: Str, children: view(), on.close, is_filled: Bool = false) {
   var is_typed_in = false
   var is_asking = false
 
@@ -31,16 +27,10 @@ pub view FormDialog(
     class="form-dialog"
     aria-label={title}
     on.close={if @is_edited { @is_asking = true } else { on.close() }}
+    on.input={@is_typed_in = true}
   >
-    <form on.input={@is_typed_in = true} on.submit={on.save()}>
-      <h2>{title}</h2>
-      children()
-      if problem is some(message) { <p class="alert danger" role="alert">{message}</p> }
-      <footer>
-        <button type="button" class="ghost" on.click={on.close()}>"Cancel"</button>
-        <button class="primary">{accept}</button>
-      </footer>
-    </form>
+    <h2>{title}</h2>
+    children()
     <AskBeforeLeaving is_unsaved={@is_edited}/>
   </dialog.AlertDialog>
   if @is_asking {
@@ -48,9 +38,16 @@ pub view FormDialog(
   }
 }
 
-// This isn't `dialog.confirm`, for two reasons. Stet clears a field whose text isn't valid when a
-// click changes the page, but not when a form is sent. And after a few Escapes, Chromium sends one
-// to both dialogs, which would ask again.
+pub view FormFooter(problem: Text?, on.close, accept: Str = "Save") {
+  if problem is some(message) { <p class="alert danger" role="alert">{message}</p> }
+  <footer>
+    <button type="button" class="ghost" on.click={on.close()}>"Cancel"</button>
+    <button class="primary">{accept}</button>
+  </footer>
+}
+
+// This isn't `dialog.confirm`, since after a few Escapes Chromium sends one to both dialogs, which
+// would ask again.
 view AskToDiscard(on.keep, on.discard) {
   <dialog.AlertDialog
     aria-label="Discard your changes?"

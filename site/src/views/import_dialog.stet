@@ -4,7 +4,7 @@ import widgets/toasts
 import ../desk
 import ../rules/price_list { Column, Skipped }
 import ../screens
-import ./form_dialog { FormDialog }
+import ./form_dialog { FormDialog, FormFooter }
 
 const sample = """
   Item,Unit,Needed,Supplier,Case size,Case price,Code
@@ -53,30 +53,26 @@ pub view ImportDialog(on.close) {
     on.close()
   }
 
-  <FormDialog
-    title="Import from a spreadsheet"
-    accept="Import"
-    problem={@problem}
-    is_filled={@rows != ""}
-    on.save={save()}
-    on.close={on.close()}
-  >
-    <p class="muted">
-      "Begin with headings as below, and give each supplier's price a row. Items are matched by name, "
-      "so just the Item and Needed columns will do for new quantities."
-    </p>
-    <uploads.DropZone class="stack" on.files={for file in value { open(file) }}>
-      <textarea aria-label="Rows" autofocus placeholder={sample} value={edit @rows}></textarea>
-      <div>
-        <uploads.FileButton
-          accept=".csv,.tsv,.txt"
-          multiple={false}
-          on.files={for file in value { open(file) }}
-        >
-          "Choose a CSV file"
-        </uploads.FileButton>
-      </div>
-    </uploads.DropZone>
+  <FormDialog title="Import from a spreadsheet" is_filled={@rows != ""} on.close={on.close()}>
+    <form on.submit={save()}>
+      <p class="muted">
+        "Begin with headings as below, and give each supplier's price a row. Items are matched by name, "
+        "so just the Item and Needed columns will do for new quantities."
+      </p>
+      <uploads.DropZone class="stack" on.files={for file in value { open(file) }}>
+        <textarea aria-label="Rows" autofocus placeholder={sample} value={edit @rows}></textarea>
+        <div>
+          <uploads.FileButton
+            accept=".csv,.tsv,.txt"
+            multiple={false}
+            on.files={for file in value { open(file) }}
+          >
+            "Choose a CSV file"
+          </uploads.FileButton>
+        </div>
+      </uploads.DropZone>
+      <FormFooter problem={@problem} accept="Import" on.close={on.close()}/>
+    </form>
   </FormDialog>
 }
 

@@ -5,6 +5,9 @@
 .offer label { color: var(--muted-foreground); font-weight: 400 }
 label, input { min-width: 0; width: 100% }
 
+/* A mistyped field's message goes under its row. */
+:is(.basics, .offer) > :global(.field-error) { order: 1; grid-column: 1 / -1; text-align: end }
+
 @media (width < 40rem) {
   .basics { grid-template-columns: 1fr 1fr }
   .offer { grid-template-columns: 1fr 1fr 1fr }

@@ -1,56 +1,61 @@
 // Adds an item or edits one, along with each supplier's case size and price.
+import editing { Draft }
 import unicode
 import widgets/toasts
 import ../desk { supplier_name }
 import ../rules/catalog { CaseSize, Item, ItemId, Offer, Price, Quantity, SupplierId }
-import ./form_dialog { FormDialog }
+import ./form_dialog { FormDialog, FormFooter }
 import ./wording
 
-data OfferDraft { key supplier: SupplierId, case_size: CaseSize?, case_price: Price?, code: Text }
+data OfferRow { key supplier: SupplierId, case_size: CaseSize?, case_price: Price?, code: Text }
 
-fn OfferDraft.is_blank(self) -> Bool {
+fn OfferRow.is_blank(self) -> Bool {
   @case_size is none and @case_price is none and @code.is_blank()
 }
 
-fn OfferDraft.offer(self) -> Offer? {
+fn OfferRow.offer(self) -> Offer? {
   Offer { case_size: try @case_size, case_price: try @case_price, code: @code.trim() }
 }
 
-fn drafts_for(item: Item) -> List<OfferDraft> {
-  desk.catalog.suppliers.map((supplier, _) => {
+data Entries { name: Text, unit: Text, needed: Quantity?, rows: List<OfferRow> }
+
+fn entries_for(item: Item) -> Entries {
+  rows = desk.catalog.suppliers.map((supplier, _) => {
     offer = item.offers.get(supplier)
-    OfferDraft {
+    OfferRow {
       supplier,
       case_size: offer?.case_size,
       case_price: offer?.case_price,
       code: offer?.code else "",
     }
   })
+
+  needed: Quantity? = if item.needed == 0 { none } else { item.needed }
+  Entries { name: item.name, unit: item.unit, needed, rows }
+}
+
+fn Entries.problem(self) -> Text? {
+  if @name.is_blank() { return "Give the item a name." }
+  unfinished = try @rows.first_where(row => not row.is_blank() and row.offer() is none)
+  "Give both a case size and a price for {supplier_name(unfinished.supplier)}, or clear that row."
 }
 
 // `id` is none for a new item, and `item` is as it was when the form was opened.
 pub view ItemDialog(id: ItemId?, item: Item, on.close) {
-  var name = item.name
-  var unit = item.unit
-  var needed: Quantity? = if item.needed == 0 { none } else { item.needed }
-  var drafts = drafts_for(item)
+  // This is a var so that no row comes or goes when another tab changes the suppliers.
+  var at_first = entries_for(item)
+  var draft = Draft<Entries>.blank().preset((edit new) => new.set(@at_first))
   var problem: Text? = none
 
-  fn find_problem() -> Text? {
-    if @name.is_blank() { return "Give the item a name." }
-    unfinished = try @drafts.first_where(draft => not draft.is_blank() and draft.offer() is none)
-    "Give both a case size and a price for {supplier_name(unfinished.supplier)}, or clear that row."
-  }
-
-  fn save() {
-    @problem = find_problem()
+  fn save(typed: Entries) {
+    @problem = typed.problem()
     if @problem is not none { return }
 
-    offers = Map.of_pairs(@drafts.filter_map(draft => some((draft.supplier, try draft.offer()))))
+    offers = Map.of_pairs(typed.rows.filter_map(row => some((row.supplier, try row.offer()))))
     entered = Item {
-      name: unicode.trim(@name),
-      unit: unicode.trim(@unit),
-      needed: @needed else 0,
+      name: unicode.trim(typed.name),
+      unit: unicode.trim(typed.unit),
+      needed: typed.needed else 0,
       offers,
     }
 
@@ -73,33 +78,33 @@ pub view ItemDialog(id: ItemId?, item: Item, on.close) {
     on.close()
   }
 
-  <FormDialog
-    title={if id is none { "New item" } else { "Edit item" }}
-    problem={@problem}
-    on.save={save()}
-    on.close={on.close()}
-  >
-    <div class="basics">
-      <label>"Name" <input autofocus value={edit @name}/></label>
-      <label>"How many" <input inputmode="numeric" value={edit @needed}/></label>
-      <label>"Counted in" <input placeholder="reams, pens…" value={edit @unit}/></label>
-    </div>
-    <p class="muted">
-      if @drafts.is_empty() {
-        "Once you've added suppliers, their prices go here."
-      } else {
-        "Leave a supplier's row blank if they don't stock it. For something sold singly, the case size is 1."
+  <FormDialog title={if id is none { "New item" } else { "Edit item" }} on.close={on.close()}>
+    <form edits={edit @draft} key="item" on.submit={save(form)}>
+      <div class="basics">
+        <label>"Name" <input autofocus value={edit @draft.name}/></label>
+        <label>"How many" <input inputmode="numeric" value={edit @draft.needed}/></label>
+        <label>"Counted in" <input placeholder="reams, pens…" value={edit @draft.unit}/></label>
+      </div>
+      <p class="muted">
+        if @at_first.rows.is_empty() {
+          "Once you've added suppliers, their prices go here."
+        } else {
+          "Leave a supplier's row blank if they don't stock it. For something sold singly, the case size is 1."
+        }
+      </p>
+      for at, row in @at_first.rows {
+        <OfferFields id={row.supplier} draft={edit @draft.rows[at]}/>
       }
-    </p>
-    for at, draft in @drafts { <OfferFields draft={edit @drafts[at]}/> }
+      <FormFooter problem={@problem} on.close={on.close()}/>
+    </form>
   </FormDialog>
 }
 
-view OfferFields(edit draft: OfferDraft) {
-  live supplier = supplier_name(@draft.supplier)
+view OfferFields(id: SupplierId, edit draft: Draft<OfferRow>) {
+  live supplier = supplier_name(id)
 
   <div class="offer">
-    <strong><span class="dot tint-{desk.tint(@draft.supplier)}"></span>{@supplier}</strong>
+    <strong><span class="dot tint-{desk.tint(id)}"></span>{@supplier}</strong>
     <label>
       "Case size"
       <input
