@@ -48,6 +48,8 @@ as in "15 on order", and never takes them off what you type or import.
   many drafts would stay on the list. Each is recorded with the number, date and notes that it had when
   you pressed the button. They go on record from the top of the screen down, and a notice gives their
   numbers. If the list is no longer just as it was when it asked, nothing is marked, and it says so.
+- **A double click or tap** on any of those buttons counts as one press. For half a second after it, a
+  press in the same place does nothing. Nor can the second half of any other double press mark an order.
 - **Numbers don't repeat.** If an order's usual number is on record, even as cancelled, it takes the
   first of -2, -3 and so on that makes it new, and shows that before you mark it.
 - **The record** is listed with the latest sent first. An order is awaited, received, received short or
@@ -215,7 +217,7 @@ These are only tested. Many of the tests compare drawn offices with a plain mode
   and deliveries. That starting over clears the record, and that an older list opens with an empty one.
 - That "Mark these as sent" is given the list, date and choice that were on the screen, so that each copy
   reads as its paper did. The figures in its question, and that one Undo takes it all back.
-- Saving, undo, dragging, when Escape asks, and all that the page draws and prints.
+- Saving, undo, dragging, double presses, when Escape asks, and all that the page draws and prints.
 
 ## What the brief left open
 

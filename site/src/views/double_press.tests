@@ -32,10 +32,11 @@ test "a double click marks one order, and a click there a second later marks the
 
 const accept = css("dialog button", text: "Mark as sent")
 
-// On a phone, with Acme's order chosen for printing. Brook's takes its place once it's marked.
+// On a narrow phone, with Acme's order chosen for printing. Brook's takes its place once it's
+// marked.
 fn open_on_phone() -> BrowserTab {
   tab = open_sheet(w_office())
-  tab.resize(390, 1000)
+  tab.resize(300, 1000)
   tab.click("Purchase orders")
   tab.type("Orders to print", "Acme")
   tab
@@ -46,7 +47,7 @@ fn ask_over(tab: BrowserTab, below: Str) {
   y = tab.bounding_box(below).y
   tab.click("Mark these as sent")
   wait(1s)
-  tab.resize(390, 1000 + 2 * ((y - tab.bounding_box(accept).y).to_int() else panic("no place")))
+  tab.resize(300, 1000 + 2 * ((y - tab.bounding_box(accept).y).to_int() else panic("no place")))
   wait(1s)
 }
 
@@ -62,7 +63,7 @@ test "whatever marking puts under the pointer, a double press does just what a s
 
   wait(1s)
   box = tab.bounding_box(target)
-  tab.point_at(target, box.width - 40.0, 12.0)
+  tab.point_at(target, box.width - 10.0, 12.0)
   click_in_place(tab)
   wait(each(150ms, 450ms))
   (sheet, screen) = (saved_sheet(tab), tab.screen())

@@ -12,6 +12,7 @@ import ../rules/printouts { Notes, Printout, notes_for, printout_of, usual_refer
 import ../rules/sending { mark_all_sent, mark_sent, ready_printouts }
 import ../rules/worksheet { Currency }
 import ../screens
+import ./double_press { GuardDoublePress }
 import ./purchase_order { PurchaseOrder }
 import ./unsaved { SavedOnChange }
 import ./wording
@@ -65,6 +66,7 @@ pub view PrintScreen() {
     for order in @printing key order.supplier { <UnsentOrder order={order} date={date}/> }
     if @chosen is none and not desk.split.unplaced.is_empty() { <UnplacedSheet/> }
   </PrintLayout>
+  <GuardDoublePress selector=".mark, .mark-all, dialog.confirm button"/>
 }
 
 // The children are the sheets of paper, and the controls beside them aren't printed.
@@ -89,7 +91,7 @@ view UnsentOrder(order: Order, date: time.Date) {
   if order.status == :ready {
     <PurchaseOrder printout={shown} notes={@notes} standing={:ready}>
       <button
-        class="small"
+        class="mark small"
         aria-label="Mark as sent: {shown.number}"
         on.click={mark(order.supplier, shown)}
       >
