@@ -155,3 +155,38 @@ test "a notice that's left open isn't printed on the orders" {
   tab.set_printing(true)
   expect not tab.is_visible(css(notice))
 }
+
+test "ditto marks refuse the import at the first row that has one" {
+  set_time_limit(120s)
+  rows = "Item,Needed,Notes\nStaples,6,Sales\nLegal pads,24,\"\nBlack toner,4,\"".replace(
+    ",",
+    each(",", ";"),
+  )
+  tab = open_tab("/")
+  import_rows(tab, rows)
+  expect shown(tab, "dialog .alert") == ["Nothing was imported. Row 3: {ditto}"]
+  expect tab.value("Rows") == rows and tab.is_disabled("Undo") and total(tab) == "$809.80"
+
+  tab.type("Rows", rows.replace(`"`, "Sales"))
+  tab.click("Import")
+  expect total(tab) == "$916.80"
+}
+
+const ditto = "a cell has just a quote mark, as for a ditto. Write out what it stands for."
+
+test "a ditto in the middle of a row is refused too" {
+  expect refusal_of("Item,Unit,Needed\nPens,\",5\nTape,\",7")
+    == "Nothing was imported. Row 2: {ditto}"
+}
+
+test "inch marks and quoted cells aren't taken for dittos" {
+  tab = open_tab("/")
+  import_rows(
+    tab,
+    "Item,Needed,Notes\nBinder 2\",4,\n\"Tape, 1\"\" wide\",3,\"for the\nfront desk\"",
+  )
+  expect tab.is_visible("Imported, but skipped column “Notes”. {known_headings}")
+  expect tab.value(`Binder 2" needed`) == "4" and tab.value(`Tape, 1" wide needed`) == "3"
+  tab.click("Split")
+  expect shown(tab, ".unplaced .name")[1..] == [`Binder 2"`, `Tape, 1" wide`]
+}
