@@ -391,3 +391,73 @@ test "any list that's downloaded imports again as it was" (
 
   expect merged(sheet, "\u{feff}{write(sheet.catalog)}") == Imported { sheet, skipped: Skipped {} }
 }
+
+// `cell` is as it's written between commas, and `unit` is what it stands for, unless it's a ditto.
+table Quoting | cell: Str         | unit: Str {
+  blank       | ""                | ""
+  plain       | "pots"            | "pots"
+  inches      | `12"`             | `12"`
+  quoted      | `"pots, big"`     | "pots, big"
+  comma_last  | `"pots,"`         | "pots,"
+  two_lines   | "\"big\npots\n\"" | "big\npots"
+  empty       | `""`              | ""
+  escaped     | `""""`            | `"`
+  ditto       | `"`               | "ditto"
+  padded      | "\" \u{a0}"       | "ditto"
+  indented    | ` "`              | "ditto"
+  no_break    | "\u{a0}\""        | "ditto"
+}
+
+test "whatever quotes the rows hold, the first ditto refuses them, and otherwise none is lost" (
+  rows: [(Quoting, Quoting); 3],
+  is_needed_last: Bool,
+) {
+  // These are the download's own headings if Needed isn't last, and its own line endings.
+  (separator, ending) = (each(",", ";", "|"), each("\n", "\r\n"))
+  rest = "Supplier,Case size,Case price,Code"
+  var text: Text = if is_needed_last { "Item,Unit,{rest},Needed" } else { headings.join(",") }
+  for at, (unit, code) in rows {
+    (offer, needed) = ("Acme,1,2,{code.cell}", at + 1)
+    text += "\nInk {at},{unit.cell},"
+    text += if is_needed_last { "{offer},{needed}" } else { "{needed},{offer}" }
+  }
+
+  text = "{text}\n".replace(",", separator).replace("\n", ending)
+  if rows.find_where(((unit, code)) => unit.unit == "ditto" or code.unit == "ditto") is some(at) {
+    bad = refusal_of(text)
+    expect bad.row == at + 2 and bad.problem.contains("ditto")
+  } else {
+    expect merged(Worksheet {}, text).sheet.catalog.items.map((_, it) => (Int(it.needed), it.unit))
+      == List.filled_by(3, at => {
+        (at + 1, rows[at].0.unit.replace(",", separator).replace("\n", ending))
+      })
+  }
+}
+
+test "a ditto at the end of a pasted row doesn't swallow the next" {
+  expect refusal_of("Item\tNeeded\tUnit\tNote\nPaper\t20\t\"\nBinder 2\"\t4").row == 2
+}
+
+test "a download imports again even if its cells begin as a ditto would" {
+  set_time_limit(120s)
+  starts: List<Text> = [",", ", big", ",\"", "\"", "\u{a0},", ",=1", ",5\nTape,"]
+  (name, unit) = (starts[each(0..starts.size)], starts[each(0..starts.size)])
+  var sheet = small_sheet()
+  sheet.catalog.items[paper].name = name
+  sheet.catalog.items[pens].unit = unit
+  sheet.catalog.items[pens].offers[acme].code = unit
+  file = "\u{feff}{write(sheet.catalog)}"
+  expect merged(sheet, file) == Imported { sheet, skipped: Skipped {} }
+  expect merged(Worksheet {}, file).sheet.catalog.items.size == 5
+
+  // If its text is pasted, a line break in a cell looks like the end of a row.
+  if not (name + unit).has('\n') {
+    expect merged(sheet, file.replace("\r\n", "\n").trim()).sheet == sheet
+  }
+}
+
+test "dittos in rows that are added to a download are refused" {
+  ending = each("\n", "\r\n")
+  added = each("Ink,\",5,,,,{ending}Glue,\",7,,,,", `Ink,",",,,,`) + each("", ending)
+  expect refusal_of(write(small_catalog()) + added).row == 9
+}
