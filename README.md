@@ -109,7 +109,12 @@ the message is about the first problem that's met in reading down.
 - **Cells that would be lost.** A row is refused if it has a case size or a price but no supplier, or
   if two columns have the same known heading and it fills them differently, unless those are skipped
   codes. In cells that are parted by tabs, as pasted ones are, a row is refused if a quote mark such
-  as a ditto would join two of them. With commas or semicolons, quotes mean what they do in CSV.
+  as a ditto would join two of them, or two rows.
+- **Dittos.** With commas, semicolons or bars, a quote mark that stands alone in its cell refuses the
+  import, at the first row that has one. Other quotes mean what they do in CSV, and an inch mark needs
+  no escape. The limit is that a real quoted cell looks just like a ditto if its text begins with the
+  separator or a line break, after any spaces, so `", large"` is refused too. The page's own download
+  is known by its form, and imports even with such a cell, unless it's been rewritten since.
 - **Numbers** may be written as 1,234.50 or as 1.234,50. Where either could be meant, 1,500 is fifteen
   hundred and 1.500 is one and a half. A price may begin or end with $, £ or €. A mark that's out of
   place, as in 12€50 or 1,2,500, is refused.
@@ -206,7 +211,8 @@ These are only tested. Many of the tests compare drawn offices with a plain mode
 - Reading an import's cells, and matching its names. That an accepted import puts every quantity and
   price under a known heading on the list, just as its row gave it. Also which imports are refused,
   as for a second unit, and which columns and codes are named as skipped.
-- That a downloaded list imports again with no refusal, no skipped column and no change.
+- That no row is lost to a ditto. That a downloaded list imports again with no refusal, no skipped column
+  and no change.
 - That each edit splits the list again. After every event in the page tests, desk.stet checks that
   whatever is unplaced is pinned, or is stocked by nobody.
 - That a new item or supplier is stored as it was entered. That each field of each form keeps its text,

@@ -4,6 +4,7 @@ import unicode
 import ./catalog {
   CaseSize, Catalog, Item, ItemId, Money, Offer, Price, Quantity, Supplier, SupplierId,
 }
+import ./dittos
 import ./worksheet { Worksheet, is_same_name, max_suppliers, respects_record }
 
 pub const headings: List<Text> = [
@@ -98,7 +99,7 @@ pub fn merged(take sheet: Worksheet, text: Str) -> Imported fails BadRow {
   }
 
   grid = read_grid(text)
-  if not grid.names.any(name => name.equals_no_case_ascii("Item")) {
+  if not has_item(grid.names) {
     fail BadRow {
       row: 1,
       problem: "the first row needs headings, and one of them has to be “Item”.",
@@ -176,15 +177,20 @@ fn Grid.row(self, at: Int) -> Row {
 
 fn read_grid(text: Str) -> Grid fails BadRow {
   separator = separator_of(text)
-  repaired = csv.repair(text, separator, csv.Leniency { quotes: :allow_bare })
+  ditto = first_ditto(text, separator)
+
+  // The text is ended at a ditto with a quote that's never closed, so the reader stops at that row.
+  readable: Text = if ditto is some(at) { "{text.first_bytes(at)}\"" } else { text }
+  repaired = csv.repair(readable, separator, csv.Leniency { quotes: :allow_bare })
   var reader = csv.reader(repaired, separator)
 
-  var grid = Grid {
-    names: if next_row(edit reader, separator) { reader.row.map(name => name.trim()) } else { [] },
-  }
-
+  has_headings = next_row(edit reader, separator, ditto is not none)
+  var grid = Grid { names: if has_headings { reader.row.map(name => name.trim()) } else { [] } }
   loop {
-    has_row = next_row(edit reader, separator) catch bad { return Grid { ..grid, unreadable: bad } }
+    has_row = next_row(edit reader, separator, ditto is not none) catch bad {
+      return Grid { ..grid, unreadable: bad }
+    }
+
     if not has_row { return grid }
     if reader.row.any(cell => not cell.is_blank()) {
       grid.rows.push((reader.row_number, reader.row))
@@ -192,18 +198,60 @@ fn read_grid(text: Str) -> Grid fails BadRow {
   }
 }
 
+fn has_item(names: [Text]) -> Bool { names.any(name => name.equals_no_case_ascii("Item")) }
+
 // The guess can be misled by what's in the cells, so it isn't used on this page's own download.
 fn separator_of(text: Str) -> csv.Separator {
-  if unicode.trim(text).starts_with(headings.join(",")) { ',' } else { csv.guess_separator(text) }
+  if unicode.trim(text).starts_with(headings.join(",")) { return ',' }
+
+  // A ditto misleads it too, by hiding the rows below, so then the headings decide.
+  top = unicode.trim(text).cut('\n').0.replace(`"`, "")
+  candidates: [csv.Separator; 3] = [',', ';', '|']
+  for it in candidates {
+    names = top.split(it).list()
+    if names.size > 1
+        and has_item(names.map(name => name.trim()))
+        and dittos.find(text, it) is not none {
+      return it
+    }
+  }
+
+  csv.guess_separator(text)
 }
 
-fn next_row(edit reader: csv.Reader, separator: csv.Separator) -> Bool {
+// Pasted cells have a rule of their own, in `next_row`.
+fn first_ditto(text: Str, separator: csv.Separator) -> Int? {
+  if separator == '\t' { return none }
+  at = try dittos.find(text, separator)
+  if is_download(text) { none } else { at }
+}
+
+// Whether this is just what `write` would make of its cells, apart from the ends of its lines. That
+// quotes every cell in a row where one begins like a ditto, so rows with real dittos never match.
+fn is_download(text: Str) -> Bool {
+  rows = csv.rows(text, ',') catch _ { return false }
+  if rows.first() != headings or rows.any(row => row.size != headings.size) { return false }
+
+  var writer = csv.Writer.for_people(',')
+  for row in rows { writer.write_row(row.map(csv.unescape_formula)) }
+  writer.take_text().trim().lines() == unicode.trim(text).lines()
+}
+
+fn next_row(edit reader: csv.Reader, separator: csv.Separator, ends_at_ditto: Bool) -> Bool {
   has_row = reader.next() catch error {
-    fail BadRow { row: reader.row_number, problem: "{error.kind.message()}." }
+    problem: Text = if ends_at_ditto and error.kind == :unclosed_quote {
+      "a cell has just a quote mark, as for a ditto. Write out what it stands for."
+    } else {
+      "{error.kind.message()}."
+    }
+
+    fail BadRow { row: reader.row_number, problem }
   }
 
   // The quotes in pasted cells may not be escaped, and then one runs on to the next.
-  if has_row and separator == '\t' and reader.row.any(cell => cell.has('\t')) {
+  if has_row
+      and separator == '\t'
+      and reader.row.any(cell => cell.has('\t') or dittos.may_have_opened(cell, '\t')) {
     fail BadRow {
       row: reader.row_number,
       problem: "a cell begins with a quote mark, and runs on into the next. Take out that mark.",

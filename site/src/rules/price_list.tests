@@ -450,14 +450,32 @@ test "a download imports again even if its cells begin as a ditto would" {
   expect merged(sheet, file) == Imported { sheet, skipped: Skipped {} }
   expect merged(Worksheet {}, file).sheet.catalog.items.size == 5
 
-  // If its text is pasted, a line break in a cell looks like the end of a row.
-  if not (name + unit).has('\n') {
-    expect merged(sheet, file.replace("\r\n", "\n").trim()).sheet == sheet
-  }
+  // Pasting its text into the box takes out the CRs.
+  expect merged(sheet, file.replace("\r\n", "\n").trim()).sheet == sheet
 }
 
 test "dittos in rows that are added to a download are refused" {
   ending = each("\n", "\r\n")
-  added = each("Ink,\",5,,,,{ending}Glue,\",7,,,,", `Ink,",",,,,`) + each("", ending)
+  added = each(
+    "Ink,\",5,,,,{ending}Glue,\",7,,,,",
+    `Ink,",",,,,`,
+    "Ink,,5,Acme,1,2,\" {ending}Glue,,7,Acme,1,2,\"",
+  ) + each("", ending)
   expect refusal_of(write(small_catalog()) + added).row == 9
+}
+
+test "dittos don't mislead the guess at the separator, and other quotes don't change it" {
+  cells: List<Text> = ["x", `"`, "a, b, c", `"a,"`]
+  var text = "Item;Notes", first: Int? = none
+  for number in 2..=4 {
+    (name, note) = (each("Ink {number}", "Ink, {number}", `"`), cells[each(0..cells.size)])
+    text += "\n{name};{note}"
+    if first is none and (name == `"` or note == `"`) { first = number }
+  }
+
+  if first is some(row) {
+    expect refusal_of(text).row == row
+  } else {
+    expect separator_of(text) == csv.guess_separator(text)
+  }
 }
