@@ -1,0 +1,93 @@
+// Names, units and numbers that differ only in their spaces, in imports and in forms.
+import test_tabs { BrowserTab, css, open_tab }
+import ../pages { import_rows, open_sheet, saved_sheet, shown, total }
+import ../rules/catalog { Item }
+import ../rules/fixtures { acme, brook, paper, pens, send, w_office }
+
+with test_tabs
+
+fn last_item(tab: BrowserTab) -> Item {
+  saved_sheet(tab).catalog.items.values().last() else panic("the list is empty")
+}
+
+test "spaces make no second item or supplier" {
+  set_time_limit(120s)
+  tab = open_tab("/")
+  import_rows(
+    tab,
+    "Item,Needed,Supplier,Case size,Case price\n"
+      + "Color toner,2,Alder Office,1,80.00\nColor  toner,2,Bulk\u{a0}Depot,1,82.00",
+  )
+
+  catalog = saved_sheet(tab).catalog
+  expect catalog.items.size == 31 and catalog.suppliers.size == 4 and total(tab) == "$968.70"
+  expect last_item(tab).name == "Color toner" and last_item(tab).offers.size == 2
+
+  tab.click("Add item")
+  tab.type("Name", "Color\u{a0}toner")
+  tab.click("Save")
+  expect shown(tab, "dialog .alert") == ["Color toner is already on the list."]
+}
+
+test "no-break spaces refuse neither a price in euros, nor a later change of that price" {
+  set_time_limit(120s)
+  tab = open_tab("/")
+  import_rows(
+    tab,
+    "Item;Unit;Needed;Supplier;Case size;Case price\nChalk;boxes\u{a0};1;Alder Office;1;3,00\u{a0}€",
+  )
+
+  expect total(tab) == "$812.80"
+  tab.click("Purchase orders")
+  tab.click("Mark these as sent")
+  tab.click(css("dialog button", text: "Mark as sent"))
+  tab.click("Supply list")
+  tab.click("Edit Chalk")
+  tab.type("Case price at Alder Office", "3.50")
+  tab.click("Save")
+  expect last_item(tab).offers.value_at(0).case_price == 3.50
+
+  tab.click("Edit Chalk")
+  tab.type("Counted in", "packs")
+  tab.click("Save")
+  expect shown(tab, "dialog .alert")
+    == ["Chalk is still awaited on PO-20270301-1, so its unit can't be changed."]
+  tab.click("Cancel")
+  tab.click("Sent orders")
+  tab.click("Open PO-20270301-1")
+  expect shown(tab, ".paper tr:last-child td") == ["Chalk", "Each (boxes)", "1", "$3.00", "$3.00"]
+}
+
+// A label would match whatever its spaces.
+fn open_form(tab: BrowserTab, name: Str) { tab.click(css("[aria-label='Edit {name}']")) }
+
+test "a saved list with such names opens as it was, and a form changes only what's typed in it" {
+  set_time_limit(120s)
+  var sheet = w_office()
+  sheet.catalog.items[paper].name = "Big box"
+  sheet.catalog.items[pens].name = "Big  box\u{a0}"
+  sheet.catalog.items[pens].unit = "small\npens\u{a0}"
+  sheet.catalog.suppliers[acme].name = "Acme Ltd"
+  sheet.catalog.suppliers[brook].name = "Acme\u{a0}Ltd\u{a0}"
+  send(edit sheet, acme)
+  tab = open_sheet(sheet)
+
+  tab.click("Supply list")
+  expect tab.count(css(".quantity")) == 3
+  for id in [paper, pens] {
+    open_form(tab, sheet.catalog.items[id].name)
+    tab.type("How many", "7")
+    tab.click("Save")
+    sheet.set_needed(id, 7)
+  }
+
+  tab.click("Suppliers")
+  for id in [acme, brook] {
+    open_form(tab, sheet.catalog.suppliers[id].name)
+    tab.type("Delivery charge", "3")
+    tab.click("Save")
+    sheet.catalog.suppliers[id].terms.delivery = 3
+  }
+
+  expect saved_sheet(tab).catalog == sheet.catalog
+}
