@@ -88,8 +88,8 @@ the offer, and that's never printed.
 
 The first row has headings, and Item has to be one of them. The others that the page knows are Unit,
 Needed, Supplier, Case size, Case price and Code. Items and suppliers are matched by name, whatever
-the capitals. A row replaces the quantity or price that was on the list, and a blank cell leaves it.
-A supplier has one case size and price for an item.
+the capitals and spaces. A row replaces the quantity or price that was on the list, and a blank cell
+leaves it. A supplier has one case size and price for an item.
 
 One bad row refuses the whole import. Nothing changes, the rows stay in the box to be mended, and
 the message is about the first problem that's met in reading down.
@@ -101,6 +101,11 @@ the message is about the first problem that's met in reading down.
 - **Units.** A row is refused if its Unit differs, apart from capitals, from the one that its item
   already has, on the list or from an earlier row. Where only the capitals differ, the first spelling
   stays. An item with no unit takes the first that's given. Only the item's form can change a unit.
+- **Spaces.** In names, units, headings and numbers, any kind of space counts as an ordinary one, even
+  a line break or one of no width. A run counts as one, and those at either end as none. The first
+  spelling stays. The forms compare names and units in the same way, though you can respell one there,
+  unless it's an awaited unit. An older list that has a name twice keeps both, and each can be edited.
+  A row then goes to the one that has the same spaces, or else to the first.
 - **Unknown columns.** A column with any other heading is skipped, and the rest is imported. If any of
   its cells is filled, a notice names it, by its number if its heading is blank, and gives the headings
   that the page knows. The notice stays until it's closed.
@@ -158,9 +163,13 @@ These are proved for every list, in site/src/rules. That a split is the cheapest
   the split orders, and moves no line that's already at its lowest cost. (advice.stet)
 - **Saving a form changes just the fields that you changed in it,** whatever another tab has saved
   since it was opened. A case size and its price count as one field, and so does a supplier's whole
-  row if either tab added or cleared it. The rules refuse a form just when its name is taken, there's
-  no room for another supplier, what it edits has been removed or renamed, or it would change the unit
-  of an awaited item. (revisions.stet, worksheet.stet)
+  row if either tab added or cleared it. The rules refuse a form just when it gives a new name
+  that's taken, there's no room for another supplier, what it edits has been removed or renamed, or it
+  would change the unit of an awaited item. If only that unit's spaces differ, it stays as it was.
+  (revisions.stet, worksheet.stet)
+- **No form or import gives two items the same name, or two suppliers,** unless those two had it already.
+  That names are the same whatever their spaces and capitals is only tested. (worksheet.stet,
+  price_list.stet)
 - **An import changes an item only if a row names it,** and a supplier's offer only if that row names
   the supplier too. It never changes the unit of an item on your list that has one, the terms of a
   supplier that you have, or the letterhead. If it changes the list, it keeps pins and orders the rest

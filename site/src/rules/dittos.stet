@@ -1,5 +1,5 @@
-// A ditto is a quote mark that stands alone in its cell. CSV would take it for the start of a quoted
-// cell, and swallow everything up to the next quote.
+// A ditto is a quote mark that stands alone in its cell. CSV would take it for the start of a
+// quoted cell, and swallow everything up to the next quote.
 import csv { Separator }
 import unicode
 

@@ -5,7 +5,8 @@ import ./catalog {
   CaseSize, Catalog, Item, ItemId, Money, Offer, Price, Quantity, Supplier, SupplierId,
 }
 import ./dittos
-import ./worksheet { Worksheet, is_same_name, max_suppliers, respects_record }
+import ./spaces
+import ./worksheet { Worksheet, is_same_name, makes_no_double, max_suppliers, respects_record }
 
 pub const headings: List<Text> = [
   "Item", "Unit", "Needed", "Supplier", "Case size", "Case price", "Code",
@@ -62,6 +63,7 @@ pub fn import_into(edit sheet: Worksheet, text: Str) -> Skipped fails BadRow {
 
   claim sheet.letterhead == old sheet.letterhead
   claim respects_record(old sheet, sheet)
+  claim makes_no_double(old sheet.catalog, sheet.catalog)
 
   // Quantities and case sizes are counted in an item's unit, so an item that has one keeps it.
   claim every id, item in old sheet.catalog.items {
@@ -138,10 +140,11 @@ pub fn merged(take sheet: Worksheet, text: Str) -> Imported fails BadRow {
   }
 }
 
-// No item, unit or offer is lost, no item is renamed, and no supplier, pin or letterhead is
-// touched.
+// No item, unit or offer is lost, no item is renamed, no name is doubled, and no supplier, pin or
+// letterhead is touched.
 spec fn only_adds(before: Worksheet, after: Worksheet) -> Bool {
   identical(after, Worksheet { ..before, catalog: after.catalog, last_id: after.last_id })
+    and makes_no_double(before.catalog, after.catalog)
     and (every id, supplier in before.catalog.suppliers {
       after.catalog.suppliers.get(id) == supplier
     })
@@ -185,7 +188,7 @@ fn read_grid(text: Str) -> Grid fails BadRow {
   var reader = csv.reader(repaired, separator)
 
   has_headings = next_row(edit reader, separator, ditto is not none)
-  var grid = Grid { names: if has_headings { reader.row.map(name => name.trim()) } else { [] } }
+  var grid = Grid { names: if has_headings { reader.row.map(spaces.tidy) } else { [] } }
   loop {
     has_row = next_row(edit reader, separator, ditto is not none) catch bad {
       return Grid { ..grid, unreadable: bad }
@@ -209,9 +212,7 @@ fn separator_of(text: Str) -> csv.Separator {
   candidates: [csv.Separator; 3] = [',', ';', '|']
   for it in candidates {
     names = top.split(it).list()
-    if names.size > 1
-        and has_item(names.map(name => name.trim()))
-        and dittos.find(text, it) is not none {
+    if names.size > 1 and has_item(names.map(spaces.tidy)) and dittos.find(text, it) is not none {
       return it
     }
   }
@@ -302,15 +303,18 @@ fn Row.cell(self, heading: Str) -> Text? {
   for at, name in @names {
     cell = @cells.get(at) else break
     if not name.equals_no_case_ascii(heading) or cell.is_blank() { continue }
-    if found is some(earlier) and earlier != cell.trim() {
+    if found is some(earlier) and not spaces.are_alike(earlier, cell) {
       fail @refusal("two columns are headed “{heading}”, and their cells differ. Keep one of them.")
     }
 
-    found = cell.trim()
+    if found is none { found = cell.trim() }
   }
 
   csv.unescape_formula(try found)
 }
+
+// A name or a unit, trimmed as the forms trim it.
+fn Row.words(self, heading: Str) -> Text? { unicode.trim(try @cell(heading)) }
 
 // Unlike `cell`, this doesn't mind if two columns differ, so it suits a cell that's skipped.
 fn Row.fills(self, heading: Str) -> Bool {
@@ -323,7 +327,7 @@ fn Row.fills(self, heading: Str) -> Bool {
 }
 
 spec fn Row.gives(self, heading: Str, name: Str) -> Bool {
-  @cell(heading) returns some(cell) and is_same_name(name, cell)
+  @words(heading) returns some(cell) and is_same_name(name, cell)
 }
 
 fn Row.needed(self) -> Quantity? {
@@ -349,10 +353,10 @@ fn merge_item(edit sheet: Worksheet, row: Row) -> ItemId {
     }
   }
 
-  name = row.cell("Item") else fail row.refusal("the item has no name.")
+  name = row.words("Item") else fail row.refusal("the item has no name.")
   id = sheet.item_named(name) else sheet.put_item(none, Item { name })
   edit item = sheet.catalog.items[id]
-  if row.cell("Unit") is some(unit) {
+  if row.words("Unit") is some(unit) {
     if item.unit == "" { item.unit = unit }
     if not is_same_name(item.unit, unit) { fail row.refusal(unit_clash(item, unit)) }
   }
@@ -380,7 +384,7 @@ fn merge_offer(edit sheet: Worksheet, item: ItemId, row: Row) -> SupplierId? {
     }
   }
 
-  name = row.cell("Supplier") else {
+  name = row.words("Supplier") else {
     if row.cell("Case price") is not none { fail row.refusal("there's a price, but no supplier.") }
     if row.cell("Case size") is none { return none }
     fail row.refusal("there's a case size, but no supplier.")
@@ -412,7 +416,7 @@ pub fn read_quantity(cell: Str) -> Quantity? { Quantity.of(try plain_number(cell
 fn read_case_size(cell: Str) -> CaseSize? { CaseSize.of(try plain_number(cell)?.to_int()) }
 
 fn read_price(cell: Str) -> Price? {
-  Price.of(try Money.read(try plain_number(without_currency(cell).trim())))
+  Price.of(try Money.read(try plain_number(without_currency(spaces.tidy(cell)))))
 }
 
 fn without_currency(cell: Str) -> Str {
@@ -426,7 +430,8 @@ fn without_currency(cell: Str) -> Str {
 
 // A spreadsheet may show 1234.5 as 1,234.50 or as 1.234,50. Returns none if a thousands mark is out
 // of place, since leaving it out would make another number.
-fn plain_number(cell: Str) -> Text? {
+fn plain_number(written: Str) -> Text? {
+  cell = spaces.tidy(written)
   has_decimal_comma =
     cell.cut_last(',') is (before, some(after)) and is_decimal_comma(before, after)
   (thousands_mark, decimal_mark) = if has_decimal_comma { (".", ",") } else { (",", ".") }

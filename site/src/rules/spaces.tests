@@ -33,22 +33,19 @@ fn office() -> Worksheet {
   sheet
 }
 
-const top_row = "Item,Unit,Needed,Supplier,Case size,Case price"
+const top_row = "Item,Unit,Needed,Supplier,Case size,Case price,Code"
 
+// The headings are left alone, since with a tab in each they'd make that the separator.
 fn rows_of(rows: [Text], spacings: [Spacing]) -> Text {
-  var lines = List<Text>()
+  var text: Text = top_row
   for at, row in rows {
     cells = row.split(',').list()
-    lines.push(
-      List
-        .filled_by(cells.size, column => {
-          spacings[(at + column) % spacings.size].respell(cells[column])
-        })
-        .join(";")
-    )
+    respelled =
+      List.filled_by(cells.size, it => spacings[(at + it) % spacings.size].respell(cells[it]))
+    text += "\n{respelled.join(",")}"
   }
 
-  lines.join("\n")
+  text
 }
 
 test "an import does the same whatever its spaces, and the first spelling stays" (
@@ -56,7 +53,6 @@ test "an import does the same whatever its spaces, and the first spelling stays"
 ) {
   first = "{top_row}\nRed ink,small pots,2,Cove Co,1,4"
   rows: List<Text> = [
-    top_row,
     "Copy paper,big reams,9,Acme Ltd,5,12.50 €",
     "Red ink,small pots,3,Cove Co,2,$ 7",
     "Blue ink,tall pots,1,Cove Co,1,5",
@@ -64,17 +60,23 @@ test "an import does the same whatever its spaces, and the first spelling stays"
   ]
 
   sheet = merged(office(), first).sheet
-  var expected = merged(sheet, rows.join("\n")).sheet
+  var expected = merged(sheet, "{top_row}\n{rows.join("\n")}").sheet
   imported = merged(sheet, rows_of(rows, spacings))
 
   // Only the new item is spelled by these rows, as the first of them has it.
   id = expected.item_named("Blue ink") else panic("it wasn't added")
   added = imported.sheet.catalog.items[id]
-  expect spacings[3].respell("Blue ink").contains(added.name) and added.name.contains("ink")
-  expect spacings[4].respell("tall pots").contains(added.unit) and added.unit.contains("pots")
+  expect spacings[2].respell("Blue ink").contains(added.name) and added.name.contains("ink")
+  expect spacings[3].respell("tall pots").contains(added.unit) and added.unit.contains("pots")
   expected.catalog.items[id].name = added.name
   expected.catalog.items[id].unit = added.unit
   expect imported == Imported { sheet: expected, skipped: Skipped {} }
+}
+
+test "a heading is known whatever its spaces" (spacing: Spacing) {
+  row = "Pens,Brook,9"
+  expect merged(office(), "Item,Supplier,{spacing.respell("Case price")}\n{row}")
+    == merged(office(), "Item,Supplier,Case price\n{row}")
 }
 
 test "rows that differ only in their spaces are repeats, but columns that do agree" (

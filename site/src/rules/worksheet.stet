@@ -7,6 +7,7 @@ import ./orders { can_fill, can_order, line_for, supplier_of }
 import ./record { Record }
 import ./revisions { revised_item, revised_supplier }
 import ./search
+import ./spaces
 
 // Each supplier triples the scenarios that the search has to consider.
 pub const max_suppliers = 8
@@ -49,6 +50,28 @@ pub spec fn respects_record(before: Worksheet, after: Worksheet) -> Bool {
   }
 }
 
+// No two items have the same name, and no two suppliers, unless those two already did.
+pub spec fn makes_no_double(before: Catalog, after: Catalog) -> Bool {
+  (every a, one in after.items {
+    every b, other in after.items {
+      if a != b and is_same_name(one.name, other.name) {
+        before.items.get(a) is some(was)
+          and before.items.get(b) is some(other_was)
+          and is_same_name(was.name, other_was.name)
+      }
+    }
+  })
+    and every a, one in after.suppliers {
+      every b, other in after.suppliers {
+        if a != b and is_same_name(one.name, other.name) {
+          before.suppliers.get(a) is some(was)
+            and before.suppliers.get(b) is some(other_was)
+            and is_same_name(was.name, other_was.name)
+        }
+      }
+    }
+}
+
 // Adds the item, or replaces the one that has this id.
 pub fn Worksheet.put_item(edit self, id: ItemId?, take item: Item) -> ignorable ItemId {
   // A supplier may have been removed in another tab while the item's form was open.
@@ -80,43 +103,62 @@ pub type Refusal = gone | name_taken(Text) | no_room | unit_on_order(OnOrder)
 
 // Saves an item's form. `id` is none for a new item.
 pub fn Worksheet.save_item(edit self, id: ItemId?, opened: Item, entered: Item) fails Refusal {
-  // The list still has the item that she opened, and no other has the name that she entered.
+  // The list still has the item that she opened, and no other has a new name that she entered.
   spec before = old @catalog.items
-  spec is_there = if id is some(key) { before.get(key)?.name == opened.name }
-  spec is_free = every key, it in before { key == id or not is_same_name(it.name, entered.name) }
+  spec present = if id is some(key) { before.get(key)?.name } else { none }
+  spec is_there = if id is not none { is_as_opened(present, opened.name) }
+  spec is_free = keeps_name(opened.name, entered.name, present)
+    or every key, it in before { key == id or not is_same_name(it.name, entered.name) }
 
   // Nor would it change a unit that an awaited order is counted in.
   spec keeps_unit = if id is some(key)
       and before.get(key) is some(latest)
       and old @sent.awaits(key) {
-    latest.unit == "" or revised_item(opened, entered, latest).unit == latest.unit
+    latest.unit == "" or spaces.are_alike(revised_item(opened, entered, latest).unit, latest.unit)
   }
 
   claim succeeds == (is_there and is_free and keeps_unit)
   claim if fails { identical(self, old self) }
   claim every key, it in before { key == id or @catalog.items.get(key) == it }
   claim respects_record(old self, self)
+  claim makes_no_double(old @catalog, @catalog)
 
-  // An edit is stored as it's revised, less the prices of any supplier that has gone.
+  // An edit is stored as it's revised, less the prices of any supplier that has gone. An awaited
+  // unit keeps its spelling.
   claim if succeeds and id is some(key) and before.get(key) is some(latest) {
     meant = revised_item(opened, entered, latest)
+    unit = if latest.unit != "" and old @sent.awaits(key) { latest.unit } else { meant.unit }
     @catalog.items.get(key) is some(now)
-      and (now.name, now.unit, now.needed) == (meant.name, meant.unit, meant.needed)
+      and (now.name, now.unit, now.needed) == (meant.name, unit, meant.needed)
       and every seller, _ in @catalog.suppliers {
         now.offers.get(seller) == meant.offers.get(seller)
       }
   }
 
   saved = if id is some(key) { @catalog.items.get(key) } else { none }
-  if id is not none and saved?.name != opened.name { fail Refusal.gone }
-  for key, other in @catalog.items {
-    if key != id and is_same_name(other.name, entered.name) { fail Refusal.name_taken(other.name) }
+  if id is not none and not is_as_opened(saved?.name, opened.name) { fail Refusal.gone }
+  if not keeps_name(opened.name, entered.name, saved?.name) {
+    for key, other in @catalog.items {
+      invariant every done, it in @catalog.items {
+        _rest.has(done) or done == id or not is_same_name(it.name, entered.name)
+      }
+
+      if key != id and is_same_name(other.name, entered.name) {
+        fail Refusal.name_taken(other.name)
+      }
+    }
   }
 
-  revised = revised_item(opened, entered, saved else opened)
+  var revised = revised_item(opened, entered, saved else opened)
   if id is some(key) and saved is some(item) and item.unit != "" and revised.unit != item.unit {
     numbers = @sent.awaiting(key)
-    if not numbers.is_empty() { fail Refusal.unit_on_order(OnOrder { numbers }) }
+    if not numbers.is_empty() {
+      if not spaces.are_alike(revised.unit, item.unit) {
+        fail Refusal.unit_on_order(OnOrder { numbers })
+      }
+
+      revised.unit = item.unit
+    }
   }
 
   @put_item(id, revised)
@@ -127,29 +169,50 @@ pub fn Worksheet.save_supplier(edit self, id: SupplierId?, opened: Supplier, ent
     fails Refusal {
   // It's as for an item, and a new supplier also needs room.
   spec before = old @catalog.suppliers
-  spec has_place = if id is some(key) {
-    before.get(key)?.name == opened.name
-  } else {
+  spec present = if id is some(key) { before.get(key)?.name } else { none }
+  spec has_place = if id is none {
     before.size < max_suppliers
+  } else {
+    is_as_opened(present, opened.name)
   }
 
-  spec is_free = every key, it in before { key == id or not is_same_name(it.name, entered.name) }
+  spec is_free = keeps_name(opened.name, entered.name, present)
+    or every key, it in before { key == id or not is_same_name(it.name, entered.name) }
   claim succeeds == (has_place and is_free)
   claim if fails { identical(self, old self) }
   claim every key, it in before { key == id or @catalog.suppliers.get(key) == it }
   claim respects_record(old self, self)
+  claim makes_no_double(old @catalog, @catalog)
   claim if succeeds and id is some(key) and before.get(key) is some(latest) {
     @catalog.suppliers.get(key) == revised_supplier(opened, entered, latest)
   }
 
   saved = if id is some(key) { @catalog.suppliers.get(key) } else { none }
-  if id is not none and saved?.name != opened.name { fail Refusal.gone }
-  for key, other in @catalog.suppliers {
-    if key != id and is_same_name(other.name, entered.name) { fail Refusal.name_taken(other.name) }
+  if id is not none and not is_as_opened(saved?.name, opened.name) { fail Refusal.gone }
+  if not keeps_name(opened.name, entered.name, saved?.name) {
+    for key, other in @catalog.suppliers {
+      invariant every done, it in @catalog.suppliers {
+        _rest.has(done) or done == id or not is_same_name(it.name, entered.name)
+      }
+
+      if key != id and is_same_name(other.name, entered.name) {
+        fail Refusal.name_taken(other.name)
+      }
+    }
   }
 
   if id is none and @catalog.suppliers.size >= max_suppliers { fail Refusal.no_room }
   @put_supplier(id, revised_supplier(opened, entered, saved else opened))
+}
+
+fn is_as_opened(saved: Str?, opened: Str) -> Bool {
+  saved is some(name) and spaces.are_alike(name, opened)
+}
+
+// Whether a form leaves the saved name, apart from its capitals. That's allowed even if the name is
+// another's too, as it may be in a list that was saved when spaces made names differ.
+fn keeps_name(opened: Str, entered: Str, saved: Str?) -> Bool {
+  saved is some(name) and (entered == opened or unicode.name_key(entered) == unicode.name_key(name))
 }
 
 // A list that an earlier version saved may use an id past `last_id`.
@@ -166,14 +229,45 @@ fn Worksheet.new_id(edit self) -> Int {
 }
 
 pub fn Worksheet.item_named(self, name: Str) -> ItemId? {
-  @catalog.items.keys().first_where(id => is_same_name(@catalog.items[id].name, name))
+  claim if result is some(id) {
+    @catalog.items.get(id) is some(it) and is_same_name(it.name, name)
+  } else {
+    every _, it in @catalog.items { not is_same_name(it.name, name) }
+  }
+
+  @catalog.items.key_at(try find_name(@catalog.items.map((_, item) => item.name), name))
 }
 
 pub fn Worksheet.supplier_named(self, name: Str) -> SupplierId? {
-  @catalog.suppliers.keys().first_where(id => is_same_name(@catalog.suppliers[id].name, name))
+  claim if result is some(id) {
+    @catalog.suppliers.get(id) is some(it) and is_same_name(it.name, name)
+  } else {
+    every _, it in @catalog.suppliers { not is_same_name(it.name, name) }
+  }
+
+  @catalog.suppliers.key_at(try find_name(@catalog.suppliers.map((_, it) => it.name), name))
 }
 
-pub fn is_same_name(a: Str, b: Str) -> Bool { unicode.name_key(a) == unicode.name_key(b) }
+// If an older list has the name twice, the one with the same spaces is chosen.
+fn find_name(names: [Text], name: Str) -> Int? {
+  claim (result is none) == not names.any(it => is_same_name(it, name))
+  claim if result is some(at) { 0 <= at < names.size and is_same_name(names[at], name) }
+
+  wanted = unicode.name_key(name)
+  tidied = spaces.tidy(wanted)
+  var found: Int? = none
+  for at, it in names {
+    key = unicode.name_key(it)
+    if key == wanted { return at }
+    if found is none and spaces.tidy(key) == tidied { found = at }
+  }
+
+  found
+}
+
+pub fn is_same_name(a: Str, b: Str) -> Bool {
+  spaces.are_alike(unicode.name_key(a), unicode.name_key(b))
+}
 
 pub fn Worksheet.set_needed(edit self, id: ItemId, needed: Quantity) {
   claim respects_record(old self, self)

@@ -1,4 +1,5 @@
 // The frame that the page's forms share.
+import unicode
 import widgets/dialog
 import ./unsaved { AskBeforeLeaving }
 
@@ -44,6 +45,12 @@ pub view FormFooter(problem: Text?, on.close, accept: Str = "Save") {
     <button type="button" class="ghost" on.click={on.close()}>"Cancel"</button>
     <button class="primary">{accept}</button>
   </footer>
+}
+
+// A field that she hasn't changed is left just as it was saved, so that it doesn't count as an
+// edit.
+pub fn trim_if_changed(typed: Str, opened: Str) -> Text {
+  if typed == opened { typed } else { unicode.trim(typed) }
 }
 
 // This isn't `dialog.confirm`, since after a few Escapes Chromium sends one to both dialogs, which

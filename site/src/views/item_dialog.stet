@@ -1,10 +1,9 @@
 // Adds an item or edits one, along with each supplier's case size and price.
 import editing { Draft }
-import unicode
 import widgets/toasts
 import ../desk { supplier_name }
 import ../rules/catalog { CaseSize, Item, ItemId, Offer, Price, Quantity, SupplierId }
-import ./form_dialog { FormDialog, FormFooter }
+import ./form_dialog { FormDialog, FormFooter, trim_if_changed }
 import ./wording
 
 data OfferRow { key supplier: SupplierId, case_size: CaseSize?, case_price: Price?, code: Text }
@@ -53,8 +52,8 @@ pub view ItemDialog(id: ItemId?, item: Item, on.close) {
 
     offers = Map.of_pairs(typed.rows.filter_map(row => some((row.supplier, try row.offer()))))
     entered = Item {
-      name: unicode.trim(typed.name),
-      unit: unicode.trim(typed.unit),
+      name: trim_if_changed(typed.name, item.name),
+      unit: trim_if_changed(typed.unit, item.unit),
       needed: typed.needed else 0,
       offers,
     }

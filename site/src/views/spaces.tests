@@ -1,5 +1,5 @@
 // Names, units and numbers that differ only in their spaces, in imports and in forms.
-import test_tabs { BrowserTab, css, open_tab }
+import test_tabs { BrowserTab, css, open_tab, wait }
 import ../pages { import_rows, open_sheet, saved_sheet, shown, total }
 import ../rules/catalog { Item }
 import ../rules/fixtures { acme, brook, paper, pens, send, w_office }
@@ -41,6 +41,7 @@ test "no-break spaces refuse neither a price in euros, nor a later change of tha
   tab.click("Purchase orders")
   tab.click("Mark these as sent")
   tab.click(css("dialog button", text: "Mark as sent"))
+  wait(11s)  // The notices cover the last row's buttons until then.
   tab.click("Supply list")
   tab.click("Edit Chalk")
   tab.type("Case price at Alder Office", "3.50")

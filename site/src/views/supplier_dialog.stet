@@ -4,7 +4,7 @@ import unicode
 import ../desk
 import ../rules/catalog { Charge, Supplier, SupplierId, Terms }
 import ../rules/worksheet { max_suppliers }
-import ./form_dialog { FormDialog, FormFooter }
+import ./form_dialog { FormDialog, FormFooter, trim_if_changed }
 import ./wording
 
 data Entries { name: Text, contact: Text, minimum: Charge?, delivery: Charge?, free_from: Charge? }
@@ -37,7 +37,7 @@ pub view SupplierDialog(id: SupplierId?, supplier: Supplier, on.close) {
     }
 
     entered = Supplier {
-      name: unicode.trim(typed.name),
+      name: trim_if_changed(typed.name, supplier.name),
       contact: unicode.trim(typed.contact),
       terms,
     }
