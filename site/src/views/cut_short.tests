@@ -1,0 +1,68 @@
+// What Split and Purchase orders say of a search that was cut short, and of a saving.
+import test_tabs { BrowserTab, css, open_tab }
+import ../pages { open_sheet, saved_sheet, shown, total }
+import ../rules/catalog { Supplier, Terms }
+import ../rules/price_list { import_into }
+import ../rules/worksheet { Worksheet }
+
+with test_tabs
+
+const warning = "The search for a better split was cut short, so there may be one that it missed."
+
+fn close_prices() -> Worksheet {
+  var sheet = Worksheet {}, rows = "Item,Needed,Supplier,Case size,Case price"
+  terms = Terms { minimum: 150, delivery: 15, free_from: 300 }
+  for s in 1..=8 { sheet.put_supplier(none, Supplier { name: "S{s}", terms }) }
+  for i in 1..=30 {
+    for s in 1..=8 { rows += "\nI{i},1,S{s},1,{10 + i % 13 + i * s % 11}" }
+  }
+
+  _ = import_into(edit sheet, rows)
+  sheet
+}
+
+// Whether Split has the warning, and whether Purchase orders has. It ends on Purchase orders.
+fn warnings(tab: BrowserTab) -> (Bool, Bool) {
+  tab.click("Split")
+  is_on_split = tab.is_visible(warning)
+  tab.click("Purchase orders")
+  (is_on_split, tab.is_visible(warning))
+}
+
+test "both screens say that the search was cut short, before and after its saving is taken" {
+  set_time_limit(180s)
+  tab = open_sheet(close_prices())
+  expect total(tab) == "$612.00" and shown(tab, ".suggestion button")[0] == "Save $48.00"
+  expect warnings(tab) == (true, true)
+  expect shown(tab, ".saving p") == ["Another split would save $48.00."]
+
+  tab.click("See the suggestion")
+  expect tab.is_focused(css(".advice"))
+  tab.click("Save $48.00")
+  expect total(tab) == "$564.00" and warnings(tab) == (true, true) and shown(tab, ".saving") == []
+  tab.reload()
+  expect total(tab) == "$564.00" and warnings(tab) == (true, true) and shown(tab, ".saving") == []
+}
+
+test "the warning and the saving aren't printed or recorded, and don't stop printing or marking" {
+  set_time_limit(180s)
+  tab = open_sheet(close_prices())
+  for screen in ["Split", "Purchase orders"] {
+    tab.click(screen)
+    expect tab.screen().contains("cut short") and tab.screen().contains("ave $48.00")
+    tab.set_printing(true)
+    expect not tab.screen().contains("cut short") and not tab.screen().contains("ave $48.00")
+    tab.set_printing(false)
+  }
+
+  expect tab.is_enabled("Print or save as PDF")
+  tab.click("Mark these as sent")
+  tab.click(css("dialog button", text: "Mark as sent"))
+  expect saved_sheet(tab).sent.orders.values().sum(it => it.printout.total()) == 612
+  expect warnings(tab) == (false, false) and shown(tab, ".saving") == []
+}
+
+test "the example has neither" {
+  tab = open_tab("/")
+  expect warnings(tab) == (false, false) and shown(tab, ".saving") == []
+}
