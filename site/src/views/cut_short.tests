@@ -1,8 +1,14 @@
 // What Split and Purchase orders say of a search that was cut short, and of a saving.
+import json
+import random
 import test_tabs { BrowserTab, css, open_tab }
 import ../pages { open_sheet, saved_sheet, shown, total }
-import ../rules/catalog { Supplier, Terms }
+import ../rules/advice { advise }
+import ../rules/catalog { Money, Supplier, Terms }
+import ../rules/moves { Plan }
+import ../rules/offices { draw_catalog, small_office }
 import ../rules/price_list { import_into }
+import ../rules/search { best_placement }
 import ../rules/worksheet { Worksheet }
 
 with test_tabs
@@ -65,4 +71,56 @@ test "the warning and the saving aren't printed or recorded, and don't stop prin
 test "the example has neither" {
   tab = open_tab("/")
   expect warnings(tab) == (false, false) and shown(tab, ".saving") == []
+}
+
+// Every third office is large enough to cut the search short. Its lines are either where a search
+// left them, or at any supplier that stocks them.
+fn drawn_sheet(seed: Int) -> Worksheet {
+  var numbers = random.new(seed / 6)
+  catalog = if seed % 3 == 0 {
+    draw_catalog(edit numbers, 8, 30)
+  } else {
+    small_office(seed).catalog
+  }
+
+  var plan = Plan { placement: best_placement(catalog, Plan {}).placement }
+  if seed % 2 == 1 {
+    for id in plan.placement.keys() {
+      plan.placement[id] = numbers.choice(catalog.items[id].offers.keys()) else panic("not stocked")
+    }
+  }
+
+  Worksheet { catalog, plan, last_id: 100 }
+}
+
+fn amount_in(text: Str) -> Money {
+  digits = text.cut('$').1 else panic("no amount")
+  Money.read((digits.strip_suffix(".") else digits).replace(",", "")) else panic("no amount")
+}
+
+test "whatever else is advised, the warning follows the search, and the saving is Split's largest" {
+  set_time_limit(300s)
+  tab = open_sheet(Worksheet {})
+  var kinds = Set<(Bool, Bool, Bool, Bool)>()
+  for seed in 0..120 {
+    sheet = drawn_sheet(seed)
+    is_cut_short = not best_placement(sheet.catalog, sheet.plan).is_certain
+    advice = advise(sheet.catalog, sheet.plan)
+    offered = advice.suggestions.map(it => it.saving)
+    is_first_largest = offered.first() == offered.max()
+
+    // One office of each kind will do.
+    kind = (is_cut_short, offered.is_empty(), advice.repair is none, is_first_largest)
+    if not kinds.add(kind) { continue }
+    tab.store(:unsent, "worksheet", json.encode(sheet))
+    tab.click("Split")
+    savings = shown(tab, ".suggestion button").map(amount_in)
+    expect savings == offered and warnings(tab) == (is_cut_short, is_cut_short)
+    expect shown(tab, ".saving p").map(amount_in).first() == savings.max()
+  }
+
+  // It was cut short beside a suggestion, beside a fix and beside neither.
+  expect kinds.has((true, false, true, true)) and kinds.has((true, true, true, true))
+  expect kinds.any(kind => kind.0 and not kind.2)
+  expect kinds.any(kind => not kind.3)
 }
