@@ -22,6 +22,9 @@ It opens on an example office, with thirty items and four suppliers.
 4. **Purchase orders.** Print them. Each starts a new sheet, and has a note wherever a dearer item
    saved money overall. Then press "Mark these as sent", or mark one by its own button. Mark them on
    the day that you print, since an order's date and usual number follow the day.
+   If Split has a suggestion, this screen gives the largest saving and leads you there. If the search
+   for a better split was cut short, both screens say so. Neither of those is printed or recorded, or
+   stops you from printing or marking.
 5. **Sent orders.** Open or print any order that you've sent, and check in its delivery or cancel it.
 
 Any change can be undone until the page is reloaded, or another tab changes the list. The ⋯ menu
@@ -213,7 +216,8 @@ These are only tested. Many of the tests compare drawn offices with a plain mode
 - That "Leave it short" is offered whenever it should be, and is the split with the lowest cost to send
   and then the lowest total. That's compared with trying every split of the same offices. Also that it
   moves no line which could be put back at no cost.
-- That a tie moves nothing, and that a search which is cut short makes nothing worse.
+- That a tie moves nothing, and that a search which is cut short makes nothing worse. That both screens
+  say when it's cut short, and that Purchase orders gives Split's largest saving.
 - That a saving or a fix gets offered, the shortfalls that a fix says it would leave, the reason that
   a note gives, and that a move changes no third order. Also those two sums.
 - The Amount of each line on a printed order, and its Total, whether or not it's been sent.
@@ -263,9 +267,9 @@ These are only tested. Many of the tests compare drawn offices with a plain mode
   several notes can't be added up.
 - The search stops after a fixed number of steps. On drawn lists of thirty items, with close prices
   and steep minimums, that cut it short in 1 of 200 with four suppliers, and 4 of 40 with eight,
-  where the total was up to 6% too high. The page then says that its split is only the cheapest that
-  it found, or that another may meet a minimum that this one misses. The search for "Leave it short"
-  has as many steps, and was cut short in 1 of 240 such lists. The page doesn't say when that happens.
+  where the total was up to 6% too high. On lists that were made to be hard, it has been 17% too high.
+  Split and Purchase orders then say that the search was cut short. The search for "Leave it short" has
+  as many steps, and was cut short in 1 of 240 drawn lists. The page doesn't say when that happens.
 - There's room for eight suppliers. Quantities go up to 100,000, and prices from 0.01 to 1,000,000.
 
 ## The code

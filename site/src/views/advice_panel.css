@@ -16,8 +16,13 @@ button { flex: none }
 
 .verdict, .suggestion { color: var(--good) }
 .short, .repair { color: var(--bad) }
+.cut-short { color: var(--caution) }
 .pins { color: var(--muted-foreground) }
 .verdict :global(svg) { width: 2rem; height: 2rem }
 
 .tradeoff { margin: 0.25rem -0.5rem; padding-inline: 0.5rem; color: var(--caution) }
 .advice .tradeoff + li { border-top: 0 }
+
+@media print {
+  .advice { display: none }
+}

@@ -35,6 +35,9 @@ pub view AdvicePanel() {
       <Verdict is_best={@advice.is_best} has_tradeoff={@advice.tradeoff is not none}/>
     }
     if @advice.tradeoff is some(tradeoff) { <TradeoffRow tradeoff={tradeoff}/> }
+    if not @advice.is_certain {
+      <li class="cut-short"><Icon name={icons.hourglass}/><p>{wording.cut_short}</p></li>
+    }
     if not desk.plan.pinned.is_empty() { <PinsRow/> }
   </ul>
 }

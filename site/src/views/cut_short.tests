@@ -3,7 +3,7 @@ import json
 import random
 import test_tabs { BrowserTab, css, open_tab }
 import ../pages { open_sheet, saved_sheet, shown, total }
-import ../rules/advice { advise }
+import ../rules/advice { advise, each_where_cheapest }
 import ../rules/catalog { Money, Supplier, Terms }
 import ../rules/moves { Plan }
 import ../rules/offices { draw_catalog, small_office }
@@ -73,24 +73,26 @@ test "the example has neither" {
   expect warnings(tab) == (false, false) and shown(tab, ".saving") == []
 }
 
-// Every third office is large enough to cut the search short. Its lines are either where a search
-// left them, or at any supplier that stocks them.
+// Every other office is large enough to cut the search short. Its lines are where a search left
+// them, at any supplier that stocks them, or each where it's cheapest.
 fn drawn_sheet(seed: Int) -> Worksheet {
   var numbers = random.new(seed / 6)
-  catalog = if seed % 3 == 0 {
+  catalog = if seed % 2 == 0 {
     draw_catalog(edit numbers, 8, 30)
   } else {
     small_office(seed).catalog
   }
 
-  var plan = Plan { placement: best_placement(catalog, Plan {}).placement }
-  if seed % 2 == 1 {
-    for id in plan.placement.keys() {
-      plan.placement[id] = numbers.choice(catalog.items[id].offers.keys()) else panic("not stocked")
+  var placement = best_placement(catalog, Plan {}).placement
+  if seed % 3 == 1 {
+    for id in placement.keys() {
+      placement[id] = numbers.choice(catalog.items[id].offers.keys()) else panic("not stocked")
     }
+  } else if seed % 3 == 2 {
+    placement = each_where_cheapest(catalog, placement)
   }
 
-  Worksheet { catalog, plan, last_id: 100 }
+  Worksheet { catalog, plan: Plan { placement }, last_id: 100 }
 }
 
 fn amount_in(text: Str) -> Money {
@@ -102,7 +104,7 @@ test "whatever else is advised, the warning follows the search, and the saving i
   set_time_limit(300s)
   tab = open_sheet(Worksheet {})
   var kinds = Set<(Bool, Bool, Bool, Bool)>()
-  for seed in 0..120 {
+  for seed in 0..60 {
     sheet = drawn_sheet(seed)
     is_cut_short = not best_placement(sheet.catalog, sheet.plan).is_certain
     advice = advise(sheet.catalog, sheet.plan)

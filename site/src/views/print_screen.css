@@ -2,7 +2,11 @@
 .print-screen :global(.paper h3) { margin: 0; font: 700 1.9rem/1.1 var(--font-heading) }
 .unplaced p { margin-block: 0.5rem }
 .mark-all { border: 1px solid var(--border); background: var(--card) }
-.tradeoff { margin-bottom: 1rem; padding: 0.5rem 0.75rem }
+.cut-short, .saving, .tradeoff { margin: 0 0 1rem; padding: 0.5rem 0.75rem }
+.cut-short, .saving { border: 1px solid; border-radius: 0.4rem; background: var(--card) }
+.cut-short { display: flex; align-items: center; gap: 0.75rem; border-color: var(--caution) }
+.cut-short :global(svg) { flex: none; color: var(--caution) }
+.saving { border-color: var(--good) }
 
 @media screen {
   .print-screen {
@@ -36,6 +40,6 @@
 }
 
 @media print {
-  aside, .tradeoff { display: none }
+  aside, .cut-short, .saving, .tradeoff { display: none }
   .print-screen :global(.paper + .paper) { break-before: page }
 }

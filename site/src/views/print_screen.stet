@@ -59,7 +59,7 @@ pub view PrintScreen() {
         drafts={@printing.count(order => order.status != :ready)}
       />
     }
-    <TradeoffNotice/>
+    <AdviceNotices/>
     if @is_empty {
       <p class="empty">"There's nothing to order yet. Enter some quantities on the supply list."</p>
     }
@@ -162,7 +162,7 @@ fn say_marked(numbers: [Text]) {
   )
 }
 
-view TradeoffNotice() {
+view AdviceNotices() {
   live advice = advise(desk.catalog, desk.plan)
 
   // The button goes with this screen, and moving the focus also brings the offer into sight.
@@ -171,6 +171,15 @@ view TradeoffNotice() {
     Window.focus("advice")
   }
 
+  if not @advice.is_certain {
+    <p class="cut-short"><Icon name={icons.hourglass}/>{wording.cut_short}</p>
+  }
+  if @advice.suggestions.map(it => it.saving).max() is some(saving) {
+    <div class="saving row">
+      <p>"Another split would save " <strong>{money(saving)}</strong> "."</p>
+      <button class="small end" on.click={show_offer()}>"See the suggestion"</button>
+    </div>
+  }
   if @advice.tradeoff is some(tradeoff) {
     <div class="tradeoff row">
       <p>
