@@ -161,6 +161,10 @@ pub fn Worksheet.save_item(edit self, id: ItemId?, opened: Item, entered: Item) 
     }
   }
 
+  // It has the name that it had, or one that's free.
+  prove (saved is some(item) and is_same_name(item.name, revised.name))
+    or every key, it in before { key == id or not is_same_name(it.name, revised.name) }
+
   @put_item(id, revised)
 }
 

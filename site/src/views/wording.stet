@@ -6,7 +6,8 @@ import ../rules/orders { Line, Order }
 import ../rules/printouts { PrintedNote }
 import ../rules/worksheet { Currency, OnOrder }
 
-pub const cut_short = "The search for a better split was cut short, so there may be one that it missed."
+pub const cut_short =
+  "The search for a better split was cut short, so there may be one that it missed."
 
 pub fn money_in(currency: Currency, amount: Money) -> Text { locale.money(amount, currency.code) }
 
