@@ -101,8 +101,8 @@ the message is about the first problem that's met in reading down.
   supplier. The import is refused if two of its rows name the same supplier, or both name none, even
   if they're alike. It's also refused if both give Needed, and the numbers differ. Quantities are
   never added up.
-- **Units.** A row is refused if its Unit differs, apart from capitals, from the one that its item
-  already has, on the list or from an earlier row. Where only the capitals differ, the first spelling
+- **Units.** A row is refused if its Unit differs, apart from capitals and spaces, from the one that its
+  item already has, on the list or from an earlier row. Where only those differ, the first spelling
   stays. An item with no unit takes the first that's given. Only the item's form can change a unit.
 - **Spaces.** In names, units, headings and numbers, any kind of space counts as an ordinary one, even
   a line break or one of no width. A run counts as one, and those at either end as none. The first
@@ -171,8 +171,8 @@ These are proved for every list, in site/src/rules. That a split is the cheapest
   would change the unit of an awaited item. If only that unit's spaces differ, it stays as it was.
   (revisions.stet, worksheet.stet)
 - **No form or import gives two items the same name, or two suppliers,** unless those two had it already.
-  That names are the same whatever their spaces and capitals is only tested. (worksheet.stet,
-  price_list.stet)
+  Which names and units count as the same, whatever their spaces, is only tested. So is that an older
+  list's doubles can be edited. (worksheet.stet, price_list.stet)
 - **An import changes an item only if a row names it,** and a supplier's offer only if that row names
   the supplier too. It never changes the unit of an item on your list that has one, the terms of a
   supplier that you have, or the letterhead. If it changes the list, it keeps pins and orders the rest

@@ -413,7 +413,7 @@ test "whatever quotes the rows hold, the first ditto refuses them, and otherwise
   is_needed_last: Bool,
 ) {
   // These are the download's own headings if Needed isn't last, and its own line endings.
-  (separator, ending) = (each(",", ";", "|"), each("\n", "\r\n"))
+  (separator, ending) = (each(",", ";", "|"), each("\n", "\r\n", "\r"))
   rest = "Supplier,Case size,Case price,Code"
   var text: Text = if is_needed_last { "Item,Unit,{rest},Needed" } else { headings.join(",") }
   for at, (unit, code) in rows {
