@@ -27,7 +27,7 @@ It opens on an example office, with thirty items and four suppliers.
    stops you from printing or marking.
 5. **Sent orders.** Open or print any order that you've sent, and check in its delivery or cancel it.
 
-Any change can be undone until the page is reloaded, or another tab changes the list. The ⋯ menu
+The last 100 changes can be undone, until the page is reloaded or another tab changes the list. The ⋯ menu
 imports rows from a spreadsheet, and downloads the items and prices as CSV, without the suppliers'
 terms. The browser asks before you leave with typing that isn't saved, or after a save has failed.
 Escape asks before it discards a form that you've changed, including the import's rows. An untouched
@@ -271,6 +271,9 @@ These are only tested. Many of the tests compare drawn offices with a plain mode
   Split and Purchase orders then say that the search was cut short. The search for "Leave it short" has
   as many steps, and was cut short in 1 of 240 drawn lists. The page doesn't say when that happens.
 - There's room for eight suppliers. Quantities go up to 100,000, and prices from 0.01 to 1,000,000.
+- Thousands of items are slow to import. Under the tests' browser, 1,000 took about 6 s, and 6,000
+  took 56 s.
+- Nothing backs up the suppliers' terms or the record of sent orders.
 
 ## The code
 
