@@ -1,6 +1,6 @@
 import json
 import test_tabs { css, open_tab }
-import ./pages { open_office, saved_sheet, shown, total }
+import ./pages { click_through, open_office, saved_sheet, shown, total }
 import ./rules/catalog { Money }
 import ./rules/fixtures { acme, brook, item_of, paper, small_catalog }
 import ./rules/model
@@ -99,7 +99,7 @@ test "wherever she types, the browser asks before leaving just while that's unsa
 
   tab = open_office()
   before = saved_sheet(tab)
-  for label in way_there.split_text(", ") { tab.click(label) }
+  click_through(tab, way_there)
   tab.type(field, typed)
   is_saved = each(false, true)
   if is_saved { tab.click(way_to_save) }

@@ -1,7 +1,7 @@
 import test_tabs { BrowserTab }
-import ./pages { change_unheard, move_by_menu, open_office, open_sheet, saved_sheet, shown, total }
+import ./pages { change_unheard, move_by_menu, open_office, open_sheet, overtaken, saved_sheet, shown, total }
 import ./rules/catalog { Item }
-import ./rules/fixtures { acme, brook, coffee, paper, pens, placed, small_catalog }
+import ./rules/fixtures { acme, brook, coffee, paper, pens, placed, unsplit_sheet }
 import ./rules/worksheet { Worksheet }
 
 with test_tabs
@@ -58,8 +58,6 @@ test "starting over asks first, even if this tab hasn't heard that there's work 
   expect tab.is_visible("Replace your list?")
 }
 
-const overtaken = "Nothing was done, since another tab had changed the list."
-
 test "a move that another tab has made impossible isn't shown as made" {
   tab = open_office()
   change_unheard(tab, other => other.catalog.items[pens].offers.swap_remove(brook))
@@ -69,7 +67,7 @@ test "a move that another tab has made impossible isn't shown as made" {
 }
 
 test "a suggestion or a fix whose price has changed in another tab says why it did nothing" {
-  var office = Worksheet { catalog: small_catalog(), last_id: 5 }
+  var office = unsplit_sheet()
   button = each("Save $8.00", "Fix the shortfall")
   if button == "Fix the shortfall" {
     office.catalog.suppliers[brook].terms.minimum = 35

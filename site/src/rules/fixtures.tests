@@ -1,8 +1,6 @@
 // A catalog that's small enough to work out by hand, for the tests to share.
 import time
-import ./catalog {
-  CaseSize, Catalog, Item, ItemId, Money, Offer, Price, Quantity, Supplier, SupplierId, Terms,
-}
+import ./catalog { CaseSize, Catalog, Item, ItemId, Money, Offer, Price, Quantity, Supplier, SupplierId, Terms }
 import ./orders { Placement }
 import ./printouts { printout_of }
 import ./record { Closing }
@@ -48,11 +46,23 @@ pub fn small_catalog() -> Catalog {
   }
 }
 
+// No line has been placed yet.
+pub fn unsplit_sheet(catalog: Catalog = small_catalog()) -> Worksheet {
+  Worksheet { catalog, last_id: Int(ink) }
+}
+
+// In the small catalog, the best split has paper and pens at Acme and coffee at Brook, for $93.
+pub fn split_sheet(catalog: Catalog = small_catalog()) -> Worksheet {
+  var sheet = unsplit_sheet(catalog)
+  sheet.resplit()
+  sheet
+}
+
 // The small catalog's paper, pens and coffee, with their units. Paper and pens are at Acme on W-1,
 // for $53, and coffee is at Brook on W-2, for $40.
 pub fn w_office() -> Worksheet {
   letterhead = Letterhead { company: "Wren & Co", deliver_to: "4 Quay Street", reference: "W" }
-  var sheet = Worksheet { catalog: small_catalog(), letterhead, last_id: 7 }
+  var sheet = Worksheet { ..unsplit_sheet(), letterhead }
   sheet.catalog.items.retain((id, _) => id != globe and id != tape)
   sheet.catalog.items[paper].unit = "reams"
   sheet.catalog.items[pens].unit = "pens"
@@ -99,6 +109,10 @@ pub fn placed(at_acme: [ItemId], at_brook: [ItemId]) -> Placement {
 pub type Few = Int where 0 <= it <= 12
 pub data DrawnTerms { minimum: Few, delivery: Few, free_from: Few? }
 pub data DrawnCatalog { terms: [DrawnTerms; 3], prices: [[Few; 3]; 6] }
+
+// The ids of a drawn catalog's items and suppliers.
+pub type ItemNumber = Int where 0 <= it < 6
+pub type SupplierNumber = Int where 0 <= it < 3
 
 // A drawn price of 0 stands for an item that isn't stocked.
 pub fn DrawnCatalog.catalog(self) -> Catalog {

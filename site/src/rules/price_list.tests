@@ -1,12 +1,10 @@
 import unicode
-import ./fixtures { acme, paper, pens, small_catalog }
+import ./fixtures { acme, paper, pens, small_catalog, unsplit_sheet }
 
 const top_row = "Item,Needed,Supplier,Case size,Case price\n"
 
-fn small_sheet() -> Worksheet { Worksheet { catalog: small_catalog(), last_id: 5 } }
-
 fn refusal_of(text: Str) -> BadRow {
-  _ = merged(small_sheet(), text) catch bad { return bad }
+  _ = merged(unsplit_sheet(), text) catch bad { return bad }
   panic("the rows were imported")
 }
 
@@ -29,13 +27,13 @@ test "a download is split at its commas, whatever its cells hold" {
 
 test "pasted quantities are matched by name, and leave the prices alone" {
   catalog =
-    merged(small_sheet(), "Needed\titem\n30\t PAPER \n\n2\tBinders, 1\" wide\n").sheet.catalog
+    merged(unsplit_sheet(), "Needed\titem\n30\t PAPER \n\n2\tBinders, 1\" wide\n").sheet.catalog
   expect catalog.items[paper] == Item { ..small_catalog().items[paper], needed: 30 }
   expect catalog.items.value_at(5) == Item { name: `Binders, 1" wide`, needed: 2 }
 }
 
 test "a new price keeps the case size that's known" {
-  catalog = merged(small_sheet(), "{top_row}Paper,,acme,,$16.25").sheet.catalog
+  catalog = merged(unsplit_sheet(), "{top_row}Paper,,acme,,$16.25").sheet.catalog
   expect catalog.items[paper].offers[acme] == Offer { case_size: 5, case_price: 16.25 }
 }
 
@@ -56,7 +54,7 @@ test "a bad row is refused by its number" {
     "Ink,1,Acme,1,",
     "Ink,1,Acme,1,5,50",
   )
-  expect merged(small_sheet(), "{top_row}Glue,1\n{bad}") fails BadRow { row: 3, .. }
+  expect merged(unsplit_sheet(), "{top_row}Glue,1\n{bad}") fails BadRow { row: 3, .. }
 }
 
 test "a stray quote is refused by its row, even below a cell of two lines" {
@@ -68,12 +66,12 @@ test "two ditto marks in pasted cells don't swallow the request between them" {
 }
 
 test "rows with no headings are refused" {
-  expect merged(small_sheet(), each("", "Paper,3")) fails BadRow { row: 1, .. }
+  expect merged(unsplit_sheet(), each("", "Paper,3")) fails BadRow { row: 1, .. }
 }
 
 test "a ninth supplier is refused" {
   rows = List.filled_by(7, number => "Ink,1,Shop {number},1,5").join("\n")
-  expect merged(small_sheet(), top_row + rows) fails BadRow { row: 8, .. }
+  expect merged(unsplit_sheet(), top_row + rows) fails BadRow { row: 8, .. }
 }
 
 test "repeated rows are numbered as a spreadsheet shows them" {
@@ -100,8 +98,8 @@ test "a case size with no supplier is refused" {
 }
 
 test "codes with no supplier are skipped, even if two columns give them differently" {
-  imported = merged(small_sheet(), "Item,Code,code\nPens, ,\nPaper,{each("", "P-1")},P-2")
-  expect imported == Imported { sheet: small_sheet(), skipped: Skipped { code_row: 3 } }
+  imported = merged(unsplit_sheet(), "Item,Code,code\nPens, ,\nPaper,{each("", "P-1")},P-2")
+  expect imported == Imported { sheet: unsplit_sheet(), skipped: Skipped { code_row: 3 } }
 }
 
 test "a decimal comma isn't taken for a thousands mark" {
@@ -176,7 +174,7 @@ test "each row is on the list as it was given, or is refused as a repeat" (drawn
       expect bad.problem.lower_ascii().contains("“{row.item.name}”")
     } else {
       kept.push(row)
-      sheet = merged(small_sheet(), text).sheet
+      sheet = merged(unsplit_sheet(), text).sheet
       expect kept.all(given => given.is_on(sheet))
     }
   }
@@ -195,7 +193,7 @@ test "an item keeps its first unit, and just the rows that give another are refu
   listed: Spelling,
   drawn: [(DrawnItem, Spelling); 6],
 ) {
-  var sheet = small_sheet(), first = Map.of_pairs([(DrawnItem.paper, listed)])
+  var sheet = unsplit_sheet(), first = Map.of_pairs([(DrawnItem.paper, listed)])
   sheet.catalog.items[paper].unit = listed.cell
 
   // Each row has a supplier of its own, so that it's no repeat. One that's refused is left out.
@@ -267,7 +265,7 @@ fn cell_of(quantity: Quantity?) -> Text { quantity.map(number => "{number}") els
 
 test "each filled column is on the list, or is named as skipped" (drawn: List<DrawnColumn>) {
   var top = "Item", paper_row = "Paper", pens_row = "Pens"
-  var expected = small_sheet(), skipped = List<Column>()
+  var expected = unsplit_sheet(), skipped = List<Column>()
   for at, column in drawn {
     if column.heading == :needed and top.contains(column.heading.text) { break }
     top += ",{column.heading.text}"
@@ -285,7 +283,7 @@ test "each filled column is on the list, or is named as skipped" (drawn: List<Dr
     }
   }
 
-  expect merged(small_sheet(), "{top}\n{paper_row}\n{pens_row}")
+  expect merged(unsplit_sheet(), "{top}\n{paper_row}\n{pens_row}")
     == Imported { sheet: expected, skipped: Skipped { columns: skipped } }
 }
 
@@ -303,7 +301,7 @@ test "whichever cells are filled, a row that's accepted has lost none of its num
   if is_unclear or lacks_supplier {
     expect refusal_of(text).row == 2
   } else {
-    item = merged(small_sheet(), text).sheet.catalog.items[paper]
+    item = merged(unsplit_sheet(), text).sheet.catalog.items[paper]
     expect needs.all(cell => cell == "" or cell == "{item.needed}")
     expect sizes.all(cell => cell == "" or cell == "{item.offers[acme].case_size}")
     expect prices.all(cell => cell == "" or cell == "{item.offers[acme].case_price}")
@@ -442,7 +440,7 @@ test "a download imports again even if its cells begin as a ditto would" {
   set_time_limit(120s)
   starts: List<Text> = [",", ", big", ",\"", "\"", "\u{a0},", ",=1", ",5\nTape,"]
   (name, unit) = (starts[each(0..starts.size)], starts[each(0..starts.size)])
-  var sheet = small_sheet()
+  var sheet = unsplit_sheet()
   sheet.catalog.items[paper].name = name
   sheet.catalog.items[pens].unit = unit
   sheet.catalog.items[pens].offers[acme].code = unit

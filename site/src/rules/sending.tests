@@ -1,8 +1,6 @@
 import json
 import ./example { example }
-import ./fixtures {
-  DrawnCatalog, Few, acme, brook, came, coffee, march_1, paper, pens, placed, send, w_office,
-}
+import ./fixtures { DrawnCatalog, Few, ItemNumber, SupplierNumber, acme, brook, came, coffee, march_1, paper, pens, placed, send, w_office }
 import ./model
 import ./moves { Plan }
 import ./notes { Reason }
@@ -204,9 +202,6 @@ test "the list is split again around the pins, but only if something went back" 
   _ = close(edit sheet, w_1, closing)
   expect sheet.plan.placement == split
 }
-
-type ItemNumber = Int where 0 <= it < 6
-type SupplierNumber = Int where 0 <= it < 3
 
 type Event =
   | request(ItemNumber, Few)

@@ -1,15 +1,7 @@
-import ./fixtures {
-  DrawnCatalog, Few, acme, brook, coffee, globe, paper, pens, placed, send, small_catalog, w_office,
-}
-
-fn small_sheet() -> Worksheet {
-  var sheet = Worksheet { catalog: small_catalog(), last_id: 5 }
-  sheet.resplit()
-  sheet
-}
+import ./fixtures { DrawnCatalog, Few, ItemNumber, SupplierNumber, acme, brook, coffee, globe, paper, pens, placed, send, small_catalog, split_sheet, w_office }
 
 test "a line that's moved by hand stays there through the next split" {
-  var sheet = small_sheet()
+  var sheet = split_sheet()
   expect sheet.move_by_hand(pens, brook)
   expect sheet.plan.placement == placed([paper], [pens, coffee])
   sheet.resplit()
@@ -17,12 +9,12 @@ test "a line that's moved by hand stays there through the next split" {
 }
 
 test "a line can't be moved to a supplier that doesn't stock it" {
-  var sheet = small_sheet()
+  var sheet = split_sheet()
   expect not sheet.move_by_hand(coffee, acme)
 }
 
 test "removing a supplier frees its pinned lines, and leaves what only it stocked unplaced" {
-  var sheet = small_sheet()
+  var sheet = split_sheet()
   sheet.move_by_hand(pens, brook)
   sheet.remove_supplier(brook)
   sheet.resplit()
@@ -31,7 +23,7 @@ test "removing a supplier frees its pinned lines, and leaves what only it stocke
 }
 
 test "clearing the quantities keeps the prices and forgets the pins" {
-  var sheet = small_sheet()
+  var sheet = split_sheet()
   sheet.move_by_hand(pens, none)
   sheet.move_by_hand(paper, brook)
   sheet.clear_quantities()
@@ -86,9 +78,6 @@ test "an awaited item keeps a unit that it has, but may be given one" {
   sheet.save_item(pens, opened[pens], Item { ..opened[pens], name: "Biros" })
   expect sheet.catalog.items.map((_, it) => it.unit) == ["reams", "pens", "tins"]
 }
-
-type ItemNumber = Int where 0 <= it < 6
-type SupplierNumber = Int where 0 <= it < 3
 
 type Edit =
   | set_needed(ItemNumber, Few)

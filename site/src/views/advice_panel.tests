@@ -1,12 +1,9 @@
 import json
 import random
 import test_tabs { css, open_tab, wait }
-import ../pages { change_unheard, move_by_menu, open_office, open_sheet, saved_sheet, shown, total }
+import ../pages { change_unheard, move_by_menu, open_office, open_sheet, overtaken, saved_sheet, shown, total }
 import ../rules/catalog { Catalog, Item, ItemId, Money, Offer, Supplier, SupplierId, Terms }
-import ../rules/fixtures {
-  acme, brook, coffee, ink, item_of, paper, pens, placed, small_catalog, steep_catalog, tape, toner,
-  toner_catalog,
-}
+import ../rules/fixtures { acme, brook, coffee, ink, item_of, paper, pens, placed, small_catalog, steep_catalog, tape, toner, toner_catalog, unsplit_sheet }
 import ../rules/model
 import ../rules/moves { Plan }
 import ../rules/offices { Office, draw_catalog, small_office }
@@ -53,7 +50,7 @@ test "a fix says so if it would take a ready order under its minimum" {
   catalog.suppliers[brook].terms.minimum = 60
   catalog.items[pens] = item_of("Pens", 10, [(brook, 10, 6)])
   catalog.items[tape].needed = 1
-  var sheet = Worksheet { catalog, last_id: 5 }
+  var sheet = unsplit_sheet(catalog)
   sheet.plan.placement = placed([paper, tape], [pens, coffee])
   expect shown(open_sheet(sheet), ".repair p") == [
     "Move “Paper” to Brook. That's $17.00 more overall. Acme would then be $31.00 under the minimum.",
@@ -89,7 +86,7 @@ test "a fix is priced again when another tab pins the line that it would move" {
   var catalog = small_catalog()
   catalog.suppliers[acme].terms.delivery = 0
   catalog.suppliers[brook].terms.minimum = 35
-  var sheet = Worksheet { catalog, last_id: 5 }
+  var sheet = unsplit_sheet(catalog)
   sheet.plan.placement = placed([paper, pens], [coffee])
   tab = open_sheet(sheet)
   expect shown(tab, ".suggestion p") == ["Move “Pens” to Brook."] and tab.count(css(".repair")) == 0
@@ -187,7 +184,7 @@ test "an offer whose shortfall has changed in another tab is refused, and is mad
   tab = open_office(toner_catalog())
   change_unheard(tab, other => other.catalog.suppliers[brook].terms.minimum = 120)
   tab.click("Leave it short")
-  expect tab.is_visible("Nothing was done, since another tab had changed the list.")
+  expect tab.is_visible(overtaken)
   expect total(tab) == "$499.00" and saved_sheet(tab).plan.pinned.is_empty()
   expect shown(tab, ".tradeoff strong") == ["That saves $355.00, but leaves Brook $21.00 short."]
 }

@@ -1,8 +1,7 @@
 import test_tabs { css }
 import ../pages { open_office, open_sheet, shown }
 import ../rules/catalog { Money, Terms }
-import ../rules/fixtures { acme, brook, coffee, item_of, paper, pens, placed, small_catalog }
-import ../rules/worksheet { Worksheet }
+import ../rules/fixtures { acme, brook, coffee, item_of, paper, pens, placed, small_catalog, unsplit_sheet }
 
 with test_tabs
 
@@ -40,7 +39,7 @@ test "a note says which delivery or minimum the dearer paper is there for" {
     (Terms { minimum: 46 }, 30, "Here for a minimum.", "an order there would be too small"),
     (Terms {}, 41, "Here for a minimum.", "this order would be too small without it"),
   )
-  var sheet = Worksheet { catalog: small_catalog(), last_id: 5 }
+  var sheet = unsplit_sheet()
   sheet.catalog.suppliers[acme].terms = acme_terms
   sheet.catalog.suppliers[brook].terms.minimum = Money.units(brook_minimum * 100)
   sheet.plan.placement = placed([], [paper, pens, coffee])

@@ -2,7 +2,7 @@
 import json
 import random
 import test_tabs { BrowserTab, css, open_tab }
-import ../pages { open_sheet, saved_sheet, shown, total }
+import ../pages { accept_marking, open_sheet, saved_sheet, shown, total }
 import ../rules/advice { advise, each_where_cheapest }
 import ../rules/catalog { Money, Supplier, Terms }
 import ../rules/moves { Plan }
@@ -63,7 +63,7 @@ test "the warning and the saving aren't printed or recorded, and don't stop prin
 
   expect tab.is_enabled("Print or save as PDF")
   tab.click("Mark these as sent")
-  tab.click(css("dialog button", text: "Mark as sent"))
+  tab.click(accept_marking)
   expect saved_sheet(tab).sent.orders.values().sum(it => it.printout.total()) == 612
   expect warnings(tab) == (false, false) and shown(tab, ".saving") == []
 }

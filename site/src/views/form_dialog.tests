@@ -1,20 +1,14 @@
 import json
 import test_tabs { BrowserTab, css, open_tab, wait }
-import ../pages { import_rows, open_after_sending, open_office, saved_sheet, shown, total }
+import ../pages { click_through, import_rows, open_after_sending, open_at, saved_sheet, shown, total }
 import ../rules/fixtures { coffee }
 
 with test_tabs
 
 const question = "Discard your changes?"
 
-fn open_form(way_there: Str) -> BrowserTab {
-  tab = open_office()
-  for label in way_there.split_text(", ") { tab.click(label) }
-  tab
-}
-
 test "Escape closes an untouched form, and asks once a name has been typed" {
-  tab = open_form("Suppliers, Add supplier")
+  tab = open_at("Suppliers, Add supplier")
   tab.press("escape")
   expect tab.count(css("dialog")) == 0
 
@@ -40,7 +34,7 @@ test "each form keeps its typing through Escape, even what doesn't fit, and Canc
     ("More, Import from a spreadsheet…", "Rows", "Item\nInk"),
   )
 
-  tab = open_form(way_there)
+  tab = open_at(way_there)
   tab.type(field, typed)
   tab.press("escape")
   tab.click("Keep editing")
@@ -50,7 +44,7 @@ test "each form keeps its typing through Escape, even what doesn't fit, and Canc
 }
 
 test "Escape asks before it discards rows that came from a file" {
-  tab = open_form("More, Import from a spreadsheet…")
+  tab = open_at("More, Import from a spreadsheet…")
   tab.press("escape")
   expect tab.count(css("dialog")) == 0
 
@@ -66,7 +60,7 @@ test "Escape asks before it discards rows that came from a file" {
 // Chromium closes a dialog at a second Escape, whatever the page says. The menu takes this test
 // there.
 test "however often Escape is pressed, it discards nothing" {
-  tab = open_form("More, Import from a spreadsheet…")
+  tab = open_at("More, Import from a spreadsheet…")
   tab.type("Rows", "Item")
   for _ in 0..4 {
     tab.press("escape")
@@ -155,7 +149,7 @@ test "whatever happens around a form, each field keeps its text, and any that's 
   (way_there, for_words, for_numbers) = forms[each(0..forms.size)]
   tab = open_after_sending()
   leave_a_notice_open(tab)
-  for label in way_there.split_text(", ") { tab.click(label) }
+  click_through(tab, way_there)
   labels = for_words + for_numbers
   expect tab.count(css("dialog :is(input:not([type=file]), textarea, select)")) == labels.size
 

@@ -1,20 +1,13 @@
 import json
-import test_tabs { BrowserTab, css, open_tab }
-import ../pages { open_office, saved_sheet, shown, total }
+import test_tabs { css, open_tab }
+import ../pages { open_at, saved_sheet, shown, total }
 import ../rules/example { example }
 import ../rules/fixtures { acme, paper, tape }
 
 with test_tabs
 
-fn open_form(button: Str) -> BrowserTab {
-  tab = open_office()
-  tab.click("Supply list")
-  tab.click(button)
-  tab
-}
-
 test "a new item is placed at once" {
-  tab = open_form("Add item")
+  tab = open_at("Supply list, Add item")
   tab.type("Name", "Glue")
   tab.type("How many", "5")
   tab.type("Case size at Acme", "4")
@@ -26,7 +19,7 @@ test "a new item is placed at once" {
 }
 
 test "clearing a supplier's row moves the item to another" {
-  tab = open_form("Edit Paper")
+  tab = open_at("Supply list, Edit Paper")
   expect tab.value("Case price at Brook") == "26.00" and tab.value("How many") == "12"
   tab.type("Case size at Acme", "")
   tab.type("Case price at Acme", "")
@@ -35,7 +28,7 @@ test "clearing a supplier's row moves the item to another" {
 }
 
 test "the form says what's missing, and Cancel saves nothing" {
-  tab = open_form("Add item")
+  tab = open_at("Supply list, Add item")
   tab.click("Save")
   expect shown(tab, "dialog .alert") == ["Give the item a name."]
   tab.type("Name", "paper ")
@@ -51,7 +44,7 @@ test "the form says what's missing, and Cancel saves nothing" {
 }
 
 test "a number that doesn't fit stops the form" {
-  tab = open_form("Edit Paper")
+  tab = open_at("Supply list, Edit Paper")
   (field, text) =
     each(("How many", "1.5"), ("Case size at Acme", "0"), ("Case price at Acme", "-4"))
   tab.type(field, text)
@@ -62,21 +55,20 @@ test "a number that doesn't fit stops the form" {
 }
 
 test "a removed item leaves the orders, and Undo brings it back" {
-  tab = open_form("Remove Coffee")
+  tab = open_at("Supply list, Remove Coffee")
   expect total(tab) == "$53.00"
   tab.click("Undo")
   expect total(tab) == "$93.00"
 }
 
 test "a double click on Remove takes only one item" {
-  tab = open_office()
-  tab.click("Supply list")
+  tab = open_at("Supply list")
   tab.double_click("Remove Pens")
   expect tab.count(css(".quantity")) == 4
 }
 
 test "a form that's open doesn't bring back the price of a supplier that has gone" {
-  tab = open_form("Edit Coffee")
+  tab = open_at("Supply list, Edit Coffee")
   other = open_tab("/")
   other.click("Suppliers")
   other.click("Remove Brook")
@@ -86,7 +78,7 @@ test "a form that's open doesn't bring back the price of a supplier that has gon
 }
 
 test "saving a form keeps what another tab has changed since it was opened" {
-  tab = open_form("Edit Paper")
+  tab = open_at("Supply list, Edit Paper")
   other = open_tab("/")
   other.click("Supply list")
   other.click("Edit Paper")
@@ -102,7 +94,7 @@ test "saving a form keeps what another tab has changed since it was opened" {
 }
 
 test "a form keeps what's typed, and says why it can't be saved, once its item has gone" {
-  tab = open_form("Edit Paper")
+  tab = open_at("Supply list, Edit Paper")
   tab.type("Code at Acme", "A-17")
   other = open_tab("/")
   other.click("Supply list")
@@ -115,7 +107,7 @@ test "a form keeps what's typed, and says why it can't be saved, once its item h
 }
 
 test "a form isn't saved over the item that has its id in another list" {
-  tab = open_form("Edit Tape")
+  tab = open_at("Supply list, Edit Tape")
   tab.type("How many", "3")
   tab.store(:unsent, "worksheet", json.encode(example()))
   tab.click("Save")

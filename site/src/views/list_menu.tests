@@ -1,16 +1,11 @@
-import test_tabs { BrowserTab, css, open_tab }
-import ../pages { move_by_menu, open_after_sending, open_office, saved_sheet, shown, total }
+import test_tabs { css, open_tab }
+import ../pages { choose_from_menu, move_by_menu, open_after_sending, open_office, saved_sheet, shown, total }
 
 with test_tabs
 
-fn choose(tab: BrowserTab, command: Str) {
-  tab.click("More")
-  tab.click(command)
-}
-
 test "a bad row imports nothing, and can be mended in place" {
   tab = open_office()
-  choose(tab, "Import from a spreadsheet…")
+  choose_from_menu(tab, "Import from a spreadsheet…")
   tab.type("Rows", "Item\tNeeded\nPaper\t16\nPens\tsome")
   tab.click("Import")
   expect tab.has_text(css("dialog .alert"), "Nothing was imported. Row 3:")
@@ -22,7 +17,7 @@ test "a bad row imports nothing, and can be mended in place" {
 
 test "a file with a new supplier leads to that supplier's terms" {
   tab = open_office()
-  choose(tab, "Import from a spreadsheet…")
+  choose_from_menu(tab, "Import from a spreadsheet…")
   tab.add_file(
     "prices.csv",
     "text/csv",
@@ -35,10 +30,10 @@ test "a file with a new supplier leads to that supplier's terms" {
 
 test "importing the list that was downloaded changes nothing" {
   tab = open_office()
-  choose(tab, "Download the list as CSV")
+  choose_from_menu(tab, "Download the list as CSV")
   file = tab.downloads()[0]
   expect file.text().contains("Paper,,12,Brook,10,26.00,")
-  choose(tab, "Import from a spreadsheet…")
+  choose_from_menu(tab, "Import from a spreadsheet…")
   tab.add_file(file.name, "text/csv", file.body)
   tab.drop_files("Rows", [file.name])
   tab.click("Import")
@@ -49,8 +44,8 @@ test "importing the download moves no line, even after a move by hand" {
   tab = open_office()
   move_by_menu(tab, "Pens", "Brook")
   saved = tab.stored(:unsent, "worksheet")
-  choose(tab, "Download the list as CSV")
-  choose(tab, "Import from a spreadsheet…")
+  choose_from_menu(tab, "Download the list as CSV")
+  choose_from_menu(tab, "Import from a spreadsheet…")
   tab.type("Rows", tab.downloads()[0].text())
   tab.click("Import")
   expect tab.is_visible("Imported.") and total(tab) == "$101.00"
@@ -69,10 +64,10 @@ test "a name that would be a blank cell in the download can't be entered" {
 
 test "starting over asks first if there's work to lose" {
   tab = open_office()
-  choose(tab, "Start an empty list")
+  choose_from_menu(tab, "Start an empty list")
   tab.click("Cancel")
   expect total(tab) == "$93.00"
-  choose(tab, "Load the example")
+  choose_from_menu(tab, "Load the example")
   tab.click("Replace")
   expect tab.count(css(".order")) == 4
 
@@ -95,7 +90,7 @@ test "marking an order on the example moves nothing else, and starting over says
   expect total(tab) == "$635.35" and shown(tab, others) == before
   expect tab.attribute("Pin Black toner", "aria-pressed") == "true"
 
-  choose(tab, each("Start an empty list", "Load the example"))
+  choose_from_menu(tab, each("Start an empty list", "Load the example"))
   expect tab.is_visible(
     "Your suppliers, items and prices will all be replaced. 1 sent order would go too."
   )
@@ -106,7 +101,7 @@ test "marking an order on the example moves nothing else, and starting over says
 test "an import leaves the record alone, and what's on order isn't taken off its quantities" {
   tab = open_after_sending()
   before = saved_sheet(tab)
-  choose(tab, "Import from a spreadsheet…")
+  choose_from_menu(tab, "Import from a spreadsheet…")
   tab.type("Rows", "Item,Needed,Supplier,Case size,Case price\nPaper,16,Acme,8,30")
   tab.click("Import")
   expect tab.value("Paper needed") == "16" and saved_sheet(tab).sent == before.sent

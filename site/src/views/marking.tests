@@ -1,6 +1,6 @@
 // "Mark these as sent", on the Purchase orders screen.
 import test_tabs { BrowserTab, css, open_tab, wait }
-import ../pages { change_unheard, open_sheet, saved_sheet, shown, total }
+import ../pages { accept_marking, cancel_order, change_unheard, enter_needed, listed_orders, open_at, overtaken, saved_numbers, saved_sheet, shown, total }
 import ../rules/example { example }
 import ../rules/fixtures { brook, coffee, pens, w_office }
 import ../rules/worksheet { Letterhead, Worksheet }
@@ -12,20 +12,7 @@ const mark_these = "Mark these as sent"
 const changed =
   "Nothing was marked, since the list has changed. Check the orders against what you printed."
 
-fn open_orders(sheet: Worksheet) -> BrowserTab {
-  tab = open_sheet(sheet)
-  tab.click("Purchase orders")
-  tab
-}
-
 fn question(tab: BrowserTab) -> Text { shown(tab, "dialog h2, dialog p").join(" ") }
-
-fn accept(tab: BrowserTab) { tab.click(css("dialog button", text: "Mark as sent")) }
-
-fn record(tab: BrowserTab) -> List<Text> {
-  tab.click("Sent orders")
-  shown(tab, ".record td .link, .record td:nth-child(4), .record .badge")
-}
 
 // What's printed on the copy of each of the example's orders, from -1 to -4.
 fn copies(tab: BrowserTab, selector: Str) -> List<List<Text>> {
@@ -56,51 +43,51 @@ const example_notes: List<List<Text>> = [
 
 test "all the orders go on record from the top down, and each copy reads as its paper did" {
   set_time_limit(120s)
-  tab = open_orders(example())
+  tab = open_at("Purchase orders", example())
   printed = ".paper:not(.unplaced) > :not(.buttons)"
   papers = shown(tab, printed)
   tab.click(mark_these)
   expect question(tab) == "Mark 4 orders as sent? The total is $809.80, delivery included."
-  accept(tab)
+  tab.click(accept_marking)
   expect tab.is_visible(
     "Marked PO-20270301-1, PO-20270301-2, PO-20270301-3, and PO-20270301-4 as sent. "
       + "They're now under Sent orders."
   )
   expect total(tab) == "$0.00" and tab.is_disabled(mark_these)
-  expect record(tab) == example_record
+  expect listed_orders(tab) == example_record
   expect copies(tab, ".note strong") == example_notes
   expect copies(tab, printed).flat_map(it => it) == papers
 }
 
 test "one Undo takes them all back, and their notes are recorded even while switched off" {
   set_time_limit(120s)
-  tab = open_orders(example())
+  tab = open_at("Purchase orders", example())
   tab.click("Notes on dearer items")
   before = saved_sheet(tab)
   tab.click(mark_these)
-  accept(tab)
+  tab.click(accept_marking)
   tab.click("Undo")
-  expect total(tab) == "$809.80" and record(tab) == [] and saved_sheet(tab) == before
+  expect total(tab) == "$809.80" and listed_orders(tab) == [] and saved_sheet(tab) == before
 
   tab.click("Redo")
   tab.reload()
   tab.click("Purchase orders")
   tab.click("Notes on dearer items")
-  expect record(tab) == example_record and copies(tab, ".note strong") == example_notes
+  expect listed_orders(tab) == example_record and copies(tab, ".note strong") == example_notes
 }
 
 test "declining changes nothing, and a copy gives its case sizes as its paper did" {
   set_time_limit(120s)
-  tab = open_orders(example())
+  tab = open_at("Purchase orders", example())
   tab.click(mark_these)
   if each(false, true) { tab.click("Not yet") } else { tab.press("escape") }
-  expect total(tab) == "$809.80" and record(tab) == [] and tab.is_disabled("Undo")
+  expect total(tab) == "$809.80" and listed_orders(tab) == [] and tab.is_disabled("Undo")
 
   tab.click("Purchase orders")
   sizes: List<Text> = ["6 pads", "50 folders", "Each (cartridges)", "16 batteries"]
   expect shown(tab, ".tint-0 td:nth-child(2)") == sizes
   tab.click(mark_these)
-  accept(tab)
+  tab.click(accept_marking)
   tab.click("Sent orders")
   tab.click("Open PO-20270301-1")
   expect shown(tab, ".paper td:nth-child(2)") == sizes
@@ -108,37 +95,35 @@ test "declining changes nothing, and a copy gives its case sizes as its paper di
 
 test "only the order that's chosen for printing is marked, and no other line moves" {
   set_time_limit(120s)
-  tab = open_orders(example())
+  tab = open_at("Purchase orders", example())
   others = ":is(.tint-0, .tint-1, .tint-2) td:not(:has(.note))"
   lines = shown(tab, others)
   tab.type("Orders to print", "Dune Pantry")
   tab.click(mark_these)
   expect question(tab) == "Mark 1 order as sent? The total is $202.40, delivery included."
-  accept(tab)
+  tab.click(accept_marking)
   expect tab.is_visible("Marked PO-20270301-4 as sent. It's now under Sent orders.")
   expect total(tab) == "$607.40" and shown(tab, others) == lines and not lines.is_empty()
-  expect record(tab) == example_record[..3]
+  expect listed_orders(tab) == example_record[..3]
 }
 
 test "orders that were marked together have new numbers, and each is closed on its own" {
   set_time_limit(120s)
-  tab = open_orders(w_office())
+  tab = open_at("Purchase orders", w_office())
   tab.click("Mark as sent: W-1")
   tab.click("Supply list")
   tab.type("Paper needed", "4")
   tab.click("Purchase orders")
   tab.click(mark_these)
   expect question(tab) == "Mark 2 orders as sent? The total is $65.00, delivery included."
-  accept(tab)
+  tab.click(accept_marking)
   awaited: List<Text> = ["W-1-2", "$25.00", "Awaited", "W-1", "$53.00", "Awaited"]
-  expect record(tab) == ["W-2", "$40.00", "Awaited"] + awaited
+  expect listed_orders(tab) == ["W-2", "$40.00", "Awaited"] + awaited
   tab.click("Supply list")
   expect shown(tab, ".on-order") == ["20 on order", "12 on order", "2 on order"]
 
-  tab.click("Sent orders")
-  tab.click("Cancel order W-2")
-  tab.click(css("dialog button", text: "Cancel order"))
-  expect record(tab) == ["W-2", "$40.00", "Cancelled"] + awaited and total(tab) == "$40.00"
+  cancel_order(tab, "W-2")
+  expect listed_orders(tab) == ["W-2", "$40.00", "Cancelled"] + awaited and total(tab) == "$40.00"
   tab.click("Supply list")
   expect tab.value("Coffee needed") == "2"
   tab.click("Purchase orders")
@@ -147,38 +132,36 @@ test "orders that were marked together have new numbers, and each is closed on i
 
 test "nothing is marked if a second tab changes the list while the question is open" {
   set_time_limit(120s)
-  first = open_orders(w_office())
+  first = open_at("Purchase orders", w_office())
   first.click(mark_these)
   second = open_tab("/")
-  second.click("Supply list")
-  second.type("Coffee needed", "3")
-  second.press("enter")
-  accept(first)
+  enter_needed(second, "Coffee", "3")
+  first.click(accept_marking)
   expect first.is_visible(changed) and shown(first, ".reference") == ["W-2"]
-  expect record(first) == [] and total(first) == "$109.00"
+  expect listed_orders(first) == [] and total(first) == "$109.00"
 }
 
 test "two tabs that are both asking can't both mark the orders" {
-  first = open_orders(w_office())
+  first = open_at("Purchase orders", w_office())
   second = open_tab("/")
   second.click("Purchase orders")
   for tab in [first, second] { tab.click(mark_these) }
-  for tab in [first, second] { accept(tab) }
-  expect second.is_visible(changed) and saved_sheet(second).sent.orders.keys() == ["W-1", "W-2"]
+  for tab in [first, second] { tab.click(accept_marking) }
+  expect second.is_visible(changed) and saved_numbers(second) == ["W-1", "W-2"]
 }
 
 test "a change that this tab hasn't heard of refuses it, even if only a note would differ" {
-  tab = open_orders(w_office())
+  tab = open_at("Purchase orders", w_office())
   is_asking = each(false, true)
   if is_asking { tab.click(mark_these) }
   change_unheard(tab, other => other.catalog.items[pens].offers[brook].case_price = 5)
   before = saved_sheet(tab)
   if is_asking {
-    accept(tab)
+    tab.click(accept_marking)
     expect tab.is_visible(changed)
   } else {
     tab.click(mark_these)
-    expect tab.is_visible("Nothing was done, since another tab had changed the list.")
+    expect tab.is_visible(overtaken)
   }
 
   expect question(tab) == "" and saved_sheet(tab) == before and tab.is_disabled("Undo")
@@ -188,7 +171,7 @@ test "a change that this tab hasn't heard of refuses it, even if only a note wou
 test "a draft is left out and stays on the list, and drafts alone are nothing to mark" {
   var sheet = w_office()
   sheet.set_needed(coffee, 1)
-  tab = open_orders(sheet)
+  tab = open_at("Purchase orders", sheet)
   tab.type("Orders to print", "Brook")
   expect tab.is_disabled(mark_these)
   tab.type("Orders to print", "All of them")
@@ -196,34 +179,34 @@ test "a draft is left out and stays on the list, and drafts alone are nothing to
   expect question(tab)
     == "Mark 1 order as sent? The total is $53.00, delivery included. "
       + "That leaves out 1 draft, which can't be marked."
-  accept(tab)
+  tab.click(accept_marking)
   expect shown(tab, ".paper h3") == ["Draft order"] and tab.is_disabled(mark_these)
-  expect record(tab) == ["W-1", "$53.00", "Awaited"] and total(tab) == "$23.00"
+  expect listed_orders(tab) == ["W-1", "$53.00", "Awaited"] and total(tab) == "$23.00"
 }
 
 test "the orders keep the date that they showed, even if the day has changed" {
-  tab = open_orders(Worksheet { ..w_office(), letterhead: Letterhead {} })
+  tab = open_at("Purchase orders", Worksheet { ..w_office(), letterhead: Letterhead {} })
   wait(24h)
   tab.click(mark_these)
   wait(24h)
-  accept(tab)
+  tab.click(accept_marking)
   expect saved_sheet(tab).sent.orders.map((number, it) => "{number} {it.printout.date}")
     == ["PO-20270301-1 2027-03-01", "PO-20270301-2 2027-03-01"]
 }
 
 test "the keyboard can undo it, though the button that had the focus is now disabled" {
-  tab = open_orders(w_office())
+  tab = open_at("Purchase orders", w_office())
   tab.resize(1280, 800)
   expect tab.bounding_box(mark_these).y > tab.bounding_box("Print or save as PDF").y
   tab.click(mark_these)
-  accept(tab)
+  tab.click(accept_marking)
   wait(1s)
   tab.press("ctrl+z")
-  expect total(tab) == "$93.00" and record(tab) == []
+  expect total(tab) == "$93.00" and listed_orders(tab) == []
 }
 
 test "in a short window, the button can be reached without scrolling past every order" {
-  tab = open_orders(example())
+  tab = open_at("Purchase orders", example())
   tab.resize(1366, 600)
   tab.scroll_by(css(".paper.tint-0"), 0.0, 200.0)
   tab.scroll_by("Currency", 0.0, 200.0)

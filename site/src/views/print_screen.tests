@@ -1,23 +1,14 @@
-import test_tabs { BrowserTab, css, wait }
-import ../pages { change_unheard, move_by_menu, open_office, open_sheet, saved_sheet, shown, total }
-import ../rules/catalog { Catalog }
-import ../rules/fixtures {
-  acme, brook, coffee, paper, send, small_catalog, toner_catalog, w_office,
-}
+import test_tabs { css, wait }
+import ../pages { change_unheard, move_by_menu, open_at, open_office, open_sheet, overtaken, saved_sheet, shown, total }
+import ../rules/fixtures { acme, brook, coffee, paper, send, small_catalog, split_sheet, toner_catalog, w_office }
 import ../rules/worksheet { Worksheet }
 
 with test_tabs
 
-fn open_orders(catalog: Catalog = small_catalog()) -> BrowserTab {
-  tab = open_office(catalog)
-  tab.click("Purchase orders")
-  tab
-}
-
 test "each purchase order has its own lines and sums, and the unplaced items follow" {
   var catalog = small_catalog()
   catalog.items[paper].offers[acme].code = "A-17"
-  tab = open_orders(catalog)
+  tab = open_at("Purchase orders", split_sheet(catalog))
   expect shown(tab, ".party:first-child strong") == ["Acme", "Brook"]
   expect shown(tab, ".tint-0 tr:first-child td") == ["Paper A-17", "5", "3", "$15.00", "$45.00"]
   expect shown(tab, ".tint-1 td") == ["Coffee", "1", "2", "$17.00", "$34.00"]
@@ -28,7 +19,8 @@ test "each purchase order has its own lines and sums, and the unplaced items fol
 test "a case size is printed with its item's unit" {
   var catalog = small_catalog()
   catalog.items[paper].unit = "reams"
-  expect shown(open_orders(catalog), ".tint-0 td:nth-child(2)") == ["5 reams", "12"]
+  expect shown(open_at("Purchase orders", split_sheet(catalog)), ".tint-0 td:nth-child(2)")
+    == ["5 reams", "12"]
 }
 
 test "a case size of 1 reads as Each if there's a unit, on a draft or a sent order too" {
@@ -46,7 +38,7 @@ test "a case size of 1 reads as Each if there's a unit, on a draft or a sent ord
 }
 
 test "a dearer item's note is on its order, unless notes are turned off" {
-  tab = open_orders()
+  tab = open_at("Purchase orders")
   expect shown(tab, ".tint-0 .note")
     == ["Saves $8.00 overall. $2.00 dearer than at Brook, but it keeps this delivery free."]
   tab.click("Notes on dearer items")
@@ -56,14 +48,14 @@ test "a dearer item's note is on its order, unless notes are turned off" {
 test "an order under its minimum is only a draft" {
   var catalog = small_catalog()
   catalog.suppliers[brook].terms.minimum = 95
-  tab = open_orders(catalog)
+  tab = open_at("Purchase orders", split_sheet(catalog))
   expect shown(tab, ".paper h3") == ["Purchase order", "Draft order", "Unplaced items"]
   expect shown(tab, ".not-ready") == ["Not ready to send: $61.00 under the minimum of $95.00."]
   expect tab.count(css(".paper footer")) == 1
 }
 
 test "the letterhead and currency reach the order that's chosen" {
-  tab = open_orders()
+  tab = open_at("Purchase orders")
   tab.type("Your company", "Wren & Co")
   tab.type("Delivery address", "4 Quay Street")
   tab.type("Order numbers begin with", "JAN")
@@ -76,7 +68,7 @@ test "the letterhead and currency reach the order that's chosen" {
 }
 
 test "a printout has the orders and none of the controls" {
-  tab = open_orders()
+  tab = open_at("Purchase orders")
   expect tab.is_visible("Print or save as PDF") and tab.is_visible("Supply list")
   expect tab.is_visible("Mark as sent: PO-20270301-1")
   tab.set_printing(true)
@@ -86,13 +78,12 @@ test "a printout has the orders and none of the controls" {
 }
 
 test "with nothing needed, there's nothing to print" {
-  tab = open_sheet(Worksheet {})
-  tab.click("Purchase orders")
+  tab = open_at("Purchase orders", Worksheet {})
   expect tab.is_disabled("Print or save as PDF") and tab.count(css(".paper")) == 0
 }
 
 test "an order is dated the day that it's printed" {
-  tab = open_orders()
+  tab = open_at("Purchase orders")
   expect shown(tab, ".reference") == ["PO-20270301-1", "PO-20270301-2"]
   wait(24h)
   tab.click("Print or save as PDF")
@@ -108,7 +99,7 @@ test "a dearer line that saves nothing is pointed out on the board, and not on i
 }
 
 test "an offer's saving is given beside the orders until it's taken, with a way to get to it" {
-  tab = open_orders(toner_catalog())
+  tab = open_at("Purchase orders", split_sheet(toner_catalog()))
   expect shown(tab, ".tradeoff p") == ["Another split would save $355.00, but miss a minimum."]
   tab.click("See the offer")
   expect tab.is_focused(css(".advice"))
@@ -119,14 +110,14 @@ test "an offer's saving is given beside the orders until it's taken, with a way 
 }
 
 test "an offer isn't printed" {
-  tab = open_orders(toner_catalog())
+  tab = open_at("Purchase orders", split_sheet(toner_catalog()))
   expect tab.is_visible(css(".tradeoff"))
   tab.set_printing(true)
   expect not tab.is_visible(css(".tradeoff")) and shown(tab, ".paper h3") == ["Purchase order"]
 }
 
 test "an order is recorded with the number and date that it shows, and printing records nothing" {
-  tab = open_orders()
+  tab = open_at("Purchase orders")
   tab.click("Print or save as PDF")
   expect saved_sheet(tab).sent.orders.is_empty()
   wait(24h)
@@ -137,10 +128,9 @@ test "an order is recorded with the number and date that it shows, and printing 
 }
 
 test "marking is refused if another tab has changed the list, even on another order" {
-  tab = open_sheet(w_office())
-  tab.click("Purchase orders")
+  tab = open_at("Purchase orders", w_office())
   change_unheard(tab, other => other.set_needed(coffee, 3))
   tab.click("Mark as sent: W-1")
-  expect tab.is_visible("Nothing was done, since another tab had changed the list.")
+  expect tab.is_visible(overtaken)
   expect saved_sheet(tab).sent.orders.is_empty() and total(tab) == "$110.00"
 }

@@ -1,5 +1,8 @@
 import test_tabs { BrowserTab, css, open_tab, wait }
-import ../pages { change_unheard, open_after_sending, open_sheet, saved_sheet, shown, total }
+import ../pages {
+  cancel_order, change_unheard, enter_needed, listed_orders, open_after_sending, open_sheet,
+  saved_sheet, shown, total,
+}
 import ../rules/fixtures { acme, came, paper, send, w_office }
 import ../rules/sending { close }
 
@@ -10,19 +13,9 @@ fn on_screen(tab: BrowserTab, screen: Str, selector: Str) -> List<Text> {
   shown(tab, selector)
 }
 
-fn set_needed(tab: BrowserTab, item: Str, needed: Str) {
-  tab.click("Supply list")
-  tab.type("{item} needed", needed)
-  tab.press("enter")
-}
-
 fn needs(tab: BrowserTab) -> List<Text> {
   tab.click("Supply list")
   ["Paper", "Pens", "Coffee"].map(item => tab.value("{item} needed"))
-}
-
-fn record(tab: BrowserTab) -> List<Text> {
-  on_screen(tab, "Sent orders", ".record td .link, .record .badge")
 }
 
 test "a marked order goes on record and off the list, as one step that outlasts a reload" {
@@ -37,25 +30,25 @@ test "a marked order goes on record and off the list, as one step that outlasts 
   expect needs(tab) == ["", "", "2"] and shown(tab, ".on-order") == ["15 on order", "12 on order"]
 
   tab.click("Undo")
-  expect total(tab) == "$93.00" and record(tab) == []
+  expect total(tab) == "$93.00" and listed_orders(tab) == []
   expect tab.has_text(css(".record"), "There are no sent orders yet.")
   expect on_screen(tab, "Purchase orders", ".reference") == ["W-1", "W-2"]
   tab.click("Redo")
   tab.reload()
-  expect record(tab) == ["W-1", "Awaited"]
+  expect listed_orders(tab) == ["W-1", "$53.00", "Awaited"]
 }
 
 test "a draft can't be marked, and clearing the quantities leaves the record alone" {
   tab = open_after_sending()
   expect on_screen(tab, "Purchase orders", ".paper button") == ["Mark as sent"]
-  set_needed(tab, "Coffee", "1")
+  enter_needed(tab, "Coffee", "1")
   expect on_screen(tab, "Purchase orders", ".paper button") == []
   expect shown(tab, ".not-ready") == ["Not ready to send: $13.00 under the minimum of $30.00."]
 
   tab.click("Supply list")
   tab.click("Clear quantities")
   expect shown(tab, ".on-order") == ["15 on order", "12 on order"]
-  expect record(tab) == ["W-1", "Awaited"]
+  expect listed_orders(tab) == ["W-1", "$53.00", "Awaited"]
 }
 
 test "the switch for notes hides a sent order's, and shows them if they were hidden when it went" {
@@ -99,30 +92,26 @@ fn start_receiving(tab: BrowserTab, cases_of_paper: Str) {
   tab.type("Cases of Paper that came", cases_of_paper)
 }
 
-fn cancel(tab: BrowserTab, number: Str) {
-  tab.click("Sent orders")
-  tab.click("Cancel order {number}")
-  tab.click(css("dialog button", text: "Cancel order"))
-}
-
 test "a late request goes on a new order, whose number isn't used again once it's cancelled" {
   set_time_limit(120s)
   tab = open_after_sending()
-  set_needed(tab, "Paper", "4")
+  enter_needed(tab, "Paper", "4")
   expect total(tab) == "$65.00"
     and on_screen(tab, "Purchase orders", ".reference") == ["W-1-2", "W-2"]
   expect shown(tab, ".tint-0 dd") == ["$15.00", "$10.00", "$25.00"]
   tab.click("Mark as sent: W-1-2")
-  expect record(tab) == ["W-1-2", "Awaited", "W-1", "Awaited"]
+  expect listed_orders(tab) == ["W-1-2", "$25.00", "Awaited", "W-1", "$53.00", "Awaited"]
   expect on_screen(tab, "Supply list", ".on-order") == ["20 on order", "12 on order"]
 
-  cancel(tab, "W-1-2")
+  cancel_order(tab, "W-1-2")
   expect tab.is_visible("Cancelled W-1-2. Back on the list: Paper (4 reams).")
-  expect record(tab) == ["W-1-2", "Cancelled", "W-1", "Awaited"] and shown(tab, ".short-line") == []
+  expect listed_orders(tab) == ["W-1-2", "$25.00", "Cancelled", "W-1", "$53.00", "Awaited"]
+    and shown(tab, ".short-line") == []
   expect needs(tab) == ["4", "", "2"] and shown(tab, ".on-order") == ["15 on order", "12 on order"]
   expect on_screen(tab, "Purchase orders", ".reference") == ["W-1-3", "W-2"]
   tab.click("Undo")
-  expect record(tab) == ["W-1-2", "Awaited", "W-1", "Awaited"] and total(tab) == "$40.00"
+  expect listed_orders(tab) == ["W-1-2", "$25.00", "Awaited", "W-1", "$53.00", "Awaited"]
+    and total(tab) == "$40.00"
 }
 
 test "a short delivery adds what it lacks to what's needed now" {
@@ -133,14 +122,15 @@ test "a short delivery adds what it lacks to what's needed now" {
   tab.click("Save")
   expect tab.is_visible("Received W-1. Back on the list: Paper (2 reams).")
   expect shown(tab, ".short-line") == ["Paper: 2 of 3 cases came"]
-  expect record(tab) == ["W-1", "Received short"] and not tab.is_visible("Receive W-1")
+  expect listed_orders(tab) == ["W-1", "$53.00", "Received short"]
+    and not tab.is_visible("Receive W-1")
   tab.click("Open W-1")
   expect shown(tab, ".paper td:nth-child(3)") == ["3", "1"]
   expect shown(tab, ".paper dd") == ["$53.00", "Free", "$53.00"]
   expect needs(tab) == ["2", "", "2"] and shown(tab, ".on-order") == [] and total(tab) == "$65.00"
 
   tab.click("Undo")
-  set_needed(tab, "Paper", "4")
+  enter_needed(tab, "Paper", "4")
   start_receiving(tab, "2")
   tab.click("Save")
   expect needs(tab) == ["6", "", "2"] and total(tab) == "$66.00"
@@ -201,7 +191,7 @@ test "a sent order prints the same after any edits, and its needs go back to the
   expect shown(tab, ".note")
     == ["Saves $8.00 overall. $2.00 dearer than at Brook, but it keeps this delivery free."]
 
-  cancel(tab, "W-1")
+  cancel_order(tab, "W-1")
   expect tab.is_visible(
     "Cancelled W-1. Back on the list: Copy paper (12 reams) and Pens (10 pens)."
   )
@@ -222,8 +212,8 @@ test "an awaited item is held until its order is closed, which can't take a Need
   expect tab.is_visible("Paper is still awaited on W-1, so its unit can't be changed.")
   tab.click("Cancel")
 
-  set_needed(tab, "Pens", "100,000")
-  cancel(tab, "W-1")
+  enter_needed(tab, "Pens", "100,000")
+  cancel_order(tab, "W-1")
   expect tab.is_visible("Nothing was done, since Pens would need more than 100,000.")
   expect needs(tab) == ["", "100000", "2"]
 
@@ -231,7 +221,7 @@ test "an awaited item is held until its order is closed, which can't take a Need
   tab.click("Receive W-1")
   tab.click("Save")
   expect tab.is_visible("Received W-1. Nothing went back on the list.")
-  expect record(tab) == ["W-1", "Received"] and needs(tab) == ["", "100000", "2"]
+  expect listed_orders(tab) == ["W-1", "$53.00", "Received"] and needs(tab) == ["", "100000", "2"]
   tab.click("Remove Paper")
   expect not tab.is_visible("Edit Paper") and tab.is_visible("Edit Pens")
   tab.click("Sent orders")
@@ -260,7 +250,7 @@ test "nor can a tab close an order before it has heard that another did" {
   change_unheard(tab, other => _ = close(edit other, w_1, came(0, 1)))
   closed = saved_sheet(tab)
   if each(false, true) {
-    cancel(tab, "W-1")
+    cancel_order(tab, "W-1")
   } else {
     start_receiving(tab, "0")
     tab.click("Save")
@@ -280,9 +270,9 @@ test "with 400 orders on record, quantities are typed and the latest order is li
   }
 
   tab = open_sheet(sheet)
-  for needed in ["3", "4", "5"] { set_needed(tab, "Paper", needed) }
+  for needed in ["3", "4", "5"] { enter_needed(tab, "Paper", needed) }
   expect shown(tab, ".on-order") == ["6,000 on order", "12 on order"]
-  expect record(tab)[..4] == ["W-1-400", "Awaited", "W-1-399", "Awaited"]
+  expect listed_orders(tab)[..6] == ["W-1-400", "$55.00", "Awaited", "W-1-399", "$55.00", "Awaited"]
 }
 
 test "the record, its forms and its tab fit a phone" {

@@ -1,6 +1,6 @@
 // Names, units and numbers that differ only in their spaces, in imports and in forms.
 import test_tabs { BrowserTab, css, open_tab, wait }
-import ../pages { import_rows, open_sheet, saved_sheet, shown, total }
+import ../pages { accept_marking, import_rows, open_sheet, saved_sheet, shown, total }
 import ../rules/catalog { Item }
 import ../rules/fixtures { acme, brook, paper, pens, send, w_office }
 
@@ -40,7 +40,7 @@ test "no-break spaces refuse neither a price in euros, nor a later change of tha
   expect total(tab) == "$812.80"
   tab.click("Purchase orders")
   tab.click("Mark these as sent")
-  tab.click(css("dialog button", text: "Mark as sent"))
+  tab.click(accept_marking)
   wait(11s)  // The notices cover the last row's buttons until then.
   tab.click("Supply list")
   tab.click("Edit Chalk")
@@ -60,7 +60,7 @@ test "no-break spaces refuse neither a price in euros, nor a later change of tha
 }
 
 // A label would match whatever its spaces.
-fn open_form(tab: BrowserTab, name: Str) { tab.click(css("[aria-label='Edit {name}']")) }
+fn edit_by_exact_name(tab: BrowserTab, name: Str) { tab.click(css("[aria-label='Edit {name}']")) }
 
 test "a saved list with such names opens as it was, and a form changes only what's typed in it" {
   set_time_limit(120s)
@@ -76,7 +76,7 @@ test "a saved list with such names opens as it was, and a form changes only what
   tab.click("Supply list")
   expect tab.count(css(".quantity")) == 3
   for id in [paper, pens] {
-    open_form(tab, sheet.catalog.items[id].name)
+    edit_by_exact_name(tab, sheet.catalog.items[id].name)
     tab.type("How many", "7")
     tab.click("Save")
     sheet.set_needed(id, 7)
@@ -84,7 +84,7 @@ test "a saved list with such names opens as it was, and a form changes only what
 
   tab.click("Suppliers")
   for id in [acme, brook] {
-    open_form(tab, sheet.catalog.suppliers[id].name)
+    edit_by_exact_name(tab, sheet.catalog.suppliers[id].name)
     tab.type("Delivery charge", "3")
     tab.click("Save")
     sheet.catalog.suppliers[id].terms.delivery = 3

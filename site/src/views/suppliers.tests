@@ -1,22 +1,16 @@
-import test_tabs { BrowserTab, css, open_tab }
-import ../pages { change_unheard, open_office, shown, total }
+import test_tabs { css, open_tab }
+import ../pages { change_unheard, open_at, shown, total }
 
 with test_tabs
 
-fn open_suppliers() -> BrowserTab {
-  tab = open_office()
-  tab.click("Suppliers")
-  tab
-}
-
 test "each supplier's terms are listed" {
-  tab = open_suppliers()
+  tab = open_at("Suppliers")
   expect shown(tab, ".tint-0 dd") == ["None", "$10.00", "From $50.00", "3 of 5 items"]
   expect shown(tab, ".tint-1 dd") == ["$30.00", "$6.00", "From $100.00", "3 of 5 items"]
 }
 
 test "new terms split the list again" {
-  tab = open_suppliers()
+  tab = open_at("Suppliers")
   tab.click("Edit Brook")
   tab.type("Free delivery from", "92")
   tab.click("Save")
@@ -25,7 +19,7 @@ test "new terms split the list again" {
 }
 
 test "a new supplier needs a name of its own, and nothing else" {
-  tab = open_suppliers()
+  tab = open_at("Suppliers")
   tab.click("Add supplier")
   tab.type("Name", "ACME")
   tab.click("Save")
@@ -36,7 +30,7 @@ test "a new supplier needs a name of its own, and nothing else" {
 }
 
 test "an amount that doesn't fit stops the form" {
-  tab = open_suppliers()
+  tab = open_at("Suppliers")
   tab.click("Edit Brook")
   tab.type("Minimum order", each("-5", "thirty", "1.005"))
   tab.click("Save")
@@ -47,14 +41,14 @@ test "an amount that doesn't fit stops the form" {
 }
 
 test "what only a removed supplier stocked is listed as unplaced" {
-  tab = open_suppliers()
+  tab = open_at("Suppliers")
   tab.click("Remove Brook")
   tab.click("Split")
   expect shown(tab, ".unplaced .name") == ["Coffee", "Globe"]
 }
 
 test "saving a supplier's form keeps the minimum that another tab has raised" {
-  tab = open_suppliers()
+  tab = open_at("Suppliers")
   tab.click("Edit Brook")
   other = open_tab("/")
   other.click("Suppliers")
@@ -72,7 +66,7 @@ test "a new supplier isn't dropped or doubled by a change that this tab hasn't h
     ("C D E F G H", "There's only room for 8 suppliers."),
   )
 
-  tab = open_suppliers()
+  tab = open_at("Suppliers")
   tab.click("Add supplier")
   tab.type("Name", "cove")
   change_unheard(tab, other => {
@@ -84,7 +78,7 @@ test "a new supplier isn't dropped or doubled by a change that this tab hasn't h
 }
 
 test "a supplier's form stays open once that supplier has gone" {
-  tab = open_suppliers()
+  tab = open_at("Suppliers")
   tab.click("Edit Brook")
   other = open_tab("/")
   other.click("Suppliers")

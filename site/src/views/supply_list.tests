@@ -1,23 +1,17 @@
-import test_tabs { BrowserTab, css }
-import ../pages { open_after_sending, open_office, shown, total }
+import test_tabs { css }
+import ../pages { open_after_sending, open_at, shown, total }
 
 with test_tabs
 
-fn open_list() -> BrowserTab {
-  tab = open_office()
-  tab.click("Supply list")
-  tab
-}
-
 test "the list prices each item at every supplier, and ticks the chosen one" {
-  tab = open_list()
+  tab = open_at("Supply list")
   expect shown(tab, ".line-cost") == ["$45.00", "$52.00", "$8.00", "$6.00", "$34.00"]
   expect shown(tab, ".chosen small") == ["$15.00 for 5", "$8.00 for 12", "$17.00 each"]
   expect tab.count(css(".badge", text: "Unplaced")) == 1
 }
 
 test "a new quantity moves other lines, and Enter goes on to the next" {
-  tab = open_list()
+  tab = open_at("Supply list")
   tab.type("Paper needed", "16")
   tab.press("enter")
 
@@ -29,14 +23,14 @@ test "a new quantity moves other lines, and Enter goes on to the next" {
 }
 
 test "a blank quantity takes the item off the orders" {
-  tab = open_list()
+  tab = open_at("Supply list")
   tab.type("Coffee needed", "")
   tab.press("enter")
   expect total(tab) == "$53.00"
 }
 
 test "a quantity that isn't a whole number changes nothing" {
-  tab = open_list()
+  tab = open_at("Supply list")
   for typed in ["-1", "2.5", "lots", "100001"] {
     tab.type("Paper needed", typed)
     tab.press("enter")
@@ -47,14 +41,14 @@ test "a quantity that isn't a whole number changes nothing" {
 }
 
 test "a quantity is kept if she goes straight to another screen" {
-  tab = open_list()
+  tab = open_at("Supply list")
   tab.type("Paper needed", "16")
   tab.click("Split")
   expect total(tab) == "$98.00"
 }
 
 test "clearing the quantities leaves nothing to split" {
-  tab = open_list()
+  tab = open_at("Supply list")
   tab.click("Clear quantities")
   tab.click("Split")
   expect tab.is_visible("Nothing to split yet") and total(tab) == "$0.00"
