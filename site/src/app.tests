@@ -15,6 +15,13 @@ test "a first visit opens on the example, already split" {
   expect tab.texts(css(".order .badge")) == ["Ready", "Ready", "Ready", "Ready"]
 }
 
+test "a saved list that can't be read is reported" {
+  tab = open_tab("/")
+  tab.store(:unsent, "worksheet", "not JSON")
+  tab.reload()
+  expect tab.is_visible("Your saved list couldn't be read, so this is the example.")
+}
+
 test "every screen fits a phone" {
   tab = open_tab("/")
   tab.resize(360, 740)

@@ -31,6 +31,11 @@ pub fn open_after_sending() -> BrowserTab {
 
 pub fn shown(tab: BrowserTab, selector: Str) -> List<Text> { tab.texts(css(selector)) }
 
+pub fn on_screen(tab: BrowserTab, screen: Str, selector: Str) -> List<Text> {
+  tab.click(screen)
+  shown(tab, selector)
+}
+
 pub fn click_through(tab: BrowserTab, labels: Str) {
   for label in labels.split_text(", ") { tab.click(label) }
 }
@@ -51,10 +56,23 @@ pub fn import_rows(tab: BrowserTab, rows: Str) {
   tab.click("Import")
 }
 
+pub fn import_file(tab: BrowserTab, name: Str, bytes: [u8]) {
+  choose_from_menu(tab, "Import from a spreadsheet…")
+  tab.add_file(name, "text/csv", bytes)
+  tab.drop_files("Rows", [name])
+  tab.click("Import")
+}
+
 pub fn enter_needed(tab: BrowserTab, item: Str, needed: Str) {
   tab.click("Supply list")
   tab.type("{item} needed", needed)
   tab.press("enter")
+}
+
+// What the supply list shows as needed of the paper, the pens and the coffee.
+pub fn needs(tab: BrowserTab) -> List<Text> {
+  tab.click("Supply list")
+  ["Paper", "Pens", "Coffee"].map(item => tab.value("{item} needed"))
 }
 
 // The button that accepts the question which "Mark these as sent" asks.
@@ -68,8 +86,7 @@ pub fn cancel_order(tab: BrowserTab, number: Str) {
 
 // Goes to Sent orders, and reads the number, total and state of each.
 pub fn listed_orders(tab: BrowserTab) -> List<Text> {
-  tab.click("Sent orders")
-  shown(tab, ".record td .link, .record td:nth-child(4), .record .badge")
+  on_screen(tab, "Sent orders", ".record td .link, .record td:nth-child(4), .record .badge")
 }
 
 pub fn total(tab: BrowserTab) -> Text { shown(tab, ".running-total strong").join("") }

@@ -1,6 +1,9 @@
 import json
 import ./example { example }
-import ./fixtures { DrawnCatalog, Few, ItemNumber, SupplierNumber, acme, brook, came, coffee, march_1, paper, pens, placed, send, w_office }
+import ./fixtures {
+  DrawnCatalog, Few, ItemNumber, SupplierNumber, acme, brook, came, coffee, march_1, paper, pens,
+  placed, send, w_office,
+}
 import ./model
 import ./moves { Plan }
 import ./notes { Reason }
@@ -123,16 +126,6 @@ test "marking together is marking each ready order as if it were the only one" {
   }
 
   expect marked > 100 and drafts > 20
-}
-
-test "a list that was saved before there was a record opens with an empty one" {
-  sheet = json.decode<Worksheet>(
-    `{"catalog":{"suppliers":[],"items":[[1,{"name":"Paper","unit":"reams","needed":12,"offers":[]}]]},`
-      + `"plan":{"placement":[],"pinned":[]},"letterhead":{"company":"","deliver_to":"",`
-      + `"reference":"W","currency":"usd","shows_notes":true},"is_example":false,"last_id":1}`
-  )
-
-  expect sheet.sent.orders.is_empty() and sheet.catalog.items[paper].needed == 12
 }
 
 fn after_sending() -> (Worksheet, Printout) {

@@ -1,4 +1,7 @@
-import ./fixtures { DrawnCatalog, Few, ItemNumber, SupplierNumber, acme, brook, coffee, globe, paper, pens, placed, send, small_catalog, split_sheet, w_office }
+import ./fixtures {
+  DrawnCatalog, Few, ItemNumber, SupplierNumber, acme, brook, coffee, globe, paper, pens, placed,
+  send, small_catalog, split_sheet, w_office,
+}
 
 test "a line that's moved by hand stays there through the next split" {
   var sheet = split_sheet()
@@ -114,4 +117,14 @@ test "after any edits, pins hold and all else that's stocked is ordered" (
   }
 
   expect json.try_decode<Worksheet>(json.encode(sheet)) == sheet
+}
+
+test "a list that was saved before there was a record opens with an empty one" {
+  sheet = json.decode<Worksheet>(
+    `{"catalog":{"suppliers":[],"items":[[1,{"name":"Paper","unit":"reams","needed":12,"offers":[]}]]},`
+      + `"plan":{"placement":[],"pinned":[]},"letterhead":{"company":"","deliver_to":"",`
+      + `"reference":"W","currency":"usd","shows_notes":true},"is_example":false,"last_id":1}`
+  )
+
+  expect sheet.sent.orders.is_empty() and sheet.catalog.items[paper].needed == 12
 }

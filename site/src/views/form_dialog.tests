@@ -1,6 +1,8 @@
 import json
 import test_tabs { BrowserTab, css, open_tab, wait }
-import ../pages { click_through, import_rows, open_after_sending, open_at, saved_sheet, shown, total }
+import ../pages {
+  click_through, import_rows, open_after_sending, open_at, open_office, saved_sheet, shown, total,
+}
 import ../rules/fixtures { coffee }
 
 with test_tabs
@@ -180,4 +182,14 @@ test "whatever happens around a form, each field keeps its text, and any that's 
     tab.click("Save")
     expect tab.count(css("dialog")) == 0
   }
+}
+
+test "a name that would be a blank cell in the download can't be entered" {
+  (screen, kind) = each(("Supply list", "item"), ("Suppliers", "supplier"))
+  tab = open_office()
+  tab.click(screen)
+  tab.click("Add {kind}")
+  tab.type("Name", "\u{200b}")
+  tab.click("Save")
+  expect tab.is_visible("Give the {kind} a name.")
 }

@@ -1,5 +1,8 @@
 import test_tabs { BrowserTab, becomes_true, css, open_tab, wait }
-import ../pages { import_rows, move_by_menu, open_office, saved_sheet, shown, total }
+import ../pages {
+  import_file, import_rows, move_by_menu, open_after_sending, open_office, saved_sheet, shown,
+  total,
+}
 
 with test_tabs
 
@@ -13,6 +16,22 @@ fn refusal_of(rows: Str) -> Text {
   expect tab.stored(:unsent, "worksheet") == saved and total(tab) == "$93.00"
   expect tab.value("Rows") == rows
   shown(tab, "dialog .alert").join("")
+}
+
+test "a bad row imports nothing, and can be mended in place" {
+  tab = open_office()
+  import_rows(tab, "Item\tNeeded\nPaper\t16\nPens\tsome")
+  expect tab.has_text(css("dialog .alert"), "Nothing was imported. Row 3:")
+    and total(tab) == "$93.00"
+  tab.type("Rows", "Item\tNeeded\nPaper\t16")
+  tab.click("Import")
+  expect total(tab) == "$98.00" and tab.value("Paper needed") == "16"
+}
+
+test "a file with a new supplier leads to that supplier's terms" {
+  tab = open_office()
+  import_file(tab, "prices.csv", "Item,Supplier,Case size,Case price\nGlobe,Cove,1,20".bytes)
+  expect total(tab) == "$113.00" and shown(tab, ".supplier h3") == ["Acme", "Brook", "Cove"]
 }
 
 test "a second request for an item is refused" {
@@ -56,6 +75,14 @@ test "an import that changes the list keeps the pins, the terms and the other it
   tab.click("Split")
   expect shown(tab, ".order.tint-1 .name") == ["Pens", "Coffee"]
   expect tab.attribute("Pin Pens", "aria-pressed") == "true"
+}
+
+test "an import leaves the record alone, and what's on order isn't taken off its quantities" {
+  tab = open_after_sending()
+  before = saved_sheet(tab)
+  import_rows(tab, "Item,Needed,Supplier,Case size,Case price\nPaper,16,Acme,8,30")
+  expect tab.value("Paper needed") == "16" and saved_sheet(tab).sent == before.sent
+  expect shown(tab, ".on-order") == ["15 on order", "12 on order"]
 }
 
 const unit_columns = "Item,Unit,Supplier,Case size,Case price"

@@ -54,19 +54,6 @@ test "a number that doesn't fit stops the form" {
   expect tab.is_disabled("Undo")
 }
 
-test "a removed item leaves the orders, and Undo brings it back" {
-  tab = open_at("Supply list, Remove Coffee")
-  expect total(tab) == "$53.00"
-  tab.click("Undo")
-  expect total(tab) == "$93.00"
-}
-
-test "a double click on Remove takes only one item" {
-  tab = open_at("Supply list")
-  tab.double_click("Remove Pens")
-  expect tab.count(css(".quantity")) == 4
-}
-
 test "a form that's open doesn't bring back the price of a supplier that has gone" {
   tab = open_at("Supply list, Edit Coffee")
   other = open_tab("/")

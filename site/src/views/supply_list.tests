@@ -75,3 +75,16 @@ test "an item that's awaited isn't removed, or said to be" {
   tab.click("Remove Coffee")
   expect tab.is_visible("Removed Coffee. Undo brings it back.")
 }
+
+test "a removed item leaves the orders, and Undo brings it back" {
+  tab = open_at("Supply list, Remove Coffee")
+  expect total(tab) == "$53.00"
+  tab.click("Undo")
+  expect total(tab) == "$93.00"
+}
+
+test "a double click on Remove takes only one item" {
+  tab = open_at("Supply list")
+  tab.double_click("Remove Pens")
+  expect tab.count(css(".quantity")) == 4
+}
