@@ -1,6 +1,6 @@
 import json
 import test_tabs { css, open_tab }
-import ./pages { click_through, open_office, saved_sheet, shown, total }
+import ./pages { accept_marking, click_through, import_rows, needs, on_screen, open_office, saved_sheet, shown, total }
 import ./rules/catalog { Money }
 import ./rules/fixtures { acme, brook, item_of, paper, small_catalog }
 import ./rules/model
@@ -13,6 +13,50 @@ test "a first visit opens on the example, already split" {
   tab = open_tab("/")
   expect tab.count(css(".order .line")) == 29
   expect tab.texts(css(".order .badge")) == ["Ready", "Ready", "Ready", "Ready"]
+}
+
+test "the worked example in README.md runs as it's shown" {
+  set_time_limit(120s)
+  tab = open_tab("/")
+  tab.click("Start my own list")
+  for (name, minimum, delivery, free_from) in [
+    ("Acme", "", "10", "50"), ("Brook", "30", "6", "100"),
+  ] {
+    tab.click("Add supplier")
+    tab.type("Name", name)
+    tab.type("Minimum order", minimum)
+    tab.type("Delivery charge", delivery)
+    tab.type("Free delivery from", free_from)
+    tab.click("Save")
+  }
+
+  rows = """
+    Item,Unit,Needed,Supplier,Case size,Case price
+    Paper,reams,12,Acme,5,15
+    Paper,reams,12,Brook,10,26
+    Pens,pens,10,Acme,12,8
+    Pens,pens,10,Brook,10,6
+    Coffee,bags,2,Brook,1,17
+    """
+
+  import_rows(tab, rows)
+  expect total(tab) == "$93.00"
+  expect on_screen(tab, "Split", ".order.tint-0 .name") == ["Paper", "Pens"]
+  expect shown(tab, ".order.tint-1 .name") == ["Coffee"]
+  expect on_screen(tab, "Purchase orders", ".paper td strong:not(.note *)") == ["3", "1", "2"]
+  expect shown(tab, ".paper dd") == ["$53.00", "Free", "$53.00", "$34.00", "$6.00", "$40.00"]
+  expect shown(tab, ".tint-0 tr:last-child .note")
+    == ["Saves $8.00 overall. $2.00 dearer than at Brook, but it keeps this delivery free."]
+
+  click_through(tab, "Print or save as PDF, Mark these as sent")
+  tab.click(accept_marking)
+  expect total(tab) == "$0.00"
+
+  click_through(tab, "Sent orders, Receive PO-20270301-1")
+  tab.type("Cases of Paper that came", "2")
+  tab.click("Save")
+  expect tab.is_visible("Received PO-20270301-1. Back on the list: Paper (2 reams).")
+  expect needs(tab) == ["2", "", ""] and total(tab) == "$25.00"
 }
 
 test "a saved list that can't be read is reported" {

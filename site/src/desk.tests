@@ -1,10 +1,23 @@
 import test_tabs { BrowserTab }
-import ./pages { change_unheard, move_by_menu, open_office, open_sheet, overtaken, saved_sheet, shown, total }
+import ./pages { change_unheard, move_by_menu, open_at, open_office, open_sheet, overtaken, saved_sheet, shown, total }
 import ./rules/catalog { Item }
-import ./rules/fixtures { acme, brook, coffee, paper, pens, placed, unsplit_sheet }
+import ./rules/fixtures { acme, brook, coffee, paper, pens, placed, readme_office, unsplit_sheet }
 import ./rules/worksheet { Worksheet }
 
 with test_tabs
+
+test "Undo keeps the last 100 changes" {
+  set_time_limit(300s)
+  tab = open_at("Supply list", readme_office())
+  for needed in 3..=103 {
+    tab.type("Coffee needed", "{needed}")
+    tab.press("enter")
+  }
+
+  expect total(tab) == "$1,804.00"
+  for _ in 0..100 { tab.click("Undo") }
+  expect tab.is_disabled("Undo") and tab.value("Coffee needed") == "3" and total(tab) == "$109.00"
+}
 
 test "Undo can't erase a change that this tab hasn't heard of" {
   tab = open_office()

@@ -58,17 +58,22 @@ pub fn split_sheet(catalog: Catalog = small_catalog()) -> Worksheet {
   sheet
 }
 
-// The small catalog's paper, pens and coffee, with their units. Paper and pens are at Acme on W-1,
-// for $53, and coffee is at Brook on W-2, for $40.
-pub fn w_office() -> Worksheet {
-  letterhead = Letterhead { company: "Wren & Co", deliver_to: "4 Quay Street", reference: "W" }
-  var sheet = Worksheet { ..unsplit_sheet(), letterhead }
+// The list in README.md's worked example: the small catalog's paper, pens and coffee, with their
+// units. Paper and pens are at Acme for $53, and coffee is at Brook for $40.
+pub fn readme_office() -> Worksheet {
+  var sheet = unsplit_sheet()
   sheet.catalog.items.retain((id, _) => id != globe and id != tape)
   sheet.catalog.items[paper].unit = "reams"
   sheet.catalog.items[pens].unit = "pens"
   sheet.catalog.items[coffee].unit = "bags"
   sheet.resplit()
   sheet
+}
+
+// The same with a letterhead, which numbers Acme's order W-1 and Brook's W-2.
+pub fn w_office() -> Worksheet {
+  letterhead = Letterhead { company: "Wren & Co", deliver_to: "4 Quay Street", reference: "W" }
+  Worksheet { ..readme_office(), letterhead }
 }
 
 pub const march_1 = time.Date { year: 2027, month: 3, day: 1 }

@@ -2,9 +2,10 @@
 import json
 import random
 import test_tabs { BrowserTab, css, open_tab }
-import ../pages { accept_marking, open_sheet, saved_sheet, shown, total }
+import ../pages { accept_marking, move_by_menu, open_sheet, saved_sheet, shown, total }
 import ../rules/advice { advise, each_where_cheapest }
 import ../rules/catalog { Money, Supplier, Terms }
+import ../rules/fixtures { readme_office }
 import ../rules/moves { Plan }
 import ../rules/offices { draw_catalog, small_office }
 import ../rules/price_list { import_into }
@@ -71,6 +72,22 @@ test "the warning and the saving aren't printed or recorded, and don't stop prin
 test "the example has neither" {
   tab = open_tab("/")
   expect warnings(tab) == (false, false) and shown(tab, ".saving") == []
+}
+
+test "a saving comes with no warning if the search was finished, and follows marking and Undo" {
+  set_time_limit(120s)
+  tab = open_sheet(readme_office())
+  move_by_menu(tab, "Pens", "Brook")
+  saving: List<Text> = ["Another split would save $3.00."]
+  expect warnings(tab) == (false, false)
+  expect total(tab) == "$101.00" and shown(tab, ".saving p") == saving
+
+  tab.click("Mark as sent: PO-20270301-1")
+  expect total(tab) == "$46.00" and shown(tab, ".saving p") == []
+  tab.press("ctrl+z")
+  expect total(tab) == "$101.00" and shown(tab, ".saving p") == saving
+  tab.press("ctrl+shift+z")
+  expect total(tab) == "$46.00"
 }
 
 // Every other office is large enough to cut the search short. Its lines are where a search left

@@ -1,8 +1,9 @@
 import test_tabs { BrowserTab, becomes_true, css, open_tab, wait }
 import ../pages {
-  import_file, import_rows, move_by_menu, open_after_sending, open_office, saved_sheet, shown,
-  total,
+  import_file, import_rows, move_by_menu, open_after_sending, open_office, open_sheet, saved_sheet,
+  shown, total,
 }
+import ../rules/fixtures { readme_office }
 
 with test_tabs
 
@@ -26,6 +27,16 @@ test "a bad row imports nothing, and can be mended in place" {
   tab.type("Rows", "Item\tNeeded\nPaper\t16")
   tab.click("Import")
   expect total(tab) == "$98.00" and tab.value("Paper needed") == "16"
+}
+
+test "a thousands mark needs quotes between commas, but blank cells past the headings are allowed" {
+  tab = open_sheet(readme_office())
+  import_rows(tab, "Item,Needed\nPaper,20,,\nPens,1,000")
+  expect shown(tab, "dialog .alert")
+    == ["Nothing was imported. Row 3: there are more cells than headings."]
+  tab.type("Rows", "Item,Needed\nPaper,20,,\nPens,\"1,000\"")
+  tab.click("Import")
+  expect tab.is_visible("Imported.") and total(tab) == "$686.00"
 }
 
 test "a file with a new supplier leads to that supplier's terms" {
@@ -204,6 +215,11 @@ const ditto = "a cell has just a quote mark, as for a ditto. Write out what it s
 test "a ditto in the middle of a row is refused too" {
   expect refusal_of("Item,Unit,Needed\nPens,\",5\nTape,\",7")
     == "Nothing was imported. Row 2: {ditto}"
+}
+
+test "so is a ditto among the headings, or in a single column" {
+  (rows, row) = each(("Item,Needed,\"\nPaper,5,x\nPens,6,\"", 1), ("Item\nInk\n\"\nGlue\n\"", 3))
+  expect refusal_of(rows) == "Nothing was imported. Row {row}: {ditto}"
 }
 
 test "inch marks and quoted cells aren't taken for dittos" {

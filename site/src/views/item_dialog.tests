@@ -1,8 +1,8 @@
 import json
 import test_tabs { css, open_tab }
-import ../pages { open_at, saved_sheet, shown, total }
+import ../pages { click_through, open_at, saved_sheet, shown, total }
 import ../rules/example { example }
-import ../rules/fixtures { acme, paper, tape }
+import ../rules/fixtures { acme, paper, readme_office, tape }
 
 with test_tabs
 
@@ -52,6 +52,18 @@ test "a number that doesn't fit stops the form" {
   expect tab.count(css("dialog")) == 1
   tab.click("Cancel")
   expect tab.is_disabled("Undo")
+}
+
+test "what was mistyped in a form that's cancelled comes back in no other" {
+  set_time_limit(120s)
+  tab = open_at("Supply list, Edit Paper", readme_office())
+  tab.type("How many", "30 reams")
+  click_through(tab, "Cancel, Edit Pens")
+  expect tab.value("How many") == "10"
+  click_through(tab, "Cancel, Edit Paper")
+  expect tab.value("How many") == "12"
+  click_through(tab, "Cancel, Add item")
+  expect tab.value("Name") == "" and tab.value("How many") == ""
 }
 
 test "a form that's open doesn't bring back the price of a supplier that has gone" {

@@ -1,9 +1,12 @@
 // "Mark these as sent", on the Purchase orders screen.
 import test_tabs { BrowserTab, css, open_tab, wait }
-import ../pages { accept_marking, cancel_order, change_unheard, enter_needed, listed_orders, open_at, overtaken, saved_numbers, saved_sheet, shown, total }
+import ../pages {
+  accept_marking, cancel_order, change_unheard, enter_needed, listed_orders, open_at, overtaken,
+  saved_numbers, saved_sheet, shown, total,
+}
 import ../rules/example { example }
-import ../rules/fixtures { brook, coffee, pens, w_office }
-import ../rules/worksheet { Letterhead, Worksheet }
+import ../rules/fixtures { brook, coffee, pens, readme_office, w_office }
+import ../rules/worksheet
 
 with test_tabs
 
@@ -185,7 +188,7 @@ test "a draft is left out and stays on the list, and drafts alone are nothing to
 }
 
 test "the orders keep the date that they showed, even if the day has changed" {
-  tab = open_at("Purchase orders", Worksheet { ..w_office(), letterhead: Letterhead {} })
+  tab = open_at("Purchase orders", readme_office())
   wait(24h)
   tab.click(mark_these)
   wait(24h)

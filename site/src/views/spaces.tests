@@ -1,13 +1,32 @@
-// Names, units and numbers that differ only in their spaces, in imports and in forms.
+// Names, units and numbers that differ only in their capitals or spaces, in imports and in forms.
 import test_tabs { BrowserTab, css, open_tab, wait }
-import ../pages { accept_marking, import_rows, open_sheet, saved_sheet, shown, total }
-import ../rules/catalog { Item }
-import ../rules/fixtures { acme, brook, paper, pens, send, w_office }
+import ../pages {
+  accept_marking, click_through, import_rows, open_at, open_sheet, saved_sheet, shown, total,
+}
+import ../rules/catalog { Item, Quantity }
+import ../rules/fixtures { acme, brook, paper, pens, readme_office, send, w_office }
 
 with test_tabs
 
 fn last_item(tab: BrowserTab) -> Item {
   saved_sheet(tab).catalog.items.values().last() else panic("the list is empty")
+}
+
+test "a form can change the capitals of a name or a unit, but capitals don't make a name free" {
+  set_time_limit(120s)
+  tab = open_at("Supply list, Edit Paper", readme_office())
+  tab.type("Name", "PAPER")
+  tab.type("Counted in", "Reams")
+  click_through(tab, "Save, Suppliers, Edit Acme")
+  tab.type("Name", "ACME")
+  click_through(tab, "Save, Purchase orders")
+  expect shown(tab, ".tint-0 .party:first-child strong") == ["ACME"]
+  expect shown(tab, ".tint-0 td")[..2] == ["PAPER", "5 Reams"]
+
+  click_through(tab, "Suppliers, Edit Brook")
+  tab.type("Name", "acme")
+  tab.click("Save")
+  expect shown(tab, "dialog .alert") == ["You already have a supplier called ACME."]
 }
 
 test "spaces make no second item or supplier" {
@@ -91,4 +110,30 @@ test "a saved list with such names opens as it was, and a form changes only what
   }
 
   expect saved_sheet(tab).catalog == sheet.catalog
+}
+
+test "of two such names, neither can take the other's spaces, and a row goes by its own" {
+  set_time_limit(120s)
+  var sheet = readme_office()
+  sheet.catalog.items[paper].name = "Big box"
+  sheet.catalog.items[pens].name = "Big  box"
+  tab = open_at("Supply list", sheet)
+  edit_by_exact_name(tab, "Big  box")
+  tab.type("Name", "Big box")
+  tab.click("Save")
+  expect shown(tab, "dialog .alert") == ["Big box is already on the list."]
+  tab.type("Name", "BIG  BOX")
+  tab.click("Save")
+  expect saved_sheet(tab).catalog.items[pens].name == "BIG  BOX"
+
+  import_rows(tab, "Item,Needed\nbig  box,20\nbig box,16")
+  expect saved_needs(tab) == [16, 20, 2] and total(tab) == "$104.00"
+
+  // Neither has these spaces, so the row goes to the first.
+  import_rows(tab, "Item,Needed\nBig\u{a0}box,5")
+  expect saved_needs(tab) == [5, 20, 2] and total(tab) == "$77.00"
+}
+
+fn saved_needs(tab: BrowserTab) -> List<Quantity> {
+  saved_sheet(tab).catalog.items.map((_, item) => item.needed)
 }
