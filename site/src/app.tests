@@ -1,6 +1,9 @@
 import json
 import test_tabs { css, open_tab }
-import ./pages { accept_marking, click_through, import_rows, needs, on_screen, open_office, saved_sheet, shown, total }
+import ./pages {
+  accept_marking, click_through, import_rows, needs, on_screen, open_office, saved_sheet, shown,
+  total,
+}
 import ./rules/catalog { Money }
 import ./rules/fixtures { acme, brook, item_of, paper, small_catalog }
 import ./rules/model

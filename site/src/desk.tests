@@ -1,5 +1,8 @@
 import test_tabs { BrowserTab }
-import ./pages { change_unheard, move_by_menu, open_at, open_office, open_sheet, overtaken, saved_sheet, shown, total }
+import ./pages {
+  change_unheard, move_by_menu, open_at, open_office, open_sheet, overtaken, saved_sheet, shown,
+  total,
+}
 import ./rules/catalog { Item }
 import ./rules/fixtures { acme, brook, coffee, paper, pens, placed, readme_office, unsplit_sheet }
 import ./rules/worksheet { Worksheet }

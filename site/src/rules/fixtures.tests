@@ -1,6 +1,8 @@
 // A catalog that's small enough to work out by hand, for the tests to share.
 import time
-import ./catalog { CaseSize, Catalog, Item, ItemId, Money, Offer, Price, Quantity, Supplier, SupplierId, Terms }
+import ./catalog {
+  CaseSize, Catalog, Item, ItemId, Money, Offer, Price, Quantity, Supplier, SupplierId, Terms,
+}
 import ./orders { Placement }
 import ./printouts { printout_of }
 import ./record { Closing }

@@ -1,9 +1,14 @@
 import json
 import random
 import test_tabs { css, open_tab, wait }
-import ../pages { change_unheard, move_by_menu, open_office, open_sheet, overtaken, saved_sheet, shown, total }
+import ../pages {
+  change_unheard, move_by_menu, open_office, open_sheet, overtaken, saved_sheet, shown, total,
+}
 import ../rules/catalog { Catalog, Item, ItemId, Money, Offer, Supplier, SupplierId, Terms }
-import ../rules/fixtures { acme, brook, coffee, ink, item_of, paper, pens, placed, small_catalog, steep_catalog, tape, toner, toner_catalog, unsplit_sheet }
+import ../rules/fixtures {
+  acme, brook, coffee, ink, item_of, paper, pens, placed, small_catalog, steep_catalog, tape, toner,
+  toner_catalog, unsplit_sheet,
+}
 import ../rules/model
 import ../rules/moves { Plan }
 import ../rules/offices { Office, draw_catalog, small_office }

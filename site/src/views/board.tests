@@ -1,7 +1,9 @@
 import test_tabs { css }
 import ../pages { open_office, open_sheet, shown }
 import ../rules/catalog { Money, Terms }
-import ../rules/fixtures { acme, brook, coffee, item_of, paper, pens, placed, small_catalog, unsplit_sheet }
+import ../rules/fixtures {
+  acme, brook, coffee, item_of, paper, pens, placed, small_catalog, unsplit_sheet,
+}
 
 with test_tabs
 

@@ -1,6 +1,11 @@
 import test_tabs { css, wait }
-import ../pages { change_unheard, move_by_menu, open_at, open_office, open_sheet, overtaken, saved_sheet, shown, total }
-import ../rules/fixtures { acme, brook, coffee, paper, send, small_catalog, split_sheet, toner_catalog, w_office }
+import ../pages {
+  change_unheard, move_by_menu, open_at, open_office, open_sheet, overtaken, saved_sheet, shown,
+  total,
+}
+import ../rules/fixtures {
+  acme, brook, coffee, paper, send, small_catalog, split_sheet, toner_catalog, w_office,
+}
 import ../rules/worksheet { Worksheet }
 
 with test_tabs

@@ -6,8 +6,8 @@ import extra/data_table
 import widgets/toasts
 import ../desk { money }
 import ../rules/catalog { Item, ItemId, Quantity, Supplier, SupplierId }
+import ../rules/numbers { read_quantity }
 import ../rules/orders { line_for, supplier_of }
-import ../rules/price_list { read_quantity }
 import ./item_dialog { ItemDialog }
 import ./row_buttons { RowButtons, say_removed }
 import ./unsaved { SavedOnChange }
