@@ -1,15 +1,12 @@
-// Reads and writes the supply list as rows for a spreadsheet, with a row for each offer.
+// Reads rows from a spreadsheet, with a row for each offer, and adds them to the list.
 import csv
 import unicode
 import ./catalog { Catalog, Item, ItemId, Offer, Quantity, Supplier, SupplierId }
 import ./dittos
+import ./download { headings }
 import ./numbers { read_case_size, read_price, read_quantity }
 import ./spaces
 import ./worksheet { Worksheet, is_same_name, makes_no_double, max_suppliers, respects_record }
-
-pub const headings: List<Text> = [
-  "Item", "Unit", "Needed", "Supplier", "Case size", "Case price", "Code",
-]
 
 // `row` is the number that a spreadsheet shows beside it.
 pub data BadRow { row: Int, problem: Text }
@@ -22,26 +19,6 @@ pub type Column = headed(Text) | numbered(Int)
 pub data Skipped { columns: List<Column> = [], code_row: Int? = none }
 
 pub data Imported { sheet: Worksheet, skipped: Skipped }
-
-pub fn write(catalog: Catalog) -> Text {
-  var writer = csv.Writer.for_people(',')
-  writer.write_row(headings)
-  for _, item in catalog.items {
-    if item.offers.is_empty() { writer.write_row(item_cells(item) + ["", "", "", ""]) }
-    for id, supplier in catalog.suppliers {
-      offer = item.offers.get(id) else continue
-      writer.write_row(item_cells(item) + offer_cells(supplier, offer))
-    }
-  }
-
-  writer.take_text()
-}
-
-fn item_cells(item: Item) -> List<Text> { [item.name, item.unit, "{item.needed}"] }
-
-fn offer_cells(supplier: Supplier, offer: Offer) -> List<Text> {
-  [supplier.name, "{offer.case_size}", "{offer.case_price}", offer.code]
-}
 
 // Adds these rows to the list, and splits it again if they changed it. Returns what was skipped.
 pub fn import_into(edit sheet: Worksheet, text: Str) -> Skipped fails BadRow {
@@ -204,7 +181,7 @@ fn has_item(names: [Text]) -> Bool { names.any(name => name.equals_no_case_ascii
 
 // The guess can be misled by what's in the cells, so it isn't used on this page's own download.
 fn separator_of(text: Str) -> csv.Separator {
-  if unicode.trim(text).starts_with(headings.join(",")) { return ',' }
+  if download.is_download(text) { return ',' }
 
   // A ditto misleads it too, by hiding the rows below, so then the headings decide.
   top = unicode.trim(text).cut('\n').0.replace(`"`, "")
@@ -223,18 +200,7 @@ fn separator_of(text: Str) -> csv.Separator {
 fn first_ditto(text: Str, separator: csv.Separator) -> Int? {
   if separator == '\t' { return none }
   at = try dittos.find(text, separator)
-  if is_download(text) { none } else { at }
-}
-
-// Whether this is just what `write` would make of its cells, apart from the ends of its lines. That
-// quotes every cell in a row where one begins like a ditto, so rows with real dittos never match.
-fn is_download(text: Str) -> Bool {
-  rows = csv.rows(text, ',') catch _ { return false }
-  if rows.first() != headings or rows.any(row => row.size != headings.size) { return false }
-
-  var writer = csv.Writer.for_people(',')
-  for row in rows { writer.write_row(row.map(csv.unescape_formula)) }
-  writer.take_text().trim().lines() == unicode.trim(text).lines()
+  if download.is_unedited(text) { none } else { at }
 }
 
 fn next_row(edit reader: csv.Reader, separator: csv.Separator, ends_at_ditto: Bool) -> Bool {

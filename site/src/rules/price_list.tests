@@ -1,5 +1,5 @@
-import unicode
 import ./catalog { CaseSize, Price }
+import ./download { write }
 import ./fixtures { acme, paper, pens, small_catalog, unsplit_sheet }
 
 const top_row = "Item,Needed,Supplier,Case size,Case price\n"
@@ -7,23 +7,6 @@ const top_row = "Item,Needed,Supplier,Case size,Case price\n"
 fn refusal_of(text: Str) -> BadRow {
   _ = merged(unsplit_sheet(), text) catch bad { return bad }
   panic("the rows were imported")
-}
-
-test "a list that's written reads back the same" {
-  var catalog = small_catalog()
-  catalog.items[paper].name = `=Paper, 8.5" wide`
-  catalog.items[paper].offers[acme].code = "007"
-  read_back = merged(Worksheet {}, write(catalog)).sheet.catalog
-  expect write(read_back) == write(catalog)
-  expect read_back.items.value_at(0).name == `=Paper, 8.5" wide`
-  expect read_back.items.value_at(0).offers.value_at(0)
-    == Offer { case_size: 5, case_price: 15, code: "007" }
-}
-
-test "a download is split at its commas, whatever its cells hold" {
-  var sheet = Worksheet {}
-  sheet.put_item(none, Item { name: "a", unit: "a\t\n\t\n\ta" })
-  expect merged(sheet, write(sheet.catalog)).sheet == sheet
 }
 
 test "pasted quantities are matched by name, and leave the prices alone" {
@@ -317,32 +300,6 @@ test "each filled cell is on the list, or its row is refused, or it's reported a
     expect imported.skipped == Skipped { code_row: first_lost }
     (text, number) = ("{text}\n{cells.join(",")}", number + 1)
   }
-}
-
-test "any list that's downloaded imports again as it was" (
-  supplier_names: List<Text>,
-  items: List<(Text, Text, Quantity, List<Offer?>)>,
-) {
-  // As in the forms, text is trimmed, and a name can't be blank or taken.
-  var sheet = Worksheet {}
-  for name in supplier_names {
-    if name.is_blank() or sheet.supplier_named(name) is not none { continue }
-    sheet.put_supplier(none, Supplier { name: unicode.trim(name) })
-  }
-
-  for (name, unit, needed, offers) in items {
-    if name.is_blank() or sheet.item_named(name) is not none { continue }
-    var item = Item { name: unicode.trim(name), unit: unicode.trim(unit), needed }
-    for at, supplier in sheet.catalog.suppliers.keys() {
-      if offers.get(at) is some(some(offer)) {
-        item.offers[supplier] = Offer { ..offer, code: unicode.trim(offer.code) }
-      }
-    }
-
-    sheet.put_item(none, item)
-  }
-
-  expect merged(sheet, "\u{feff}{write(sheet.catalog)}") == Imported { sheet, skipped: Skipped {} }
 }
 
 // `cell` is as it's written between commas, and `unit` is what it stands for, unless it's a ditto.

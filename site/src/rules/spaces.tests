@@ -1,5 +1,6 @@
 // Whatever spaces are put in, an import or a form has to do what it does with ordinary ones.
 import ./catalog { Item, Supplier }
+import ./download
 import ./fixtures { acme, brook, paper, pens, send, w_office }
 import ./price_list { Imported, Skipped, merged }
 import ./worksheet { Refusal, Worksheet }
@@ -127,7 +128,7 @@ test "in an older list with both spellings, each can be edited, downloaded and i
   var sheet = office()
   sheet.catalog.items[pens].name = "Copy {between.text}paper"
   sheet.catalog.suppliers[brook].name = "Acme {between.text}Ltd"
-  expect merged(sheet, price_list.write(sheet.catalog)).sheet == sheet
+  expect merged(sheet, download.write(sheet.catalog)).sheet == sheet
 
   (id, seller) = each((paper, acme), (pens, brook))
   (item, supplier) = (copy sheet.catalog.items[id], copy sheet.catalog.suppliers[seller])

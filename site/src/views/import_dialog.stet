@@ -2,6 +2,7 @@
 import uploads
 import widgets/toasts
 import ../desk
+import ../rules/download { headings }
 import ../rules/price_list { Column, Skipped }
 import ../screens
 import ./form_dialog { FormDialog, FormFooter }
@@ -87,5 +88,5 @@ fn describe(columns: [Column]) -> Text {
     :numbered(number) => "column {number}"
   })
 
-  "{names.join(", ")}. The headings that this page knows are {price_list.headings.join(", ")}."
+  "{names.join(", ")}. The headings that this page knows are {headings.join(", ")}."
 }

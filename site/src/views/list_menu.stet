@@ -4,8 +4,8 @@ import icons { Icon }
 import widgets/dialog
 import widgets/menus
 import ../desk
+import ../rules/download
 import ../rules/example { example }
-import ../rules/price_list
 import ../rules/worksheet { Worksheet }
 import ../screens { Screen }
 import ./import_dialog { ImportDialog }
@@ -16,7 +16,7 @@ pub view ListMenu() {
   <menus.Menu class="ghost icon" aria-label="More">
     view label() { <Icon name={icons.ellipsis}/> }
     <menus.MenuItem on.click={@is_importing = true}>"Import from a spreadsheet…"</menus.MenuItem>
-    <menus.MenuItem on.click={download()}>"Download the list as CSV"</menus.MenuItem>
+    <menus.MenuItem on.click={download_list()}>"Download the list as CSV"</menus.MenuItem>
     <menus.MenuItem on.click={start_over(Worksheet {}, :suppliers)}>
       "Start an empty list"
     </menus.MenuItem>
@@ -37,9 +37,9 @@ pub view ExampleBanner() {
   </aside>
 }
 
-fn download() {
+fn download_list() {
   // Without the byte-order mark, Excel misreads accented letters.
-  Files.download(File(["\u{feff}", price_list.write(desk.catalog)], "supply-list.csv"))
+  Files.download(File(["\u{feff}", download.write(desk.catalog)], "supply-list.csv"))
 }
 
 action start_over(fresh: Worksheet, screen: Screen) {
