@@ -1,11 +1,11 @@
 // A catalog that's small enough to work out by hand, for the tests to share.
 import time
-import ./catalog {
-  CaseSize, Catalog, Item, ItemId, Money, Offer, Price, Quantity, Supplier, SupplierId, Terms,
-}
+import ./catalog { CaseSize, Catalog, Item, ItemId, Money, Offer, Price, Quantity, Supplier, SupplierId, Terms }
 import ./orders { Placement }
+import ./price_list { merged }
 import ./printouts { printout_of }
 import ./record { Closing }
+import ./rows { BadRow }
 import ./sending { mark_sent }
 import ./worksheet { Letterhead, Worksheet }
 
@@ -76,6 +76,12 @@ pub fn readme_office() -> Worksheet {
 pub fn w_office() -> Worksheet {
   letterhead = Letterhead { company: "Wren & Co", deliver_to: "4 Quay Street", reference: "W" }
   Worksheet { ..readme_office(), letterhead }
+}
+
+// Why these rows can't be imported into the small catalog.
+pub fn refusal_of(text: Str) -> BadRow {
+  _ = merged(unsplit_sheet(), text) catch bad { return bad }
+  panic("the rows were imported")
 }
 
 pub const march_1 = time.Date { year: 2027, month: 3, day: 1 }

@@ -1,15 +1,11 @@
-// Reads rows from a spreadsheet, with a row for each offer, and adds them to the list.
-import csv
-import unicode
+// Adds a spreadsheet's rows to the supply list. grid.stet reads the rows, and numbers.stet their
+// numbers.
 import ./catalog { Catalog, Item, ItemId, Offer, Quantity, Supplier, SupplierId }
-import ./dittos
 import ./download { headings }
+import ./grid { Grid, Row, read_grid }
 import ./numbers { read_case_size, read_price, read_quantity }
-import ./spaces
+import ./rows { BadRow }
 import ./worksheet { Worksheet, is_same_name, makes_no_double, max_suppliers, respects_record }
-
-// `row` is the number that a spreadsheet shows beside it.
-pub data BadRow { row: Int, problem: Text }
 
 // Columns are numbered from 1.
 pub type Column = headed(Text) | numbered(Int)
@@ -77,33 +73,27 @@ pub fn merged(take sheet: Worksheet, text: Str) -> Imported fails BadRow {
   }
 
   grid = read_grid(text)
-  if not has_item(grid.names) {
-    fail BadRow {
-      row: 1,
-      problem: "the first row needs headings, and one of them has to be “Item”.",
-    }
-  }
-
   var entries = Map<ItemId, List<Entry>>(), filled_columns = Set<Int>(), code_row: Int? = none
   for at in 0..grid.rows.size {
     invariant only_adds(old sheet, sheet)
     invariant changes_only_named(grid, old sheet.catalog, sheet.catalog)
 
     row = grid.row(at)
-    if row.cells[min(row.names.size, row.cells.size)..].any(cell => not cell.is_blank()) {
-      fail row.refusal("there are more cells than headings.")
-    }
+    if row.has_extra_cells() { fail row.refusal("there are more cells than headings.") }
 
     item = merge_item(edit sheet, row)
     supplier = merge_offer(edit sheet, item, row)
-    entry = Entry { row: row.number, item, needed: row.needed(), supplier }
+    entry = Entry { row: row.number, item, needed: read_needed(row), supplier }
     edit same_item = entries.get_or_insert(item, [])
     for earlier in same_item {
       if entry.clash_with(earlier, sheet.catalog) is some(problem) { fail row.refusal(problem) }
     }
 
     same_item.push(entry)
-    if code_row is none and supplier is none and row.fills("Code") { code_row = row.number }
+    if code_row is none and supplier is none and not row.filled_under("Code").is_empty() {
+      code_row = row.number
+    }
+
     for column, cell in row.cells {
       if not cell.is_blank() { filled_columns.add(column) }
     }
@@ -137,94 +127,13 @@ spec fn changes_only_named(grid: Grid, before: Catalog, after: Catalog) -> Bool 
   every id, item in before.items {
     after.items.get(id) is some(now)
       and (identical(now, item)
-        or any at in 0..grid.rows.size { grid.row(at).gives("Item", item.name) })
+        or any at in 0..grid.rows.size { gives(grid.row(at), "Item", item.name) })
       and every seller, supplier in before.suppliers {
         now.offers.get(seller) == item.offers.get(seller) or any at in 0..grid.rows.size {
-          grid.row(at).gives("Item", item.name) and grid.row(at).gives("Supplier", supplier.name)
+          gives(grid.row(at), "Item", item.name) and gives(grid.row(at), "Supplier", supplier.name)
         }
       }
   }
-}
-
-// The headings, and the number and cells of each row that isn't blank. The rows stop at one that's
-// `unreadable`, which is only reported if those above it are good.
-type Grid { names: List<Text>, rows: List<(Int, List<Text>)> = [], unreadable: BadRow? = none }
-
-fn Grid.row(self, at: Int) -> Row {
-  Row { number: @rows[at].0, names: @names, cells: @rows[at].1 }
-}
-
-fn read_grid(text: Str) -> Grid fails BadRow {
-  separator = separator_of(text)
-  ditto = first_ditto(text, separator)
-
-  // The text is ended at a ditto with a quote that's never closed, so the reader stops at that row.
-  readable: Text = if ditto is some(at) { "{text.first_bytes(at)}\"" } else { text }
-  repaired = csv.repair(readable, separator, csv.Leniency { quotes: :allow_bare })
-  var reader = csv.reader(repaired, separator)
-
-  has_headings = next_row(edit reader, separator, ditto is not none)
-  var grid = Grid { names: if has_headings { reader.row.map(spaces.tidy) } else { [] } }
-  loop {
-    has_row = next_row(edit reader, separator, ditto is not none) catch bad {
-      return Grid { ..grid, unreadable: bad }
-    }
-
-    if not has_row { return grid }
-    if reader.row.any(cell => not cell.is_blank()) {
-      grid.rows.push((reader.row_number, reader.row))
-    }
-  }
-}
-
-fn has_item(names: [Text]) -> Bool { names.any(name => name.equals_no_case_ascii("Item")) }
-
-// The guess can be misled by what's in the cells, so it isn't used on this page's own download.
-fn separator_of(text: Str) -> csv.Separator {
-  if download.is_download(text) { return ',' }
-
-  // A ditto misleads it too, by hiding the rows below, so then the headings decide.
-  top = unicode.trim(text).cut('\n').0.replace(`"`, "")
-  candidates: [csv.Separator; 3] = [',', ';', '|']
-  for it in candidates {
-    names = top.split(it).list()
-    if names.size > 1 and has_item(names.map(spaces.tidy)) and dittos.find(text, it) is not none {
-      return it
-    }
-  }
-
-  csv.guess_separator(text)
-}
-
-// Pasted cells have a rule of their own, in `next_row`.
-fn first_ditto(text: Str, separator: csv.Separator) -> Int? {
-  if separator == '\t' { return none }
-  at = try dittos.find(text, separator)
-  if download.is_unedited(text) { none } else { at }
-}
-
-fn next_row(edit reader: csv.Reader, separator: csv.Separator, ends_at_ditto: Bool) -> Bool {
-  has_row = reader.next() catch error {
-    problem: Text = if ends_at_ditto and error.kind == :unclosed_quote {
-      "a cell has just a quote mark, as for a ditto. Write out what it stands for."
-    } else {
-      "{error.kind.message()}."
-    }
-
-    fail BadRow { row: reader.row_number, problem }
-  }
-
-  // The quotes in pasted cells may not be escaped, and then one runs on to the next.
-  if has_row
-      and separator == '\t'
-      and reader.row.any(cell => cell.has('\t') or dittos.may_have_opened(cell, '\t')) {
-    fail BadRow {
-      row: reader.row_number,
-      problem: "a cell begins with a quote mark, and runs on into the next. Take out that mark.",
-    }
-  }
-
-  has_row
 }
 
 fn skipped_columns(names: [Text], filled: Set<Int>) -> List<Column> {
@@ -259,48 +168,14 @@ fn Entry.clash_with(self, earlier: Entry, catalog: Catalog) -> Text? {
     + "Put the whole quantity on both rows, or leave it blank on one."
 }
 
-type Row { number: Int, names: [Text], cells: [Text] }
-
-// Returns none for a cell that's blank or missing. If several columns have this heading, their
-// filled cells have to agree.
-fn Row.cell(self, heading: Str) -> Text? {
-  var found: Str? = none
-  for at, name in @names {
-    cell = @cells.get(at) else break
-    if not name.equals_no_case_ascii(heading) or cell.is_blank() { continue }
-    if found is some(earlier) and not spaces.are_alike(earlier, cell) {
-      fail @refusal("two columns are headed “{heading}”, and their cells differ. Keep one of them.")
-    }
-
-    if found is none { found = cell.trim() }
-  }
-
-  csv.unescape_formula(try found)
+spec fn gives(row: Row, heading: Str, name: Str) -> Bool {
+  row.words(heading) returns some(cell) and is_same_name(name, cell)
 }
 
-// A name or a unit, trimmed as the forms trim it.
-fn Row.words(self, heading: Str) -> Text? { unicode.trim(try @cell(heading)) }
-
-// Unlike `cell`, this doesn't mind if two columns differ, so it suits a cell that's skipped.
-fn Row.fills(self, heading: Str) -> Bool {
-  for at, name in @names {
-    cell = @cells.get(at) else break
-    if name.equals_no_case_ascii(heading) and not cell.is_blank() { return true }
-  }
-
-  false
+fn read_needed(row: Row) -> Quantity? {
+  read_quantity(try row.cell("Needed"))
+    else fail row.refusal("“Needed” has to be a whole number from 0 to 100,000.")
 }
-
-spec fn Row.gives(self, heading: Str, name: Str) -> Bool {
-  @words(heading) returns some(cell) and is_same_name(name, cell)
-}
-
-fn Row.needed(self) -> Quantity? {
-  read_quantity(try @cell("Needed"))
-    else fail @refusal("“Needed” has to be a whole number from 0 to 100,000.")
-}
-
-fn Row.refusal(self, problem: Str) -> BadRow { BadRow { row: @number, problem } }
 
 fn merge_item(edit sheet: Worksheet, row: Row) -> ItemId {
   claim if succeeds {
@@ -311,7 +186,7 @@ fn merge_item(edit sheet: Worksheet, row: Row) -> ItemId {
     every id, item in old sheet.catalog.items {
       sheet.catalog.items.get(id) is some(now)
         and if id == result {
-          row.gives("Item", item.name) and identical(now.offers, item.offers)
+          gives(row, "Item", item.name) and identical(now.offers, item.offers)
         } else {
           identical(now, item)
         }
@@ -326,7 +201,7 @@ fn merge_item(edit sheet: Worksheet, row: Row) -> ItemId {
     if not is_same_name(item.unit, unit) { fail row.refusal(unit_clash(item, unit)) }
   }
 
-  if row.needed() is some(needed) { item.needed = needed }
+  if read_needed(row) is some(needed) { item.needed = needed }
   id
 }
 
@@ -344,7 +219,7 @@ fn merge_offer(edit sheet: Worksheet, item: ItemId, row: Row) -> SupplierId? {
       sheet.catalog.items.get(id) is some(now)
         and (id == item or identical(now, was))
         and every seller, known in old sheet.catalog.suppliers {
-          now.offers.get(seller) == was.offers.get(seller) or row.gives("Supplier", known.name)
+          now.offers.get(seller) == was.offers.get(seller) or gives(row, "Supplier", known.name)
         }
     }
   }

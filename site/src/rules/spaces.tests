@@ -3,6 +3,7 @@ import ./catalog { Item, Supplier }
 import ./download
 import ./fixtures { acme, brook, paper, pens, send, w_office }
 import ./price_list { Imported, Skipped, merged }
+import ./rows { BadRow }
 import ./worksheet { Refusal, Worksheet }
 
 table Space  | text: Str {
@@ -84,7 +85,7 @@ test "rows that differ only in their spaces are repeats, but columns that do agr
   spacing: Spacing,
 ) {
   name = spacing.respell("Red ink")
-  expect merged(office(), "Item,Needed\nRed ink,1\n{name},2") fails price_list.BadRow { row: 3, .. }
+  expect merged(office(), "Item,Needed\nRed ink,1\n{name},2") fails BadRow { row: 3, .. }
   expect merged(office(), "Item,Needed,Item,Needed\nRed ink,2,{name},{spacing.respell("2")}")
     == merged(office(), "Item,Needed\nRed ink,2")
 }

@@ -1,8 +1,5 @@
 import test_tabs { BrowserTab, becomes_true, css, open_tab, wait }
-import ../pages {
-  import_file, import_rows, move_by_menu, open_after_sending, open_office, open_sheet, saved_sheet,
-  shown, total,
-}
+import ../pages { import_file, import_rows, move_by_menu, open_after_sending, open_office, open_sheet, saved_sheet, shown, total }
 import ../rules/fixtures { readme_office }
 
 with test_tabs
@@ -10,7 +7,7 @@ with test_tabs
 const all_columns = "Item,Needed,Supplier,Case size,Case price"
 
 // Checks that the rows change nothing and stay in the box, and returns what the page says.
-fn refusal_of(rows: Str) -> Text {
+fn refusal_shown_for(rows: Str) -> Text {
   tab = open_office()
   saved = tab.stored(:unsent, "worksheet")
   import_rows(tab, rows)
@@ -46,23 +43,24 @@ test "a file with a new supplier leads to that supplier's terms" {
 }
 
 test "a second request for an item is refused" {
-  expect refusal_of("Item,Needed\nPaper,20\nPens,10\npaper,5")
+  expect refusal_shown_for("Item,Needed\nPaper,20\nPens,10\npaper,5")
     == "Nothing was imported. Row 4: “Paper” is also on row 2. "
       + "Keep one of the two rows, with the whole quantity that's needed."
 }
 
 test "a repeated row is refused even if it's alike" {
-  expect refusal_of("Item,Needed\nPaper,5\nPaper,5").contains("Row 3: “Paper” is also on row 2.")
+  expect refusal_shown_for("Item,Needed\nPaper,5\nPaper,5")
+    .contains("Row 3: “Paper” is also on row 2.")
 }
 
 test "a second price from one supplier is refused" {
-  expect refusal_of("Item,Supplier,Case size,Case price\nPaper,Acme,12,20\nPaper,Acme,1,4")
+  expect refusal_shown_for("Item,Supplier,Case size,Case price\nPaper,Acme,12,20\nPaper,Acme,1,4")
     == "Nothing was imported. Row 3: “Paper” from Acme is also on row 2. "
       + "A supplier has one case size and price for an item, so keep one of the two rows."
 }
 
 test "two suppliers' rows that need different quantities are refused" {
-  expect refusal_of("{all_columns}\nPaper,20,Acme,5,15\nPaper,12,Brook,10,26")
+  expect refusal_shown_for("{all_columns}\nPaper,20,Acme,5,15\nPaper,12,Brook,10,26")
     == "Nothing was imported. Row 3: “Paper” needs 12 here, but 20 on row 2. "
       + "Put the whole quantity on both rows, or leave it blank on one."
 }
@@ -119,7 +117,7 @@ test "a price in sheets doesn't turn 24 reams into 24 sheets" {
 }
 
 test "two rows can't give a new item different units" {
-  expect refusal_of("{unit_columns}\nCard,packs,Acme,5,15\nCard,sheets,Brook,250,26")
+  expect refusal_shown_for("{unit_columns}\nCard,packs,Acme,5,15\nCard,sheets,Brook,250,26")
     == "Nothing was imported. Row 3: “Card” is already counted in packs, but this row has sheets. "
       + "Change its Unit to packs, and count its Needed and Case size in packs too."
 }
@@ -213,13 +211,13 @@ test "ditto marks refuse the import at the first row that has one" {
 const ditto = "a cell has just a quote mark, as for a ditto. Write out what it stands for."
 
 test "a ditto in the middle of a row is refused too" {
-  expect refusal_of("Item,Unit,Needed\nPens,\",5\nTape,\",7")
+  expect refusal_shown_for("Item,Unit,Needed\nPens,\",5\nTape,\",7")
     == "Nothing was imported. Row 2: {ditto}"
 }
 
 test "so is a ditto among the headings, or in a single column" {
   (rows, row) = each(("Item,Needed,\"\nPaper,5,x\nPens,6,\"", 1), ("Item\nInk\n\"\nGlue\n\"", 3))
-  expect refusal_of(rows) == "Nothing was imported. Row {row}: {ditto}"
+  expect refusal_shown_for(rows) == "Nothing was imported. Row {row}: {ditto}"
 }
 
 test "inch marks and quoted cells aren't taken for dittos" {
