@@ -172,11 +172,11 @@ These are proved for every list, in site/src/rules. That a split is the cheapest
   (revisions.stet, worksheet.stet)
 - **No form or import gives two items the same name, or two suppliers,** unless those two had it already.
   Which names and units count as the same, whatever their spaces, is only tested. So is that an older
-  list's doubles can be edited. (worksheet.stet, price_list.stet)
+  list's doubles can be edited. (worksheet.stet, importing.stet)
 - **An import changes an item only if a row names it,** and a supplier's offer only if that row names
   the supplier too. It never changes the unit of an item on your list that has one, the terms of a
   supplier that you have, or the letterhead. If it changes the list, it keeps pins and orders the rest
-  as any new split does. If it doesn't, or is refused, nothing changes. (price_list.stet)
+  as any new split does. If it doesn't, or is refused, nothing changes. (importing.stet)
 - **Only a ready order is recorded, and no two on record share a number.** The record has just that
   order's items, quantities, prices, cost of goods and delivery charge. "Mark as sent" is refused, and
   nothing changes, just when the order isn't ready, or something on it other than a note has changed since
@@ -196,7 +196,7 @@ These are proved for every list, in site/src/rules. That a split is the cheapest
   by hand, new splits and imports. None of them removes an awaited item, or changes a unit that it has.
   Marking, receiving and cancelling change no earlier order's lines, amounts, addresses, notes, number or
   date. Undo and starting over can still take an order off the record. (record.stet, worksheet.stet,
-  price_list.stet)
+  importing.stet)
 
 The proofs have these limits.
 

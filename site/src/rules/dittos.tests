@@ -1,7 +1,7 @@
 import ./download { headings, write }
 import ./fixtures { acme, paper, pens, refusal_of, small_catalog, unsplit_sheet }
 import ./grid
-import ./price_list { Imported, Skipped, merged }
+import ./importing { Imported, Skipped, merged }
 import ./worksheet { Worksheet }
 
 // `cell` is as it's written between commas, and `unit` is what it stands for, unless it's a ditto.

@@ -1,6 +1,6 @@
 import ./catalog { Quantity }
 import ./fixtures { acme, paper, small_catalog }
-import ./price_list { Imported, Skipped, merged }
+import ./importing { Imported, Skipped, merged }
 import ./worksheet { Worksheet }
 
 test "a list that's written reads back the same" {

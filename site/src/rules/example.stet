@@ -1,6 +1,6 @@
 // The worksheet that a first visit opens with. Its suppliers and prices are made up.
 import ./catalog { Supplier, Terms }
-import ./price_list
+import ./importing
 import ./worksheet { Letterhead, Worksheet }
 
 const rows: [u8] = embed "example.csv"
@@ -37,7 +37,7 @@ pub fn example() -> Worksheet {
   var sheet = Worksheet { letterhead, is_example: true }
   for supplier in suppliers { sheet.put_supplier(none, supplier) }
 
-  sheet = (price_list.merged(sheet, rows.utf8_lossy()).sheet) catch _ {
+  sheet = (importing.merged(sheet, rows.utf8_lossy()).sheet) catch _ {
     panic("example.csv has a bad row")
   }
 

@@ -1,8 +1,10 @@
 // A catalog that's small enough to work out by hand, for the tests to share.
 import time
-import ./catalog { CaseSize, Catalog, Item, ItemId, Money, Offer, Price, Quantity, Supplier, SupplierId, Terms }
+import ./catalog {
+  CaseSize, Catalog, Item, ItemId, Money, Offer, Price, Quantity, Supplier, SupplierId, Terms,
+}
+import ./importing { merged }
 import ./orders { Placement }
-import ./price_list { merged }
 import ./printouts { printout_of }
 import ./record { Closing }
 import ./rows { BadRow }

@@ -1,5 +1,5 @@
 import ./fixtures { refusal_of, unsplit_sheet }
-import ./price_list { merged }
+import ./importing { merged }
 
 test "rows with no headings are refused" {
   expect merged(unsplit_sheet(), each("", "Paper,3")) fails BadRow { row: 1, .. }

@@ -2,7 +2,7 @@
 import ./catalog { Item, Supplier }
 import ./download
 import ./fixtures { acme, brook, paper, pens, send, w_office }
-import ./price_list { Imported, Skipped, merged }
+import ./importing { Imported, Skipped, merged }
 import ./rows { BadRow }
 import ./worksheet { Refusal, Worksheet }
 

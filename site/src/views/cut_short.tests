@@ -6,9 +6,9 @@ import ../pages { accept_marking, move_by_menu, open_sheet, saved_sheet, shown, 
 import ../rules/advice { advise, each_where_cheapest }
 import ../rules/catalog { Money, Supplier, Terms }
 import ../rules/fixtures { readme_office }
+import ../rules/importing { import_into }
 import ../rules/moves { Plan }
 import ../rules/offices { draw_catalog, small_office }
-import ../rules/price_list { import_into }
 import ../rules/search { best_placement }
 import ../rules/worksheet { Worksheet }
 

@@ -3,7 +3,7 @@ import uploads
 import widgets/toasts
 import ../desk
 import ../rules/download { headings }
-import ../rules/price_list { Column, Skipped }
+import ../rules/importing { Column, Skipped }
 import ../screens
 import ./form_dialog { FormDialog, FormFooter }
 
@@ -30,7 +30,7 @@ pub view ImportDialog(on.close) {
   fn save() {
     text = copy @rows
     suppliers_before = desk.catalog.suppliers.size
-    skipped = desk.change(sheet => price_list.import_into(edit sheet, text)) catch bad {
+    skipped = desk.change(sheet => importing.import_into(edit sheet, text)) catch bad {
       @problem = "Nothing was imported. Row {bad.row}: {bad.problem}"
       return
     }

@@ -1,5 +1,8 @@
 import test_tabs { BrowserTab, becomes_true, css, open_tab, wait }
-import ../pages { import_file, import_rows, move_by_menu, open_after_sending, open_office, open_sheet, saved_sheet, shown, total }
+import ../pages {
+  import_file, import_rows, move_by_menu, open_after_sending, open_office, open_sheet, saved_sheet,
+  shown, total,
+}
 import ../rules/fixtures { readme_office }
 
 with test_tabs
