@@ -5,6 +5,7 @@ import ./dittos
 import ./download { is_download }
 import ./rows { BadRow, Rows }
 import ./spaces
+import ./spelling { same_but_for_spaces }
 
 // The headings, and the number and cells of each row that isn't blank. The rows stop at one that's
 // `unreadable`, which is only reported if those above it are good.
@@ -62,7 +63,7 @@ pub fn Row.filled_under(self, heading: Str) -> List<Str> {
 pub fn Row.cell(self, heading: Str) -> Text? {
   filled = @filled_under(heading)
   first = try filled.first()
-  if filled[1..].any(other => not spaces.are_alike(first, other)) {
+  if filled[1..].any(other => not same_but_for_spaces(first, other)) {
     fail @refusal("two columns are headed “{heading}”, and their cells differ. Keep one of them.")
   }
 

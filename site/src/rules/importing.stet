@@ -5,7 +5,8 @@ import ./download { headings }
 import ./grid { Grid, Row, read_grid }
 import ./numbers { read_case_size, read_price, read_quantity }
 import ./rows { BadRow }
-import ./worksheet { Worksheet, is_same_name, makes_no_double, max_suppliers, respects_record }
+import ./spelling { mean_the_same }
+import ./worksheet { Worksheet, makes_no_double, max_suppliers, respects_record }
 
 // Columns are numbered from 1.
 pub type Column = headed(Text) | numbered(Int)
@@ -169,7 +170,7 @@ fn Entry.clash_with(self, earlier: Entry, catalog: Catalog) -> Text? {
 }
 
 spec fn gives(row: Row, heading: Str, name: Str) -> Bool {
-  row.words(heading) returns some(cell) and is_same_name(name, cell)
+  row.words(heading) returns some(cell) and mean_the_same(name, cell)
 }
 
 fn read_needed(row: Row) -> Quantity? {
@@ -198,7 +199,7 @@ fn merge_item(edit sheet: Worksheet, row: Row) -> ItemId {
   edit item = sheet.catalog.items[id]
   if row.words("Unit") is some(unit) {
     if item.unit == "" { item.unit = unit }
-    if not is_same_name(item.unit, unit) { fail row.refusal(unit_clash(item, unit)) }
+    if not mean_the_same(item.unit, unit) { fail row.refusal(unit_clash(item, unit)) }
   }
 
   if read_needed(row) is some(needed) { item.needed = needed }

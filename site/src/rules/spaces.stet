@@ -18,8 +18,6 @@ pub fn tidy(text: Str) -> Text {
   tidied
 }
 
-pub fn are_alike(a: Str, b: Str) -> Bool { tidy(a) == tidy(b) }
-
 // Most names are ASCII words with one space between them, and an import compares each many times.
 fn is_plain(text: Str) -> Bool {
   var previous: u8 = ' '

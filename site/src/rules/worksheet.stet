@@ -1,13 +1,12 @@
 // Everything that the office manager has entered, and each edit that she can make to it.
 import json { Json }
-import unicode
 import ./catalog { Catalog, Item, ItemId, Quantity, Supplier, SupplierId }
 import ./moves { Plan, moved }
 import ./orders { can_fill, can_order, line_for, supplier_of }
 import ./record { Record }
 import ./revisions { revised_item, revised_supplier }
 import ./search
-import ./spaces
+import ./spelling { find_name, mean_the_same, same_but_for_capitals, same_but_for_spaces }
 
 // Each supplier triples the scenarios that the search has to consider.
 pub const max_suppliers = 8
@@ -54,19 +53,19 @@ pub spec fn respects_record(before: Worksheet, after: Worksheet) -> Bool {
 pub spec fn makes_no_double(before: Catalog, after: Catalog) -> Bool {
   (every a, one in after.items {
     every b, other in after.items {
-      if a != b and is_same_name(one.name, other.name) {
+      if a != b and mean_the_same(one.name, other.name) {
         before.items.get(a) is some(was)
           and before.items.get(b) is some(other_was)
-          and is_same_name(was.name, other_was.name)
+          and mean_the_same(was.name, other_was.name)
       }
     }
   })
     and every a, one in after.suppliers {
       every b, other in after.suppliers {
-        if a != b and is_same_name(one.name, other.name) {
+        if a != b and mean_the_same(one.name, other.name) {
           before.suppliers.get(a) is some(was)
             and before.suppliers.get(b) is some(other_was)
-            and is_same_name(was.name, other_was.name)
+            and mean_the_same(was.name, other_was.name)
         }
       }
     }
@@ -108,13 +107,14 @@ pub fn Worksheet.save_item(edit self, id: ItemId?, opened: Item, entered: Item) 
   spec present = if id is some(key) { before.get(key)?.name } else { none }
   spec is_there = if id is not none { is_as_opened(present, opened.name) }
   spec is_free = keeps_name(opened.name, entered.name, present)
-    or every key, it in before { key == id or not is_same_name(it.name, entered.name) }
+    or every key, it in before { key == id or not mean_the_same(it.name, entered.name) }
 
   // Nor would it change a unit that an awaited order is counted in.
   spec keeps_unit = if id is some(key)
       and before.get(key) is some(latest)
       and old @sent.awaits(key) {
-    latest.unit == "" or spaces.are_alike(revised_item(opened, entered, latest).unit, latest.unit)
+    latest.unit == ""
+      or same_but_for_spaces(revised_item(opened, entered, latest).unit, latest.unit)
   }
 
   claim succeeds == (is_there and is_free and keeps_unit)
@@ -140,10 +140,10 @@ pub fn Worksheet.save_item(edit self, id: ItemId?, opened: Item, entered: Item) 
   if not keeps_name(opened.name, entered.name, saved?.name) {
     for key, other in @catalog.items {
       invariant every done, it in @catalog.items {
-        _rest.has(done) or done == id or not is_same_name(it.name, entered.name)
+        _rest.has(done) or done == id or not mean_the_same(it.name, entered.name)
       }
 
-      if key != id and is_same_name(other.name, entered.name) {
+      if key != id and mean_the_same(other.name, entered.name) {
         fail Refusal.name_taken(other.name)
       }
     }
@@ -153,7 +153,7 @@ pub fn Worksheet.save_item(edit self, id: ItemId?, opened: Item, entered: Item) 
   if id is some(key) and saved is some(item) and item.unit != "" and revised.unit != item.unit {
     numbers = @sent.awaiting(key)
     if not numbers.is_empty() {
-      if not spaces.are_alike(revised.unit, item.unit) {
+      if not same_but_for_spaces(revised.unit, item.unit) {
         fail Refusal.unit_on_order(OnOrder { numbers })
       }
 
@@ -162,8 +162,8 @@ pub fn Worksheet.save_item(edit self, id: ItemId?, opened: Item, entered: Item) 
   }
 
   // It has the name that it had, or one that's free.
-  prove (saved is some(item) and is_same_name(item.name, revised.name))
-    or every key, it in before { key == id or not is_same_name(it.name, revised.name) }
+  prove (saved is some(item) and mean_the_same(item.name, revised.name))
+    or every key, it in before { key == id or not mean_the_same(it.name, revised.name) }
 
   @put_item(id, revised)
 }
@@ -181,7 +181,7 @@ pub fn Worksheet.save_supplier(edit self, id: SupplierId?, opened: Supplier, ent
   }
 
   spec is_free = keeps_name(opened.name, entered.name, present)
-    or every key, it in before { key == id or not is_same_name(it.name, entered.name) }
+    or every key, it in before { key == id or not mean_the_same(it.name, entered.name) }
   claim succeeds == (has_place and is_free)
   claim if fails { identical(self, old self) }
   claim every key, it in before { key == id or @catalog.suppliers.get(key) == it }
@@ -196,10 +196,10 @@ pub fn Worksheet.save_supplier(edit self, id: SupplierId?, opened: Supplier, ent
   if not keeps_name(opened.name, entered.name, saved?.name) {
     for key, other in @catalog.suppliers {
       invariant every done, it in @catalog.suppliers {
-        _rest.has(done) or done == id or not is_same_name(it.name, entered.name)
+        _rest.has(done) or done == id or not mean_the_same(it.name, entered.name)
       }
 
-      if key != id and is_same_name(other.name, entered.name) {
+      if key != id and mean_the_same(other.name, entered.name) {
         fail Refusal.name_taken(other.name)
       }
     }
@@ -210,13 +210,13 @@ pub fn Worksheet.save_supplier(edit self, id: SupplierId?, opened: Supplier, ent
 }
 
 fn is_as_opened(saved: Str?, opened: Str) -> Bool {
-  saved is some(name) and spaces.are_alike(name, opened)
+  saved is some(name) and same_but_for_spaces(name, opened)
 }
 
 // Whether a form leaves the saved name, apart from its capitals. That's allowed even if the name is
 // another's too, as it may be in a list that was saved when spaces made names differ.
 fn keeps_name(opened: Str, entered: Str, saved: Str?) -> Bool {
-  saved is some(name) and (entered == opened or unicode.name_key(entered) == unicode.name_key(name))
+  saved is some(name) and (entered == opened or same_but_for_capitals(entered, name))
 }
 
 // A list that an earlier version saved may use an id past `last_id`.
@@ -234,9 +234,9 @@ fn Worksheet.new_id(edit self) -> Int {
 
 pub fn Worksheet.item_named(self, name: Str) -> ItemId? {
   claim if result is some(id) {
-    @catalog.items.get(id) is some(it) and is_same_name(it.name, name)
+    @catalog.items.get(id) is some(it) and mean_the_same(it.name, name)
   } else {
-    every _, it in @catalog.items { not is_same_name(it.name, name) }
+    every _, it in @catalog.items { not mean_the_same(it.name, name) }
   }
 
   @catalog.items.key_at(try find_name(@catalog.items.map((_, item) => item.name), name))
@@ -244,33 +244,12 @@ pub fn Worksheet.item_named(self, name: Str) -> ItemId? {
 
 pub fn Worksheet.supplier_named(self, name: Str) -> SupplierId? {
   claim if result is some(id) {
-    @catalog.suppliers.get(id) is some(it) and is_same_name(it.name, name)
+    @catalog.suppliers.get(id) is some(it) and mean_the_same(it.name, name)
   } else {
-    every _, it in @catalog.suppliers { not is_same_name(it.name, name) }
+    every _, it in @catalog.suppliers { not mean_the_same(it.name, name) }
   }
 
   @catalog.suppliers.key_at(try find_name(@catalog.suppliers.map((_, it) => it.name), name))
-}
-
-// If an older list has the name twice, the one with the same spaces is chosen.
-fn find_name(names: [Text], name: Str) -> Int? {
-  claim (result is none) == not names.any(it => is_same_name(it, name))
-  claim if result is some(at) { 0 <= at < names.size and is_same_name(names[at], name) }
-
-  wanted = unicode.name_key(name)
-  tidied = spaces.tidy(wanted)
-  var found: Int? = none
-  for at, it in names {
-    key = unicode.name_key(it)
-    if key == wanted { return at }
-    if found is none and spaces.tidy(key) == tidied { found = at }
-  }
-
-  found
-}
-
-pub fn is_same_name(a: Str, b: Str) -> Bool {
-  spaces.are_alike(unicode.name_key(a), unicode.name_key(b))
 }
 
 pub fn Worksheet.set_needed(edit self, id: ItemId, needed: Quantity) {
