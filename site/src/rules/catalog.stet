@@ -25,6 +25,17 @@ pub data Item {
   offers: Map<SupplierId, Offer> = Map(),
 }
 
+// Items and suppliers follow the same rules about their names.
+pub trait Named { called(self) -> Str }
+
+pub Item is Named {
+  fn called(self) -> Str { @name }
+}
+
+pub Supplier is Named {
+  fn called(self) -> Str { @name }
+}
+
 pub data Catalog { suppliers: Map<SupplierId, Supplier> = Map(), items: Map<ItemId, Item> = Map() }
 
 pub fn Offer.cases_for(self, needed: Quantity) -> Quantity {

@@ -1,6 +1,50 @@
 // What saving a form does to an item or a supplier. The form began as `opened` and now holds
 // `entered`. Meanwhile another tab may have changed what's `saved`.
-import ./catalog { CaseSize, Item, Offer, Price, Supplier, SupplierId, Terms }
+import ./catalog { CaseSize, Item, Named, Offer, Price, Supplier, SupplierId, Terms }
+import ./spelling { mean_the_same, same_but_for_capitals, same_but_for_spaces }
+
+// Why a form's name is refused. `gone` means that another tab has removed or renamed what the form
+// edits, and `taken` has the name as the list spells it.
+pub type NameRefusal = gone | taken(Text)
+
+// The list still has what she opened, under that name, and no other has a new name that she
+// entered. `id` is none for something new.
+pub spec fn is_name_fit<K: Key, V: Named>(
+  listed: Map<K, V>,
+  id: K?,
+  opened: Str,
+  entered: Str,
+) -> Bool {
+  is_free = every key, it in listed { key == id or not mean_the_same(it.called(), entered) }
+  own = id else return is_free
+  listed.get(own) is some(saved)
+    and same_but_for_spaces(saved.called(), opened)
+    and (is_free or entered == opened or same_but_for_capitals(entered, saved.called()))
+}
+
+pub fn check_name<K: Key, V: Named>(listed: Map<K, V>, id: K?, opened: Str, entered: Str)
+    fails NameRefusal {
+  claim succeeds == is_name_fit(listed, id, opened, entered)
+
+  if id is some(own) {
+    saved = listed.get(own) else fail NameRefusal.gone
+    if not same_but_for_spaces(saved.called(), opened) { fail NameRefusal.gone }
+
+    // It may keep its name even if that's another's too, so that an older list's doubles can be
+    // edited.
+    if entered == opened or same_but_for_capitals(entered, saved.called()) { return }
+  }
+
+  for key, other in listed {
+    invariant every done, it in listed {
+      _rest.has(done) or done == id or not mean_the_same(it.called(), entered)
+    }
+
+    if key != id and mean_the_same(other.called(), entered) {
+      fail NameRefusal.taken(other.called())
+    }
+  }
+}
 
 // What she changed is as she entered it, and what she left alone is as it was last saved.
 spec fn loses_nothing<T: Equal>(opened: T, entered: T, saved: T, now: T) -> Bool {

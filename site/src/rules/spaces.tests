@@ -3,8 +3,9 @@ import ./catalog { Item, Supplier }
 import ./download
 import ./fixtures { acme, brook, paper, pens, send, w_office }
 import ./importing { Imported, Skipped, merged }
+import ./revisions { NameRefusal }
 import ./rows { BadRow }
-import ./worksheet { Refusal, Worksheet }
+import ./worksheet { Worksheet }
 
 table Space  | text: Str {
   ordinary   | " "
@@ -103,7 +104,7 @@ test "a form can't make a second item or supplier, or be stopped, by spaces alon
   var sheet = office()
   (items, suppliers) = (copy sheet.catalog.items, copy sheet.catalog.suppliers)
   item = Item { ..items[pens], name: spacing.respell("Copy paper") }
-  expect sheet.save_item(each(some(pens), none), items[pens], item) fails Refusal.name_taken(
+  expect sheet.save_item(each(some(pens), none), items[pens], item) fails NameRefusal.taken(
     "Copy paper"
   )
   supplier = Supplier { name: spacing.respell("Acme Ltd") }
@@ -111,7 +112,7 @@ test "a form can't make a second item or supplier, or be stopped, by spaces alon
     each(some(brook), none),
     suppliers[brook],
     supplier,
-  ) fails Refusal.name_taken("Acme Ltd")
+  ) fails NameRefusal.taken("Acme Ltd")
 
   // The paper is awaited, so its unit stays as it was spelled.
   sheet.save_item(paper, items[paper], Item {

@@ -4,9 +4,9 @@ import ./catalog { Catalog, Item, ItemId, Quantity, Supplier, SupplierId }
 import ./moves { Plan, moved }
 import ./orders { can_fill, can_order, line_for, supplier_of }
 import ./record { Record }
-import ./revisions { revised_item, revised_supplier }
+import ./revisions { NameRefusal, check_name, is_name_fit, revised_item, revised_supplier }
 import ./search
-import ./spelling { find_name, mean_the_same, same_but_for_capitals, same_but_for_spaces }
+import ./spelling { find_name, mean_the_same, same_but_for_spaces }
 
 // Each supplier triples the scenarios that the search has to consider.
 pub const max_suppliers = 8
@@ -97,19 +97,12 @@ pub fn Worksheet.put_supplier(
 // changing.
 pub data OnOrder { numbers: List<Text> }
 
-// Why a form can't be saved. `name_taken` has the name as the list spells it.
-pub type Refusal = gone | name_taken(Text) | no_room | unit_on_order(OnOrder)
-
 // Saves an item's form. `id` is none for a new item.
-pub fn Worksheet.save_item(edit self, id: ItemId?, opened: Item, entered: Item) fails Refusal {
-  // The list still has the item that she opened, and no other has a new name that she entered.
+pub fn Worksheet.save_item(edit self, id: ItemId?, opened: Item, entered: Item)
+    fails NameRefusal | OnOrder {
+  // It's refused just for its name, or if it would change a unit that an awaited order is counted
+  // in.
   spec before = old @catalog.items
-  spec present = if id is some(key) { before.get(key)?.name } else { none }
-  spec is_there = if id is not none { is_as_opened(present, opened.name) }
-  spec is_free = keeps_name(opened.name, entered.name, present)
-    or every key, it in before { key == id or not mean_the_same(it.name, entered.name) }
-
-  // Nor would it change a unit that an awaited order is counted in.
   spec keeps_unit = if id is some(key)
       and before.get(key) is some(latest)
       and old @sent.awaits(key) {
@@ -117,7 +110,7 @@ pub fn Worksheet.save_item(edit self, id: ItemId?, opened: Item, entered: Item) 
       or same_but_for_spaces(revised_item(opened, entered, latest).unit, latest.unit)
   }
 
-  claim succeeds == (is_there and is_free and keeps_unit)
+  claim succeeds == (is_name_fit(before, id, opened.name, entered.name) and keeps_unit)
   claim if fails { identical(self, old self) }
   claim every key, it in before { key == id or @catalog.items.get(key) == it }
   claim respects_record(old self, self)
@@ -135,31 +128,10 @@ pub fn Worksheet.save_item(edit self, id: ItemId?, opened: Item, entered: Item) 
       }
   }
 
+  check_name(@catalog.items, id, opened.name, entered.name)
   saved = if id is some(key) { @catalog.items.get(key) } else { none }
-  if id is not none and not is_as_opened(saved?.name, opened.name) { fail Refusal.gone }
-  if not keeps_name(opened.name, entered.name, saved?.name) {
-    for key, other in @catalog.items {
-      invariant every done, it in @catalog.items {
-        _rest.has(done) or done == id or not mean_the_same(it.name, entered.name)
-      }
-
-      if key != id and mean_the_same(other.name, entered.name) {
-        fail Refusal.name_taken(other.name)
-      }
-    }
-  }
-
   var revised = revised_item(opened, entered, saved else opened)
-  if id is some(key) and saved is some(item) and item.unit != "" and revised.unit != item.unit {
-    numbers = @sent.awaiting(key)
-    if not numbers.is_empty() {
-      if not same_but_for_spaces(revised.unit, item.unit) {
-        fail Refusal.unit_on_order(OnOrder { numbers })
-      }
-
-      revised.unit = item.unit
-    }
-  }
+  if id is some(key) { revised.unit = @unit_to_save(key, revised.unit) }
 
   // It has the name that it had, or one that's free.
   prove (saved is some(item) and mean_the_same(item.name, revised.name))
@@ -168,21 +140,27 @@ pub fn Worksheet.save_item(edit self, id: ItemId?, opened: Item, entered: Item) 
   @put_item(id, revised)
 }
 
+// An awaited order is counted in its item's unit, so that unit stays, even to its spelling.
+fn Worksheet.unit_to_save(self, id: ItemId, wanted: Str) -> Text fails OnOrder {
+  present = @catalog.items[id].unit
+  if present == "" or present == wanted { return wanted }
+
+  numbers = @sent.awaiting(id)
+  if numbers.is_empty() { return wanted }
+  if not same_but_for_spaces(wanted, present) { fail OnOrder { numbers } }
+  present
+}
+
+// The list already has `max_suppliers`.
+pub data NoRoom {}
+
 // Saves a supplier's form. `id` is none for a new supplier.
 pub fn Worksheet.save_supplier(edit self, id: SupplierId?, opened: Supplier, entered: Supplier)
-    fails Refusal {
-  // It's as for an item, and a new supplier also needs room.
+    fails NameRefusal | NoRoom {
+  // It's refused just for its name, or if there's no room for a new one.
   spec before = old @catalog.suppliers
-  spec present = if id is some(key) { before.get(key)?.name } else { none }
-  spec has_place = if id is none {
-    before.size < max_suppliers
-  } else {
-    is_as_opened(present, opened.name)
-  }
-
-  spec is_free = keeps_name(opened.name, entered.name, present)
-    or every key, it in before { key == id or not mean_the_same(it.name, entered.name) }
-  claim succeeds == (has_place and is_free)
+  spec has_room = id is not none or before.size < max_suppliers
+  claim succeeds == (is_name_fit(before, id, opened.name, entered.name) and has_room)
   claim if fails { identical(self, old self) }
   claim every key, it in before { key == id or @catalog.suppliers.get(key) == it }
   claim respects_record(old self, self)
@@ -191,32 +169,10 @@ pub fn Worksheet.save_supplier(edit self, id: SupplierId?, opened: Supplier, ent
     @catalog.suppliers.get(key) == revised_supplier(opened, entered, latest)
   }
 
+  check_name(@catalog.suppliers, id, opened.name, entered.name)
+  if id is none and @catalog.suppliers.size >= max_suppliers { fail NoRoom {} }
   saved = if id is some(key) { @catalog.suppliers.get(key) } else { none }
-  if id is not none and not is_as_opened(saved?.name, opened.name) { fail Refusal.gone }
-  if not keeps_name(opened.name, entered.name, saved?.name) {
-    for key, other in @catalog.suppliers {
-      invariant every done, it in @catalog.suppliers {
-        _rest.has(done) or done == id or not mean_the_same(it.name, entered.name)
-      }
-
-      if key != id and mean_the_same(other.name, entered.name) {
-        fail Refusal.name_taken(other.name)
-      }
-    }
-  }
-
-  if id is none and @catalog.suppliers.size >= max_suppliers { fail Refusal.no_room }
   @put_supplier(id, revised_supplier(opened, entered, saved else opened))
-}
-
-fn is_as_opened(saved: Str?, opened: Str) -> Bool {
-  saved is some(name) and same_but_for_spaces(name, opened)
-}
-
-// Whether a form leaves the saved name, apart from its capitals. That's allowed even if the name is
-// another's too, as it may be in a list that was saved when spaces made names differ.
-fn keeps_name(opened: Str, entered: Str, saved: Str?) -> Bool {
-  saved is some(name) and (entered == opened or same_but_for_capitals(entered, name))
 }
 
 // A list that an earlier version saved may use an id past `last_id`.

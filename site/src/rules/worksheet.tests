@@ -67,16 +67,15 @@ test "an awaited item keeps a unit that it has, but may be given one" {
   expect sheet.save_item(paper, opened[paper], Item {
     ..opened[paper],
     unit: each("", "Reams"),
-  }) fails Refusal.unit_on_order(OnOrder { numbers: ["W-1", "W-1-2"] })
+  }) fails OnOrder { numbers: ["W-1", "W-1-2"] }
 
   sheet.save_item(coffee, opened[coffee], Item { ..opened[coffee], unit: "tins" })
   sheet.save_item(pens, opened[pens], Item { ..opened[pens], unit: "pens" })
 
   // This form was opened before the pens had a unit.
-  expect sheet.save_item(pens, opened[pens], Item {
-    ..opened[pens],
-    unit: "boxes",
-  }) fails Refusal.unit_on_order(OnOrder { numbers: ["W-1"] })
+  expect sheet.save_item(pens, opened[pens], Item { ..opened[pens], unit: "boxes" }) fails OnOrder {
+    numbers: ["W-1"],
+  }
 
   sheet.save_item(pens, opened[pens], Item { ..opened[pens], name: "Biros" })
   expect sheet.catalog.items.map((_, it) => it.unit) == ["reams", "pens", "tins"]

@@ -3,6 +3,8 @@ import editing { Draft }
 import widgets/toasts
 import ../desk { supplier_name }
 import ../rules/catalog { CaseSize, Item, ItemId, Offer, Price, Quantity, SupplierId }
+import ../rules/revisions { NameRefusal }
+import ../rules/worksheet { OnOrder }
 import ./form_dialog { FormDialog, FormFooter, trim_if_changed }
 import ./wording
 
@@ -61,10 +63,9 @@ pub view ItemDialog(id: ItemId?, item: Item, on.close) {
     (key, opened) = (id, copy item)
     desk.change_and_resplit(sheet => sheet.save_item(key, opened, entered)) catch refusal {
       @problem = match refusal {
-        :gone => wording.gone(item.name)
-        :name_taken(taken) => "{taken} is already on the list."
-        :unit_on_order(held) => "{wording.awaited(item.name, held)}, so its unit can't be changed."
-        :no_room => panic("there's no limit on items")
+        NameRefusal.gone => wording.gone(item.name)
+        NameRefusal.taken(taken) => "{taken} is already on the list."
+        OnOrder(held) => "{wording.awaited(item.name, held)}, so its unit can't be changed."
       }
 
       return

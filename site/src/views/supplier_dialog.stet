@@ -3,7 +3,8 @@ import editing { Draft }
 import unicode
 import ../desk
 import ../rules/catalog { Charge, Supplier, SupplierId, Terms }
-import ../rules/worksheet { max_suppliers }
+import ../rules/revisions { NameRefusal }
+import ../rules/worksheet { NoRoom, max_suppliers }
 import ./form_dialog { FormDialog, FormFooter, trim_if_changed }
 import ./wording
 
@@ -45,10 +46,9 @@ pub view SupplierDialog(id: SupplierId?, supplier: Supplier, on.close) {
     (key, opened) = (id, copy supplier)
     desk.change_and_resplit(sheet => sheet.save_supplier(key, opened, entered)) catch refusal {
       @problem = match refusal {
-        :gone => wording.gone(supplier.name)
-        :name_taken(taken) => "You already have a supplier called {taken}."
-        :no_room => "There's only room for {max_suppliers} suppliers."
-        :unit_on_order(_) => panic("a supplier has no unit")
+        NameRefusal.gone => wording.gone(supplier.name)
+        NameRefusal.taken(taken) => "You already have a supplier called {taken}."
+        NoRoom(_) => "There's only room for {max_suppliers} suppliers."
       }
 
       return
