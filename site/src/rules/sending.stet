@@ -6,50 +6,76 @@ import ./printouts { Notes, Printout, notes_for, printout_of }
 import ./record { Closing, Record, keeps_orders }
 import ./worksheet { Worksheet }
 
+// What marking does to the list. The items that are taken are no longer needed, and lose their
+// pins. Nothing else about any item changes, and no other line or pin does.
+spec fn takes_off_list(before: Worksheet, after: Worksheet, is_taken: fn(ItemId) -> Bool) -> Bool {
+  every id, was in before.catalog.items {
+    after.catalog.items.get(id) is some(now)
+      and if is_taken(id) {
+        identical(now, Item { ..was, needed: 0 }) and not after.plan.pinned.has(id)
+      } else {
+        identical(now, was)
+          and after.plan.placement.get(id) == before.plan.placement.get(id)
+          and after.plan.pinned.has(id) == before.plan.pinned.has(id)
+      }
+  }
+}
+
+// What marking puts on record. The printout has a line for all that's needed of each item that's
+// placed with this supplier, and has no other line.
+spec fn has_just_needs_of(sheet: Worksheet, supplier: SupplierId, printout: Printout) -> Bool {
+  every item: ItemId {
+    if placed_with(sheet, item) == supplier {
+      printout.lines.get(item) is some(line)
+        and sheet.catalog.items.get(item)?.needed == line.needed
+    } else {
+      not printout.lines.has(item)
+    }
+  }
+}
+
+spec fn placed_with(sheet: Worksheet, item: ItemId) -> SupplierId? {
+  supplier_of(sheet.catalog, sheet.plan.placement, item)
+}
+
 // Records a supplier's order as she was shown it, and takes its needs off the list. Returns false,
 // and does nothing, if it isn't ready or would no longer print that way.
-pub fn mark_sent(edit sheet: Worksheet, supplier: SupplierId, shown: Printout) -> ignorable Bool {
+pub fn mark_sent(
+  edit sheet: Worksheet,
+  supplier: SupplierId,
+  printout: Printout,
+) -> ignorable Bool {
   spec before = old sheet
   claim result
-    == (printout_of(before, supplier, shown.date) == shown
+    == (printout_of(before, supplier, printout.date) == printout
       and order_for(before.catalog, before.plan.placement, supplier).status == :ready)
   claim result or identical(sheet, before)
 
   // What's recorded is never under its supplier's minimum.
   claim if result {
-    shown.goods >= before.catalog.suppliers[supplier].terms.minimum
+    printout.goods >= before.catalog.suppliers[supplier].terms.minimum
   }
 
   // It goes on record as awaited, after all the others and under a number of its own.
   claim keeps_orders(before.sent, sheet.sent)
   claim if result {
-    not before.sent.orders.has(shown.number)
-      and sheet.sent.orders.keys() == before.sent.orders.keys() + [shown.number]
-      and sheet.sent.orders.get(shown.number) is some(order)
-      and order.printout == shown
+    not before.sent.orders.has(printout.number)
+      and sheet.sent.orders.keys() == before.sent.orders.keys() + [printout.number]
+      and sheet.sent.orders.get(printout.number) is some(order)
+      and order.printout == printout
       and order.closing is none
   }
 
-  // Its items' needs move to the record, and they lose their pins. No other line or pin changes.
+  // It has just that supplier's needs, and just those leave the list.
+  claim if result { has_just_needs_of(before, supplier, printout) }
   claim if result {
-    every id, item in before.catalog.items {
-      if supplier_of(before.catalog, before.plan.placement, id) == supplier {
-        shown.lines.get(id)?.needed == item.needed
-          and sheet.catalog.items.get(id) == Item { ..item, needed: 0 }
-          and not sheet.plan.pinned.has(id)
-      } else {
-        not shown.lines.has(id)
-          and sheet.catalog.items.get(id) == item
-          and sheet.plan.placement.get(id) == before.plan.placement.get(id)
-          and sheet.plan.pinned.has(id) == before.plan.pinned.has(id)
-      }
-    }
+    takes_off_list(before, sheet, item => placed_with(before, item) == supplier)
   }
 
-  if printout_of(sheet, supplier, shown.date) != shown { return false }
+  if printout_of(sheet, supplier, printout.date) != printout { return false }
   if order_for(sheet.catalog, sheet.plan.placement, supplier).status != :ready { return false }
 
-  move_to_record(edit sheet, shown, notes_for(sheet.catalog, sheet.plan.placement, supplier))
+  move_to_record(edit sheet, printout, notes_for(sheet.catalog, sheet.plan.placement, supplier))
   true
 }
 
@@ -64,18 +90,8 @@ pub fn ready_printouts(
   claim is_top_down(sheet, result.keys())
   claim every id, printout in result { identical(printout_of(sheet, id, date), some(printout)) }
 
-  // Each has just its supplier's lines, for all that's needed, and none is under its minimum.
-  claim every id, printout in result {
-    every item: ItemId {
-      if supplier_of(sheet.catalog, sheet.plan.placement, item) == id {
-        printout.lines.get(item) is some(line)
-          and sheet.catalog.items.get(item)?.needed == line.needed
-      } else {
-        not printout.lines.has(item)
-      }
-    }
-  }
-
+  // Each has just its supplier's needs, and none is under its minimum.
+  claim every id, printout in result { has_just_needs_of(sheet, id, printout) }
   claim every id, printout in result { printout.goods >= sheet.catalog.suppliers[id].terms.minimum }
 
   var ready = Map<SupplierId, Printout>()
@@ -111,18 +127,18 @@ spec fn is_top_down(sheet: Worksheet, ids: [SupplierId]) -> Bool {
   }
 }
 
-// Records all the ready orders that she's printing. Each is taken from `shown`, the list as she saw
-// it, since marking one changes the notes on the rest. Returns false, and does nothing, if the list
-// has changed since.
+// Records all the ready orders that she's printing. Each is taken from `seen`, the list as
+// she saw it, since marking one changes the notes on the rest. Returns false, and does nothing, if
+// the list has changed since.
 pub fn mark_all_sent(
   edit sheet: Worksheet,
-  shown: Worksheet,
+  seen: Worksheet,
   only: SupplierId?,
   date: time.Date,
 ) -> ignorable Bool {
   spec before = old sheet
-  spec ready = ready_printouts(shown, only, date)
-  claim result == (before == shown)
+  spec ready = ready_printouts(seen, only, date)
+  claim result == (before == seen)
   claim result or identical(sheet, before)
 
   // Just those orders go on record, in turn and after all the others, under numbers that are new.
@@ -134,29 +150,22 @@ pub fn mark_all_sent(
   // Each is awaited, and is just as it was before any of them was marked, notes included.
   claim if result {
     every supplier, printout in ready {
-      is_awaited_as(sheet.sent, printout, notes_for(shown.catalog, shown.plan.placement, supplier))
+      is_awaited_as(sheet.sent, printout, notes_for(seen.catalog, seen.plan.placement, supplier))
     }
   }
 
-  // Their items' needs move to the record, and they lose their pins. No other line or pin changes.
+  // Each has just its supplier's needs, and just those leave the list.
   claim if result {
-    every id, item in before.catalog.items {
-      if supplier_of(shown.catalog, shown.plan.placement, id) is some(supplier)
-          and ready.get(supplier) is some(printout) {
-        printout.lines.get(id)?.needed == item.needed
-          and sheet.catalog.items.get(id) == Item { ..item, needed: 0 }
-          and not sheet.plan.pinned.has(id)
-      } else {
-        sheet.catalog.items.get(id) == item
-          and sheet.plan.placement.get(id) == before.plan.placement.get(id)
-          and sheet.plan.pinned.has(id) == before.plan.pinned.has(id)
-      }
-    }
+    every supplier, printout in ready { has_just_needs_of(before, supplier, printout) }
   }
 
-  if sheet != shown { return false }
+  claim if result {
+    takes_off_list(before, sheet, item => placed_with(seen, item) is some(it) and ready.has(it))
+  }
 
-  printouts = ready_printouts(shown, only, date)
+  if sheet != seen { return false }
+
+  printouts = ready_printouts(seen, only, date)
   for supplier, printout in printouts {
     invariant keeps_orders(before.sent, sheet.sent)
     invariant sheet.sent.orders.keys()
@@ -165,20 +174,16 @@ pub fn mark_all_sent(
 
     invariant every done, it in ready {
       _rest.has(done)
-        or is_awaited_as(sheet.sent, it, notes_for(shown.catalog, shown.plan.placement, done))
+        or is_awaited_as(sheet.sent, it, notes_for(seen.catalog, seen.plan.placement, done))
     }
 
-    invariant every id, item in before.catalog.items {
-      is_taken = supplier_of(shown.catalog, shown.plan.placement, id) is some(seller)
-        and ready.has(seller)
-        and not _rest.has(seller)
-      sheet.catalog.items.get(id) is some(now)
-        and identical(now, if is_taken { Item { ..item, needed: 0 } } else { item })
-        and sheet.plan.pinned.has(id) == (before.plan.pinned.has(id) and not is_taken)
-        and (is_taken or sheet.plan.placement.get(id) == before.plan.placement.get(id))
-    }
+    invariant takes_off_list(
+      before,
+      sheet,
+      item => placed_with(seen, item) is some(it) and ready.has(it) and not _rest.has(it),
+    )
 
-    move_to_record(edit sheet, printout, notes_for(shown.catalog, shown.plan.placement, supplier))
+    move_to_record(edit sheet, printout, notes_for(seen.catalog, seen.plan.placement, supplier))
   }
 
   true
@@ -201,23 +206,11 @@ fn move_to_record(edit sheet: Worksheet, printout: Printout, take notes: Notes) 
     identical(sheet.sent.orders.get(number), some(was))
   }
 
-  claim every id, was in before.catalog.items {
-    is_taken = printout.lines.has(id)
-    sheet.catalog.items.get(id) is some(now)
-      and identical(now, if is_taken { Item { ..was, needed: 0 } } else { was })
-      and sheet.plan.pinned.has(id) == (before.plan.pinned.has(id) and not is_taken)
-      and (is_taken or sheet.plan.placement.get(id) == before.plan.placement.get(id))
-  }
+  claim takes_off_list(before, sheet, item => printout.lines.has(item))
 
   sheet.sent.add(printout, notes)
   for item, _ in printout.lines {
-    invariant every id, was in before.catalog.items {
-      is_taken = printout.lines.has(id) and not _rest.has(id)
-      sheet.catalog.items.get(id) is some(now)
-        and identical(now, if is_taken { Item { ..was, needed: 0 } } else { was })
-        and sheet.plan.pinned.has(id) == (before.plan.pinned.has(id) and not is_taken)
-        and (is_taken or sheet.plan.placement.get(id) == before.plan.placement.get(id))
-    }
+    invariant takes_off_list(before, sheet, id => printout.lines.has(id) and not _rest.has(id))
 
     sheet.catalog.items[item].needed = 0
     sheet.plan.placement.swap_remove(item)
