@@ -9,7 +9,7 @@ import ../rules/printouts { PrintedLine, Printout }
 import ../rules/record { Closing }
 import ../rules/sending { close }
 import ./form_dialog { FormDialog, FormFooter }
-import ./supply_list { select_text }
+import ./selection { select_text }
 import ./wording
 
 data Count { key item: ItemId, cases: Quantity? }

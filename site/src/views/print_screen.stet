@@ -8,11 +8,13 @@ import ../desk { money, supplier_name }
 import ../rules/advice { advise }
 import ../rules/catalog { SupplierId }
 import ../rules/orders { Order }
-import ../rules/printouts { Notes, Printout, notes_for, printout_of, usual_reference }
+import ../rules/printouts { Printout, notes_for, printout_of, usual_reference }
 import ../rules/sending { mark_all_sent, mark_sent, ready_printouts }
 import ../rules/worksheet { Currency }
 import ../screens
 import ./double_press { GuardDoublePress }
+import ./notes_switch { NotesSwitch, notes_to_print }
+import ./print_layout { PrintLayout }
 import ./purchase_order { PurchaseOrder }
 import ./unsaved { SavedOnChange }
 import ./wording
@@ -69,22 +71,9 @@ pub view PrintScreen() {
   <GuardDoublePress selector=".mark, .mark-all, dialog.confirm button"/>
 }
 
-// The children are the sheets of paper, and the controls beside them aren't printed.
-pub view PrintLayout(controls: view(), children: view()) {
-  <div class="print-screen">
-    <aside class="stack">controls()</aside>
-    <div tabindex="-1">children()</div>
-  </div>
-}
-
 view UnsentOrder(order: Order, date: time.Date) {
   live printout = printout_of(desk.sheet, order.supplier, date)
-  live shows_notes = desk.sheet.letterhead.shows_notes
-  live notes: Notes = if @shows_notes {
-    notes_for(desk.catalog, desk.plan.placement, order.supplier)
-  } else {
-    Map()
-  }
+  live notes = notes_to_print(() => notes_for(desk.catalog, desk.plan.placement, order.supplier))
 
   shown = @printout else return
 
@@ -224,21 +213,6 @@ view LetterheadFields(usual: Str) {
     </select>
   </label>
   <NotesSwitch/>
-}
-
-pub view NotesSwitch() {
-  <label>
-    <input
-      type="checkbox"
-      role="switch"
-      checked={desk.sheet.letterhead.shows_notes}
-      on.change={desk.change(it => it.letterhead.shows_notes = checked)}
-    />
-    "Notes on dearer items"
-  </label>
-  <small class="muted">
-    "Notes name your other suppliers, so you may want them off a copy that you send."
-  </small>
 }
 
 view UnplacedSheet() {

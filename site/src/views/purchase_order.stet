@@ -78,7 +78,7 @@ view OrderLine(line: PrintedLine, note: PrintedNote?, currency: Currency) {
     <td>
       {line.name}
       if not line.offer.code.is_empty() { " " <small class="code">{line.offer.code}</small> }
-      if desk.sheet.letterhead.shows_notes and note is some(it) {
+      if note is some(it) {
         <p class="note">
           <strong>{wording.note_title(it, currency)}</strong>
           " {wording.note_detail(it, currency)}"

@@ -9,7 +9,8 @@ import ../rules/catalog { Money }
 import ../rules/printouts { Printout }
 import ../rules/record { SentOrder, State }
 import ./deliveries { ReceiveDialog }
-import ./print_screen { NotesSwitch, PrintLayout }
+import ./notes_switch { NotesSwitch, notes_to_print }
+import ./print_layout { PrintLayout }
 import ./purchase_order { PurchaseOrder }
 import ./wording
 
@@ -127,7 +128,7 @@ view SentCopy(order: SentOrder, on.receive, on.close) {
     }
     <PurchaseOrder
       printout={order.printout}
-      notes={order.notes}
+      notes={notes_to_print(() => order.notes)}
       standing={if order.state() == :cancelled { :cancelled } else { :ready }}
     />
   </PrintLayout>

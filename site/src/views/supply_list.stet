@@ -1,5 +1,4 @@
 // The table in which quantities are entered, with what each item would cost at every supplier.
-import browser
 import fields
 import icons { Icon }
 import extra/data_table
@@ -10,6 +9,7 @@ import ../rules/numbers { read_quantity }
 import ../rules/orders { line_for, supplier_of }
 import ./item_dialog { ItemDialog }
 import ./row_buttons { RowButtons, say_removed }
+import ./selection { select_text }
 import ./unsaved { SavedOnChange }
 import ./wording
 
@@ -137,11 +137,6 @@ view QuantityCell(row: Row, on.next) {
     />
     <span class="muted">{row.unit}</span>
   </span>
-}
-
-// What's typed next should replace the old quantity, and not be added to its digits.
-pub fn select_text(handle: EventHandle) {
-  if browser.event_of(handle)?.target?.as<HTMLInputElement>() is some(field) { field.select() }
 }
 
 view PriceCell(item: ItemId, supplier: SupplierId) {
