@@ -1,14 +1,65 @@
-// "Mark these as sent", on the Purchase orders screen.
 import test_tabs { BrowserTab, css, open_tab, wait }
 import ../pages {
-  accept_marking, cancel_order, change_unheard, enter_needed, listed_orders, open_at, overtaken,
-  saved_numbers, saved_sheet, shown, total,
+  accept_marking, cancel_order, change_unheard, enter_needed, listed_orders, needs, on_screen,
+  open_after_sending, open_at, open_sheet, overtaken, saved_numbers, saved_sheet, shown, total,
 }
 import ../rules/example { example }
 import ../rules/fixtures { brook, coffee, pens, readme_office, w_office }
 import ../rules/worksheet
 
 with test_tabs
+
+test "a marked order goes on record and off the list, as one step that outlasts a reload" {
+  tab = open_sheet(w_office())
+  tab.click("Purchase orders")
+  tab.click("Mark as sent: W-1")
+  expect total(tab) == "$40.00" and shown(tab, ".reference") == ["W-2"]
+  expect on_screen(tab, "Sent orders", ".record td")[..5]
+    == ["W-1", "Acme", "Mar 1, 2027", "$53.00", "Awaited"]
+  tab.click("Open W-1")
+  expect shown(tab, ".paper td")[..5] == ["Paper", "5 reams", "3", "$15.00", "$45.00"]
+  expect needs(tab) == ["", "", "2"] and shown(tab, ".on-order") == ["15 on order", "12 on order"]
+
+  tab.click("Undo")
+  expect total(tab) == "$93.00" and listed_orders(tab) == []
+  expect tab.has_text(css(".record"), "There are no sent orders yet.")
+  expect on_screen(tab, "Purchase orders", ".reference") == ["W-1", "W-2"]
+  tab.click("Redo")
+  tab.reload()
+  expect listed_orders(tab) == ["W-1", "$53.00", "Awaited"]
+}
+
+test "a draft can't be marked, and clearing the quantities leaves the record alone" {
+  tab = open_after_sending()
+  expect on_screen(tab, "Purchase orders", ".paper button") == ["Mark as sent"]
+  enter_needed(tab, "Coffee", "1")
+  expect on_screen(tab, "Purchase orders", ".paper button") == []
+  expect shown(tab, ".not-ready") == ["Not ready to send: $13.00 under the minimum of $30.00."]
+
+  tab.click("Supply list")
+  tab.click("Clear quantities")
+  expect shown(tab, ".on-order") == ["15 on order", "12 on order"]
+  expect listed_orders(tab) == ["W-1", "$53.00", "Awaited"]
+}
+
+test "an order is recorded with the number and date that it shows, and printing records nothing" {
+  tab = open_at("Purchase orders")
+  tab.click("Print or save as PDF")
+  expect saved_sheet(tab).sent.orders.is_empty()
+  wait(24h)
+  tab.click("Mark as sent: PO-20270301-2")
+  expect saved_sheet(tab).sent.orders.map((number, it) => "{number} {it.printout.date}")
+    == ["PO-20270301-2 2027-03-01"]
+  expect shown(tab, ".reference") == ["PO-20270301-1"] and total(tab) == "$53.00"
+}
+
+test "marking is refused if another tab has changed the list, even on another order" {
+  tab = open_at("Purchase orders", w_office())
+  change_unheard(tab, other => other.set_needed(coffee, 3))
+  tab.click("Mark as sent: W-1")
+  expect tab.is_visible(overtaken)
+  expect saved_sheet(tab).sent.orders.is_empty() and total(tab) == "$110.00"
+}
 
 const mark_these = "Mark these as sent"
 

@@ -1,11 +1,6 @@
 import test_tabs { css, wait }
-import ../pages {
-  change_unheard, move_by_menu, open_at, open_office, open_sheet, overtaken, saved_sheet, shown,
-  total,
-}
-import ../rules/fixtures {
-  acme, brook, coffee, paper, send, small_catalog, split_sheet, toner_catalog, w_office,
-}
+import ../pages { move_by_menu, open_at, open_office, open_sheet, shown }
+import ../rules/fixtures { acme, brook, coffee, paper, send, small_catalog, split_sheet, w_office }
 import ../rules/worksheet { Worksheet }
 
 with test_tabs
@@ -101,41 +96,4 @@ test "a dearer line that saves nothing is pointed out on the board, and not on i
   expect shown(tab, ".tint-1 .note") == ["Saves nothing here. $7.00 dearer than at Acme."]
   tab.click("Purchase orders")
   expect tab.count(css(".note")) == 0
-}
-
-test "an offer's saving is given beside the orders until it's taken, with a way to get to it" {
-  tab = open_at("Purchase orders", split_sheet(toner_catalog()))
-  expect shown(tab, ".tradeoff p") == ["Another split would save $355.00, but miss a minimum."]
-  tab.click("See the offer")
-  expect tab.is_focused(css(".advice"))
-  tab.click("Leave it short")
-  tab.click("Purchase orders")
-  expect tab.count(css(".tradeoff")) == 0
-  expect shown(tab, ".paper h3") == ["Purchase order", "Draft order"]
-}
-
-test "an offer isn't printed" {
-  tab = open_at("Purchase orders", split_sheet(toner_catalog()))
-  expect tab.is_visible(css(".tradeoff"))
-  tab.set_printing(true)
-  expect not tab.is_visible(css(".tradeoff")) and shown(tab, ".paper h3") == ["Purchase order"]
-}
-
-test "an order is recorded with the number and date that it shows, and printing records nothing" {
-  tab = open_at("Purchase orders")
-  tab.click("Print or save as PDF")
-  expect saved_sheet(tab).sent.orders.is_empty()
-  wait(24h)
-  tab.click("Mark as sent: PO-20270301-2")
-  expect saved_sheet(tab).sent.orders.map((number, it) => "{number} {it.printout.date}")
-    == ["PO-20270301-2 2027-03-01"]
-  expect shown(tab, ".reference") == ["PO-20270301-1"] and total(tab) == "$53.00"
-}
-
-test "marking is refused if another tab has changed the list, even on another order" {
-  tab = open_at("Purchase orders", w_office())
-  change_unheard(tab, other => other.set_needed(coffee, 3))
-  tab.click("Mark as sent: W-1")
-  expect tab.is_visible(overtaken)
-  expect saved_sheet(tab).sent.orders.is_empty() and total(tab) == "$110.00"
 }

@@ -8,39 +8,6 @@ import ../rules/sending { close }
 
 with test_tabs
 
-test "a marked order goes on record and off the list, as one step that outlasts a reload" {
-  tab = open_sheet(w_office())
-  tab.click("Purchase orders")
-  tab.click("Mark as sent: W-1")
-  expect total(tab) == "$40.00" and shown(tab, ".reference") == ["W-2"]
-  expect on_screen(tab, "Sent orders", ".record td")[..5]
-    == ["W-1", "Acme", "Mar 1, 2027", "$53.00", "Awaited"]
-  tab.click("Open W-1")
-  expect shown(tab, ".paper td")[..5] == ["Paper", "5 reams", "3", "$15.00", "$45.00"]
-  expect needs(tab) == ["", "", "2"] and shown(tab, ".on-order") == ["15 on order", "12 on order"]
-
-  tab.click("Undo")
-  expect total(tab) == "$93.00" and listed_orders(tab) == []
-  expect tab.has_text(css(".record"), "There are no sent orders yet.")
-  expect on_screen(tab, "Purchase orders", ".reference") == ["W-1", "W-2"]
-  tab.click("Redo")
-  tab.reload()
-  expect listed_orders(tab) == ["W-1", "$53.00", "Awaited"]
-}
-
-test "a draft can't be marked, and clearing the quantities leaves the record alone" {
-  tab = open_after_sending()
-  expect on_screen(tab, "Purchase orders", ".paper button") == ["Mark as sent"]
-  enter_needed(tab, "Coffee", "1")
-  expect on_screen(tab, "Purchase orders", ".paper button") == []
-  expect shown(tab, ".not-ready") == ["Not ready to send: $13.00 under the minimum of $30.00."]
-
-  tab.click("Supply list")
-  tab.click("Clear quantities")
-  expect shown(tab, ".on-order") == ["15 on order", "12 on order"]
-  expect listed_orders(tab) == ["W-1", "$53.00", "Awaited"]
-}
-
 test "the switch for notes hides a sent order's, and shows them if they were hidden when it went" {
   var sheet = w_office()
   sheet.letterhead.shows_notes = false

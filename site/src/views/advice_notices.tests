@@ -1,11 +1,11 @@
-// What Split and Purchase orders say of a search that was cut short, and of a saving.
+// What Split and Purchase orders say of a search that was cut short, of a saving and of an offer.
 import json
 import random
 import test_tabs { BrowserTab, css, open_tab }
-import ../pages { accept_marking, move_by_menu, open_sheet, saved_sheet, shown, total }
+import ../pages { accept_marking, move_by_menu, open_at, open_sheet, saved_sheet, shown, total }
 import ../rules/advice { advise, each_where_cheapest }
 import ../rules/catalog { Money, Supplier, Terms }
-import ../rules/fixtures { readme_office }
+import ../rules/fixtures { readme_office, split_sheet, toner_catalog }
 import ../rules/importing { import_into }
 import ../rules/moves { Plan }
 import ../rules/offices { draw_catalog, small_office }
@@ -142,4 +142,22 @@ test "whatever else is advised, the warning follows the search, and the saving i
   expect kinds.has((true, false, true, true)) and kinds.has((true, true, true, true))
   expect kinds.any(kind => kind.0 and not kind.2)
   expect kinds.any(kind => not kind.3)
+}
+
+test "an offer's saving is given beside the orders until it's taken, with a way to get to it" {
+  tab = open_at("Purchase orders", split_sheet(toner_catalog()))
+  expect shown(tab, ".tradeoff p") == ["Another split would save $355.00, but miss a minimum."]
+  tab.click("See the offer")
+  expect tab.is_focused(css(".advice"))
+  tab.click("Leave it short")
+  tab.click("Purchase orders")
+  expect tab.count(css(".tradeoff")) == 0
+  expect shown(tab, ".paper h3") == ["Purchase order", "Draft order"]
+}
+
+test "an offer isn't printed" {
+  tab = open_at("Purchase orders", split_sheet(toner_catalog()))
+  expect tab.is_visible(css(".tradeoff"))
+  tab.set_printing(true)
+  expect not tab.is_visible(css(".tradeoff")) and shown(tab, ".paper h3") == ["Purchase order"]
 }

@@ -1,0 +1,1 @@
+.mark-all { border: 1px solid var(--border); background: var(--card) }
