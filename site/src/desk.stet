@@ -84,9 +84,9 @@ pub fn change_and_resplit<E>(make_change: pure fn(edit Worksheet) fails E) fails
   })
 }
 
-// Saves a change that the page has offered. The rules refuse one only if the list has since
-// changed.
-pub fn take_offer(make_change: pure fn(edit Worksheet) -> Bool) -> ignorable Bool {
+// Saves a change that suited the list as it was drawn, such as a move, a pin or a marking. It can
+// only return false if another tab has since changed the list, and then she's told so.
+pub fn change_unless_overtaken(make_change: pure fn(edit Worksheet) -> Bool) -> ignorable Bool {
   is_made = change(make_change)
   if not is_made { say_overtaken() }
   is_made
@@ -95,7 +95,7 @@ pub fn take_offer(make_change: pure fn(edit Worksheet) -> Bool) -> ignorable Boo
 pub fn move_by_hand(item: ItemId, to: SupplierId?) {
   if not check_as_shown() { return }
   effect = effect_of(@catalog, @plan.placement, item, to)
-  if take_offer(saved => saved.move_by_hand(item, to)) { @last_move = effect }
+  if change_unless_overtaken(saved => saved.move_by_hand(item, to)) { @last_move = effect }
 }
 
 pub fn dismiss_last_move() { @last_move = none }

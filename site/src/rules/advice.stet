@@ -1,7 +1,7 @@
 // What the page has to say about a plan: the moves that it suggests, a repair if it needs one, and
 // a tradeoff if a minimum isn't worth its price.
 import ./catalog { Catalog, Item, Money, SupplierId }
-import ./moves { Plan, Suggestion, moved, moves_between, vet }
+import ./moves { Plan, Suggestion, moved, moves_between, vet_suggestion }
 import ./orders { Order, Placement, split, supplier_of }
 import ./repairs { Repair, vet_repair }
 import ./search
@@ -26,7 +26,7 @@ pub fn advise(catalog: Catalog, plan: Plan) -> Advice {
     0 < it.saving == split(catalog, plan.placement).total() - split(catalog, it.placement).total()
   }
 
-  // It does no harm, and `Plan.follow` won't refuse it.
+  // It does no harm, and `Suggestion.make` won't refuse it.
   claim every it in result.suggestions { it.holds_for(catalog, plan) }
 
   // A repair costs what it says, and `Repair.make` won't refuse it.
@@ -43,7 +43,7 @@ pub fn advise(catalog: Catalog, plan: Plan) -> Advice {
   var suggestions = List<Suggestion>()
   for proposed in proposals {
     if suggestions.size == max_suggestions { break }
-    if vet(catalog, plan, proposed) is some(suggestion) { suggestions.push(suggestion) }
+    if vet_suggestion(catalog, plan, proposed) is some(suggestion) { suggestions.push(suggestion) }
   }
 
   var tradeoff: Tradeoff? = none
@@ -52,7 +52,8 @@ pub fn advise(catalog: Catalog, plan: Plan) -> Advice {
     tradeoff = vet_tradeoff(catalog, plan, moves_between(catalog, plan.placement, undercut))
 
     // If the first search was cut short, this one may find a saving that leaves nothing short.
-    if tradeoff?.shortfalls.size == 0 and vet(catalog, plan, undercut) is some(suggestion) {
+    if tradeoff?.shortfalls.size == 0
+        and vet_suggestion(catalog, plan, undercut) is some(suggestion) {
       suggestions.push(suggestion)
       tradeoff = none
     }

@@ -57,7 +57,7 @@ test "a split is called the best just when it is, and otherwise one press makes 
       expect advice.suggestions.all(it => it.placement != repair.placement)
     } else if now != best and (now.0 == 0 or now.0 != best?.0) {
       // If as many lines would still wait, the best may move one to an order that isn't ready.
-      expect pressed.follow(catalog, advice.suggestions[0])
+      expect advice.suggestions[0].make(catalog, edit pressed)
       expect model.rank(catalog, pressed.placement) == best
     }
   }
@@ -70,7 +70,7 @@ test "a move of one line that's fit to suggest is left out only for three others
     suggested = advise(catalog, plan).suggestions
     for id, item in catalog.items {
       for to, _ in item.offers {
-        fit = vet(catalog, plan, model.with_line(plan.placement, id, to)) else continue
+        fit = vet_suggestion(catalog, plan, model.with_line(plan.placement, id, to)) else continue
         expect suggested.has(fit) or (suggested.size == 3 and suggested[2].saving >= fit.saving)
       }
     }

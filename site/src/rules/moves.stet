@@ -72,11 +72,11 @@ pub fn OrderChange.falls_under_minimum(self) -> Bool {
   @after.status == :under_minimum and @before.status != :under_minimum
 }
 
-// Only `vet` can make one of these, so whatever is suggested has been through it.
+// Only `vet_suggestion` can make one of these, so whatever is suggested has been through it.
 pub type Suggestion { pub readonly placement: Placement, pub readonly saving: Money }
 
 // Any search may propose a placement. This decides whether it's fit to suggest.
-pub fn vet(catalog: Catalog, plan: Plan, proposed: Placement) -> Suggestion? {
+pub fn vet_suggestion(catalog: Catalog, plan: Plan, proposed: Placement) -> Suggestion? {
   spec saving = split(catalog, plan.placement).total() - split(catalog, proposed).total()
   spec is_harmless = every item, _ in catalog.items { does_no_harm(catalog, plan, proposed, item) }
 
@@ -114,28 +114,25 @@ spec fn does_no_harm(catalog: Catalog, plan: Plan, proposed: Placement, item: It
 
 // It's fit to suggest for this list, and saves what it says.
 pub spec fn Suggestion.holds_for(self, catalog: Catalog, plan: Plan) -> Bool {
-  vet(catalog, plan, @placement)?.saving == @saving
+  vet_suggestion(catalog, plan, @placement)?.saving == @saving
 }
 
-// The suggestion is vetted again, since another tab may have changed the list after it was made.
+// The suggestion is vetted again, since another tab may have changed the list after it was offered.
 // Returns false if it no longer holds.
-pub fn Plan.follow(edit self, catalog: Catalog, suggestion: Suggestion) -> ignorable Bool {
-  claim result == suggestion.holds_for(catalog, old self)
-  claim if result {
-    identical(self, Plan { ..old self, placement: suggestion.placement })
-  }
+pub fn Suggestion.make(self, catalog: Catalog, edit plan: Plan) -> ignorable Bool {
+  claim result == @holds_for(catalog, old plan)
+  claim if result { identical(plan, Plan { ..old plan, placement: @placement }) }
 
   claim if result {
     0
-      < suggestion.saving
-      == split(catalog, old @placement).total() - split(catalog, @placement).total()
+      < @saving
+      == split(catalog, old plan.placement).total() - split(catalog, plan.placement).total()
   } else {
-    identical(self, old self)
+    identical(plan, old plan)
   }
 
-  vetted = vet(catalog, self, suggestion.placement) else return false
-  if vetted.saving != suggestion.saving { return false }
-  @placement = vetted.placement
+  if vet_suggestion(catalog, plan, @placement)?.saving != @saving { return false }
+  plan.placement = @placement
   true
 }
 

@@ -41,42 +41,48 @@ test "there's no move to a supplier that lacks the item, or that already has the
 }
 
 test "dearer pens are suggested, since they earn free delivery" {
-  expect vet(small_catalog(), each_where_cheapest(), placed([paper, pens], [coffee]))?.saving == 8
+  expect vet_suggestion(
+    small_catalog(),
+    each_where_cheapest(),
+    placed([paper, pens], [coffee]),
+  )?.saving == 8
 }
 
 test "a move that only breaks even isn't suggested" {
   var catalog = small_catalog()
   catalog.suppliers[acme].terms.delivery = 2
-  expect vet(catalog, each_where_cheapest(), placed([paper, pens], [coffee])) is none
+  expect vet_suggestion(catalog, each_where_cheapest(), placed([paper, pens], [coffee])) is none
 }
 
 test "leaving an item out isn't a saving" {
-  expect vet(small_catalog(), each_where_cheapest(), placed([], [pens, coffee])) is none
+  expect vet_suggestion(small_catalog(), each_where_cheapest(), placed([], [pens, coffee])) is none
 }
 
 test "a saving that takes an order under its minimum isn't suggested" {
   var catalog = small_catalog()
   catalog.suppliers[brook].terms.minimum = 35
-  expect vet(catalog, each_where_cheapest(), placed([paper, pens], [coffee])) is none
+  expect vet_suggestion(catalog, each_where_cheapest(), placed([paper, pens], [coffee])) is none
 }
 
 test "a pinned line isn't moved" {
   plan = Plan { ..each_where_cheapest(), pinned: Set.of([pens]) }
-  expect vet(small_catalog(), plan, placed([paper, pens], [coffee])) is none
+  expect vet_suggestion(small_catalog(), plan, placed([paper, pens], [coffee])) is none
 }
 
-test "a suggestion isn't followed once a new price has spoiled it" {
+test "a suggestion isn't made once a new price has spoiled it" {
   var catalog = small_catalog(), plan = each_where_cheapest()
-  suggestion = vet(catalog, plan, placed([paper, pens], [coffee])) else panic("that saves $8")
+  suggestion =
+    vet_suggestion(catalog, plan, placed([paper, pens], [coffee])) else panic("that saves $8")
   catalog.items[pens].offers[acme].case_price = 20
-  expect not plan.follow(catalog, suggestion)
-  expect plan.follow(small_catalog(), suggestion)
+  expect not suggestion.make(catalog, edit plan)
+  expect suggestion.make(small_catalog(), edit plan)
   expect plan.placement == placed([paper, pens], [coffee])
 }
 
-test "a suggestion isn't followed once it would save some other amount" {
+test "a suggestion isn't made once it would save some other amount" {
   var catalog = small_catalog(), plan = each_where_cheapest()
-  suggestion = vet(catalog, plan, placed([paper, pens], [coffee])) else panic("that saves $8")
+  suggestion =
+    vet_suggestion(catalog, plan, placed([paper, pens], [coffee])) else panic("that saves $8")
   catalog.items[pens].offers[acme].case_price = each(7.99, 15.99)
-  expect not plan.follow(catalog, suggestion)
+  expect not suggestion.make(catalog, edit plan)
 }

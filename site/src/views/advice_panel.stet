@@ -65,15 +65,15 @@ view Verdict(is_best: Bool, has_tradeoff: Bool) {
 }
 
 view SuggestionRow(suggestion: Suggestion) {
-  fn follow() {
+  fn make() {
     chosen = copy suggestion
-    desk.take_offer(sheet => sheet.plan.follow(sheet.catalog, chosen))
+    desk.change_unless_overtaken(sheet => chosen.make(sheet.catalog, edit sheet.plan))
   }
 
   <li class="suggestion">
     <Icon name={icons.lightbulb}/>
     <p>{describe(suggestion.placement)}</p>
-    <button class="primary small" on.click={follow()}>"Save {money(suggestion.saving)}"</button>
+    <button class="primary small" on.click={make()}>"Save {money(suggestion.saving)}"</button>
   </li>
 }
 
@@ -82,7 +82,7 @@ view RepairRow(repair: Repair) {
 
   fn make() {
     chosen = copy repair
-    desk.take_offer(sheet => chosen.make(sheet.catalog, edit sheet.plan))
+    desk.change_unless_overtaken(sheet => chosen.make(sheet.catalog, edit sheet.plan))
   }
 
   <li class="repair">
@@ -104,7 +104,7 @@ view TradeoffRow(tradeoff: Tradeoff) {
 
   fn make() {
     chosen = copy tradeoff
-    desk.take_offer(sheet => chosen.make(sheet.catalog, edit sheet.plan))
+    desk.change_unless_overtaken(sheet => chosen.make(sheet.catalog, edit sheet.plan))
   }
 
   <li class="tradeoff">

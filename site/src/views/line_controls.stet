@@ -15,7 +15,7 @@ pub view PinButton(id: ItemId) {
     if @is_pinned {
       desk.change_and_resplit(sheet => sheet.plan.pinned.swap_remove(item))
     } else {
-      desk.take_offer(sheet => sheet.plan.pinned.add(item))
+      desk.change_unless_overtaken(sheet => sheet.plan.pinned.add(item))
     }
   }
 

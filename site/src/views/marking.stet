@@ -30,7 +30,7 @@ pub view MarkButton(supplier: SupplierId, printout: Printout) {
 
 fn mark(supplier: SupplierId, printout: Printout) {
   if not desk.check_as_shown() { return }
-  if desk.take_offer(sheet => mark_sent(edit sheet, supplier, printout)) {
+  if desk.change_unless_overtaken(sheet => mark_sent(edit sheet, supplier, printout)) {
     toasts.show("Marked {printout.number} as sent. It's now under Sent orders.", kind: :success)
   }
 }

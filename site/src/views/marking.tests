@@ -5,7 +5,6 @@ import ../pages {
 }
 import ../rules/example { example }
 import ../rules/fixtures { brook, coffee, pens, readme_office, w_office }
-import ../rules/worksheet
 
 with test_tabs
 
