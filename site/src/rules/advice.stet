@@ -9,14 +9,15 @@ import ./tradeoffs { Tradeoff, vet_tradeoff }
 
 const max_suggestions = 3
 
-// `is_certain` says that the search ran to its end, and `is_best` that it also found nothing better
-// than the plan.
+// How the search for a better split ended. Unless it was cut short, it either found one, or showed
+// that the plan is the best.
+pub type Outcome = cut_short | found_better | plan_is_best
+
 pub data Advice {
   suggestions: List<Suggestion>,
   repair: Repair?,
   tradeoff: Tradeoff?,
-  is_certain: Bool,
-  is_best: Bool,
+  outcome: Outcome,
 }
 
 pub fn advise(catalog: Catalog, plan: Plan) -> Advice {
@@ -59,10 +60,14 @@ pub fn advise(catalog: Catalog, plan: Plan) -> Advice {
     }
   }
 
-  is_best = best.is_certain and best.placement == plan.placement
   is_suggested = suggestions.any(it => it.placement == best.placement)
   repair = if is_suggested { none } else { vet_repair(catalog, plan, best.placement) }
-  Advice { suggestions, repair, tradeoff, is_certain: best.is_certain, is_best }
+  Advice { suggestions, repair, tradeoff, outcome: outcome_of(best, plan) }
+}
+
+fn outcome_of(best: search.Found, plan: Plan) -> Outcome {
+  if not best.is_certain { return :cut_short }
+  if best.placement == plan.placement { :plan_is_best } else { :found_better }
 }
 
 // The moves of one line that look cheaper, with the best first. Only two orders change, so this is

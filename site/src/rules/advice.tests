@@ -7,7 +7,7 @@ test "the largest saving is suggested first, and only once" {
   advice = advise(small_catalog(), Plan { placement: placed([paper], [pens, coffee]) })
   expect advice.suggestions.map(it => (it.placement, it.saving))
     == [(placed([paper, pens], [coffee]), 8), (placed([], [paper, pens, coffee]), 3)]
-  expect not advice.is_best and advice.repair is none
+  expect advice.outcome == :found_better and advice.repair is none
 }
 
 test "two lines are moved together when neither saves anything alone" {
@@ -18,7 +18,7 @@ test "two lines are moved together when neither saves anything alone" {
 
 test "the best plan gets no suggestions" {
   advice = advise(small_catalog(), Plan { placement: placed([paper, pens], [coffee]) })
-  expect advice.suggestions.is_empty() and advice.is_best
+  expect advice.suggestions.is_empty() and advice.outcome == :plan_is_best
 }
 
 test "meeting a minimum at a higher total is a repair, and not a suggestion" {
@@ -48,7 +48,7 @@ test "a split is called the best just when it is, and otherwise one press makes 
     best = model.allowed_placements(catalog, plan).map(it => model.rank(catalog, it)).min()
     now = model.rank(catalog, plan.placement)
     advice = advise(catalog, plan)
-    expect advice.is_certain and advice.is_best == (now == best)
+    expect advice.outcome == if now == best { :plan_is_best } else { :found_better }
 
     var pressed = copy plan
     if advice.repair is some(repair) {

@@ -14,7 +14,7 @@ pub view AdviceNotices() {
     Window.focus("advice")
   }
 
-  if not @advice.is_certain {
+  if @advice.outcome == :cut_short {
     <p class="cut-short"><Icon name={icons.hourglass}/>{wording.cut_short}</p>
   }
   if @advice.suggestions.map(it => it.saving).max() is some(saving) {

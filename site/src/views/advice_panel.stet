@@ -2,7 +2,7 @@
 import icons { Icon }
 import locale
 import ../desk { item_name, money, supplier_name }
-import ../rules/advice { advise }
+import ../rules/advice { Outcome, advise }
 import ../rules/moves { Move, Suggestion, moves_between }
 import ../rules/orders { Order, Placement, Split }
 import ../rules/repairs { Repair }
@@ -19,9 +19,9 @@ pub view AdvicePanel() {
         <Icon name={icons.triangle_alert}/>
         <p>
           <strong>"{supplier_name(order.supplier)} is {wording.shortfall(order)}."</strong>
-          if @advice.is_best {
+          if @advice.outcome == :plan_is_best {
             " Order more of something that they stock, or set its lines aside."
-          } else if not @advice.is_certain and @advice.repair is none {
+          } else if @advice.outcome == :cut_short and @advice.repair is none {
             " There were too many splits to try them all, so another may meet it."
           }
         </p>
@@ -32,25 +32,29 @@ pub view AdvicePanel() {
       <SuggestionRow suggestion={suggestion}/>
     }
     if @advice.suggestions.is_empty() and @short.is_empty() {
-      <Verdict is_best={@advice.is_best} has_tradeoff={@advice.tradeoff is not none}/>
+      <Verdict outcome={@advice.outcome} has_tradeoff={@advice.tradeoff is not none}/>
     }
     if @advice.tradeoff is some(tradeoff) { <TradeoffRow tradeoff={tradeoff}/> }
-    if not @advice.is_certain {
+    if @advice.outcome == :cut_short {
       <li class="cut-short"><Icon name={icons.hourglass}/><p>{wording.cut_short}</p></li>
     }
     if not desk.plan.pinned.is_empty() { <PinsRow/> }
   </ul>
 }
 
-view Verdict(is_best: Bool, has_tradeoff: Bool) {
-  live headline = if not is_best and has_tradeoff {
-    "No cheaper split was found that meets every minimum. There were too many to try them all."
-  } else if not is_best {
-    "This is the cheapest split that was found. There were too many to try them all."
-  } else if desk.plan.pinned.is_empty() {
-    "This is the cheapest split that meets every minimum."
-  } else {
-    "This is the cheapest split that meets every minimum and keeps your pins."
+// This is drawn when there's no suggestion and no order is short. A better split would then have
+// been suggested, so `found_better` isn't expected, but it mustn't be called the cheapest if it
+// comes.
+view Verdict(outcome: Outcome, has_tradeoff: Bool) {
+  live headline = match outcome {
+    :plan_is_best if desk.plan.pinned.is_empty() =>
+      "This is the cheapest split that meets every minimum."
+    :plan_is_best => "This is the cheapest split that meets every minimum and keeps your pins."
+    :cut_short | :found_better => if has_tradeoff {
+      "No cheaper split was found that meets every minimum. There were too many to try them all."
+    } else {
+      "This is the cheapest split that was found. There were too many to try them all."
+    }
   }
 
   <li class="verdict">
