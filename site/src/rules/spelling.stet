@@ -6,8 +6,6 @@ import ./spaces
 // item or supplier a row names, and whether a row gives its item's unit.
 pub fn mean_the_same(a: Str, b: Str) -> Bool { meaning_of(a) == meaning_of(b) }
 
-fn meaning_of(text: Str) -> Text { spaces.tidy(unicode.name_key(text)) }
-
 // For asking whether text has changed to the eye, since capitals can be seen and spaces often
 // can't. It applies to an awaited unit, to a name that another tab may have changed, and to a row's
 // cells under a repeated heading.
@@ -15,7 +13,7 @@ pub fn same_but_for_spaces(a: Str, b: Str) -> Bool { spaces.tidy(a) == spaces.ti
 
 // Only for telling apart the doubles in an older list, which was saved when spaces made names
 // differ.
-pub fn same_but_for_capitals(a: Str, b: Str) -> Bool { unicode.name_key(a) == unicode.name_key(b) }
+pub fn same_but_for_capitals(a: Str, b: Str) -> Bool { without_capitals(a) == without_capitals(b) }
 
 // Where the name is among these. Of an older list's doubles, it's the one with the same spaces, or
 // else the first.
@@ -23,14 +21,16 @@ pub fn find_name(names: [Text], name: Str) -> Int? {
   claim (result is none) == not names.any(it => mean_the_same(it, name))
   claim if result is some(at) { 0 <= at < names.size and mean_the_same(names[at], name) }
 
-  // This is `mean_the_same` with one side worked out once, since an import calls it for every row.
-  wanted = meaning_of(name)
-  var found: Int? = none
-  for at, it in names {
-    if meaning_of(it) != wanted { continue }
-    if same_but_for_capitals(it, name) { return at }
-    if found is none { found = at }
+  // An import calls this for every row, so the name's side of each comparison is worked out once.
+  (meaning, lettering) = (meaning_of(name), without_capitals(name))
+  first = try names.find_where(it => meaning_of(it) == meaning)
+  if names[first..].find_where(it => without_capitals(it) == lettering) is some(further) {
+    return first + further
   }
 
-  found
+  first
 }
+
+fn meaning_of(text: Str) -> Text { spaces.tidy(without_capitals(text)) }
+
+fn without_capitals(text: Str) -> Text { unicode.name_key(text) }
