@@ -83,6 +83,7 @@ pub fn merged(take sheet: Worksheet, text: Str) -> Imported fails BadRow {
     if row.has_extra_cells() { fail row.refusal("there are more cells than headings.") }
 
     item = merge_item(edit sheet, row)
+    prove only_adds(old sheet, sheet)
     supplier = merge_offer(edit sheet, item, row)
     entry = Entry { row: row.number, item, needed: read_needed(row), supplier }
     edit same_item = entries.get_or_insert(item, [])
