@@ -23,14 +23,15 @@ pub fn find_name(names: [Text], name: Str) -> Int? {
 
   // An import calls this for every row, so the name's side of each comparison is worked out once.
   (meaning, lettering) = (meaning_of(name), without_capitals(name))
-  first = try names.find_where(it => meaning_of(it) == meaning)
-  if names[first..].find_where(it => without_capitals(it) == lettering) is some(further) {
-    return first + further
+  var first: Int? = none
+  for at, it in names {
+    if first is none and meaning_of(it) == meaning { first = at }
+    if first is not none and without_capitals(it) == lettering { return at }
   }
 
   first
 }
 
-fn meaning_of(text: Str) -> Text { spaces.tidy(without_capitals(text)) }
+inline fn meaning_of(text: Str) -> Text { spaces.tidy(without_capitals(text)) }
 
-fn without_capitals(text: Str) -> Text { unicode.name_key(text) }
+inline fn without_capitals(text: Str) -> Text { unicode.name_key(text) }
